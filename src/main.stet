@@ -1,0 +1,42 @@
+// Serves a system image to lab computers while they start. README.md describes the protocol.
+import cli
+import net
+import system
+import tasks
+import server/listener
+import server/saved_state
+import ./blocks { BlockSize }
+import ./image { Image }
+import ./state { database }
+import ./talk
+
+data Options is cli.Cli {
+  listen: net.Address,             // where machines connect
+  image: cli.File,                 // the system image
+  data: cli.File?,                 // the folder for what the server remembers (data by default)
+  block_size: BlockSize = 65_536,  // the bytes in a block
+}
+
+fn run_listener(address: net.Address, served: Image) {
+  has_listened = listener.serve(
+    address.host,
+    address.port,
+    talk.options,
+    port => Console.line("listening on {address.line_with_port(port)}"),
+    connection => talk.handle_connection(edit connection, served),
+    talk.send_goodbye,
+  )
+  if not has_listened { tasks.quit(1) }
+}
+
+// The exit code is 2 for a bad option, 3 if the data is in use, 4 if it's damaged, and 1 for any
+// other failure.
+fn main() {
+  system.private_file_modes()
+  options = cli.read<Options>("lab-image")
+  served = image.open(options.image.path(), options.block_size)
+  data: Path = options.data?.path() else "data"
+  with saved_state.Store = database.open_in(data, saved_state.Options {}) {
+    database.upkeep().run(() => run_listener(options.listen, served))
+  }
+}

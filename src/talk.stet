@@ -1,0 +1,47 @@
+// Handles one connection, from its first line to its last.
+import error
+import net
+import server/listener
+import server/rules
+import ./image { Image }
+import ./protocol { Name, Refusal }
+import ./state { database }
+
+pub const options: listener.Options = listener.Options {
+  files_per_connection: 0,
+  request_read_timeout: 30s,
+  shutdown_timeout: 4s,
+}
+
+pub fn handle_connection(edit connection: listener.Connection, image: Image) {
+  serve(edit connection, image) catch Refusal(reason) { connection.send("ERR {reason.name}\n") }
+}
+
+fn serve(edit connection: listener.Connection, image: Image) {
+  connection.mark_idle()
+  match protocol.parse_opening(connection.read_line(protocol.max_line_size)) {
+    :hello(machine, start_id) => welcome(edit connection, image, machine, start_id)
+  }
+}
+
+fn welcome(edit connection: listener.Connection, image: Image, machine: Name, start_id: Name) {
+  edition = image.edition
+  _ = database.change(rules.no_caller(), (state, tx) => {
+    tx.allow_when_full()
+    state.connect(machine, start_id, edition, tx.now)
+  }) catch error.Error(failure) {
+    Log.line("can't save the start of {machine}: {failure}")
+    fail Refusal.down
+  }
+
+  connection.send("IMAGE {edition.digest} {image.size} {edition.block_size} {image.block_count}\n")
+}
+
+// The other reasons may come partway through a block, where a line would be taken for its bytes.
+pub fn send_goodbye(socket: net.Conn, reason: listener.EndReason) {
+  match reason {
+    :full => _ = Net.write(socket, "ERR full\n")
+    :too_long => _ = Net.write(socket, "ERR bad_line\n")
+    :draining | :idle | :stopped(_) | :closed | :aborted => {}
+  }
+}
