@@ -1,0 +1,162 @@
+// Decides which block goes next on one connection.
+import ./blocks { Block, BlockCount }
+
+pub type Status =
+  | missing  // The machine lacks it, and hasn't asked for it.
+  | awaited  // The machine is waiting for it.
+  | sent     // It has been sent on this connection.
+  | held     // The machine already had it.
+  | written  // The machine has written it, so the image's bytes would destroy its own.
+
+pub fn Status.is_unsent(self) -> Bool { self is :missing | :awaited }
+
+// Why a block is sent.
+pub type Reason = demand | fill
+
+pub data Pick { block: Block, reason: Reason }
+
+// How many blocks may be on their way before background blocks are held back. What has been given
+// to the network can't be overtaken, so this is what keeps an awaited block's wait short.
+pub type Window = Int where 1 <= it <= 1024
+
+pub type Schedule {
+  pub readonly statuses: List<Status>,
+  window: Window,
+  unsent_count: Size,
+  sent_count: Size = 0,
+  confirmed_count: Size = 0,
+  demands: Deque<Block> = Deque(),  // Oldest first. Some may have been written since.
+  fill_from: Size = 0,
+  picked: ProofOnly<List<Block>> = proof_only([]),  // Every block that `next` has returned.
+}
+  claim @statuses.size <= blocks.max_blocks and @fill_from <= @statuses.size
+  claim @unsent_count == @statuses.count(status => status.is_unsent())
+  claim @confirmed_count <= @sent_count and @sent_count == @picked.size
+  claim every block in 0..@fill_from { not @statuses[block].is_unsent() }
+  claim every block: Block { if @demands.has(block) { block < @statuses.size } }
+  claim every block, status in @statuses {
+    if status is :awaited { @demands.has(block) }
+  }
+  claim every block in @picked { block < @statuses.size and not @statuses[block].is_unsent() }
+
+  // A written block stays written, whatever happens next.
+  claim every method {
+    @statuses.size == old @statuses.size and every block in 0..@statuses.size {
+      if (old @statuses)[block] is :written { @statuses[block] is :written }
+    }
+  }
+
+pub fn Schedule.new(block_count: BlockCount, window: Window) -> Schedule {
+  claim result.statuses.size == block_count
+  claim every status in result.statuses { status is :missing }
+
+  Schedule { statuses: List.filled(block_count, Status.missing), window, unsent_count: block_count }
+}
+
+// ## What the machine says
+
+// The machine is waiting for this block.
+pub fn Schedule.demand(edit self, block: Block) {
+  require block < @statuses.size
+  claim every other in 0..@statuses.size {
+    spec was = (old @statuses)[other]
+    @statuses[other] == if other == block and was is :missing { :awaited } else { was }
+  }
+
+  if @statuses[block] is :missing {
+    @statuses[block] = :awaited
+    @demands.push_back(block)
+  }
+}
+
+pub fn Schedule.mark_held(edit self, block: Block) {
+  require block < @statuses.size
+  claim every other in 0..@statuses.size {
+    spec was = (old @statuses)[other]
+    @statuses[other] == if other == block and was.is_unsent() { :held } else { was }
+  }
+
+  if @statuses[block].is_unsent() {
+    @statuses[block] = :held
+    @unsent_count -= 1
+  }
+}
+
+pub fn Schedule.mark_written(edit self, block: Block) {
+  require block < @statuses.size
+  claim every other in 0..@statuses.size {
+    @statuses[other] == if other == block { :written } else { (old @statuses)[other] }
+  }
+
+  if @statuses[block].is_unsent() { @unsent_count -= 1 }
+  @statuses[block] = :written
+}
+
+// The machine has received this many blocks in all. Returns false if that can't be so.
+pub fn Schedule.confirm(edit self, count: Int) -> Bool {
+  claim result == (old @confirmed_count <= count <= @picked.size)
+  claim @confirmed_count == if result { count } else { old @confirmed_count }
+  claim @statuses == old @statuses
+
+  if not (@confirmed_count <= count <= @sent_count) { return false }
+  @confirmed_count = count
+  true
+}
+
+// ## What the server does
+
+// Chooses the block to send now, if there is one, and counts it as sent.
+pub fn Schedule.next(edit self) -> Pick? {
+  // While the machine waits for any block, one of those goes next, even if the window is full.
+  claim if (old @statuses).has(:awaited) {
+    result is some(pick) and (old @statuses)[pick.block] is :awaited
+  }
+
+  // The block hasn't been written by the machine, and hasn't been sent before.
+  claim if result is some(pick) {
+    (old @statuses)[pick.block] is :missing | :awaited and not (old @picked).has(pick.block)
+  }
+
+  // Background blocks go exactly when there are some left and the window has room.
+  claim if not (old @statuses).has(:awaited) {
+    (result is not none)
+      == ((old @statuses).has(:missing) and old @picked.size - @confirmed_count < @window)
+  }
+
+  claim @picked == if result is some(pick) { old @picked + [pick.block] } else { old @picked }
+  claim every block in 0..@statuses.size {
+    @statuses[block] == if result?.block == block { :sent } else { (old @statuses)[block] }
+  }
+
+  pick = try @choose()
+  @statuses[pick.block] = :sent
+  @unsent_count -= 1
+  @sent_count += 1
+  @picked = proof_only(@picked + [pick.block])
+  pick
+}
+
+fn Schedule.choose(edit self) -> Pick? {
+  while @demands.first() is some(block) {
+    if @statuses[block] is :awaited { return Pick { block, reason: :demand } }
+    @demands.pop_front()
+  }
+
+  if @sent_count - @confirmed_count >= @window { return none }
+
+  while @fill_from < @statuses.size {
+    if @statuses[@fill_from] is :missing { return Pick { block: @fill_from, reason: :fill } }
+    @fill_from += 1
+  }
+
+  none
+}
+
+// How many blocks are unsent or unconfirmed. At 0, the machine has a complete copy.
+pub fn Schedule.outstanding(self) -> Size {
+  claim (result == 0)
+    == (@statuses.all(status => status is :sent | :held | :written)
+      and @confirmed_count == @picked.size)
+
+  @unsent_count + @sent_count - @confirmed_count
+}

@@ -1,0 +1,76 @@
+fn drain(edit schedule: Schedule) -> List<Int> {
+  var sent = List<Int>()
+  while schedule.next() is some(pick) { sent.push(pick.block) }
+  sent
+}
+
+test "awaited blocks go first, oldest first, and don't wait for the window" {
+  var schedule = Schedule(8, 2)
+  for block in [6, 3, 6, 7] { schedule.demand(block) }
+  expect drain(edit schedule) == [6, 3, 7]
+  expect schedule.confirm(3)
+  expect drain(edit schedule) == [0, 1]
+}
+
+test "a block that's written while it's awaited isn't sent" {
+  var schedule = Schedule(2, 4)
+  schedule.demand(1)
+  schedule.mark_written(1)
+  schedule.demand(1)
+  expect drain(edit schedule) == [0]
+}
+
+const model_blocks = 6
+type SmallBlock = Int where 0 <= it < model_blocks
+type SmallWindow = Int where 1 <= it <= 3
+
+type Step = need(SmallBlock) | have(SmallBlock) | write(SmallBlock) | receive | send
+
+// The spec's rules, over plain lists of what has happened.
+type Model {
+  needed: List<Int> = [],
+  owned: List<Int> = [],
+  sent: List<Int> = [],
+  received: Int = 0,
+}
+
+fn Model.lacks(self, block: Int) -> Bool { not @owned.has(block) and not @sent.has(block) }
+
+fn Model.next(self, window: Int) -> Int? {
+  if @needed.first_where(block => @lacks(block)) is some(block) { return block }
+  if @sent.size - @received >= window { return none }
+  List.filled_by(model_blocks, i => i).first_where(block => @lacks(block))
+}
+
+test "a schedule agrees with a plain model" (steps: List<Step>, window: SmallWindow) {
+  var schedule = Schedule(model_blocks, window), model = Model {}
+  for step in steps {
+    match step {
+      :need(block) => {
+        schedule.demand(block)
+        model.needed.push(block)
+      }
+      :have(block) => {
+        schedule.mark_held(block)
+        model.owned.push(block)
+      }
+      :write(block) => {
+        schedule.mark_written(block)
+        model.owned.push(block)
+      }
+      :receive => {
+        is_possible = model.received < model.sent.size
+        expect schedule.confirm(model.received + 1) == is_possible
+        if is_possible { model.received += 1 }
+      }
+      :send => {
+        expected = model.next(window)
+        expect schedule.next()?.block == expected
+        if expected is some(block) { model.sent.push(block) }
+      }
+    }
+
+    lacking = List.filled_by(model_blocks, i => i).count(block => model.lacks(block))
+    expect schedule.outstanding() == lacking + model.sent.size - model.received
+  }
+}
