@@ -3,7 +3,7 @@ import codec
 import io
 import sha256
 import server/config
-import ./blocks { BlockCount, BlockSize }
+import ./blocks { Block, BlockCount, BlockSize }
 
 // A block's number only means the same bytes for as long as the edition is the same.
 pub data Edition { digest: Text, block_size: BlockSize }
@@ -12,12 +12,18 @@ pub type Image {
   pub readonly edition: Edition,
   pub readonly size: Size,
   pub readonly block_count: BlockCount,
+  file: io.File,
+  opened_as: io.Stat,
 }
+
+// The file was changed in place, so its blocks no longer belong to the edition.
+pub data Changed {}
 
 // Reads the whole file once, for its digest. A size and a date wouldn't do in its place, since two
 // builds of an image can share both.
 pub fn open(path: Path, block_size: BlockSize) -> Image {
   file = io.open(path)
+  opened_as = file.stat()
   size = file.size()
   if size == 0 { fail config.exit_error(2, "the image is empty") }
   block_count = BlockCount.of(size.ceil_div(block_size)) else fail config.exit_error(
@@ -27,5 +33,16 @@ pub fn open(path: Path, block_size: BlockSize) -> Image {
 
   var hash = sha256.Sha256.new()
   file.fail_if_changed(() => file.read_with(chunk => hash.add(chunk)))
-  Image { edition: Edition { digest: codec.hex(hash.digest()), block_size }, size, block_count }
+  edition = Edition { digest: codec.hex(hash.digest()), block_size }
+  Image { edition, size, block_count, file, opened_as }
+}
+
+// The last block is shorter than the others, unless the image ends exactly with it.
+pub fn Image.read_block(self, block: Block) -> List<u8> {
+  require block < @block_count
+
+  at = block * @edition.block_size
+  bytes = @file.read_exact(at, min(@edition.block_size, @size - at)) else fail Changed {}
+  if @file.stat() != @opened_as { fail Changed {} }
+  bytes
 }

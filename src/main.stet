@@ -7,6 +7,7 @@ import server/listener
 import server/saved_state
 import ./blocks { BlockSize }
 import ./image { Image }
+import ./schedule { Window }
 import ./state { database }
 import ./talk
 
@@ -15,15 +16,16 @@ data Options is cli.Cli {
   image: cli.File,                 // the system image
   data: cli.File?,                 // the folder for what the server remembers (data by default)
   block_size: BlockSize = 65_536,  // the bytes in a block
+  window: Window = 4,              // how many background blocks may be on their way to a machine
 }
 
-fn run_listener(address: net.Address, served: Image) {
+fn run_listener(address: net.Address, served: Image, window: Window) {
   has_listened = listener.serve(
     address.host,
     address.port,
-    talk.options,
+    talk.options(served),
     port => Console.line("listening on {address.line_with_port(port)}"),
-    connection => talk.handle_connection(edit connection, served),
+    connection => talk.handle_connection(edit connection, served, window),
     talk.send_goodbye,
   )
   if not has_listened { tasks.quit(1) }
@@ -37,6 +39,6 @@ fn main() {
   served = image.open(options.image.path(), options.block_size)
   data: Path = options.data?.path() else "data"
   with saved_state.Store = database.open_in(data, saved_state.Options {}) {
-    database.upkeep().run(() => run_listener(options.listen, served))
+    database.upkeep().run(() => run_listener(options.listen, served, options.window))
   }
 }

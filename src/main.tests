@@ -1,4 +1,5 @@
 // These tests run the real main on a simulated network, disk and clock.
+import sim
 import server/scenarios { run_command, send_sigterm, start, write_bytes, write_file }
 
 with scenarios
@@ -8,19 +9,30 @@ const disk = "aaabbbcccdddeeefffggghh"
 const disk_digest = "8291f04a0be189efe7b1586d1d73e315bfe6764f38f5fd7a5ffbc9ea38096e76"
 const image_line = "IMAGE {disk_digest} 23 3 8\n"
 
-fn with_server(scenario: fn()) {
-  scenarios.run(
-    main,
-    settings: ["--listen", "127.0.0.1:8090", "--image", "lab.img", "--block-size", "3"],
-    files: [("lab.img", disk)],
-    scenario,
-  )
+fn with_image(contents: [u8], flags: Str, scenario: fn()) {
+  command = "--listen 127.0.0.1:8090 --image lab.img {flags}"
+  scenarios.run(main, settings: command.words().list(), files: [("lab.img", contents)], scenario)
 }
+
+fn with_server(scenario: fn()) { with_image(disk, "--block-size 3 --window 2", scenario) }
 
 // Sends text on the named connection, which stays open, and returns what arrives within a second.
 fn send(connection: Str, text: Str) -> Text {
   write_bytes(connection, text, 1s).bytes().utf8_lossy()
 }
+
+// Connects as the named machine, on a connection of the same name.
+fn hello(machine: Str, start_id: Str) {
+  expect send(machine, "HELLO {machine} {start_id}\n").starts_with("IMAGE ")
+}
+
+// The frames for these blocks of `disk`.
+fn frames(reason: Str, numbers: [Int]) -> Text {
+  contents = ["aaa", "bbb", "ccc", "ddd", "eee", "fff", "ggg", "hh"]
+  numbers.map(n => "BLOCK {n} {reason} {contents[n].size}\n{contents[n]}\n").join("")
+}
+
+// ## Connecting
 
 test "a machine is told which image it will get" {
   with_server(() => { expect send("a", "HELLO pc1 monday\n") == image_line })
@@ -52,5 +64,76 @@ test "the server doesn't start with an image that it can't serve" {
     expect run_command("{command} empty.img").exit_code == 2
     expect run_command("{command} large.img").exit_code == 2
     expect run_command("{command} missing.img").exit_code == 1
+  })
+}
+
+// ## Sending blocks
+
+test "the whole image arrives in the background, a window at a time" {
+  with_server(() => {
+    hello("pc1", "monday")
+    expect send("pc1", "START\n") == frames("fill", [0, 1])
+    expect send("pc1", "GOT 1\n") == frames("fill", [2])
+    expect send("pc1", "GOT 3\n") == frames("fill", [3, 4])
+    expect send("pc1", "GOT 5\n") == frames("fill", [5, 6])
+    expect send("pc1", "GOT 7\n") == "BLOCK 7 fill 2\nhh\n"
+  })
+}
+
+test "a needed block goes before the background, and isn't sent again" {
+  with_server(() => {
+    hello("pc1", "monday")
+    expect send("pc1", "START\nNEED 5\n") == frames("demand", [5]) + frames("fill", [0])
+    expect send("pc1", "NEED 7\nNEED 1\nNEED 7\n") == frames("demand", [7, 1])
+    expect send("pc1", "NEED 0\n") == "SKIP 0 sent\n"
+    expect send("pc1", "GOT 4\nNEED 4\n") == frames("demand", [4]) + frames("fill", [2])
+    expect send("pc1", "GOT 6\n") == frames("fill", [3, 6])
+  })
+}
+
+test "a need overtakes the background even when the window is wide and the link is full" {
+  sim.set_max_delay(0ms)  // Otherwise more blocks leave while the NEED is on its way.
+  block_size = 32 << 10   // Two of these fill the simulated link.
+  with_image("x".repeat(40 * block_size), "--block-size {block_size} --window 1024", () => {
+    hello("pc1", "monday")
+    _ = write_bytes("pc1", "START\n", 0s)
+    headers = send("pc1", "NEED 39\n").lines().filter(line => line.starts_with("BLOCK"))
+
+    // The test's client empties the link once more before its NEED is written.
+    expect headers.find("BLOCK 39 demand {block_size}") == 4
+  })
+}
+
+test "half a line doesn't hold up the blocks" {
+  with_server(() => {
+    hello("pc1", "monday")
+    expect send("pc1", "START\nNEED 6\nNE") == frames("demand", [6]) + frames("fill", [0])
+    expect send("pc1", "ED 3\n") == frames("demand", [3])
+  })
+}
+
+test "blocks that the machine has, or has written, aren't sent" {
+  with_server(() => {
+    hello("pc1", "monday")
+    expect send("pc1", "NEED 4\nHAVE 0 2\nWROTE 3 4\n") == ""
+    expect send("pc1", "START\n") == frames("fill", [2, 7])
+    expect send("pc1", "NEED 1\nNEED 3\n") == "SKIP 1 held\nSKIP 3 written\n"
+  })
+}
+
+test "a machine that breaks the protocol is told why" {
+  (lines, reason) = each(
+    ("NEED 8\n", "bad_block"),
+    ("WROTE 7 2\n", "bad_block"),
+    ("GOT 1\n", "not_sent"),
+    ("START\nSTART\n", "bad_line"),
+    ("HELLO pc2 monday\n", "bad_line"),
+    ("NEED {"0".repeat(300)}", "bad_line"),
+  )
+  with_server(() => {
+    hello("pc1", "monday")
+    reply = write_bytes("pc1", lines, 1s)
+    expect reply.bytes() == "ERR {reason}\n"
+    expect reply.is_closed()
   })
 }

@@ -33,7 +33,9 @@ pub type Schedule {
   claim @unsent_count == @statuses.count(status => status.is_unsent())
   claim @confirmed_count <= @sent_count and @sent_count == @picked.size
   claim every block in 0..@fill_from { not @statuses[block].is_unsent() }
-  claim every block: Block { if @demands.has(block) { block < @statuses.size } }
+  claim every block: Block {
+    if @demands.has(block) { block < @statuses.size }
+  }
   claim every block, status in @statuses {
     if status is :awaited { @demands.has(block) }
   }

@@ -5,22 +5,32 @@ import server/listener
 import server/rules
 import ./image { Image }
 import ./protocol { Name, Refusal }
+import ./schedule { Window }
 import ./state { database }
+import ./transfer
 
-pub const options: listener.Options = listener.Options {
-  files_per_connection: 0,
-  request_read_timeout: 30s,
-  shutdown_timeout: 4s,
+pub fn options(image: Image) -> listener.Options {
+  listener.Options {
+    files_per_connection: 0,
+    memory_per_connection: (128 << 10) + 2 * image.edition.block_size + 2 * image.block_count,
+    request_read_timeout: 30s,
+    shutdown_timeout: 4s,
+  }
 }
 
-pub fn handle_connection(edit connection: listener.Connection, image: Image) {
-  serve(edit connection, image) catch Refusal(reason) { connection.send("ERR {reason.name}\n") }
+pub fn handle_connection(edit connection: listener.Connection, image: Image, window: Window) {
+  serve(edit connection, image, window) catch Refusal(reason) {
+    connection.send("ERR {reason.name}\n")
+  }
 }
 
-fn serve(edit connection: listener.Connection, image: Image) {
+fn serve(edit connection: listener.Connection, image: Image, window: Window) {
   connection.mark_idle()
   match protocol.parse_opening(connection.read_line(protocol.max_line_size)) {
-    :hello(machine, start_id) => welcome(edit connection, image, machine, start_id)
+    :hello(machine, start_id) => {
+      welcome(edit connection, image, machine, start_id)
+      transfer.run(edit connection, image, window)
+    }
   }
 }
 

@@ -1,0 +1,40 @@
+// What one connection knows of its machine, and how each command changes that. Nothing here waits.
+import ./blocks { Block, BlockCount }
+import ./protocol { Command, Refusal }
+import ./schedule { Pick, Schedule, Window }
+
+pub type Session {
+  schedule: Schedule,
+  has_started: Bool = false,  // Until START, the machine is still saying which blocks it has.
+}
+
+pub fn Session.new(block_count: BlockCount, window: Window) -> Session {
+  Session { schedule: Schedule(block_count, window) }
+}
+
+// Returns the line to reply with, if there is one.
+pub fn Session.apply(edit self, command: Command) -> Text? {
+  match command {
+    :start => {
+      if @has_started { fail Refusal.bad_line }
+      @has_started = true
+    }
+    :need(block) => return @need(block)
+    :got(count) => if not @schedule.confirm(count) { fail Refusal.not_sent }
+    :have(span) => for block in span.first..span.end { @schedule.mark_held(block) }
+    :wrote(span) => for block in span.first..span.end { @schedule.mark_written(block) }
+  }
+
+  none
+}
+
+// A machine is told of a block that won't be sent for its NEED, so that it can't wait forever.
+fn Session.need(edit self, block: Block) -> Text? {
+  status = @schedule.statuses[block]
+  @schedule.demand(block)
+  if status.is_unsent() { none } else { "SKIP {block} {status.name}" }
+}
+
+pub fn Session.next_block(edit self) -> Pick? {
+  if @has_started { @schedule.next() } else { none }
+}

@@ -1,0 +1,50 @@
+// Sends the image to one machine, while it listens to what the machine needs.
+import tasks
+import server/listener { Connection }
+import ./image { Image }
+import ./protocol { Refusal, max_line_size }
+import ./schedule { Pick, Window }
+import ./session { Session }
+
+const news = tasks.Notify.new()
+
+// Runs until the connection ends. Every line that has arrived is applied before the next block is
+// chosen, since any of them may be a NEED or a WROTE.
+pub fn run(edit connection: Connection, image: Image, window: Window) {
+  var session = Session(image.block_count, window)
+  loop {
+    connection.mark_idle()
+    if arrived_line(edit connection) is some(line) {
+      obey(edit connection, edit session, image, line)
+    } else if session.next_block() is some(pick) {
+      send_block(edit connection, image, pick)
+    } else {
+      obey(edit connection, edit session, image, connection.read_line(max_line_size))
+    }
+  }
+}
+
+// Returns the next line if all of it has reached this computer. It doesn't wait for the machine.
+fn arrived_line(edit connection: Connection) -> List<u8>? {
+  while not connection.buffered().has('\n') and connection.buffered_size() <= max_line_size + 1 {
+    if connection.wait_for_more_input_or(news, 0s, () => false) is not :input { return none }
+  }
+
+  connection.read_line(max_line_size)
+}
+
+fn obey(edit connection: Connection, edit session: Session, image: Image, line: [u8]) {
+  command = protocol.parse_command(line, image.block_count)
+  if session.apply(command) is some(reply) { connection.send("{reply}\n") }
+}
+
+fn send_block(edit connection: Connection, image: Image, pick: Pick) {
+  bytes = image.read_block(pick.block) catch failure {
+    Log.line("can't read block {pick.block} of the image: {failure}")
+    fail Refusal.down
+  }
+
+  connection.send(concat(["BLOCK {pick.block} {pick.reason.name} {bytes.size}\n", bytes, "\n"]))
+  connection.flush()
+  _ = tasks.yield_now()  // A fast machine mustn't keep the others from their turns.
+}
