@@ -7,6 +7,7 @@ import server/listener
 import server/saved_state
 import ./blocks { BlockSize }
 import ./image { Image }
+import ./roster { Roster }
 import ./schedule { Window }
 import ./state { database }
 import ./talk
@@ -38,7 +39,7 @@ fn main() {
   options = cli.read<Options>("lab-image")
   served = image.open(options.image.path(), options.block_size)
   data: Path = options.data?.path() else "data"
-  with saved_state.Store = database.open_in(data, saved_state.Options {}) {
+  with saved_state.Store = database.open_in(data, saved_state.Options {}), Roster = roster.new() {
     database.upkeep().run(() => run_listener(options.listen, served, options.window))
   }
 }

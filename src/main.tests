@@ -1,5 +1,6 @@
 // These tests run the real main on a simulated network, disk and clock.
 import sim
+import tasks
 import server/scenarios { run_command, send_sigterm, start, write_bytes, write_file }
 
 with scenarios
@@ -64,6 +65,33 @@ test "the server doesn't start with an image that it can't serve" {
     expect run_command("{command} empty.img").exit_code == 2
     expect run_command("{command} large.img").exit_code == 2
     expect run_command("{command} missing.img").exit_code == 1
+  })
+}
+
+test "a machine's new connection ends its old one" {
+  with_server(() => {
+    expect send("old", "HELLO pc1 monday\n") == image_line
+    expect send("new", "HELLO pc1 monday\nSTART\n") == image_line + frames("fill", [0, 1])
+
+    reply = write_bytes("old", "", 1s)
+    expect reply.bytes() == "ERR replaced\n"
+    expect reply.is_closed()
+  })
+}
+
+test "an old connection that has stopped reading doesn't hold up the new one" {
+  with_image("x".repeat(1 << 20), "--block-size 32768 --window 1024", () => {
+    hello("pc1", "monday")
+    _ = write_bytes("pc1", "START\n", 0s)
+    expect send("new", "HELLO pc1 monday\n").starts_with("IMAGE ")
+  })
+}
+
+test "when a machine connects three times at once, just one connection is left" {
+  with_server(() => {
+    _ = simulate(only: [], () => tasks.map_index(3, i => send("try-{i}", "HELLO pc1 monday\n")))
+    served = List.filled_by(3, i => send("try-{i}", "START\n").contains(frames("fill", [0, 1])))
+    expect served.count(is_served => is_served) == 1
   })
 }
 

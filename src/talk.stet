@@ -5,6 +5,7 @@ import server/listener
 import server/rules
 import ./image { Image }
 import ./protocol { Name, Refusal }
+import ./roster
 import ./schedule { Window }
 import ./state { database }
 import ./transfer
@@ -28,8 +29,11 @@ fn serve(edit connection: listener.Connection, image: Image, window: Window) {
   connection.mark_idle()
   match protocol.parse_opening(connection.read_line(protocol.max_line_size)) {
     :hello(machine, start_id) => {
-      welcome(edit connection, image, machine, start_id)
-      transfer.run(edit connection, image, window)
+      turn = roster.take_turn(machine)
+      turn.run_until_replaced(() => {
+        welcome(edit connection, image, machine, start_id)
+        transfer.run(edit connection, image, window)
+      })
     }
   }
 }
