@@ -1,7 +1,10 @@
 // These tests run the real main on a simulated network, disk and clock.
 import sim
 import tasks
-import server/scenarios { run_command, send_sigterm, start, write_bytes, write_file }
+import server/scenarios {
+  close, power_loss, run_command, set_disk_fault, wait, send_sigterm, start, write_bytes,
+  write_file,
+}
 
 with scenarios
 
@@ -143,7 +146,7 @@ test "half a line doesn't hold up the blocks" {
 test "blocks that the machine has, or has written, aren't sent" {
   with_server(() => {
     hello("pc1", "monday")
-    expect send("pc1", "NEED 4\nHAVE 0 2\nWROTE 3 4\n") == ""
+    expect send("pc1", "NEED 4\nHAVE 0 2\nWROTE 3 4\n") == "SAVED 1\n"
     expect send("pc1", "START\n") == frames("fill", [2, 7])
     expect send("pc1", "NEED 1\nNEED 3\n") == "SKIP 1 held\nSKIP 3 written\n"
   })
@@ -163,5 +166,61 @@ test "a machine that breaks the protocol is told why" {
     reply = write_bytes("pc1", lines, 1s)
     expect reply.bytes() == "ERR {reason}\n"
     expect reply.is_closed()
+  })
+}
+
+// ## Remembering writes
+
+test "a written block isn't sent on a later connection, until the machine is wiped" {
+  with_server(() => {
+    hello("pc1", "monday")
+    expect send("pc1", "START\n") == frames("fill", [0, 1])
+    expect send("pc1", "WROTE 2 1\n") == "SAVED 1\n"
+
+    // This one falls in the pause between two saves, and the connection is replaced at once.
+    _ = write_bytes("pc1", "WROTE 3 1\n", 0s)
+    expect send("again", "HELLO pc1 monday\nHAVE 0 1\nSTART\n")
+      == image_line + frames("fill", [1, 4])
+    expect send("wiped", "HELLO pc1 tuesday\nHAVE 0 2\nSTART\n")
+      == image_line + frames("fill", [2, 3])
+  })
+}
+
+test "a write that's reported just before a shutdown is remembered" {
+  with_server(() => {
+    hello("pc1", "monday")
+    expect send("pc1", "WROTE 7 1\n") == "SAVED 1\n"
+    _ = write_bytes("pc1", "WROTE 0 1\n", 0s)
+    send_sigterm()
+    start([])
+    expect send("again", "HELLO pc1 monday\nNEED 0\n") == image_line + "SKIP 0 written\n"
+  })
+}
+
+test "whatever fails, a write that was confirmed is remembered" {
+  with_server(() => {
+    hello("pc1", "monday")
+    reply = simulate(() => send("pc1", "WROTE 0 1\n"))
+    close("pc1")
+    power_loss()
+    start([])
+
+    sent = send("again", "HELLO pc1 monday\nHAVE 1 7\nSTART\nNEED 0\n")
+    is_remembered = sent == image_line + "SKIP 0 written\n"
+    is_forgotten = sent == image_line + frames("demand", [0])
+    expect is_remembered or (is_forgotten and reply != "SAVED 1\n")
+  })
+}
+
+test "blocks don't wait for a disk that is slow or full, and the write is saved later" {
+  with_server(() => {
+    hello("pc1", "monday")
+    set_disk_fault(each(:slow(5s), :full))
+    expect send("pc1", "WROTE 0 1\nSTART\n") == frames("fill", [1, 2])
+    expect send("pc1", "NEED 6\n") == frames("demand", [6])
+
+    set_disk_fault(:ok)
+    wait(15s)
+    expect send("pc1", "") == "SAVED 1\n"
   })
 }

@@ -1,4 +1,5 @@
 // What one connection knows of its machine, and how each command changes that. Nothing here waits.
+import bitset { BitSet }
 import ./blocks { Block, BlockCount }
 import ./protocol { Command, Refusal }
 import ./schedule { Pick, Schedule, Window }
@@ -8,8 +9,11 @@ pub type Session {
   has_started: Bool = false,  // Until START, the machine is still saying which blocks it has.
 }
 
-pub fn Session.new(block_count: BlockCount, window: Window) -> Session {
-  Session { schedule: Schedule(block_count, window) }
+// `written` is what the machine reported on its earlier connections.
+pub fn Session.new(block_count: BlockCount, window: Window, written: BitSet) -> Session {
+  var schedule = Schedule(block_count, window)
+  for block in written.iter() { schedule.mark_written(block) }
+  Session { schedule }
 }
 
 // Returns the line to reply with, if there is one.

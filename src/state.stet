@@ -1,4 +1,5 @@
 // What the server remembers across connections and restarts.
+import bitset { BitSet }
 import server/saved_state
 import server/store
 import ./image { Edition }
@@ -9,14 +10,35 @@ const max_machines = 10_000
 // A machine's latest start, which lasts from one wipe to the next.
 pub data Start { id: Name, edition: Edition, began: Moment }
 
+// Which of a run of blocks a machine has written, with a bit for each.
+data WrittenPage { words: List<u64> }
+
+const words_per_page = 64
+const blocks_per_page = 64 * words_per_page
+
+// What a connection has to save.
+pub data Update { written: BitSet = BitSet() }
+
 pub type State {
   pub readonly starts: store.Table<Name, Start> = store.Table(max_rows: max_machines),
+  written: store.Table<(Name, Size), WrittenPage> = store.Table(),
 }
 
 pub State is store.Tables
 
 pub State is saved_state.Stored {
-  fn rules(_before: State, _after: State, edit _tx: saved_state.Tx) {}
+  fn rules(before: State, after: State, edit tx: saved_state.Tx) {
+    keeps_writes = after.written.all_changes(before.written, (key, was, now) => {
+      is_wiped = before.starts.get(key.0)?.id != after.starts.get(key.0)?.id
+      is_wiped or bits_of(now).has_all(bits_of(was))
+    })
+
+    tx.guard_rule("a written block is only forgotten when its machine is wiped", keeps_writes)
+  }
+}
+
+fn bits_of(page: WrittenPage?) -> BitSet {
+  if page is some(found) { BitSet.of_words(found.words) } else { BitSet() }
 }
 
 pub const database = saved_state.Database<State>.new()
@@ -29,11 +51,36 @@ pub fn State.connect(edit self, machine: Name, id: Name, edition: Edition, now: 
       if start.edition != edition { fail Refusal.other_image }
       return start
     }
-    some(_) => {}
+    some(_) => _ = @written.remove_range(:under(machine))
     none => if @starts.size() >= max_machines { fail Refusal.full }
   }
 
   start = Start { id, edition, began: now }
   @starts.put(machine, start)
   start
+}
+
+// Saving the same writes twice does no harm.
+pub fn State.record(edit self, machine: Name, update: Update) {
+  var number = 0
+  for words in update.written.key().chunks(words_per_page) {
+    if words.any(word => word != 0) {
+      var bits = bits_of(@written.get((machine, number)))
+      bits.add_all(BitSet.of_words(copy words))
+      @written.put((machine, number), WrittenPage { words: copy bits.key() })
+    }
+
+    number += 1
+  }
+}
+
+// The blocks that the machine has written since it was last wiped.
+pub fn State.written_by(self, machine: Name) -> BitSet {
+  var blocks = BitSet()
+  for row in @written.all().under(machine) {
+    first = row.key().1 * blocks_per_page
+    for offset in bits_of(row.value()).list() { blocks.add(first + offset) }
+  }
+
+  blocks
 }

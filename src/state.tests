@@ -9,3 +9,30 @@ test "a full lab refuses a new machine, and still starts the ones that it knows"
   expect state.connect("extra", "first", edition, Moment.epoch()) fails :full
   expect state.connect("pc-0", "second", edition, Moment.epoch()).id == "second"
 }
+
+type TestBlock = Int where 0 <= it < 3 * blocks_per_page
+
+test "a machine's writes add up, and are its own" (
+  first: List<TestBlock>,
+  second: List<TestBlock>,
+) {
+  var state = State {}
+  for machine in ["pc", "pc1"] {
+    _ = state.connect(machine, "monday", edition, Moment.epoch())
+  }
+
+  edges: List<Size> = [0, 63, 64, blocks_per_page - 1, blocks_per_page, (1 << 22) - 1]
+  batches: List<List<Size>> = [
+    first.map(block => Size(block)),
+    edges,
+    second.map(block => Size(block)),
+  ]
+  for batch in batches { state.record("pc1", Update { written: BitSet.of(batch) }) }
+  expect state.written_by("pc").is_empty()
+
+  _ = state.connect("pc", "tuesday", edition, Moment.epoch())
+  expect state.written_by("pc1").list() == Set.of(batches.flat_map(batch => batch)).keys().sorted()
+
+  _ = state.connect("pc1", "tuesday", edition, Moment.epoch())
+  expect state.written_by("pc1").is_empty()
+}

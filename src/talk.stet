@@ -3,10 +3,12 @@ import error
 import net
 import server/listener
 import server/rules
+import ./backlog { Backlog }
 import ./image { Image }
 import ./protocol { Name, Refusal }
 import ./roster
 import ./schedule { Window }
+import ./session { Session }
 import ./state { database }
 import ./transfer
 
@@ -30,10 +32,13 @@ fn serve(edit connection: listener.Connection, image: Image, window: Window) {
   match protocol.parse_opening(connection.read_line(protocol.max_line_size)) {
     :hello(machine, start_id) => {
       turn = roster.take_turn(machine)
-      turn.run_until_replaced(() => {
-        welcome(edit connection, image, machine, start_id)
-        transfer.run(edit connection, image, window)
-      })
+      welcome(edit connection, image, machine, start_id)
+      session = Session(image.block_count, window, database.state().written_by(machine))
+      with Backlog = backlog.new() {
+        backlog.save_during(machine, () => {
+          turn.run_until_replaced(() => transfer.run(edit connection, image, session))
+        })
+      }
     }
   }
 }

@@ -1,33 +1,46 @@
 // Sends the image to one machine, while it listens to what the machine needs.
 import tasks
 import server/listener { Connection }
+import ./backlog { Backlog, Mark }
 import ./image { Image }
 import ./protocol { Refusal, max_line_size }
-import ./schedule { Pick, Window }
+import ./schedule { Pick }
 import ./session { Session }
-
-const news = tasks.Notify.new()
 
 // Runs until the connection ends. Every line that has arrived is applied before the next block is
 // chosen, since any of them may be a NEED or a WROTE.
-pub fn run(edit connection: Connection, image: Image, window: Window) {
-  var session = Session(image.block_count, window)
+pub fn run(edit connection: Connection, image: Image, take session: Session) {
+  var announced = Mark {}
   loop {
+    announce_saves(edit connection, edit announced)
     connection.mark_idle()
     if arrived_line(edit connection) is some(line) {
       obey(edit connection, edit session, image, line)
     } else if session.next_block() is some(pick) {
       send_block(edit connection, image, pick)
-    } else {
-      obey(edit connection, edit session, image, connection.read_line(max_line_size))
+    } else if wait_for_line(edit connection, announced) is some(line) {
+      obey(edit connection, edit session, image, line)
     }
   }
+}
+
+fn announce_saves(edit connection: Connection, edit announced: Mark) {
+  saved = Backlog.saved()
+  if saved.writes > announced.writes { connection.send("SAVED {saved.writes}\n") }
+  announced = saved
+}
+
+// Returns none if there's a save to announce first.
+fn wait_for_line(edit connection: Connection, announced: Mark) -> List<u8>? {
+  connection.read_line_or(max_line_size, Backlog.changed(), () => Backlog.saved() != announced)
 }
 
 // Returns the next line if all of it has reached this computer. It doesn't wait for the machine.
 fn arrived_line(edit connection: Connection) -> List<u8>? {
   while not connection.buffered().has('\n') and connection.buffered_size() <= max_line_size + 1 {
-    if connection.wait_for_more_input_or(news, 0s, () => false) is not :input { return none }
+    if connection.wait_for_more_input_or(Backlog.changed(), 0s, () => false) is not :input {
+      return none
+    }
   }
 
   connection.read_line(max_line_size)
@@ -35,6 +48,7 @@ fn arrived_line(edit connection: Connection) -> List<u8>? {
 
 fn obey(edit connection: Connection, edit session: Session, image: Image, line: [u8]) {
   command = protocol.parse_command(line, image.block_count)
+  if command is :wrote(span) { Backlog.add_write(span) }
   if session.apply(command) is some(reply) { connection.send("{reply}\n") }
 }
 
