@@ -4,15 +4,23 @@ import tasks
 import server/rules
 import ./blocks { Span }
 import ./protocol { Name }
-import ./state { Update, database }
+import ./state { Progress, Update, database }
 
 const pause_between_saves = 250ms
 const save_timeout = 10s
 
-pub shared port Backlog = Unsaved { add_write, saved, changed, is_empty, next_batch, mark_saved }
+pub shared port Backlog = Unsaved {
+  add_write,
+  set_progress,
+  saved,
+  changed,
+  is_empty,
+  next_batch,
+  mark_saved,
+}
 
 // A point in what the connection has reported.
-pub data Mark { writes: Size = 0 }
+pub data Mark { writes: Size = 0, is_complete: Bool = false }
 
 data Batch { update: Update, mark: Mark }
 
@@ -32,6 +40,12 @@ pub fn new() -> Unsaved { Unsaved { notify: tasks.Notify.new() } }
 pub fn Unsaved.add_write(edit self, span: Span) {
   _ = @update.written.add_range(span.first, span.end)
   @reported.writes += 1
+  @note_news()
+}
+
+pub fn Unsaved.set_progress(edit self, progress: Progress) {
+  @update.progress = progress
+  @reported.is_complete = progress.missing == 0
   @note_news()
 }
 
@@ -102,7 +116,7 @@ fn save_rest(machine: Name) {
 fn save_batch(machine: Name) {
   batch = Backlog.next_batch()
   tasks.uncanceled(save_timeout, () => {
-    database.change(rules.no_caller(), (state, _) => state.record(machine, batch.update))
+    database.change(rules.no_caller(), (state, tx) => state.record(machine, batch.update, tx.now))
   })
 
   Backlog.mark_saved(batch.mark)

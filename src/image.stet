@@ -6,15 +6,9 @@ import server/config
 import ./blocks { Block, BlockCount, BlockSize }
 
 // A block's number only means the same bytes for as long as the edition is the same.
-pub data Edition { digest: Text, block_size: BlockSize }
+pub data Edition { digest: Text, size: Size, block_size: BlockSize, block_count: BlockCount }
 
-pub type Image {
-  pub readonly edition: Edition,
-  pub readonly size: Size,
-  pub readonly block_count: BlockCount,
-  file: io.File,
-  opened_as: io.Stat,
-}
+pub type Image { pub readonly edition: Edition, file: io.File, opened_as: io.Stat }
 
 // The file was changed in place, so its blocks no longer belong to the edition.
 pub data Changed {}
@@ -33,16 +27,16 @@ pub fn open(path: Path, block_size: BlockSize) -> Image {
 
   var hash = sha256.Sha256.new()
   file.fail_if_changed(() => file.read_with(chunk => hash.add(chunk)))
-  edition = Edition { digest: codec.hex(hash.digest()), block_size }
-  Image { edition, size, block_count, file, opened_as }
+  edition = Edition { digest: codec.hex(hash.digest()), size, block_size, block_count }
+  Image { edition, file, opened_as }
 }
 
 // The last block is shorter than the others, unless the image ends exactly with it.
 pub fn Image.read_block(self, block: Block) -> List<u8> {
-  require block < @block_count
+  require block < @edition.block_count
 
   at = block * @edition.block_size
-  bytes = @file.read_exact(at, min(@edition.block_size, @size - at)) else fail Changed {}
+  bytes = @file.read_exact(at, min(@edition.block_size, @edition.size - at)) else fail Changed {}
   if @file.stat() != @opened_as { fail Changed {} }
   bytes
 }

@@ -1,6 +1,7 @@
 // These tests run the real main on a simulated network, disk and clock.
 import sim
 import tasks
+import time
 import server/scenarios {
   close, power_loss, run_command, set_disk_fault, wait, send_sigterm, start, write_bytes,
   write_file,
@@ -206,7 +207,7 @@ test "whatever fails, a write that was confirmed is remembered" {
     start([])
 
     sent = send("again", "HELLO pc1 monday\nHAVE 1 7\nSTART\nNEED 0\n")
-    is_remembered = sent == image_line + "SKIP 0 written\n"
+    is_remembered = sent == image_line + "SKIP 0 written\nCOMPLETE\n"
     is_forgotten = sent == image_line + frames("demand", [0])
     expect is_remembered or (is_forgotten and reply != "SAVED 1\n")
   })
@@ -222,5 +223,57 @@ test "blocks don't wait for a disk that is slow or full, and the write is saved 
     set_disk_fault(:ok)
     wait(15s)
     expect send("pc1", "") == "SAVED 1\n"
+  })
+}
+
+// ## Complete copies
+
+// Returns the named field from the report's line that begins with `subject`.
+fn reported(subject: Str, field: Str) -> Text {
+  report = send("reporter", "REPORT\n")
+  close("reporter")
+  line = report.lines().first_where(line => line.starts_with("{subject} ")) else return "no line"
+  line.words().filter_map(word => word.strip_prefix("{field}=")).first() else "no field"
+}
+
+test "a copy is complete once the machine has confirmed the last block, and not before" {
+  with_server(() => {
+    hello("pc1", "monday")
+    hello("pc2", "monday")
+    expect send("pc1", "WROTE 0 1\n") == "SAVED 1\n"
+    expect send("pc1", "HAVE 1 5\nSTART\n") == frames("fill", [6, 7])
+    expect send("pc1", "GOT 1\n") == ""
+    expect reported("MACHINE pc1", "missing") == "1"
+    expect reported("MACHINE pc1", "complete") == "no"
+
+    wait(30s)
+    before = Clock.now()
+    expect send("pc1", "GOT 2\n") == "COMPLETE\n"
+    after = Clock.now()
+    expect send("pc1", "GOT 2\n") == ""
+
+    power_loss()
+    start([])
+    expect time.parse(reported("MACHINE pc1", "complete")) is some(at) and before <= at <= after
+    expect reported("MACHINE pc2", "missing") == "8"
+    expect reported("TOTAL", "machines") == "2"
+    expect reported("TOTAL", "complete") == "1"
+  })
+}
+
+test "blocks that were lost with a connection are sent on the next one" {
+  with_server(() => {
+    hello("pc1", "monday")
+    expect send("pc1", "HAVE 0 6\nSTART\n") == frames("fill", [6, 7])
+    close("pc1")
+    expect reported("MACHINE pc1", "complete") == "no"
+
+    hello("pc1", "monday")
+    expect send("pc1", "HAVE 0 7\nSTART\n") == frames("fill", [7])
+    expect send("pc1", "GOT 1\n") == "COMPLETE\n"
+
+    close("pc1")
+    hello("pc1", "tuesday")
+    expect reported("MACHINE pc1", "complete") == "no"
   })
 }

@@ -22,11 +22,12 @@ pub type Refusal =
   | down         // The server can't save, or can't read the image. Try again later.
 
 // The first line of a connection.
-pub type Opening = hello(machine: Name, start_id: Name)
+pub type Opening = hello(machine: Name, start_id: Name) | report
 
 pub fn parse_opening(line: [u8]) -> Opening {
   match words_of(line) {
     ["HELLO", machine, start_id] => :hello(parse_name(machine), parse_name(start_id))
+    ["REPORT"] => :report
     else => fail Refusal.bad_line
   }
 }

@@ -3,6 +3,7 @@ import bitset { BitSet }
 import ./blocks { Block, BlockCount }
 import ./protocol { Command, Refusal }
 import ./schedule { Pick, Schedule, Window }
+import ./state { Progress }
 
 pub type Session {
   schedule: Schedule,
@@ -41,4 +42,9 @@ fn Session.need(edit self, block: Block) -> Text? {
 
 pub fn Session.next_block(edit self) -> Pick? {
   if @has_started { @schedule.next() } else { none }
+}
+
+// Before START, the blocks that the machine already has aren't known yet.
+pub fn Session.progress(self) -> Progress? {
+  if @has_started { Progress { missing: @schedule.outstanding() } } else { none }
 }

@@ -8,7 +8,16 @@ import ./protocol { Name, Refusal }
 const max_machines = 10_000
 
 // A machine's latest start, which lasts from one wipe to the next.
-pub data Start { id: Name, edition: Edition, began: Moment }
+pub data Start {
+  id: Name,
+  edition: Edition,
+  began: Moment,
+  progress: Progress,
+  completed: Moment? = none,
+}
+
+// `missing` counts the blocks that the machine isn't known to have.
+pub data Progress { missing: Size }
 
 // Which of a run of blocks a machine has written, with a bit for each.
 data WrittenPage { words: List<u64> }
@@ -17,7 +26,7 @@ const words_per_page = 64
 const blocks_per_page = 64 * words_per_page
 
 // What a connection has to save.
-pub data Update { written: BitSet = BitSet() }
+pub data Update { written: BitSet = BitSet(), progress: Progress? = none }
 
 pub type State {
   pub readonly starts: store.Table<Name, Start> = store.Table(max_rows: max_machines),
@@ -41,6 +50,8 @@ fn bits_of(page: WrittenPage?) -> BitSet {
   if page is some(found) { BitSet.of_words(found.words) } else { BitSet() }
 }
 
+pub fn State.new() -> State { State {} }
+
 pub const database = saved_state.Database<State>.new()
 
 // Resumes the machine's start if it has this id. Any other id means that the machine was wiped.
@@ -55,15 +66,24 @@ pub fn State.connect(edit self, machine: Name, id: Name, edition: Edition, now: 
     none => if @starts.size() >= max_machines { fail Refusal.full }
   }
 
-  start = Start { id, edition, began: now }
+  start = Start { id, edition, began: now, progress: Progress { missing: edition.block_count } }
   @starts.put(machine, start)
   start
 }
 
-// Saving the same writes twice does no harm.
-pub fn State.record(edit self, machine: Name, update: Update) {
+// Recording an update twice does no harm, so a save whose outcome is unknown can be repeated.
+pub fn State.record(edit self, machine: Name, update: Update, now: Moment) {
+  @add_writes(machine, update.written)
+  if update.progress is some(progress) {
+    edit start = @starts.get_to_edit(machine) else panic("a machine connects before it reports")
+    start.progress = progress
+    start.completed = if progress.missing == 0 { start.completed else now } else { none }
+  }
+}
+
+fn State.add_writes(edit self, machine: Name, blocks: BitSet) {
   var number = 0
-  for words in update.written.key().chunks(words_per_page) {
+  for words in blocks.key().chunks(words_per_page) {
     if words.any(word => word != 0) {
       var bits = bits_of(@written.get((machine, number)))
       bits.add_all(BitSet.of_words(copy words))

@@ -1,4 +1,4 @@
-const edition = Edition { digest: "a", block_size: 4 }
+const edition = Edition { digest: "a", size: 4 << 22, block_size: 4, block_count: 1 << 22 }
 
 test "a full lab refuses a new machine, and still starts the ones that it knows" {
   var state = State {}
@@ -27,7 +27,10 @@ test "a machine's writes add up, and are its own" (
     edges,
     second.map(block => Size(block)),
   ]
-  for batch in batches { state.record("pc1", Update { written: BitSet.of(batch) }) }
+  for batch in batches {
+    state.record("pc1", Update { written: BitSet.of(batch) }, Moment.epoch())
+  }
+
   expect state.written_by("pc").is_empty()
 
   _ = state.connect("pc", "tuesday", edition, Moment.epoch())
@@ -35,4 +38,14 @@ test "a machine's writes add up, and are its own" (
 
   _ = state.connect("pc1", "tuesday", edition, Moment.epoch())
   expect state.written_by("pc1").is_empty()
+}
+
+test "a copy is complete from when it first had every block, unless the machine loses some" {
+  var state = State {}
+  _ = state.connect("pc", "monday", edition, Moment.epoch())
+  steps: List<(Size, Int?)> = [(3, none), (0, 1), (0, 1), (2, none), (0, 4)]
+  for second, (missing, completed) in steps {
+    state.record("pc", Update { progress: Progress { missing } }, Moment.from_seconds(second))
+    expect state.starts.get("pc")?.completed.map(moment => moment.seconds()) == completed
+  }
 }

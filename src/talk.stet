@@ -6,6 +6,7 @@ import server/rules
 import ./backlog { Backlog }
 import ./image { Image }
 import ./protocol { Name, Refusal }
+import ./report
 import ./roster
 import ./schedule { Window }
 import ./session { Session }
@@ -15,7 +16,9 @@ import ./transfer
 pub fn options(image: Image) -> listener.Options {
   listener.Options {
     files_per_connection: 0,
-    memory_per_connection: (128 << 10) + 2 * image.edition.block_size + 2 * image.block_count,
+    memory_per_connection: (128 << 10)
+      + 2 * image.edition.block_size
+      + 2 * image.edition.block_count,
     request_read_timeout: 30s,
     shutdown_timeout: 4s,
   }
@@ -30,10 +33,11 @@ pub fn handle_connection(edit connection: listener.Connection, image: Image, win
 fn serve(edit connection: listener.Connection, image: Image, window: Window) {
   connection.mark_idle()
   match protocol.parse_opening(connection.read_line(protocol.max_line_size)) {
+    :report => connection.send(report.text(database.state()))
     :hello(machine, start_id) => {
       turn = roster.take_turn(machine)
       welcome(edit connection, image, machine, start_id)
-      session = Session(image.block_count, window, database.state().written_by(machine))
+      session = Session(image.edition.block_count, window, database.state().written_by(machine))
       with Backlog = backlog.new() {
         backlog.save_during(machine, () => {
           turn.run_until_replaced(() => transfer.run(edit connection, image, session))
@@ -53,7 +57,9 @@ fn welcome(edit connection: listener.Connection, image: Image, machine: Name, st
     fail Refusal.down
   }
 
-  connection.send("IMAGE {edition.digest} {image.size} {edition.block_size} {image.block_count}\n")
+  connection.send(
+    "IMAGE {edition.digest} {edition.size} {edition.block_size} {edition.block_count}\n"
+  )
 }
 
 // The other reasons may come partway through a block, where a line would be taken for its bytes.

@@ -27,6 +27,7 @@ pub fn run(edit connection: Connection, image: Image, take session: Session) {
 fn announce_saves(edit connection: Connection, edit announced: Mark) {
   saved = Backlog.saved()
   if saved.writes > announced.writes { connection.send("SAVED {saved.writes}\n") }
+  if saved.is_complete and not announced.is_complete { connection.send("COMPLETE\n") }
   announced = saved
 }
 
@@ -47,9 +48,11 @@ fn arrived_line(edit connection: Connection) -> List<u8>? {
 }
 
 fn obey(edit connection: Connection, edit session: Session, image: Image, line: [u8]) {
-  command = protocol.parse_command(line, image.block_count)
+  command = protocol.parse_command(line, image.edition.block_count)
   if command is :wrote(span) { Backlog.add_write(span) }
-  if session.apply(command) is some(reply) { connection.send("{reply}\n") }
+  reply = session.apply(command)
+  if session.progress() is some(progress) { Backlog.set_progress(progress) }
+  if reply is some(text) { connection.send("{text}\n") }
 }
 
 fn send_block(edit connection: Connection, image: Image, pick: Pick) {
