@@ -3,14 +3,17 @@
 import tasks
 import server/rules
 import ./blocks { Span }
+import ./habits { Step }
 import ./protocol { Name }
 import ./state { Progress, Update, database }
 
 const pause_between_saves = 250ms
 const save_timeout = 10s
+const max_steps_per_save = 4_096
 
 pub shared port Backlog = Unsaved {
   add_write,
+  add_step,
   set_progress,
   saved,
   changed,
@@ -26,6 +29,7 @@ data Batch { update: Update, mark: Mark }
 
 pub type Unsaved {
   update: Update = Update {},
+  steps: Deque<Step> = Deque(),  // A connection has at most one for each block.
   has_news: Bool = false,
   batch: Batch? = none,  // What is being saved. It stays here until a save succeeds.
   reported: Mark = Mark {},
@@ -40,6 +44,11 @@ pub fn new() -> Unsaved { Unsaved { notify: tasks.Notify.new() } }
 pub fn Unsaved.add_write(edit self, span: Span) {
   _ = @update.written.add_range(span.first, span.end)
   @reported.writes += 1
+  @note_news()
+}
+
+pub fn Unsaved.add_step(edit self, step: Step) {
+  @steps.push_back(step)
   @note_news()
 }
 
@@ -73,8 +82,12 @@ fn Unsaved.is_empty(self) -> Bool { not @has_news and @batch is none }
 
 fn Unsaved.next_batch(edit self) -> Batch {
   if @batch is some(unsaved) { return unsaved }
+  while @update.steps.size < max_steps_per_save and @steps.pop_front() is some(step) {
+    @update.steps.push(step)
+  }
+
   batch = Batch { update: replace(edit @update, Update {}), mark: @reported }
-  @has_news = false
+  @has_news = not @steps.is_empty()
   @batch = batch
   batch
 }

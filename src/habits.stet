@@ -33,6 +33,12 @@ pub fn Habits.learn(edit self, step: Step) {
   @followers.put(step.from, known.after_seeing(step.to))
 }
 
+// Forgets what follows up to `limit` positions, and returns true if nothing is left.
+pub fn Habits.forget(edit self, limit: Size) -> Bool {
+  _ = @followers.remove_range(:all, limit)
+  @followers.size() == 0
+}
+
 // Weights are halved whenever one passes the top, so a habit that has ended is soon forgotten,
 // however long it lasted.
 fn Followers.after_seeing(self, block: Block) -> Followers {

@@ -40,6 +40,7 @@ fn main() {
   served = image.open(options.image.path(), options.block_size)
   data: Path = options.data?.path() else "data"
   with saved_state.Store = database.open_in(data, saved_state.Options {}), Roster = roster.new() {
+    state.adopt_edition(served.edition)
     database.upkeep().run(() => run_listener(options.listen, served, options.window))
   }
 }

@@ -1,7 +1,8 @@
 // These tests run the real main on a simulated network, disk and clock.
-import sim
+import net
 import tasks
 import time
+import server/listener
 import server/scenarios {
   close, power_loss, run_command, set_disk_fault, wait, send_sigterm, start, write_bytes,
   write_file,
@@ -123,16 +124,22 @@ test "a needed block goes before the background, and isn't sent again" {
   })
 }
 
+// This needs a socket of its own, since `send` reads while it writes, and so makes room on the
+// link.
 test "a need overtakes the background even when the window is wide and the link is full" {
-  sim.set_max_delay(0ms)  // Otherwise more blocks leave while the NEED is on its way.
-  block_size = 32 << 10   // Two of these fill the simulated link.
+  block_size = 32 << 10  // Two of these fill the simulated link.
   with_image("x".repeat(40 * block_size), "--block-size {block_size} --window 1024", () => {
-    hello("pc1", "monday")
-    _ = write_bytes("pc1", "START\n", 0s)
-    headers = send("pc1", "NEED 39\n").lines().filter(line => line.starts_with("BLOCK"))
+    socket = net.connect("127.0.0.1", 8090)
+    var machine = listener.wrap_outgoing(socket.id(), 5s)
+    for lines in ["HELLO pc1 monday\nSTART\n", "NEED 39\n"] {
+      machine.send(lines)
+      wait(1s)
+    }
 
-    // The test's client empties the link once more before its NEED is written.
-    expect headers.find("BLOCK 39 demand {block_size}") == 4
+    lines = List.filled_by(9, _ => machine.read_line(block_size).utf8_lossy())
+    headers = lines.filter(line => line.starts_with("BLOCK"))
+    expect headers
+      == ["0 fill", "1 fill", "39 demand", "2 fill"].map(block => "BLOCK {block} {block_size}")
   })
 }
 
@@ -158,6 +165,7 @@ test "a machine that breaks the protocol is told why" {
     ("NEED 8\n", "bad_block"),
     ("WROTE 7 2\n", "bad_block"),
     ("GOT 1\n", "not_sent"),
+    ("USED 1\n", "not_sent"),
     ("START\nSTART\n", "bad_line"),
     ("HELLO pc2 monday\n", "bad_line"),
     ("NEED {"0".repeat(300)}", "bad_line"),
@@ -275,5 +283,62 @@ test "blocks that were lost with a connection are sent on the next one" {
     close("pc1")
     hello("pc1", "tuesday")
     expect reported("MACHINE pc1", "complete") == "no"
+  })
+}
+
+// ## Predictions
+
+// Has a machine read these blocks in order, and leave.
+fn teach(reads: [Int]) {
+  hello("teacher", "{Clock.now().ms()}")
+  _ = send("teacher", "START\n" + reads.map(block => "NEED {block}\n").join(""))
+  close("teacher")
+  wait(1s)
+}
+
+test "what an earlier start read is sent ahead, even after a power failure" {
+  with_server(() => {
+    teach([6, 2, 7, 4])
+    power_loss()
+    start([])
+
+    hello("pc1", "monday")
+    expect send("pc1", "START\n") == frames("prediction", [6, 2])
+    expect send("pc1", "GOT 2\nNEED 5\n") == frames("demand", [5]) + frames("prediction", [7])
+    expect send("pc1", "GOT 4\n") == frames("prediction", [4]) + frames("fill", [0])
+  })
+}
+
+test "the predictions follow the machine, and skip what it has written" {
+  with_server(() => {
+    teach([0, 1, 2, 3, 4, 5, 6, 7])
+    hello("pc1", "monday")
+    expect send("pc1", "WROTE 5 1\n") == "SAVED 1\n"
+    expect send("pc1", "START\nNEED 4\n") == frames("demand", [4]) + frames("prediction", [6])
+
+    close("pc1")
+    hello("pc1", "monday")
+    expect send("pc1", "HAVE 4 1\nSTART\n") == frames("prediction", [6, 7])
+  })
+}
+
+test "a read that didn't have to wait teaches as much as one that did" {
+  with_server(() => {
+    hello("pc1", "monday")
+    expect send("pc1", "START\n") == frames("fill", [0, 1])
+    expect send("pc1", "USED 1\nUSED 0\nUSED 1\n") == ""
+    hello("pc2", "monday")
+    expect send("pc2", "START\n") == frames("prediction", [1, 0])
+  })
+}
+
+test "the habits of one image aren't used for another" {
+  with_server(() => {
+    teach([6, 7])
+    send_sigterm()
+    write_file("lab.img", "aaabbbccc")
+    start([])
+    hello("pc1", "monday")
+    expect send("pc1", "START\n") == frames("fill", [0, 1])
   })
 }

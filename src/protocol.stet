@@ -33,12 +33,13 @@ pub fn parse_opening(line: [u8]) -> Opening {
 }
 
 // The lines that follow HELLO.
-pub type Command = start | need(Block) | got(count: Int) | have(Span) | wrote(Span)
+pub type Command = start | need(Block) | used(Block) | got(count: Int) | have(Span) | wrote(Span)
 
 pub fn parse_command(line: [u8], block_count: BlockCount) -> Command {
   match words_of(line) {
     ["START"] => :start
     ["NEED", block] => :need(parse_block(block, block_count))
+    ["USED", block] => :used(parse_block(block, block_count))
     ["GOT", count] => :got(parse_number(count))
     ["HAVE", first, count] => :have(parse_span(first, count, block_count))
     ["WROTE", first, count] => :wrote(parse_span(first, count, block_count))

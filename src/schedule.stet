@@ -11,7 +11,7 @@ pub type Status =
 pub fn Status.is_unsent(self) -> Bool { self is :missing | :awaited }
 
 // Why a block is sent.
-pub type Reason = demand | fill
+pub type Reason = demand | prediction | fill
 
 pub data Pick { block: Block, reason: Reason }
 
@@ -26,6 +26,7 @@ pub type Schedule {
   sent_count: Size = 0,
   confirmed_count: Size = 0,
   demands: Deque<Block> = Deque(),  // Oldest first. Some may have been written since.
+  forecast: List<Block> = [],       // The most pressing is last.
   fill_from: Size = 0,
   picked: ProofOnly<List<Block>> = proof_only([]),  // Every block that `next` has returned.
 }
@@ -36,6 +37,7 @@ pub type Schedule {
   claim every block: Block {
     if @demands.has(block) { block < @statuses.size }
   }
+  claim every block in @forecast { block < @statuses.size }
   claim every block, status in @statuses {
     if status is :awaited { @demands.has(block) }
   }
@@ -107,6 +109,14 @@ pub fn Schedule.confirm(edit self, count: Int) -> Bool {
 
 // ## What the server does
 
+// These go ahead of the other background blocks, in this order, in place of the last forecast.
+pub fn Schedule.set_forecast(edit self, predicted: [Block]) {
+  require every block in predicted { block < @statuses.size }
+  claim @statuses == old @statuses
+
+  @forecast = predicted.reversed()
+}
+
 // Chooses the block to send now, if there is one, and counts it as sent.
 pub fn Schedule.next(edit self) -> Pick? {
   // While the machine waits for any block, one of those goes next, even if the window is full.
@@ -145,6 +155,10 @@ fn Schedule.choose(edit self) -> Pick? {
   }
 
   if @sent_count - @confirmed_count >= @window { return none }
+
+  while @forecast.pop() is some(block) {
+    if @statuses[block] is :missing { return Pick { block, reason: :prediction } }
+  }
 
   while @fill_from < @statuses.size {
     if @statuses[@fill_from] is :missing { return Pick { block: @fill_from, reason: :fill } }

@@ -24,11 +24,18 @@ const model_blocks = 6
 type SmallBlock = Int where 0 <= it < model_blocks
 type SmallWindow = Int where 1 <= it <= 3
 
-type Step = need(SmallBlock) | have(SmallBlock) | write(SmallBlock) | receive | send
+type Step =
+  | need(SmallBlock)
+  | have(SmallBlock)
+  | write(SmallBlock)
+  | predict(List<SmallBlock>)
+  | receive
+  | send
 
 // The spec's rules, over plain lists of what has happened.
 type Model {
   needed: List<Int> = [],
+  predicted: List<Int> = [],
   owned: List<Int> = [],
   sent: List<Int> = [],
   received: Int = 0,
@@ -39,7 +46,7 @@ fn Model.lacks(self, block: Int) -> Bool { not @owned.has(block) and not @sent.h
 fn Model.next(self, window: Int) -> Int? {
   if @needed.first_where(block => @lacks(block)) is some(block) { return block }
   if @sent.size - @received >= window { return none }
-  List.filled_by(model_blocks, i => i).first_where(block => @lacks(block))
+  (@predicted + List.filled_by(model_blocks, i => i)).first_where(block => @lacks(block))
 }
 
 test "a schedule agrees with a plain model" (steps: List<Step>, window: SmallWindow) {
@@ -57,6 +64,10 @@ test "a schedule agrees with a plain model" (steps: List<Step>, window: SmallWin
       :write(block) => {
         schedule.mark_written(block)
         model.owned.push(block)
+      }
+      :predict(predicted) => {
+        schedule.set_forecast(predicted.map(block => Block(block)))
+        model.predicted = predicted.map(block => Int(block))
       }
       :receive => {
         is_possible = model.received < model.sent.size

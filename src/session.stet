@@ -1,50 +1,86 @@
 // What one connection knows of its machine, and how each command changes that. Nothing here waits.
 import bitset { BitSet }
-import ./blocks { Block, BlockCount }
+import ./blocks { Block }
+import ./habits { Habits, Position, Step }
 import ./protocol { Command, Refusal }
 import ./schedule { Pick, Schedule, Window }
-import ./state { Progress }
+import ./state { Progress, Start }
+
+// How many blocks are predicted from each read.
+const lookahead = 128
 
 pub type Session {
   schedule: Schedule,
   has_started: Bool = false,  // Until START, the machine is still saying which blocks it has.
+  read_blocks: BitSet = BitSet(),
+  position: Position,
+  forecast_from: Position? = none,
 }
 
 // `written` is what the machine reported on its earlier connections.
-pub fn Session.new(block_count: BlockCount, window: Window, written: BitSet) -> Session {
-  var schedule = Schedule(block_count, window)
+pub fn Session.new(start: Start, written: BitSet, window: Window) -> Session {
+  var schedule = Schedule(start.edition.block_count, window)
   for block in written.iter() { schedule.mark_written(block) }
-  Session { schedule }
+  Session { schedule, position: start.progress.position }
 }
 
-// Returns the line to reply with, if there is one.
-pub fn Session.apply(edit self, command: Command) -> Text? {
+// A line to reply with, and a step to learn from.
+pub data Outcome { reply: Text? = none, step: Step? = none }
+
+pub fn Session.apply(edit self, command: Command) -> Outcome {
   match command {
     :start => {
       if @has_started { fail Refusal.bad_line }
       @has_started = true
     }
     :need(block) => return @need(block)
+    :used(block) => return @use(block)
     :got(count) => if not @schedule.confirm(count) { fail Refusal.not_sent }
     :have(span) => for block in span.first..span.end { @schedule.mark_held(block) }
     :wrote(span) => for block in span.first..span.end { @schedule.mark_written(block) }
   }
 
-  none
+  Outcome {}
 }
 
 // A machine is told of a block that won't be sent for its NEED, so that it can't wait forever.
-fn Session.need(edit self, block: Block) -> Text? {
+fn Session.need(edit self, block: Block) -> Outcome {
   status = @schedule.statuses[block]
   @schedule.demand(block)
-  if status.is_unsent() { none } else { "SKIP {block} {status.name}" }
+  reply: Text? = if status.is_unsent() { none } else { "SKIP {block} {status.name}" }
+  Outcome { reply, step: @note_read(block) }
 }
 
-pub fn Session.next_block(edit self) -> Pick? {
-  if @has_started { @schedule.next() } else { none }
+fn Session.use(edit self, block: Block) -> Outcome {
+  if @schedule.statuses[block].is_unsent() { fail Refusal.not_sent }
+  Outcome { step: @note_read(block) }
+}
+
+// Only the first read of an image's block can be a wait, so there's nothing to learn from a later
+// one, or from a read of what the machine wrote itself.
+fn Session.note_read(edit self, block: Block) -> Step? {
+  if @schedule.statuses[block] is :written or not @read_blocks.add(block) { return none }
+
+  // A machine repeats its last NEED if the connection broke while it waited.
+  if block == @position { return none }
+  Step { from: replace(edit @position, block), to: block }
+}
+
+pub fn Session.next_block(edit self, known: Habits) -> Pick? {
+  if not @has_started or @schedule.outstanding() == 0 { return none }
+  if @forecast_from != @position {
+    @forecast_from = @position
+
+    // After a read that no earlier start explains, the last forecast is still the best one.
+    predicted = known.predict(@position, lookahead)
+    if not predicted.is_empty() { @schedule.set_forecast(predicted) }
+  }
+
+  @schedule.next()
 }
 
 // Before START, the blocks that the machine already has aren't known yet.
 pub fn Session.progress(self) -> Progress? {
-  if @has_started { Progress { missing: @schedule.outstanding() } } else { none }
+  if not @has_started { return none }
+  Progress { missing: @schedule.outstanding(), position: @position }
 }

@@ -1,11 +1,14 @@
 // What the server remembers across connections and restarts.
 import bitset { BitSet }
+import server/rules
 import server/saved_state
 import server/store
+import ./habits { Habits, Position, Step }
 import ./image { Edition }
 import ./protocol { Name, Refusal }
 
 const max_machines = 10_000
+const max_removals_per_change = 10_000
 
 // A machine's latest start, which lasts from one wipe to the next.
 pub data Start {
@@ -17,7 +20,7 @@ pub data Start {
 }
 
 // `missing` counts the blocks that the machine isn't known to have.
-pub data Progress { missing: Size }
+pub data Progress { missing: Size, position: Position = habits.beginning }
 
 // Which of a run of blocks a machine has written, with a bit for each.
 data WrittenPage { words: List<u64> }
@@ -26,11 +29,13 @@ const words_per_page = 64
 const blocks_per_page = 64 * words_per_page
 
 // What a connection has to save.
-pub data Update { written: BitSet = BitSet(), progress: Progress? = none }
+pub data Update { written: BitSet = BitSet(), progress: Progress? = none, steps: List<Step> = [] }
 
 pub type State {
   pub readonly starts: store.Table<Name, Start> = store.Table(max_rows: max_machines),
   written: store.Table<(Name, Size), WrittenPage> = store.Table(),
+  pub readonly habits: Habits = Habits(),
+  learned_from: Edition? = none,
 }
 
 pub State is store.Tables
@@ -54,6 +59,16 @@ pub fn State.new() -> State { State {} }
 
 pub const database = saved_state.Database<State>.new()
 
+// Forgets the habits if they were learned from another image, where the same numbers meant other
+// blocks. This has to finish before any machine connects.
+pub fn adopt_edition(edition: Edition) {
+  while database.state().learned_from != edition {
+    database.change(rules.no_caller(), (state, _) => {
+      if state.habits.forget(max_removals_per_change) { state.learned_from = edition }
+    })
+  }
+}
+
 // Resumes the machine's start if it has this id. Any other id means that the machine was wiped.
 pub fn State.connect(edit self, machine: Name, id: Name, edition: Edition, now: Moment) -> Start {
   match @starts.get(machine) {
@@ -71,9 +86,10 @@ pub fn State.connect(edit self, machine: Name, id: Name, edition: Edition, now: 
   start
 }
 
-// Recording an update twice does no harm, so a save whose outcome is unknown can be repeated.
+// A save whose outcome is unknown can be repeated. That only gives its steps some extra weight.
 pub fn State.record(edit self, machine: Name, update: Update, now: Moment) {
   @add_writes(machine, update.written)
+  for step in update.steps { @habits.learn(step) }
   if update.progress is some(progress) {
     edit start = @starts.get_to_edit(machine) else panic("a machine connects before it reports")
     start.progress = progress

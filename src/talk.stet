@@ -10,7 +10,7 @@ import ./report
 import ./roster
 import ./schedule { Window }
 import ./session { Session }
-import ./state { database }
+import ./state { Start, database }
 import ./transfer
 
 pub fn options(image: Image) -> listener.Options {
@@ -36,8 +36,8 @@ fn serve(edit connection: listener.Connection, image: Image, window: Window) {
     :report => connection.send(report.text(database.state()))
     :hello(machine, start_id) => {
       turn = roster.take_turn(machine)
-      welcome(edit connection, image, machine, start_id)
-      session = Session(image.edition.block_count, window, database.state().written_by(machine))
+      start = welcome(edit connection, image, machine, start_id)
+      session = Session(start, database.state().written_by(machine), window)
       with Backlog = backlog.new() {
         backlog.save_during(machine, () => {
           turn.run_until_replaced(() => transfer.run(edit connection, image, session))
@@ -47,9 +47,14 @@ fn serve(edit connection: listener.Connection, image: Image, window: Window) {
   }
 }
 
-fn welcome(edit connection: listener.Connection, image: Image, machine: Name, start_id: Name) {
+fn welcome(
+  edit connection: listener.Connection,
+  image: Image,
+  machine: Name,
+  start_id: Name,
+) -> Start {
   edition = image.edition
-  _ = database.change(rules.no_caller(), (state, tx) => {
+  start = database.change(rules.no_caller(), (state, tx) => {
     tx.allow_when_full()
     state.connect(machine, start_id, edition, tx.now)
   }) catch error.Error(failure) {
@@ -60,6 +65,7 @@ fn welcome(edit connection: listener.Connection, image: Image, machine: Name, st
   connection.send(
     "IMAGE {edition.digest} {edition.size} {edition.block_size} {edition.block_count}\n"
   )
+  start
 }
 
 // The other reasons may come partway through a block, where a line would be taken for its bytes.

@@ -6,6 +6,7 @@ import ./image { Image }
 import ./protocol { Refusal, max_line_size }
 import ./schedule { Pick }
 import ./session { Session }
+import ./state { database }
 
 // Runs until the connection ends. Every line that has arrived is applied before the next block is
 // chosen, since any of them may be a NEED or a WROTE.
@@ -16,7 +17,7 @@ pub fn run(edit connection: Connection, image: Image, take session: Session) {
     connection.mark_idle()
     if arrived_line(edit connection) is some(line) {
       obey(edit connection, edit session, image, line)
-    } else if session.next_block() is some(pick) {
+    } else if session.next_block(database.state().habits) is some(pick) {
       send_block(edit connection, image, pick)
     } else if wait_for_line(edit connection, announced) is some(line) {
       obey(edit connection, edit session, image, line)
@@ -50,9 +51,10 @@ fn arrived_line(edit connection: Connection) -> List<u8>? {
 fn obey(edit connection: Connection, edit session: Session, image: Image, line: [u8]) {
   command = protocol.parse_command(line, image.edition.block_count)
   if command is :wrote(span) { Backlog.add_write(span) }
-  reply = session.apply(command)
+  outcome = session.apply(command)
+  if outcome.step is some(step) { Backlog.add_step(step) }
   if session.progress() is some(progress) { Backlog.set_progress(progress) }
-  if reply is some(text) { connection.send("{text}\n") }
+  if outcome.reply is some(reply) { connection.send("{reply}\n") }
 }
 
 fn send_block(edit connection: Connection, image: Image, pick: Pick) {
