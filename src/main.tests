@@ -342,3 +342,58 @@ test "the habits of one image aren't used for another" {
     expect send("pc1", "START\n") == frames("fill", [0, 1])
   })
 }
+
+// ## Counting waits and predictions
+
+fn tally_of(subject: Str) -> List<Text> {
+  ["waits", "avoided", "late", "wrong"].map(field => reported(subject, field))
+}
+
+test "each prediction is reported once, as a wait avoided, as late or as wrong" {
+  with_server(() => {
+    teach([6, 2, 7, 4, 5])
+    hello("pc1", "monday")
+    expect send("pc1", "START\n") == frames("prediction", [6, 2])
+    expect send("pc1", "GOT 2\nUSED 6\nUSED 2\nUSED 6\n") == frames("prediction", [7, 4])
+    expect send("pc1", "NEED 7\nNEED 7\n") == "SKIP 7 sent\nSKIP 7 sent\n"
+    expect send("pc1", "GOT 4\n") == frames("prediction", [5]) + frames("fill", [0])
+
+    // Block 4 is overwritten before it's read, 5 is never read, and 0 wasn't predicted.
+    _ = send("pc1", "WROTE 4 1\nUSED 4\nUSED 0\nNEED 3\n")
+    wait(1s)
+    expect tally_of("MACHINE pc1") == ["2", "2", "1", "2"]
+    expect tally_of("TOTAL") == ["7", "2", "1", "2"]
+  })
+}
+
+test "the counts go on across a broken connection, and a repeated need is one wait" {
+  with_server(() => {
+    hello("pc1", "monday")
+    _ = send("pc1", "START\nNEED 5\n")
+    close("pc1")
+    hello("pc1", "monday")
+    _ = send("pc1", "START\nNEED 5\nNEED 3\n")
+    wait(1s)
+    expect reported("MACHINE pc1", "waits") == "2"
+  })
+}
+
+test "machines that start together each get their own blocks and their own counts" {
+  with_server(() => {
+    simulate(only: [], () => {
+      _ = tasks.map_index(3, i => {
+        machine = "pc{i}"
+        hello(machine, "monday")
+        expect send(machine, "WROTE {i} 1\n") == "SAVED 1\n"
+
+        rest = List.filled_by(8, block => block).filter(block => block != i and block != i + 3)
+        lines = rest.map(block => "HAVE {block} 1\n").join("") + "START\nNEED {i + 3}\n"
+        expect send(machine, lines) == frames("demand", [i + 3])
+        expect send(machine, "GOT 1\n") == "COMPLETE\n"
+      })
+    })
+
+    expect reported("TOTAL", "complete") == "3"
+    expect tally_of("TOTAL") == ["3", "0", "0", "0"]
+  })
+}

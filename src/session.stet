@@ -4,6 +4,7 @@ import ./blocks { Block }
 import ./habits { Habits, Position, Step }
 import ./protocol { Command, Refusal }
 import ./schedule { Pick, Schedule, Window }
+import ./score { Score }
 import ./state { Progress, Start }
 
 // How many blocks are predicted from each read.
@@ -13,6 +14,7 @@ pub type Session {
   schedule: Schedule,
   has_started: Bool = false,  // Until START, the machine is still saying which blocks it has.
   read_blocks: BitSet = BitSet(),
+  score: Score,
   position: Position,
   forecast_from: Position? = none,
 }
@@ -21,7 +23,7 @@ pub type Session {
 pub fn Session.new(start: Start, written: BitSet, window: Window) -> Session {
   var schedule = Schedule(start.edition.block_count, window)
   for block in written.iter() { schedule.mark_written(block) }
-  Session { schedule, position: start.progress.position }
+  Session { schedule, score: Score(start.progress.tally), position: start.progress.position }
 }
 
 // A line to reply with, and a step to learn from.
@@ -48,21 +50,22 @@ fn Session.need(edit self, block: Block) -> Outcome {
   status = @schedule.statuses[block]
   @schedule.demand(block)
   reply: Text? = if status.is_unsent() { none } else { "SKIP {block} {status.name}" }
-  Outcome { reply, step: @note_read(block) }
+  Outcome { reply, step: @note_read(block, has_waited: status is not :held) }
 }
 
 fn Session.use(edit self, block: Block) -> Outcome {
   if @schedule.statuses[block].is_unsent() { fail Refusal.not_sent }
-  Outcome { step: @note_read(block) }
+  Outcome { step: @note_read(block, has_waited: false) }
 }
 
-// Only the first read of an image's block can be a wait, so there's nothing to learn from a later
-// one, or from a read of what the machine wrote itself.
-fn Session.note_read(edit self, block: Block) -> Step? {
+// Only the first read of an image's block can be a wait, so there's nothing to count or learn in
+// a later one, or in a read of what the machine wrote itself.
+fn Session.note_read(edit self, block: Block, has_waited: Bool) -> Step? {
   if @schedule.statuses[block] is :written or not @read_blocks.add(block) { return none }
 
   // A machine repeats its last NEED if the connection broke while it waited.
   if block == @position { return none }
+  @score.note_read(block, has_waited)
   Step { from: replace(edit @position, block), to: block }
 }
 
@@ -76,11 +79,13 @@ pub fn Session.next_block(edit self, known: Habits) -> Pick? {
     if not predicted.is_empty() { @schedule.set_forecast(predicted) }
   }
 
-  @schedule.next()
+  pick = try @schedule.next()
+  if pick.reason is :prediction { @score.note_prediction(pick.block) }
+  pick
 }
 
 // Before START, the blocks that the machine already has aren't known yet.
 pub fn Session.progress(self) -> Progress? {
   if not @has_started { return none }
-  Progress { missing: @schedule.outstanding(), position: @position }
+  Progress { missing: @schedule.outstanding(), position: @position, tally: @score.tally }
 }

@@ -6,6 +6,7 @@ import server/store
 import ./habits { Habits, Position, Step }
 import ./image { Edition }
 import ./protocol { Name, Refusal }
+import ./score { Tally }
 
 const max_machines = 10_000
 const max_removals_per_change = 10_000
@@ -20,7 +21,7 @@ pub data Start {
 }
 
 // `missing` counts the blocks that the machine isn't known to have.
-pub data Progress { missing: Size, position: Position = habits.beginning }
+pub data Progress { missing: Size, position: Position = habits.beginning, tally: Tally = Tally {} }
 
 // Which of a run of blocks a machine has written, with a bit for each.
 data WrittenPage { words: List<u64> }
@@ -36,6 +37,7 @@ pub type State {
   written: store.Table<(Name, Size), WrittenPage> = store.Table(),
   pub readonly habits: Habits = Habits(),
   learned_from: Edition? = none,
+  pub readonly wiped_tally: Tally = Tally {},  // The sum over the starts that a wipe has ended.
 }
 
 pub State is store.Tables
@@ -77,7 +79,10 @@ pub fn State.connect(edit self, machine: Name, id: Name, edition: Edition, now: 
       if start.edition != edition { fail Refusal.other_image }
       return start
     }
-    some(_) => _ = @written.remove_range(:under(machine))
+    some(wiped) => {
+      @wiped_tally = @wiped_tally.plus(wiped.progress.tally)
+      _ = @written.remove_range(:under(machine))
+    }
     none => if @starts.size() >= max_machines { fail Refusal.full }
   }
 

@@ -18,6 +18,7 @@ pub fn run(edit connection: Connection, image: Image, take session: Session) {
     if arrived_line(edit connection) is some(line) {
       obey(edit connection, edit session, image, line)
     } else if session.next_block(database.state().habits) is some(pick) {
+      note_progress(session)
       send_block(edit connection, image, pick)
     } else if wait_for_line(edit connection, announced) is some(line) {
       obey(edit connection, edit session, image, line)
@@ -53,8 +54,12 @@ fn obey(edit connection: Connection, edit session: Session, image: Image, line: 
   if command is :wrote(span) { Backlog.add_write(span) }
   outcome = session.apply(command)
   if outcome.step is some(step) { Backlog.add_step(step) }
-  if session.progress() is some(progress) { Backlog.set_progress(progress) }
+  note_progress(session)
   if outcome.reply is some(reply) { connection.send("{reply}\n") }
+}
+
+fn note_progress(session: Session) {
+  if session.progress() is some(progress) { Backlog.set_progress(progress) }
 }
 
 fn send_block(edit connection: Connection, image: Image, pick: Pick) {

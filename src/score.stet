@@ -1,0 +1,58 @@
+// Counts how often a machine waited, and how the predictions for it turned out.
+import ./blocks { Block }
+
+// Each predicted block is in exactly one of the last three counts.
+pub data Tally {
+  waits: Size = 0,    // Blocks that the machine had to wait for.
+  avoided: Size = 0,  // Predicted blocks that were there when the machine read them.
+  late: Size = 0,     // Predicted blocks that were still on their way. These are waits too.
+  wrong: Size = 0,    // Predicted blocks that the machine hasn't read.
+}
+
+pub fn Tally.plus(self, other: Tally) -> Tally {
+  Tally {
+    waits: @waits + other.waits,
+    avoided: @avoided + other.avoided,
+    late: @late + other.late,
+    wrong: @wrong + other.wrong,
+  }
+}
+
+// One connection's part in a tally.
+pub type Score { pub readonly tally: Tally, unread_predictions: Set<Block> = Set() }
+  claim @unread_predictions.size <= @tally.wrong
+
+// `tally` is what the start's earlier connections came to.
+pub fn Score.new(tally: Tally) -> Score { Score { tally } }
+
+pub fn Score.note_prediction(edit self, block: Block) {
+  claim @tally == Tally { ..old @tally, wrong: old @tally.wrong + 1 }
+  claim every other: Block {
+    @unread_predictions.has(other) == (other == block or (old @unread_predictions).has(other))
+  }
+
+  @unread_predictions.add(block)
+  @tally.wrong += 1
+}
+
+pub fn Score.note_read(edit self, block: Block, has_waited: Bool) {
+  // A wait is only called avoided if the block was predicted and the machine didn't wait, and no
+  // prediction is settled twice.
+  spec was_predicted = (old @unread_predictions).has(block)
+
+  claim @tally.avoided == old @tally.avoided + if was_predicted and not has_waited { 1 } else { 0 }
+  claim every other: Block {
+    @unread_predictions.has(other) == (other != block and (old @unread_predictions).has(other))
+  }
+
+  // No wait is hidden, and no prediction is lost from the counts.
+  claim @tally.waits == old @tally.waits + if has_waited { 1 } else { 0 }
+  claim @tally.wrong == old @tally.wrong - if was_predicted { 1 } else { 0 }
+  claim @tally.avoided + @tally.late + @tally.wrong
+    == old @tally.avoided + old @tally.late + old @tally.wrong
+
+  if has_waited { @tally.waits += 1 }
+  if not @unread_predictions.swap_remove(block) { return }
+  @tally.wrong -= 1
+  if has_waited { @tally.late += 1 } else { @tally.avoided += 1 }
+}
