@@ -3,7 +3,7 @@ import bitset { BitSet }
 import ./blocks { Block }
 import ./habits { Habits, Position, Step }
 import ./protocol { Command, Refusal }
-import ./schedule { Pick, Schedule, Window }
+import ./schedule { Pick, Schedule, Status, Window }
 import ./score { Score }
 import ./state { Progress, Start }
 
@@ -18,11 +18,30 @@ pub type Session {
   position: Position,
   forecast_from: Position? = none,
 }
+  // Nothing that a machine says can put a block back among those to be sent.
+  claim every method { keeps_settled(old @schedule.statuses, @schedule.statuses) }
+
+spec fn keeps_settled(was: [Status], now: [Status]) -> Bool {
+  now.size == was.size and every block in 0..was.size {
+    if was[block] is :sent | :held | :written { now[block] is :sent | :held | :written }
+  }
+}
 
 // `written` is what the machine reported on its earlier connections.
 pub fn Session.new(start: Start, written: BitSet, window: Window) -> Session {
+  claim every block, status in result.schedule.statuses {
+    status == if written.has(block) { :written } else { :missing }
+  }
+
   var schedule = Schedule(start.edition.block_count, window)
-  for block in written.iter() { schedule.mark_written(block) }
+  for block in 0..schedule.statuses.size {
+    invariant every other, status in schedule.statuses {
+      status == if other < block and written.has(other) { :written } else { :missing }
+    }
+
+    if written.has(block) { schedule.mark_written(block) }
+  }
+
   Session { schedule, score: Score(start.progress.tally), position: start.progress.position }
 }
 
@@ -30,6 +49,14 @@ pub fn Session.new(start: Start, written: BitSet, window: Window) -> Session {
 pub data Outcome { reply: Text? = none, step: Step? = none }
 
 pub fn Session.apply(edit self, command: Command) -> Outcome {
+  claim if command is :wrote(span) {
+    every block in span.first..span.end { @schedule.statuses[block] is :written }
+  }
+
+  claim if command is :need(block) and (old @schedule.statuses)[block] is :missing | :awaited {
+    @schedule.statuses[block] is :awaited
+  }
+
   match command {
     :start => {
       if @has_started { fail Refusal.bad_line }
@@ -70,6 +97,15 @@ fn Session.note_read(edit self, block: Block, has_waited: Bool) -> Step? {
 }
 
 pub fn Session.next_block(edit self, known: Habits) -> Pick? {
+  claim if @has_started and (old @schedule.statuses).has(:awaited) {
+    result is some(pick) and (old @schedule.statuses)[pick.block] is :awaited
+  }
+
+  claim if result is some(pick) {
+    (old @schedule.statuses)[pick.block] is :missing | :awaited
+      and @schedule.statuses[pick.block] is :sent
+  }
+
   if not @has_started or @schedule.outstanding() == 0 { return none }
   if @forecast_from != @position {
     @forecast_from = @position

@@ -11,6 +11,11 @@ import ./state { database }
 // Runs until the connection ends. Every line that has arrived is applied before the next block is
 // chosen, since any of them may be a NEED or a WROTE.
 pub fn run(edit connection: Connection, image: Image, take session: Session) {
+  // Only the session's latest choice is sent.
+  claim before send_block(_, _, sent) {
+    last Session.next_block returned some(chosen) and chosen == sent
+  }
+
   var announced = Mark {}
   loop {
     announce_saves(edit connection, edit announced)
