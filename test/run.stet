@@ -1,0 +1,165 @@
+// Runs the built server on real sockets: a class of thirty machines, an image that is overwritten
+// while it is served, and an image with the most blocks that are allowed.
+import exec
+import io
+import net
+import random
+import settings
+import tasks
+import server/listener { Connection }
+
+const class_size = 30
+const block_size = 65_536
+const block_count = 1_024
+const reads_per_start = 150
+const most_blocks = 1 << 22
+
+fn verify(is_true: Bool, what: Str) {
+  if not is_true { panic("expected that {what}") }
+}
+
+fn server_port() -> net.Port { settings.port("PORT") else panic("PORT isn't set") }
+
+fn with_server<E>(flags: Str, work: fn() fails E) {
+  program = Env.get("PROGRAM") else panic("PROGRAM isn't set")
+  arguments = "--listen 127.0.0.1:{server_port()} --image lab.img {flags}"
+  command = exec.any_program(program, arguments.words().map(word => Text(word)))
+  :started(server) = exec.start(command, exec.Start { output: :pipe, error: :inherit })
+    else panic("the server didn't start")
+  verify(Exec.stream(server, :output)?.next() is not none, "the server listens")
+  work()
+  verify(exec.stop(server, :term, 10s) is :exited(0), "the server stops cleanly")
+}
+
+fn talk<T: Owned, E>(work: fn(edit Connection) -> T fails E) -> T {
+  socket = net.connect("127.0.0.1", server_port())
+  var link = listener.wrap_outgoing(socket.id(), 60s)
+  work(edit link)
+}
+
+fn next_line(edit link: Connection) -> Text { link.read_line(1_000).utf8_lossy() }
+
+fn hello(edit link: Connection, name: Str, start_id: Str) {
+  link.send("HELLO {name} {start_id}\n")
+  verify(next_line(edit link).starts_with("IMAGE "), "HELLO is answered")
+}
+
+// ## A class of machines
+
+type Machine { present: Set<Int> = Set(), received: Int = 0, is_complete: Bool = false }
+
+// Reads one message, and checks a block against the image.
+fn Machine.receive(edit self, edit link: Connection, image: [u8]) {
+  line = next_line(edit link)
+  match line.words().list() {
+    ["BLOCK", number, _, size] => {
+      block = number.to_int() else panic("bad block number")
+      bytes = link.read_exact(size.to_int() else panic("bad size"))
+      verify(next_line(edit link) == "", "a block ends with a newline")
+      verify(bytes == image[block * block_size..].first_items(block_size), "the bytes are right")
+      verify(@present.add(block), "block {block} wasn't already sent or written")
+      @received += 1
+      link.send("GOT {@received}\n")
+    }
+    ["COMPLETE"] => @is_complete = true
+    ["SAVED", _] | ["SKIP", _, "sent"] => {}
+    else => panic("unexpected line: {line}")
+  }
+}
+
+// Every machine reads the same scattered blocks, with a few strays of its own. Returns its waits.
+fn start_machine(number: Int, start_id: Str, image: [u8], seed: u64) -> Int {
+  talk(link => {
+    var machine = Machine {}, rng = random.new(seed), waits = 0
+    hello(edit link, "pc{number}", start_id)
+    link.send("WROTE {number} 1\nSTART\n")
+    machine.present.add(number)
+    for i in 0..reads_per_start {
+      block = if rng.below(20) == 0 { rng.below(block_count) } else { (i * 389 + 7) % block_count }
+
+      // This stands for the time between reads.
+
+      // Two messages arrive in the time between reads.
+      for _ in 0..2 {
+        if not machine.is_complete { machine.receive(edit link, image) }
+      }
+
+      if machine.present.has(block) {
+        link.send("USED {block}\n")
+      } else {
+        waits += 1
+        link.send("NEED {block}\n")
+        while not machine.present.has(block) { machine.receive(edit link, image) }
+      }
+    }
+
+    while not machine.is_complete { machine.receive(edit link, image) }
+    verify(machine.present.size == block_count, "a complete copy has every block")
+    waits
+  })
+}
+
+fn start_class(start_id: Str, size: Int, image: [u8]) -> Int {
+  seed = Int(start_id[0]) * class_size
+  tasks.map_index(size, i => start_machine(i, start_id, image, u64(seed + i))).sum()
+}
+
+fn report_totals() -> Text {
+  talk(link => {
+    link.send("REPORT\n")
+    loop {
+      line = next_line(edit link)
+      if line.starts_with("TOTAL ") { return line }
+    }
+  })
+}
+
+fn try_classes() {
+  var rng = random.new(1)
+  image = List.filled_by(block_count * block_size - 100, _ => u8(rng.below(256)))
+  io.save("lab.img", image, durable: false)
+  with_server("", () => {
+    first = start_class("first", 1, image)
+    class = start_class("class", class_size, image)
+    totals = report_totals()
+    Console.print(
+      "the first machine waited {first} times, and then {class_size} waited {class} times\n{totals}"
+    )
+    verify(class < class_size * first / 5, "learning saves four waits in five")
+    verify(totals.contains("complete={class_size} waits={first + class} "), "the report agrees")
+
+    talk(link => {
+      hello(edit link, "late", "late")
+      io.open_to_write("lab.img").write_at(0, "another image")
+      link.send("START\n")
+      verify(next_line(edit link) == "ERR down", "a changed image isn't served")
+    })
+  })
+}
+
+// ## The most blocks
+
+fn try_most_blocks() {
+  io.save("lab.img", List.filled(most_blocks, u8('x')), durable: false)
+  last = most_blocks - 1
+  with_server("--block-size 1", () => talk(link => {
+    hello(edit link, "writer", "one")
+    link.send("WROTE 0 {last}\n")
+    verify(next_line(edit link) == "SAVED 1", "the writes are saved")
+  }))
+
+  with_server("--block-size 1", () => talk(link => {
+    hello(edit link, "writer", "one")
+    link.send("START\n")
+    verify(next_line(edit link) == "BLOCK {last} fill 1", "only the last block is sent")
+    verify(next_line(edit link) == "x", "the byte is right")
+
+    link.send("GOT 1\n")
+    verify(next_line(edit link) == "COMPLETE", "the copy is complete")
+  }))
+}
+
+fn main() {
+  try_classes()
+  try_most_blocks()
+}
