@@ -100,6 +100,28 @@ test "when a machine connects three times at once, just one connection is left" 
   })
 }
 
+test "a silent machine is disconnected, and a repeated GOT keeps it connected" {
+  with_server(() => {
+    hello("pc1", "monday")
+    for _ in 0..3 {
+      wait(50s)
+      expect not write_bytes("pc1", "GOT 0\n", 1s).is_closed()
+    }
+
+    wait(61s)
+    expect write_bytes("pc1", "", 1s).is_closed()
+  })
+}
+
+test "while nothing can be saved, a new start is refused and an earlier one can be resumed" {
+  with_server(() => {
+    hello("pc1", "monday")
+    set_disk_fault(:full)
+    expect send("pc2", "HELLO pc2 monday\n") == "ERR down\n"
+    expect send("again", "HELLO pc1 monday\nSTART\n") == image_line + frames("fill", [0, 1])
+  })
+}
+
 // ## Sending blocks
 
 test "the whole image arrives in the background, a window at a time" {
