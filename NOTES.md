@@ -18,3 +18,22 @@
 4. My machine gets every block that it lacks, and each has the image's bytes for that place.
 5. A copy is only called complete once the machine has every block.
 6. The report is honest: each predicted block counts once, as a wait avoided, as late or as wrong.
+
+## Other rules
+- Awaited blocks go in the order they were asked for, and the fill goes from the lowest block up.
+- A block that's written or held while it's awaited isn't sent, and no SKIP follows.
+- Only a block's first read on a connection is learned from or counted, and never a read of a written
+  block. A prediction that's unread when its connection ends stays wrong.
+- The server learns while machines run, so the first machine of a class already helps the others. It
+  keeps four followers for each block, favors the frequent and the recent, and looks 128 blocks ahead.
+- A machine's new connection ends its old one, once the old one's reports have been saved.
+- The report shows what's saved, so it runs about a quarter of a second behind, and a crash loses that
+  much of the counts and the learning.
+- A machine that reconnects without some of its blocks is no longer complete.
+- A server has one image. With other contents or another block size, it forgets what it has learned,
+  and refuses to resume the starts that began before.
+- If the image's size or date changes while it's served, a machine gets `ERR down` in place of its next
+  block, until the server is restarted. Renaming a new file over it is safe, and takes effect then.
+- While nothing can be saved, blocks still flow and starts can be resumed, but SAVED and COMPLETE wait,
+  and a new start gets `ERR down`.
+- The server knows at most 10,000 machine names, and never drops one. Another name gets `ERR full`.
