@@ -21,6 +21,16 @@ pub type Session {
   // Nothing that a machine says can put a block back among those to be sent.
   claim every method { keeps_settled(old @schedule.statuses, @schedule.statuses) }
 
+  // Nor is its START or a wait forgotten.
+  claim every method {
+    if old @has_started { @has_started }
+  }
+  claim every method {
+    every block, was in old @schedule.statuses {
+      if was is :awaited { @schedule.statuses[block] is not :missing }
+    }
+  }
+
 spec fn keeps_settled(was: [Status], now: [Status]) -> Bool {
   now.size == was.size and every block in 0..was.size {
     if was[block] is :sent | :held | :written { now[block] is :sent | :held | :written }
@@ -49,6 +59,7 @@ pub fn Session.new(start: Start, written: BitSet, window: Window) -> Session {
 pub data Outcome { reply: Text? = none, step: Step? = none }
 
 pub fn Session.apply(edit self, command: Command) -> Outcome {
+  claim if command is :start { @has_started }
   claim if command is :wrote(span) {
     every block in span.first..span.end { @schedule.statuses[block] is :written }
   }
@@ -112,6 +123,8 @@ pub fn Session.next_block(edit self, known: Habits) -> Pick? {
 
     // After a read that no earlier start explains, the last forecast is still the best one.
     predicted = known.predict(@position, lookahead)
+
+    // allow(slow-guard): the check is over `lookahead` blocks, which cost far more to predict.
     if not predicted.is_empty() { @schedule.set_forecast(predicted) }
   }
 
