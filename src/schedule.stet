@@ -113,6 +113,7 @@ pub fn Schedule.confirm(edit self, count: Int) -> Bool {
 pub fn Schedule.set_forecast(edit self, predicted: [Block]) {
   require every block in predicted { block < @statuses.size }
   claim @statuses == old @statuses
+  claim every block: Block { @forecast.has(block) == predicted.has(block) }
 
   @forecast = predicted.reversed()
 }
@@ -134,6 +135,23 @@ pub fn Schedule.next(edit self) -> Pick? {
     (result is not none)
       == ((old @statuses).has(:missing) and old @picked.size - @confirmed_count < @window)
   }
+
+  // The reason is the true one, since the report's counts depend on it.
+  claim if result is some(pick) {
+    match pick.reason {
+      :demand => (old @statuses)[pick.block] is :awaited
+      :prediction => (old @statuses)[pick.block] is :missing and (old @forecast).has(pick.block)
+      :fill => (old @statuses)[pick.block] is :missing
+        and every block in old @forecast { (old @statuses)[block] is not :missing }
+    }
+  }
+
+  // A block only leaves the forecast once it's no longer missing, and none joins it.
+  claim every block in old @forecast {
+    if @statuses[block] is :missing { @forecast.has(block) }
+  }
+
+  claim every block in @forecast { (old @forecast).has(block) }
 
   claim @picked == if result is some(pick) { old @picked + [pick.block] } else { old @picked }
   claim every block in 0..@statuses.size {
@@ -157,6 +175,8 @@ fn Schedule.choose(edit self) -> Pick? {
   if @sent_count - @confirmed_count >= @window { return none }
 
   while @forecast.pop() is some(block) {
+    invariant @forecast.is_prefix_of(old @forecast)
+
     if @statuses[block] is :missing { return Pick { block, reason: :prediction } }
   }
 

@@ -43,10 +43,11 @@ type Model {
 
 fn Model.lacks(self, block: Int) -> Bool { not @owned.has(block) and not @sent.has(block) }
 
-fn Model.next(self, window: Int) -> Int? {
-  if @needed.first_where(block => @lacks(block)) is some(block) { return block }
+fn Model.next(self, window: Int) -> (Int, Reason)? {
+  if @needed.first_where(block => @lacks(block)) is some(block) { return (block, :demand) }
   if @sent.size - @received >= window { return none }
-  (@predicted + List.filled_by(model_blocks, i => i)).first_where(block => @lacks(block))
+  if @predicted.first_where(block => @lacks(block)) is some(block) { return (block, :prediction) }
+  (try List.filled_by(model_blocks, i => i).first_where(block => @lacks(block)), :fill)
 }
 
 test "a schedule agrees with a plain model" (steps: List<Step>, window: SmallWindow) {
@@ -76,8 +77,8 @@ test "a schedule agrees with a plain model" (steps: List<Step>, window: SmallWin
       }
       :send => {
         expected = model.next(window)
-        expect schedule.next()?.block == expected
-        if expected is some(block) { model.sent.push(block) }
+        expect schedule.next().map(pick => (Int(pick.block), pick.reason)) == expected
+        if expected is some((block, _)) { model.sent.push(block) }
       }
     }
 
