@@ -10,3 +10,5 @@ pub type Block = Int where 0 <= it < max_blocks
 
 // The blocks from `first` up to `end`, which isn't included.
 pub data Span { first: Block, end: BlockCount }
+
+pub spec fn Span.has(self, block: Int) -> Bool { @first <= block < @end }

@@ -21,14 +21,14 @@ pub type Window = Int where 1 <= it <= 1024
 
 pub type Schedule {
   pub readonly statuses: List<Status>,
-  window: Window,
+  pub readonly window: Window,
   unsent_count: Size,
   sent_count: Size = 0,
-  confirmed_count: Size = 0,
+  pub readonly confirmed_count: Size = 0,
   demands: Deque<Block> = Deque(),  // Oldest first. Some may have been written since.
   forecast: List<Block> = [],       // The most pressing is last.
   fill_from: Size = 0,
-  picked: ProofOnly<List<Block>> = proof_only([]),  // Every block that `next` has returned.
+  pub readonly picked: ProofOnly<List<Block>> = proof_only([]),  // All that `next` has returned.
 }
   claim @statuses.size <= blocks.max_blocks and @fill_from <= @statuses.size
   claim @unsent_count == @statuses.count(status => status.is_unsent())
@@ -42,6 +42,9 @@ pub type Schedule {
     if status is :awaited { @demands.has(block) }
   }
   claim every block in @picked { block < @statuses.size and not @statuses[block].is_unsent() }
+  claim every block, status in @statuses {
+    if status is :sent { @picked.has(block) }
+  }
 
   // A written block stays written, whatever happens next.
   claim every method {
@@ -53,6 +56,7 @@ pub type Schedule {
 pub fn Schedule.new(block_count: BlockCount, window: Window) -> Schedule {
   claim result.statuses.size == block_count
   claim every status in result.statuses { status is :missing }
+  claim result.window == window and result.picked.size == 0
 
   Schedule { statuses: List.filled(block_count, Status.missing), window, unsent_count: block_count }
 }
@@ -188,11 +192,22 @@ fn Schedule.choose(edit self) -> Pick? {
   none
 }
 
+// How many blocks are on their way, as far as the server knows.
+pub spec fn Schedule.unconfirmed(self) -> Int { @picked.size - @confirmed_count }
+
+pub spec fn Schedule.unsent(self) -> Int {
+  @statuses.count(status => status is :missing | :awaited)
+}
+
+// The machine had, has written or has confirmed every block.
+pub spec fn Schedule.is_complete(self) -> Bool {
+  @statuses.all(status => status is :sent | :held | :written) and @unconfirmed() == 0
+}
+
 // How many blocks are unsent or unconfirmed. At 0, the machine has a complete copy.
 pub fn Schedule.outstanding(self) -> Size {
-  claim (result == 0)
-    == (@statuses.all(status => status is :sent | :held | :written)
-      and @confirmed_count == @picked.size)
+  claim result == @unsent() + @unconfirmed()
+  claim (result == 0) == @is_complete()
 
   @unsent_count + @sent_count - @confirmed_count
 }

@@ -11,8 +11,8 @@ import ./state { Progress, Start }
 const lookahead = 128
 
 pub type Session {
-  schedule: Schedule,
-  has_started: Bool = false,  // Until START, the machine is still saying which blocks it has.
+  pub readonly schedule: Schedule,
+  pub readonly has_started: Bool = false,  // Until START, the machine is still saying what it has.
   read_blocks: BitSet = BitSet(),
   score: Score,
   position: Position,
@@ -43,6 +43,9 @@ pub fn Session.new(start: Start, written: BitSet, window: Window) -> Session {
     status == if written.has(block) { :written } else { :missing }
   }
 
+  claim result.schedule.statuses.size == start.edition.block_count and not result.has_started
+  claim result.schedule.window == window and result.schedule.picked.size == 0
+
   var schedule = Schedule(start.edition.block_count, window)
   for block in 0..schedule.statuses.size {
     invariant every other, status in schedule.statuses {
@@ -58,14 +61,45 @@ pub fn Session.new(start: Start, written: BitSet, window: Window) -> Session {
 // A line to reply with, and a step to learn from.
 pub data Outcome { reply: Text? = none, step: Step? = none }
 
+// What a command does to one block.
+pub spec fn status_after(command: Command, block: Int, was: Status) -> Status {
+  match command {
+    :need(needed) if needed == block and was is :missing => :awaited
+    :have(span) if span.has(block) and was is :missing | :awaited => :held
+    :wrote(span) if span.has(block) => :written
+    else => was
+  }
+}
+
 pub fn Session.apply(edit self, command: Command) -> Outcome {
-  claim if command is :start { @has_started }
-  claim if command is :wrote(span) {
-    every block in span.first..span.end { @schedule.statuses[block] is :written }
+  spec was = old @schedule
+
+  // A command changes the blocks that it names, and no others.
+  claim every block, status in was.statuses {
+    @schedule.statuses[block] == status_after(command, block, status)
   }
 
-  claim if command is :need(block) and (old @schedule.statuses)[block] is :missing | :awaited {
-    @schedule.statuses[block] is :awaited
+  // Only START starts, only GOT confirms, and no command counts as a block's being sent.
+  claim @has_started == (old @has_started or command is :start)
+  claim @schedule.confirmed_count
+    == if succeeds and command is :got(count) { count } else { was.confirmed_count }
+  claim @schedule.picked == was.picked and @schedule.window == was.window
+
+  // Only what can't be true is refused.
+  claim fails == match command {
+    :start => old @has_started
+    :used(block) => was.statuses[block] is :missing | :awaited
+    :got(count) => count < was.confirmed_count or count > was.picked.size
+    :need(_) | :have(_) | :wrote(_) => false
+  }
+
+  // A NEED is answered by its block, or else at once by a SKIP.
+  claim if succeeds {
+    if command is :need(block) and was.statuses[block] is :sent | :held | :written {
+      result.reply == "SKIP {block} {was.statuses[block].name}"
+    } else {
+      result.reply is none
+    }
   }
 
   match command {
@@ -117,6 +151,24 @@ pub fn Session.next_block(edit self, known: Habits) -> Pick? {
       and @schedule.statuses[pick.block] is :sent
   }
 
+  // From START on, a block goes whenever one is awaited, or one is missing and the window has room.
+  spec was = old @schedule
+
+  claim (result is not none)
+    == (@has_started
+      and (was.statuses.has(:awaited)
+        or (was.statuses.has(:missing) and was.unconfirmed() < was.window)))
+
+  // Nothing counts as sent but the block that's returned.
+  claim every block, status in was.statuses {
+    @schedule.statuses[block] == if result?.block == block { :sent } else { status }
+  }
+
+  claim @schedule.picked
+    == if result is some(pick) { was.picked + [pick.block] } else { was.picked }
+  claim @schedule.confirmed_count == was.confirmed_count and @schedule.window == was.window
+  claim @has_started == old @has_started
+
   if not @has_started or @schedule.outstanding() == 0 { return none }
   if @forecast_from != @position {
     @forecast_from = @position
@@ -135,6 +187,12 @@ pub fn Session.next_block(edit self, known: Habits) -> Pick? {
 
 // Before START, the blocks that the machine already has aren't known yet.
 pub fn Session.progress(self) -> Progress? {
+  claim (result is not none) == @has_started
+  claim if result is some(progress) {
+    progress.missing == @schedule.unsent() + @schedule.unconfirmed()
+      and (progress.missing == 0) == @schedule.is_complete()
+  }
+
   if not @has_started { return none }
   Progress { missing: @schedule.outstanding(), position: @position, tally: @score.tally }
 }
