@@ -24,6 +24,7 @@
 - A block that's written or held while it's awaited isn't sent, and no SKIP follows.
 - Only a block's first read on a connection is learned from or counted, and never a read of a written
   block. A prediction that's unread when its connection ends stays wrong.
+- If a connection's first read repeats the last one of the connection before, it isn't counted again.
 - The server learns while machines run, so the first machine of a class already helps the others. It
   keeps four followers for each block, favors the frequent and the recent, and looks 128 blocks ahead.
 - A machine's new connection ends its old one, once the old one's reports have been saved.

@@ -25,8 +25,8 @@ pub type Schedule {
   unsent_count: Size,
   sent_count: Size = 0,
   pub readonly confirmed_count: Size = 0,
-  demands: Deque<Block> = Deque(),  // Oldest first. Some may have been written since.
-  forecast: List<Block> = [],       // The most pressing is last.
+  demands: Deque<Block> = Deque(),          // Oldest first. Some may have been written since.
+  pub readonly forecast: List<Block> = [],  // The most pressing is last.
   fill_from: Size = 0,
   pub readonly picked: ProofOnly<List<Block>> = proof_only([]),  // All that `next` has returned.
 }
@@ -56,7 +56,7 @@ pub type Schedule {
 pub fn Schedule.new(block_count: BlockCount, window: Window) -> Schedule {
   claim result.statuses.size == block_count
   claim every status in result.statuses { status is :missing }
-  claim result.window == window and result.picked.size == 0
+  claim result.window == window and result.picked.size == 0 and result.forecast.is_empty()
 
   Schedule { statuses: List.filled(block_count, Status.missing), window, unsent_count: block_count }
 }

@@ -19,13 +19,27 @@ pub fn Tally.plus(self, other: Tally) -> Tally {
 }
 
 // One connection's part in a tally.
-pub type Score { pub readonly tally: Tally, unread_predictions: Set<Block> = Set() }
-  claim @unread_predictions.size <= @tally.wrong
+pub type Score {
+  pub readonly tally: Tally,
+  pub readonly unread_predictions: Set<Block> = Set(),
+  pub readonly earlier: ProofOnly<Tally>,  // What the start's earlier connections came to.
+}
+  // This connection's wrong predictions are exactly its unread ones.
+  claim @tally.wrong == @earlier.wrong + @unread_predictions.size
 
-// `tally` is what the start's earlier connections came to.
-pub fn Score.new(tally: Tally) -> Score { Score { tally } }
+  // Each late prediction is a wait too.
+  claim @tally.late - @earlier.late <= @tally.waits - @earlier.waits
+
+pub fn Score.new(earlier: Tally) -> Score {
+  claim result.tally == earlier
+    and result.earlier == earlier
+    and result.unread_predictions.is_empty()
+
+  Score { tally: earlier, earlier: proof_only(earlier) }
+}
 
 pub fn Score.note_prediction(edit self, block: Block) {
+  proved require not @unread_predictions.has(block)
   claim @tally == Tally { ..old @tally, wrong: old @tally.wrong + 1 }
   claim every other: Block {
     @unread_predictions.has(other) == (other == block or (old @unread_predictions).has(other))

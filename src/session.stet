@@ -4,7 +4,7 @@ import ./blocks { Block }
 import ./habits { Habits, Position, Step }
 import ./protocol { Command, Refusal }
 import ./schedule { Pick, Schedule, Status, Window }
-import ./score { Score }
+import ./score { Score, Tally }
 import ./state { Progress, Start }
 
 // How many blocks are predicted from each read.
@@ -13,11 +13,27 @@ const lookahead = 128
 pub type Session {
   pub readonly schedule: Schedule,
   pub readonly has_started: Bool = false,  // Until START, the machine is still saying what it has.
-  read_blocks: BitSet = BitSet(),
-  score: Score,
-  position: Position,
+  pub readonly read_blocks: BitSet = BitSet(),
+  pub readonly score: Score,
+  pub readonly position: Position,
   forecast_from: Position? = none,
 }
+  // A block that has been read can't be predicted, and nor can the one that the machine is at.
+  claim every block, status in @schedule.statuses {
+    if @read_blocks.has(block) { status is not :missing }
+  }
+  claim @read_blocks.has(@position) or every block in @schedule.forecast { block != @position }
+
+  // So a prediction that's counted as wrong was sent, and its first read is still to come.
+  claim every block: Block {
+    if @score.unread_predictions.has(block) {
+      block < @schedule.statuses.size
+        and @schedule.statuses[block] is :sent | :written
+        and not @read_blocks.has(block)
+        and block != @position
+    }
+  }
+
   // Nothing that a machine says can put a block back among those to be sent.
   claim every method { keeps_settled(old @schedule.statuses, @schedule.statuses) }
 
@@ -45,6 +61,9 @@ pub fn Session.new(start: Start, written: BitSet, window: Window) -> Session {
 
   claim result.schedule.statuses.size == start.edition.block_count and not result.has_started
   claim result.schedule.window == window and result.schedule.picked.size == 0
+  claim result.score.tally == start.progress.tally and result.score.unread_predictions.is_empty()
+  claim result.position == start.progress.position
+  claim every block: Block { not result.read_blocks.has(block) }
 
   var schedule = Schedule(start.edition.block_count, window)
   for block in 0..schedule.statuses.size {
@@ -69,6 +88,19 @@ pub spec fn status_after(command: Command, block: Int, was: Status) -> Status {
     :wrote(span) if span.has(block) => :written
     else => was
   }
+}
+
+// The block of the image that a command reads, if any. A written block is the machine's own.
+spec fn Session.read_by(self, command: Command) -> Block? {
+  match command {
+    :need(block) if @schedule.statuses.get(block) != :written => block
+    :used(block) if @schedule.statuses.get(block) is some(:sent | :held) => block
+    else => none
+  }
+}
+
+spec fn one_if(is_so: Bool) -> Int {
+  if is_so { 1 } else { 0 }
 }
 
 pub fn Session.apply(edit self, command: Command) -> Outcome {
@@ -102,6 +134,32 @@ pub fn Session.apply(edit self, command: Command) -> Outcome {
     }
   }
 
+  // A read of a predicted block moves it from wrong to avoided (USED) or to late (NEED), once.
+  spec read = (old self).read_by(command)
+  spec tally = old @score.tally
+  spec settles = read is some(block) and (old @score.unread_predictions).has(block)
+
+  claim @score.tally.avoided == tally.avoided + one_if(settles and command is :used(_))
+  claim @score.tally.late == tally.late + one_if(settles and command is :need(_))
+  claim @score.tally.wrong == tally.wrong - one_if(settles)
+  claim every block: Block {
+    @score.unread_predictions.has(block)
+      == ((old @score.unread_predictions).has(block) and read != block)
+  }
+
+  // A wait is a NEED that's the first read of a block that the machine didn't already have.
+  spec is_first =
+    read is some(block) and not (old @read_blocks).has(block) and block != old @position
+
+  claim @score.tally.waits
+    == tally.waits
+      + one_if(is_first and command is :need(block) and was.statuses[block] is not :held)
+  claim every block: Block {
+    @read_blocks.has(block) == ((old @read_blocks).has(block) or read == block)
+  }
+
+  claim @position == if is_first and read is some(block) { block } else { old @position }
+
   match command {
     :start => {
       if @has_started { fail Refusal.bad_line }
@@ -133,6 +191,8 @@ fn Session.use(edit self, block: Block) -> Outcome {
 // Only the first read of an image's block can be a wait, so there's nothing to count or learn in
 // a later one, or in a read of what the machine wrote itself.
 fn Session.note_read(edit self, block: Block, has_waited: Bool) -> Step? {
+  proved require block < @schedule.statuses.size and @schedule.statuses[block] is not :missing
+
   if @schedule.statuses[block] is :written or not @read_blocks.add(block) { return none }
 
   // A machine repeats its last NEED if the connection broke while it waited.
@@ -169,6 +229,31 @@ pub fn Session.next_block(edit self, known: Habits) -> Pick? {
   claim @schedule.confirmed_count == was.confirmed_count and @schedule.window == was.window
   claim @has_started == old @has_started
 
+  // The block is called a demand if it's awaited, and otherwise a prediction if it's in the
+  // forecast.
+  claim if result is some(pick) {
+    spec is_predicted = if last Habits.predict returned predicted and not predicted.is_empty() {
+      last Habits.predict returned predicted and predicted.has(pick.block)
+    } else {
+      was.forecast.has(pick.block)
+    }
+
+    (pick.reason is :demand) == (was.statuses[pick.block] is :awaited)
+      and (pick.reason is :prediction) == (was.statuses[pick.block] is :missing and is_predicted)
+  }
+
+  // A predicted block counts as wrong until it's read, and no other choice is counted.
+  spec is_prediction = result?.reason == :prediction
+
+  claim @score.tally.wrong == old @score.tally.wrong + one_if(is_prediction)
+  claim @score.tally == Tally { ..old @score.tally, wrong: @score.tally.wrong }
+  claim every block: Block {
+    @score.unread_predictions.has(block)
+      == ((old @score.unread_predictions).has(block) or (is_prediction and result?.block == block))
+  }
+
+  claim identical(@read_blocks, old @read_blocks) and @position == old @position
+
   if not @has_started or @schedule.outstanding() == 0 { return none }
   if @forecast_from != @position {
     @forecast_from = @position
@@ -191,6 +276,8 @@ pub fn Session.progress(self) -> Progress? {
   claim if result is some(progress) {
     progress.missing == @schedule.unsent() + @schedule.unconfirmed()
       and (progress.missing == 0) == @schedule.is_complete()
+      and progress.tally == @score.tally
+      and progress.position == @position
   }
 
   if not @has_started { return none }
