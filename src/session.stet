@@ -1,11 +1,11 @@
 // What one connection knows of its machine, and how each command changes that. Nothing here waits.
 import bitset { BitSet }
-import ./blocks { Block }
+import ./blocks { Block, BlockCount }
 import ./habits { Habits, Position, Step }
 import ./protocol { Command, Refusal }
 import ./schedule { Pick, Schedule, Status, Window }
 import ./score { Score, Tally }
-import ./state { Progress, Start }
+import ./state { Progress }
 
 // How many blocks are predicted from each read.
 const lookahead = 128
@@ -53,19 +53,24 @@ spec fn keeps_settled(was: [Status], now: [Status]) -> Bool {
   }
 }
 
-// `written` is what the machine reported on its earlier connections.
-pub fn Session.new(start: Start, written: BitSet, window: Window) -> Session {
+// `earlier` and `written` are what the machine's earlier connections left.
+pub fn Session.new(
+  block_count: BlockCount,
+  earlier: Progress,
+  written: BitSet,
+  window: Window,
+) -> Session {
   claim every block, status in result.schedule.statuses {
     status == if written.has(block) { :written } else { :missing }
   }
 
-  claim result.schedule.statuses.size == start.edition.block_count and not result.has_started
+  claim result.schedule.statuses.size == block_count and not result.has_started
   claim result.schedule.window == window and result.schedule.picked.size == 0
-  claim result.score.tally == start.progress.tally and result.score.unread_predictions.is_empty()
-  claim result.position == start.progress.position
+  claim result.score.tally == earlier.tally and result.score.unread_predictions.is_empty()
+  claim result.position == earlier.position
   claim every block: Block { not result.read_blocks.has(block) }
 
-  var schedule = Schedule(start.edition.block_count, window)
+  var schedule = Schedule(block_count, window)
   for block in 0..schedule.statuses.size {
     invariant every other, status in schedule.statuses {
       status == if other < block and written.has(other) { :written } else { :missing }
@@ -74,7 +79,7 @@ pub fn Session.new(start: Start, written: BitSet, window: Window) -> Session {
     if written.has(block) { schedule.mark_written(block) }
   }
 
-  Session { schedule, score: Score(start.progress.tally), position: start.progress.position }
+  Session { schedule, score: Score(earlier.tally), position: earlier.position }
 }
 
 // A line to reply with, and a step to learn from.

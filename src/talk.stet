@@ -9,7 +9,6 @@ import ./protocol { Name, Refusal }
 import ./report
 import ./roster
 import ./schedule { Window }
-import ./session { Session }
 import ./state { Start, database }
 import ./transfer
 
@@ -37,10 +36,12 @@ fn serve(edit connection: listener.Connection, image: Image, window: Window) {
     :hello(machine, start_id) => {
       turn = roster.take_turn(machine)
       start = welcome(edit connection, image, machine, start_id)
-      session = Session(start, database.state().written_by(machine), window)
+      written = database.state().written_by(machine)
       with Backlog = backlog.new() {
         backlog.save_during(machine, () => {
-          turn.run_until_replaced(() => transfer.run(edit connection, image, session))
+          turn.run_until_replaced(
+            () => transfer.run(edit connection, image, start.progress, written, window)
+          )
         })
       }
     }

@@ -1,23 +1,61 @@
 // Sends the image to one machine, while it listens to what the machine needs.
+import bitset { BitSet }
 import tasks
 import server/listener { Connection }
 import ./backlog { Backlog, Mark }
 import ./image { Image }
 import ./protocol { Refusal, max_line_size }
-import ./schedule { Pick }
-import ./session { Session }
-import ./state { database }
+import ./schedule { Pick, Window }
+import ./session { Session, status_after }
+import ./state { Progress, database }
 
 // Runs until the connection ends. Every line that has arrived is applied before the next block is
-// chosen, since any of them may be a NEED or a WROTE.
-pub fn run(edit connection: Connection, image: Image, take session: Session) {
+// chosen, since any of them may be a NEED or a WROTE. `earlier` and `written` are what the
+// machine's earlier connections left.
+pub fn run(
+  edit connection: Connection,
+  image: Image,
+  earlier: Progress,
+  written: BitSet,
+  window: Window,
+) {
   // Only the session's latest choice is sent.
   claim before send_block(_, _, sent) {
     last Session.next_block returned some(chosen) and chosen == sent
   }
 
-  var announced = Mark {}
+  // No choice is left out, and there's no other way to send a block.
+  claim before Session.next_block { has_sent_every_choice() }
+  claim before obey { has_sent_every_choice() }
+  claim never uses Image.read_block except [send_block]
+
+  // A block is only chosen when no line is waiting, and every line that was read has been obeyed.
+  claim before Session.next_block { last arrived_line returned none and has_obeyed_every_line() }
+  claim never uses Connection.read_line except [arrived_line, wait_for_line]
+
+  // No block is sent twice, or after a WROTE or a HAVE for it, or if it was written earlier.
+  claim before send_block(_, _, pick) { is_lacking(written, pick.block) }
+
+  // While the machine lacks a block that it has asked for, only such a block is sent.
+  claim before send_block(_, _, pick) {
+    is_needed(pick.block) or every block in 0..image.edition.block_count {
+      not (is_needed(block) and is_lacking(written, block))
+    }
+  }
+
+  var session = Session(image.edition.block_count, earlier, written, window), announced = Mark {}
   loop {
+    invariant session.schedule.statuses.size == image.edition.block_count
+    invariant every block, status in session.schedule.statuses {
+      (status is :missing | :awaited) == is_lacking(written, block)
+    }
+
+    invariant every block, status in session.schedule.statuses {
+      if status is :missing | :awaited { (status is :awaited) == is_needed(block) }
+    }
+
+    invariant has_sent_every_choice() and has_obeyed_every_line()
+
     announce_saves(edit connection, edit announced)
     connection.mark_idle()
     if arrived_line(edit connection) is some(line) {
@@ -31,6 +69,30 @@ pub fn run(edit connection: Connection, image: Image, take session: Session) {
   }
 }
 
+spec fn has_sent_every_choice() -> Bool {
+  every Session.next_block returned choice {
+    if choice is some(pick) { send_block(pick: pick) returned _ }
+  }
+}
+
+spec fn has_obeyed_every_line() -> Bool {
+  (after arrived_line returned some(line) { obey(line: line) returned _ })
+    and (after wait_for_line returned some(line) { obey(line: line) returned _ })
+}
+
+// Going by what has crossed the connection, and not by what the session remembers.
+spec fn is_lacking(written: BitSet, block: Int) -> Bool {
+  not written.has(block)
+    and (every send_block(_, _, pick) returned _ { pick.block != block })
+    and (every protocol.parse_command returned command {
+      not (command is :have(span) | :wrote(span) and span.has(block))
+    })
+}
+
+spec fn is_needed(block: Int) -> Bool {
+  any protocol.parse_command returned :need(needed) { needed == block }
+}
+
 fn announce_saves(edit connection: Connection, edit announced: Mark) {
   saved = Backlog.saved()
   if saved.writes > announced.writes { connection.send("SAVED {saved.writes}\n") }
@@ -40,11 +102,24 @@ fn announce_saves(edit connection: Connection, edit announced: Mark) {
 
 // Returns none if there's a save to announce first.
 fn wait_for_line(edit connection: Connection, announced: Mark) -> List<u8>? {
+  claim Connection.read_line_or.calls.size <= 1
+  claim if succeeds { Connection.read_line_or returned result }
+
   connection.read_line_or(max_line_size, Backlog.changed(), () => Backlog.saved() != announced)
 }
 
 // Returns the next line if all of it has reached this computer. It doesn't wait for the machine.
 fn arrived_line(edit connection: Connection) -> List<u8>? {
+  claim Connection.read_line.calls.size <= 1
+  claim if succeeds {
+    match result {
+      some(line) => Connection.read_line returned line
+      none => Connection.read_line never called
+        and last Connection.wait_for_more_input_or returned event
+        and event is not :input
+    }
+  }
+
   while not connection.buffered().has('\n') and connection.buffered_size() <= max_line_size + 1 {
     if connection.wait_for_more_input_or(Backlog.changed(), 0s, () => false) is not :input {
       return none
@@ -55,6 +130,24 @@ fn arrived_line(edit connection: Connection) -> List<u8>? {
 }
 
 fn obey(edit connection: Connection, edit session: Session, image: Image, line: [u8]) {
+  spec was = (old session).schedule
+
+  // The line is applied once, as it was parsed.
+  claim protocol.parse_command.calls.size <= 1 and Session.apply.calls.size <= 1
+  claim before Session.apply(_, applied) { protocol.parse_command returned applied }
+  claim before protocol.parse_command(parsed, block_count) {
+    parsed == line and block_count == image.edition.block_count
+  }
+
+  claim session.schedule.statuses.size == was.statuses.size
+  claim if succeeds {
+    protocol.parse_command returned _ and every protocol.parse_command returned command {
+      every block, status in was.statuses {
+        session.schedule.statuses[block] == status_after(command, block, status)
+      }
+    }
+  }
+
   command = protocol.parse_command(line, image.edition.block_count)
   if command is :wrote(span) { Backlog.add_write(span) }
   outcome = session.apply(command)
