@@ -9,6 +9,9 @@ import ./blocks { Block, BlockCount, BlockSize }
 pub data Edition { digest: Text, size: Size, block_size: BlockSize, block_count: BlockCount }
 
 pub type Image { pub readonly edition: Edition, file: io.File, opened_as: io.Stat }
+  // The blocks cover the whole image, and none is empty.
+  claim (@edition.block_count - 1) * @edition.block_size < @edition.size
+    and @edition.size <= @edition.block_count * @edition.block_size
 
 // The file was changed in place, so its blocks no longer belong to the edition.
 pub data Changed {}
@@ -16,6 +19,10 @@ pub data Changed {}
 // Reads the whole file once, for its digest. A size and a date wouldn't do in its place, since two
 // builds of an image can share both.
 pub fn open(path: Path, block_size: BlockSize) -> Image {
+  claim if succeeds {
+    result.edition.block_size == block_size and io.File.size returned result.edition.size
+  }
+
   file = io.open(path)
   opened_as = file.stat()
   size = file.size()
@@ -34,6 +41,12 @@ pub fn open(path: Path, block_size: BlockSize) -> Image {
 // The last block is shorter than the others, unless the image ends exactly with it.
 pub fn Image.read_block(self, block: Block) -> List<u8> {
   require block < @edition.block_count
+  claim never uses files except [files.read]
+  claim every contents: List<u8> {
+    if succeeds and io.holds(@file.name, contents) and contents.size == @edition.size {
+      result == contents[block * @edition.block_size..].first_items(@edition.block_size)
+    }
+  }
 
   at = block * @edition.block_size
   bytes = @file.read_exact(at, min(@edition.block_size, @edition.size - at)) else fail Changed {}

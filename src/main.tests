@@ -182,6 +182,15 @@ test "blocks that the machine has, or has written, aren't sent" {
   })
 }
 
+test "an image that is changed in place isn't served" {
+  with_server(() => {
+    hello("pc1", "monday")
+    expect send("pc1", "START\n") == frames("fill", [0, 1])
+    write_file("lab.img", each(disk.upper_ascii(), "aaabbb"))
+    expect send("pc1", "GOT 2\n") == "ERR down\n"
+  })
+}
+
 test "a machine that breaks the protocol is told why" {
   (lines, reason) = each(
     ("NEED 8\n", "bad_block"),

@@ -161,6 +161,17 @@ fn note_progress(session: Session) {
 }
 
 fn send_block(edit connection: Connection, image: Image, pick: Pick) {
+  // One frame goes out, and it has the number, the reason and the bytes of the block that was
+  // picked.
+  claim Connection.send.calls.size <= 1
+  claim if succeeds { Connection.send returned _ and Connection.flush returned _ }
+  claim before Connection.send(_, frame) {
+    any Image.read_block(_, block) returned contents {
+      block == pick.block
+        and frame == "BLOCK {block} {pick.reason.name} {contents.size}\n".bytes + contents + ['\n']
+    }
+  }
+
   bytes = image.read_block(pick.block) catch failure {
     Log.line("can't read block {pick.block} of the image: {failure}")
     fail Refusal.down
