@@ -3,8 +3,10 @@ import bitset { BitSet }
 import server/rules
 import server/saved_state
 import server/store
+import ./blocks { Block }
 import ./habits { Habits, Position, Step }
 import ./image { Edition }
+import ./pages { WrittenPage, blocks_per_page, or_blank }
 import ./protocol { Name, Refusal }
 import ./score { Tally }
 
@@ -23,12 +25,6 @@ pub data Start {
 // `missing` counts the blocks that the machine isn't known to have.
 pub data Progress { missing: Size, position: Position = habits.beginning, tally: Tally = Tally {} }
 
-// Which of a run of blocks a machine has written, with a bit for each.
-data WrittenPage { words: List<u64> }
-
-const words_per_page = 64
-const blocks_per_page = 64 * words_per_page
-
 // What a connection has to save.
 pub data Update { written: BitSet = BitSet(), progress: Progress? = none, steps: List<Step> = [] }
 
@@ -46,15 +42,25 @@ pub State is saved_state.Stored {
   fn rules(before: State, after: State, edit tx: saved_state.Tx) {
     keeps_writes = after.written.all_changes(before.written, (key, was, now) => {
       is_wiped = before.starts.get(key.0)?.id != after.starts.get(key.0)?.id
-      is_wiped or bits_of(now).has_all(bits_of(was))
+      is_wiped or or_blank(now).has_all(or_blank(was))
     })
 
-    tx.guard_rule("a written block is only forgotten when its machine is wiped", keeps_writes)
+    kept_writes =
+      tx.keeps_rule("a written block is only forgotten when its machine is wiped", keeps_writes)
+    proved require kept_writes
   }
 }
 
-fn bits_of(page: WrittenPage?) -> BitSet {
-  if page is some(found) { BitSet.of_words(found.words) } else { BitSet() }
+// Whether it's saved that the machine has written this block.
+pub spec fn State.has_written(self, machine: Name, block: Block) -> Bool {
+  @written.row((machine, block / blocks_per_page)) is some(page)
+    and page.has(block % blocks_per_page)
+}
+
+spec fn keeps_pages(before: State, after: State) -> Bool {
+  every key: (Name, Size) {
+    or_blank(after.written.row(key)).has_all(or_blank(before.written.row(key)))
+  }
 }
 
 pub fn State.new() -> State { State {} }
@@ -73,19 +79,27 @@ pub fn adopt_edition(edition: Edition) {
 
 // Resumes the machine's start if it has this id. Any other id means that the machine was wiped.
 pub fn State.connect(edit self, machine: Name, id: Name, edition: Edition, now: Moment) -> Start {
+  spec is_resumed = (old @starts).row(machine)?.id == id
+
+  // A wipe forgets all of the machine's writes, and nothing else is forgotten.
+  claim every name: Name {
+    every block: Block {
+      @has_written(name, block)
+        == ((old self).has_written(name, block) and (name != machine or is_resumed or fails))
+    }
+  }
+
   match @starts.get(machine) {
     some(start) if start.id == id => {
       // The blocks of two images would make a disk that is neither of them.
       if start.edition != edition { fail Refusal.other_image }
       return start
     }
-    some(wiped) => {
-      @wiped_tally = @wiped_tally.plus(wiped.progress.tally)
-      _ = @written.remove_range(:under(machine))
-    }
+    some(wiped) => @wiped_tally = @wiped_tally.plus(wiped.progress.tally)
     none => if @starts.size() >= max_machines { fail Refusal.full }
   }
 
+  _ = @written.remove_range(:under(machine))
   start = Start { id, edition, began: now, progress: Progress { missing: edition.block_count } }
   @starts.put(machine, start)
   start
@@ -93,35 +107,66 @@ pub fn State.connect(edit self, machine: Name, id: Name, edition: Edition, now: 
 
 // A save whose outcome is unknown can be repeated. That only gives its steps some extra weight.
 pub fn State.record(edit self, machine: Name, update: Update, now: Moment) {
+  claim every name: Name {
+    every block: Block {
+      @has_written(name, block)
+        == ((old self).has_written(name, block) or (name == machine and update.written.has(block)))
+    }
+  }
+
+  claim keeps_pages(old self, self)
+
   @add_writes(machine, update.written)
   for step in update.steps { @habits.learn(step) }
   if update.progress is some(progress) {
-    edit start = @starts.get_to_edit(machine) else panic("a machine connects before it reports")
+    var start = @starts.get(machine) else panic("a machine connects before it reports")
     start.progress = progress
     start.completed = if progress.missing == 0 { start.completed else now } else { none }
+    @starts.put(machine, start)
   }
 }
 
-fn State.add_writes(edit self, machine: Name, blocks: BitSet) {
+fn State.add_writes(edit self, machine: Name, written: BitSet) {
+  claim keeps_pages(old self, self)
+
   var number = 0
-  for words in blocks.key().chunks(words_per_page) {
-    if words.any(word => word != 0) {
-      var bits = bits_of(@written.get((machine, number)))
-      bits.add_all(BitSet.of_words(copy words))
-      @written.put((machine, number), WrittenPage { words: copy bits.key() })
+  while written.first_from(number * blocks_per_page) is some(first) {
+    invariant number >= 0 and keeps_pages(old self, self)
+    invariant every name: Name {
+      every block: Block {
+        @has_written(name, block)
+          == ((old self).has_written(name, block)
+            or (name == machine and block < number * blocks_per_page and written.has(block)))
+      }
     }
 
+    number = first / blocks_per_page
+    page = or_blank(@written.get((machine, number)))
+    @written.put((machine, number), page.with_blocks(number, written))
     number += 1
   }
 }
 
 // The blocks that the machine has written since it was last wiped.
 pub fn State.written_by(self, machine: Name) -> BitSet {
-  var blocks = BitSet()
-  for row in @written.all().under(machine) {
-    first = row.key().1 * blocks_per_page
-    for offset in bits_of(row.value()).list() { blocks.add(first + offset) }
+  claim every block: Block { result.has(block) == @has_written(machine, block) }
+
+  var written = BitSet()
+  for number in 0..blocks.max_blocks / blocks_per_page {
+    invariant every block: Block {
+      written.has(block) == (block < number * blocks_per_page and @has_written(machine, block))
+    }
+
+    page = @written.get((machine, number)) else continue
+    for offset in 0..blocks_per_page {
+      invariant every block: Block {
+        written.has(block)
+          == (block < number * blocks_per_page + offset and @has_written(machine, block))
+      }
+
+      if page.has(offset) { written.add(number * blocks_per_page + offset) }
+    }
   }
 
-  blocks
+  written
 }

@@ -49,3 +49,25 @@ test "a copy is complete from when it first had every block, unless the machine 
     expect state.starts.get("pc")?.completed.map(moment => moment.seconds()) == completed
   }
 }
+
+// No real change breaks a rule, so only these tests would notice if one allowed too much. They
+// start from a machine that has written block 5.
+fn is_allowed(make_edit: fn(edit State) fails Refusal) -> Bool {
+  var before = State {}
+  _ = before.connect("pc", "monday", edition, Moment.epoch())
+  before.record("pc", Update { written: BitSet.of([5]) }, Moment.epoch())
+
+  var after = copy before, tx = saved_state.fake_tx("", Moment.epoch())
+  make_edit(edit after)
+  saved_state.run_rules(before, after, edit tx)
+  tx.broken_rule is none
+}
+
+test "only a wipe may forget a write" {
+  expect is_allowed(state => _ = state.connect("pc", "tuesday", edition, Moment.epoch()))
+  expect is_allowed(state => state.add_writes("pc", BitSet.of([6])))
+  expect not is_allowed(state => state.written.remove(("pc", 0)))
+  expect not is_allowed(state => {
+    state.written.put(("pc", 0), or_blank(none).with_blocks(0, BitSet.of([6])))
+  })
+}
