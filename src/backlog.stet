@@ -2,10 +2,11 @@
 // ever waits for the disk.
 import tasks
 import server/rules
-import ./blocks { Span }
+import server/saved_state
+import ./blocks { Block, Span }
 import ./habits { Step }
 import ./protocol { Name }
-import ./state { Progress, Update, database }
+import ./state { Progress, State, Update, database }
 
 const pause_between_saves = 250ms
 const save_timeout = 10s
@@ -35,27 +36,59 @@ pub type Unsaved {
   reported: Mark = Mark {},
   on_disk: Mark = Mark {},
   notify: tasks.Notify,
+  spans: ProofOnly<List<Span>> = proof_only([]),  // Every WROTE of the connection, in order.
+}
+  // Each WROTE is on disk, in the batch or in the update, and those two have no other blocks.
+  claim @on_disk.writes <= taken(@batch, @on_disk).writes <= @reported.writes
+    and @reported.writes == @spans.size
+  claim if @batch is some(batch) { has_just(batch.update, @spans, @on_disk, batch.mark) }
+  claim has_just(@update, @spans, taken(@batch, @on_disk), @reported)
+
+  // Only a save moves the mark that's announced, and only a WROTE adds to the writes.
+  claim every method except [mark_saved] { @on_disk == old @on_disk }
+  claim every method except [add_write] { @spans == old @spans }
+
+  // Nothing is left behind when the saving stops.
+  claim @has_news
+    or (taken(@batch, @on_disk) == @reported and @update.progress is none and @steps.is_empty())
+
+// How far the batches reach, counting the one that's being saved.
+spec fn taken(batch: Batch?, on_disk: Mark) -> Mark { batch?.mark else on_disk }
+
+// The update has the blocks of the WROTE lines between these two marks, and no others.
+spec fn has_just(update: Update, spans: [Span], from: Mark, to: Mark) -> Bool {
+  every block: Block {
+    update.written.has(block)
+      == any at in from.writes..to.writes { spans.get(at) is some(span) and span.has(block) }
+  }
 }
 
-pub fn new() -> Unsaved { Unsaved { notify: tasks.Notify.new() } }
+pub fn new() -> Unsaved {
+  claim result.spans.size == 0 and result.on_disk == Mark {} and result.batch is none
+
+  Unsaved { notify: tasks.Notify.new() }
+}
 
 // ## For the connection
 
 pub fn Unsaved.add_write(edit self, span: Span) {
+  claim @spans == old @spans + [span]
+
+  @note_news()
+  @spans = proof_only(@spans + [span])
   _ = @update.written.add_range(span.first, span.end)
   @reported.writes += 1
-  @note_news()
 }
 
 pub fn Unsaved.add_step(edit self, step: Step) {
-  @steps.push_back(step)
   @note_news()
+  @steps.push_back(step)
 }
 
 pub fn Unsaved.set_progress(edit self, progress: Progress) {
+  @note_news()
   @update.progress = progress
   @reported.is_complete = progress.missing == 0
-  @note_news()
 }
 
 fn Unsaved.note_news(edit self) {
@@ -63,13 +96,20 @@ fn Unsaved.note_news(edit self) {
   @has_news = true
 }
 
-pub fn Unsaved.saved(self) -> Mark { @on_disk }
+pub fn Unsaved.saved(self) -> Mark {
+  claim result == @on_disk
+
+  @on_disk
+}
 
 pub fn Unsaved.changed(self) -> tasks.Notify { @notify }
 
 // Runs `work`, and saves what it adds to the backlog. When `work` fails, as it does at the end of
 // every connection, the rest is saved at once, so that the machine's next connection finds it.
 pub fn save_during<E>(machine: Name, work: fn() fails E) fails E {
+  claim before save_batch(name) { name == machine } except [work]
+  claim if fails { save_rest called }
+
   tasks.cancel_when(work, () => keep_saving(machine)) catch ending {
     save_rest(machine)
     fail ending
@@ -78,9 +118,20 @@ pub fn save_during<E>(machine: Name, work: fn() fails E) fails E {
 
 // ## Saving
 
-fn Unsaved.is_empty(self) -> Bool { not @has_news and @batch is none }
+fn Unsaved.is_empty(self) -> Bool {
+  claim if result { @on_disk == @reported and @update.progress is none }
+
+  not @has_news and @batch is none
+}
 
 fn Unsaved.next_batch(edit self) -> Batch {
+  claim @batch is some(batch) and identical(batch, result)
+  claim if old @batch is some(unsaved) {
+    identical(result, unsaved)
+  } else {
+    result.mark == @reported
+  }
+
   if @batch is some(unsaved) { return unsaved }
   while @update.steps.size < max_steps_per_save and @steps.pop_front() is some(step) {
     @update.steps.push(step)
@@ -92,8 +143,10 @@ fn Unsaved.next_batch(edit self) -> Batch {
   batch
 }
 
-fn Unsaved.mark_saved(edit self, mark: Mark) {
-  @on_disk = mark
+fn Unsaved.mark_saved(edit self) {
+  claim @on_disk == taken(old @batch, old @on_disk) and @batch is none
+
+  @on_disk = @batch?.mark else panic("only a batch is saved")
   @batch = none
   @notify.wake_all()
 }
@@ -118,6 +171,8 @@ fn keep_saving(machine: Name) {
 }
 
 fn save_rest(machine: Name) {
+  claim last Backlog.is_empty returned true or save_batch failed _
+
   while not Backlog.is_empty() {
     save_batch(machine) catch failure {
       return Log.line("the last reports of {machine} are lost: {failure}")
@@ -127,10 +182,22 @@ fn save_rest(machine: Name) {
 
 // A shutdown cancels every connection, which mustn't stop its saves.
 fn save_batch(machine: Name) {
+  // A batch only counts as saved once the store has synced a change that recorded it.
+  claim Backlog.next_batch.calls.size <= 1
+  claim before State.record(_, name, update, _) {
+    name == machine and any Backlog.next_batch returned batch { identical(batch.update, update) }
+  }
+
+  claim before Backlog.mark_saved {
+    State.record returned _ and saved_state.Database.change returned _
+  }
+
+  claim if succeeds { Backlog.mark_saved called }
+
   batch = Backlog.next_batch()
   tasks.uncanceled(save_timeout, () => {
     database.change(rules.no_caller(), (state, tx) => state.record(machine, batch.update, tx.now))
   })
 
-  Backlog.mark_saved(batch.mark)
+  Backlog.mark_saved()
 }

@@ -3,13 +3,15 @@ import error
 import net
 import server/listener
 import server/rules
+import server/saved_state
 import ./backlog { Backlog }
+import ./blocks { Block }
 import ./image { Image }
 import ./protocol { Name, Refusal }
 import ./report
 import ./roster
 import ./schedule { Window }
-import ./state { Start, database }
+import ./state { Start, State, database }
 import ./transfer
 
 pub fn options(image: Image) -> listener.Options {
@@ -30,21 +32,53 @@ pub fn handle_connection(edit connection: listener.Connection, image: Image, win
 }
 
 fn serve(edit connection: listener.Connection, image: Image, window: Window) {
+  claim before serve_machine(_, _, _, machine, start_id) {
+    protocol.parse_opening returned :hello(machine, start_id)
+  }
+
   connection.mark_idle()
   match protocol.parse_opening(connection.read_line(protocol.max_line_size)) {
     :report => connection.send(report.text(database.state()))
-    :hello(machine, start_id) => {
-      turn = roster.take_turn(machine)
-      start = welcome(edit connection, image, machine, start_id)
-      written = database.state().written_by(machine)
-      with Backlog = backlog.new() {
-        backlog.save_during(machine, () => {
-          turn.run_until_replaced(
-            () => transfer.run(edit connection, image, start.progress, written, window)
-          )
-        })
+    :hello(machine, start_id) => serve_machine(edit connection, image, window, machine, start_id)
+  }
+}
+
+fn serve_machine(
+  edit connection: listener.Connection,
+  image: Image,
+  window: Window,
+  machine: Name,
+  start_id: Name,
+) {
+  // The machine's writes are read after its earlier connections have ended, and after any wipe.
+  claim before State.connect(_, name, id, edition, _) {
+    name == machine
+      and id == start_id
+      and edition == image.edition
+      and roster.take_turn(machine) returned _
+  }
+
+  claim before saved_state.Database.state { welcome returned _ } except [transfer.run]
+
+  // The transfer begins with just those writes and that start's counts, and saves under that name.
+  claim before transfer.run(_, _, earlier, written, _) {
+    (any welcome returned start { earlier == start.progress })
+      and any saved_state.Database<State>.state returned saved {
+        every block: Block { written.has(block) == saved.has_written(machine, block) }
       }
-    }
+  }
+
+  claim before backlog.save_during(name, _) { name == machine }
+
+  turn = roster.take_turn(machine)
+  start = welcome(edit connection, image, machine, start_id)
+  written = database.state().written_by(machine)
+  with Backlog = backlog.new() {
+    backlog.save_during(machine, () => {
+      turn.run_until_replaced(
+        () => transfer.run(edit connection, image, start.progress, written, window)
+      )
+    })
   }
 }
 

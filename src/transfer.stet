@@ -94,6 +94,12 @@ spec fn is_needed(block: Int) -> Bool {
 }
 
 fn announce_saves(edit connection: Connection, edit announced: Mark) {
+  // The machine is only told what the backlog has saved.
+  claim before Connection.send(_, line) {
+    last Backlog.saved returned mark
+      and (line == "SAVED {mark.writes}\n" or (line == "COMPLETE\n" and mark.is_complete))
+  }
+
   saved = Backlog.saved()
   if saved.writes > announced.writes { connection.send("SAVED {saved.writes}\n") }
   if saved.is_complete and not announced.is_complete { connection.send("COMPLETE\n") }
@@ -147,6 +153,11 @@ fn obey(edit connection: Connection, edit session: Session, image: Image, line: 
       }
     }
   }
+
+  // Each WROTE goes to the backlog once, so that SAVED can count them, and nothing else does.
+  claim Backlog.add_write.calls.size <= 1
+  claim before Backlog.add_write(span) { protocol.parse_command returned :wrote(span) }
+  claim after protocol.parse_command returned :wrote(span) { Backlog.add_write(span) called }
 
   command = protocol.parse_command(line, image.edition.block_count)
   if command is :wrote(span) { Backlog.add_write(span) }
