@@ -36,7 +36,9 @@ pub type Unsaved {
   reported: Mark = Mark {},
   on_disk: Mark = Mark {},
   notify: tasks.Notify,
-  spans: ProofOnly<List<Span>> = proof_only([]),  // Every WROTE of the connection, in order.
+  spans: ProofOnly<List<Span>> = proof_only([]),    // Every WROTE of the connection, in order.
+  latest: ProofOnly<Progress?> = proof_only(none),  // The last progress that was set.
+  stored: ProofOnly<Progress?> = proof_only(none),  // The last that was in a saved batch.
 }
   // Each WROTE is on disk, in the batch or in the update, and those two have no other blocks.
   claim @on_disk.writes <= taken(@batch, @on_disk).writes <= @reported.writes
@@ -44,9 +46,17 @@ pub type Unsaved {
   claim if @batch is some(batch) { has_just(batch.update, @spans, @on_disk, batch.mark) }
   claim has_just(@update, @spans, taken(@batch, @on_disk), @reported)
 
-  // Only a save moves the mark that's announced, and only a WROTE adds to the writes.
-  claim every method except [mark_saved] { @on_disk == old @on_disk }
+  // The latest progress is on disk or on its way there, and each mark says what its progress does.
+  claim @latest == (@update.progress else progress_after(@batch, @stored))
+  claim @reported.is_complete == is_complete(@latest)
+  claim taken(@batch, @on_disk).is_complete == is_complete(progress_after(@batch, @stored))
+  claim @on_disk.is_complete == is_complete(@stored)
+
+  // Only a save moves the mark that's announced, and only the connection adds to what's reported.
+  claim every method except [mark_saved] { @on_disk == old @on_disk and @stored == old @stored }
   claim every method except [add_write] { @spans == old @spans }
+
+  claim every method except [set_progress] { @latest == old @latest }
 
   // Nothing is left behind when the saving stops.
   claim @has_news
@@ -54,6 +64,12 @@ pub type Unsaved {
 
 // How far the batches reach, counting the one that's being saved.
 spec fn taken(batch: Batch?, on_disk: Mark) -> Mark { batch?.mark else on_disk }
+
+spec fn progress_after(batch: Batch?, stored: Progress?) -> Progress? {
+  if batch is some(saving) and saving.update.progress is some(progress) { progress } else { stored }
+}
+
+spec fn is_complete(progress: Progress?) -> Bool { progress?.missing == 0 }
 
 // The update has the blocks of the WROTE lines between these two marks, and no others.
 spec fn has_just(update: Update, spans: [Span], from: Mark, to: Mark) -> Bool {
@@ -64,7 +80,7 @@ spec fn has_just(update: Update, spans: [Span], from: Mark, to: Mark) -> Bool {
 }
 
 pub fn new() -> Unsaved {
-  claim result.spans.size == 0 and result.on_disk == Mark {} and result.batch is none
+  claim result.spans.size == 0 and result.on_disk == Mark {} and result.latest is none
 
   Unsaved { notify: tasks.Notify.new() }
 }
@@ -86,7 +102,10 @@ pub fn Unsaved.add_step(edit self, step: Step) {
 }
 
 pub fn Unsaved.set_progress(edit self, progress: Progress) {
+  claim @latest == progress
+
   @note_news()
+  @latest = proof_only(some(progress))
   @update.progress = progress
   @reported.is_complete = progress.missing == 0
 }
@@ -119,7 +138,7 @@ pub fn save_during<E>(machine: Name, work: fn() fails E) fails E {
 // ## Saving
 
 fn Unsaved.is_empty(self) -> Bool {
-  claim if result { @on_disk == @reported and @update.progress is none }
+  claim if result { @on_disk == @reported and @stored == @latest }
 
   not @has_news and @batch is none
 }
@@ -145,7 +164,9 @@ fn Unsaved.next_batch(edit self) -> Batch {
 
 fn Unsaved.mark_saved(edit self) {
   claim @on_disk == taken(old @batch, old @on_disk) and @batch is none
+  claim @stored == progress_after(old @batch, old @stored)
 
+  @stored = proof_only(progress_after(@batch, @stored))
   @on_disk = @batch?.mark else panic("only a batch is saved")
   @batch = none
   @notify.wake_all()

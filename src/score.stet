@@ -10,6 +10,9 @@ pub data Tally {
 }
 
 pub fn Tally.plus(self, other: Tally) -> Tally {
+  claim result.waits == @waits + other.waits and result.avoided == @avoided + other.avoided
+  claim result.late == @late + other.late and result.wrong == @wrong + other.wrong
+
   Tally {
     waits: @waits + other.waits,
     avoided: @avoided + other.avoided,

@@ -48,6 +48,13 @@ pub State is saved_state.Stored {
     kept_writes =
       tx.keeps_rule("a written block is only forgotten when its machine is wiped", keeps_writes)
     proved require kept_writes
+
+    is_honest = after.starts.all_changes(before.starts, (_, _, now) => {
+      now?.completed is none or now?.progress.missing == 0
+    })
+
+    kept_honest = tx.keeps_rule("a copy is only complete when no block is missing", is_honest)
+    proved require kept_honest
   }
 }
 
@@ -89,6 +96,29 @@ pub fn State.connect(edit self, machine: Name, id: Name, edition: Edition, now: 
     }
   }
 
+  // A resumed start is as it was, and a new one lacks every block.
+  claim @starts.differs_only_at(old @starts, machine)
+  claim if succeeds {
+    @starts.row(machine) == result and result.id == id and result.edition == edition
+  }
+
+  claim if fails or is_resumed {
+    identical(self, old self)
+  } else {
+    result.progress == Progress { missing: edition.block_count } and result.completed is none
+  }
+
+  // A wiped start's counts stay in the totals.
+  claim if succeeds and not is_resumed {
+    @wiped_tally
+      == (old @wiped_tally).plus((old @starts).row(machine)?.progress.tally else Tally {})
+  }
+
+  claim fails == match (old @starts).row(machine) {
+    some(start) => is_resumed and start.edition != edition
+    none => (old @starts).size() >= max_machines
+  }
+
   match @starts.get(machine) {
     some(start) if start.id == id => {
       // The blocks of two images would make a disk that is neither of them.
@@ -115,6 +145,18 @@ pub fn State.record(edit self, machine: Name, update: Update, now: Moment) {
   }
 
   claim keeps_pages(old self, self)
+
+  // The start takes the update's progress, and is complete from when it first had nothing missing.
+  claim @starts.differs_only_at(old @starts, machine) and @wiped_tally == old @wiped_tally
+  claim match update.progress {
+    some(progress) => (old @starts).row(machine) is some(was)
+      and @starts.row(machine) == Start {
+        ..was,
+        progress,
+        completed: if progress.missing > 0 { none } else { was.completed else now },
+      }
+    none => @starts.row(machine) == (old @starts).row(machine)
+  }
 
   @add_writes(machine, update.written)
   for step in update.steps { @habits.learn(step) }

@@ -71,3 +71,15 @@ test "only a wipe may forget a write" {
     state.written.put(("pc", 0), or_blank(none).with_blocks(0, BitSet.of([6])))
   })
 }
+
+test "a copy with a missing block can't be saved as complete" {
+  missing: Size = each(0, 1)
+  was_allowed = is_allowed(state => {
+    _ = state.starts.update("pc", start => {
+      start.progress.missing = missing
+      start.completed = Moment.epoch()
+    })
+  })
+
+  expect was_allowed == (missing == 0)
+}

@@ -27,6 +27,10 @@ pub fn run(
   // No choice is left out, and there's no other way to send a block.
   claim before Session.next_block { has_sent_every_choice() }
   claim before obey { has_sent_every_choice() }
+  claim before send_block {
+    after Session.next_block returned some(_) { note_progress called }
+  }
+
   claim never uses Image.read_block except [send_block]
 
   // A block is only chosen when no line is waiting, and every line that was read has been obeyed.
@@ -43,6 +47,15 @@ pub fn run(
     }
   }
 
+  // A copy is only reported complete when the machine lacks no block, and has confirmed all that
+  // were sent.
+  claim before Backlog.set_progress(progress) {
+    if progress.missing == 0 {
+      is_confirmed(send_block.calls.size)
+        and every block in 0..image.edition.block_count { not is_lacking(written, block) }
+    }
+  }
+
   var session = Session(image.edition.block_count, earlier, written, window), announced = Mark {}
   loop {
     invariant session.schedule.statuses.size == image.edition.block_count
@@ -54,6 +67,8 @@ pub fn run(
       if status is :missing | :awaited { (status is :awaited) == is_needed(block) }
     }
 
+    invariant session.schedule.picked.size == send_block.calls.size
+    invariant is_confirmed(session.schedule.confirmed_count)
     invariant has_sent_every_choice() and has_obeyed_every_line()
 
     announce_saves(edit connection, edit announced)
@@ -93,11 +108,26 @@ spec fn is_needed(block: Int) -> Bool {
   any protocol.parse_command returned :need(needed) { needed == block }
 }
 
+spec fn is_confirmed(count: Int) -> Bool {
+  count == 0 or any protocol.parse_command returned :got(got) { got == count }
+}
+
 fn announce_saves(edit connection: Connection, edit announced: Mark) {
   // The machine is only told what the backlog has saved.
   claim before Connection.send(_, line) {
     last Backlog.saved returned mark
       and (line == "SAVED {mark.writes}\n" or (line == "COMPLETE\n" and mark.is_complete))
+  }
+
+  // Nor is it left untold.
+  claim if succeeds {
+    last Backlog.saved returned mark
+      and announced == mark
+      and (mark.writes <= old announced.writes
+        or any Connection.send(_, line) returned _ { line == "SAVED {mark.writes}\n" })
+      and (not mark.is_complete
+        or old announced.is_complete
+        or any Connection.send(_, line) returned _ { line == "COMPLETE\n" })
   }
 
   saved = Backlog.saved()
@@ -154,6 +184,15 @@ fn obey(edit connection: Connection, edit session: Session, image: Image, line: 
     }
   }
 
+  claim session.schedule.picked == was.picked
+  claim session.schedule.confirmed_count == was.confirmed_count
+    or is_confirmed(session.schedule.confirmed_count)
+
+  // The backlog gets the session's progress as the line left it.
+  claim if succeeds {
+    last note_progress(noted) returned _ and identical(noted, session)
+  }
+
   // Each WROTE goes to the backlog once, so that SAVED can count them, and nothing else does.
   claim Backlog.add_write.calls.size <= 1
   claim before Backlog.add_write(span) { protocol.parse_command returned :wrote(span) }
@@ -168,6 +207,9 @@ fn obey(edit connection: Connection, edit session: Session, image: Image, line: 
 }
 
 fn note_progress(session: Session) {
+  claim before Backlog.set_progress(progress) { session.progress() == progress }
+  claim if session.has_started { Backlog.set_progress called }
+
   if session.progress() is some(progress) { Backlog.set_progress(progress) }
 }
 
