@@ -36,6 +36,10 @@ fn serve(edit connection: listener.Connection, image: Image, window: Window) {
     protocol.parse_opening returned :hello(machine, start_id)
   }
 
+  claim before report.text(shown) {
+    any saved_state.Database<State>.state returned saved { identical(shown, saved.value) }
+  }
+
   connection.mark_idle()
   match protocol.parse_opening(connection.read_line(protocol.max_line_size)) {
     :report => connection.send(report.text(database.state()))

@@ -1,5 +1,5 @@
 // Runs the built server on real sockets: a class of thirty machines, an image that is overwritten
-// while it is served, and an image with the most blocks that are allowed.
+// while it is served, and the most blocks and the most machines that are allowed.
 import exec
 import io
 import net
@@ -13,6 +13,7 @@ const block_size = 65_536
 const block_count = 1_024
 const reads_per_start = 150
 const most_blocks = 1 << 22
+const most_machines = 10_000
 
 fn verify(is_true: Bool, what: Str) {
   if not is_true { panic("expected that {what}") }
@@ -159,7 +160,37 @@ fn try_most_blocks() {
   }))
 }
 
+// ## The most machines
+
+// With the longest names, this is the largest report.
+fn try_most_machines() {
+  io.save("lab.img", "x", durable: false)
+  with_server("--data full-lab", () => {
+    _ = tasks.map_index(most_machines, max_tasks: 50, i => {
+      talk(link => hello(edit link, i.zero_pad(64), "s".repeat(64)))
+    })
+
+    talk(link => {
+      link.send("HELLO extra one\n")
+      verify(next_line(edit link) == "ERR full", "one more machine is refused")
+    })
+
+    talk(link => {
+      link.send("REPORT\n")
+      for i in 0..most_machines {
+        verify(
+          next_line(edit link).starts_with("MACHINE {i.zero_pad(64)} "),
+          "machine {i} is listed",
+        )
+      }
+
+      verify(next_line(edit link).starts_with("TOTAL machines={most_machines} "), "all are counted")
+    })
+  })
+}
+
 fn main() {
   try_classes()
   try_most_blocks()
+  try_most_machines()
 }
