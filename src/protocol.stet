@@ -36,6 +36,11 @@ pub fn parse_opening(line: [u8]) -> Opening {
 pub type Command = start | need(Block) | used(Block) | got(count: Int) | have(Span) | wrote(Span)
 
 pub fn parse_command(line: [u8], block_count: BlockCount) -> Command {
+  // A command means what its words say, and only names blocks that the image has.
+  claim if succeeds {
+    words_of returned _ and every words_of returned words { spells(words, result, block_count) }
+  }
+
   match words_of(line) {
     ["START"] => :start
     ["NEED", block] => :need(parse_block(block, block_count))
@@ -44,6 +49,27 @@ pub fn parse_command(line: [u8], block_count: BlockCount) -> Command {
     ["HAVE", first, count] => :have(parse_span(first, count, block_count))
     ["WROTE", first, count] => :wrote(parse_span(first, count, block_count))
     else => fail Refusal.bad_line
+  }
+}
+
+spec fn spells(words: [Str], command: Command, block_count: BlockCount) -> Bool {
+  spec verb = words.get(0)
+  spec first = words.get(1)?.parse_digits(10)
+  spec second = words.get(2)?.parse_digits(10)
+
+  match command {
+    :start => verb == "START"
+    :need(block) => verb == "NEED" and first == block and block < block_count
+    :used(block) => verb == "USED" and first == block and block < block_count
+    :got(count) => verb == "GOT" and first == count
+    :have(span) => verb == "HAVE"
+      and first == span.first
+      and second == span.end - span.first
+      and span.end <= block_count
+    :wrote(span) => verb == "WROTE"
+      and first == span.first
+      and second == span.end - span.first
+      and span.end <= block_count
   }
 }
 
@@ -79,3 +105,15 @@ expect parse_command("HAVE 5 0", 8) fails :bad_line
 expect parse_command("NEED 8", 8) fails :bad_block
 expect parse_command("NEED -1", 8) fails :bad_line
 expect parse_command("GOT 99999999999999999999", 8) fails :bad_line
+expect parse_command("GOT {1 << 60}", 8) fails :bad_line
+expect parse_command([0xff], 8) fails :bad_line
+
+test "every command that fits the image is accepted" (first: Block, last: Block, count: Size) {
+  block_count = max(first, last) + 1
+  span = Span { first, end: block_count }
+  expect parse_command("NEED {last}", block_count) == :need(last)
+  expect parse_command("USED {last}", block_count) == :used(last)
+  expect parse_command("GOT {count}", block_count) == :got(count)
+  expect parse_command("HAVE {first} {block_count - first}", block_count) == :have(span)
+  expect parse_command("WROTE {first} {block_count - first}", block_count) == :wrote(span)
+}
