@@ -428,3 +428,164 @@ test "machines that start together each get their own blocks and their own count
     expect tally_of("TOTAL") == ["3", "0", "0", "0"]
   })
 }
+
+// ## All of the rules together
+
+type DiskBlock = Int where 0 <= it < 8
+type Seat = Int where 0 <= it < 2
+
+// In a reconnection, the blocks that the machine hadn't confirmed are lost.
+type Action =
+  | read(Seat, DiskBlock)
+  | overwrite(Seat, DiskBlock)
+  | confirm(Seat)
+  | reconnect(Seat)
+  | wipe(Seat)
+  | power_cut
+
+type Actions = List<Action> where it.size <= 16
+
+// A client that knows only README.md and NOTES.md, and checks all that the server tells it.
+type Client {
+  name: Text,
+  wipes: Int = 0,
+  present: Set<Int> = Set(),  // The blocks that it has confirmed, or has written.
+  written: Set<Int> = Set(),
+  last_read: Int? = none,
+  waits: Int = 0,
+  avoided: Int = 0,
+  late: Int = 0,
+  predictions: Int = 0,
+  link: Link = Link {},
+}
+
+// What a client knows of its latest connection.
+type Link {
+  sent: List<Int> = [],
+  confirmed: Int = 0,
+  predicted: Set<Int> = Set(),
+  reads: Set<Int> = Set(),
+  is_told_complete: Bool = false,
+}
+
+fn Client.lacks(self, block: Int) -> Bool { not @present.has(block) and not @link.sent.has(block) }
+
+fn Client.lacking(self) -> Int {
+  List.filled_by(8, block => block).count(block => @lacks(block))
+}
+
+fn Client.missing(self) -> Int { @lacking() + @link.sent.size - @link.confirmed }
+
+// Sends the lines, and returns all that the server says until it has saved them.
+fn Client.say(edit self, lines: Str) -> Text {
+  var reply = send(@name, lines)
+  wait(500ms)
+  reply.add(write_bytes(@name, "", 10ms).bytes().utf8_lossy())
+  for line in reply.lines() {
+    if line == "COMPLETE" { @link.is_told_complete = true }
+    ["BLOCK", number, reason, _] = line.words().list() else continue
+    block = number.to_int() else panic("a block has a number")
+    expect @lacks(block)
+    expect reply.contains(frames(reason, [block]))
+    expect (reason == "demand") == (lines == "NEED {block}\n")
+    @link.sent.push(block)
+    if reason == "prediction" {
+      @link.predicted.add(block)
+      @predictions += 1
+    }
+  }
+
+  // The background only stops at the end of the image or of the window.
+  expect @lacking() == 0 or @link.sent.size - @link.confirmed >= 2
+  expect @link.is_told_complete == (@missing() == 0)
+  reply
+}
+
+// It doesn't mention its writes again, since the server has confirmed them.
+fn Client.connect(edit self) {
+  @link = Link {}
+  hello(@name, "wipe-{@wipes}")
+  held = @present.filter(block => not @written.has(block))
+  _ = @say(held.map(block => "HAVE {block} 1\n").join("") + "START\n")
+}
+
+fn Client.read(edit self, block: Int) {
+  has_waited = not @present.has(block)
+  if not @written.has(block) and @link.reads.add(block) and @last_read != block {
+    @last_read = block
+    if has_waited { @waits += 1 }
+    if @link.predicted.has(block) and has_waited { @late += 1 }
+    if @link.predicted.has(block) and not has_waited { @avoided += 1 }
+  }
+
+  if not has_waited {
+    expect @say("USED {block}\n") == ""
+  } else if @lacks(block) {
+    expect @say("NEED {block}\n") == frames("demand", [block])
+  } else {
+    expect @say("NEED {block}\n") == "SKIP {block} sent\n"
+  }
+}
+
+fn Client.overwrite(edit self, block: Int) {
+  @written.add(block)
+  @present.add(block)
+  expect @say("WROTE {block} 1\n").starts_with("SAVED ")
+}
+
+fn Client.confirm(edit self) {
+  @present.extend(@link.sent)
+  @link.confirmed = @link.sent.size
+  _ = @say("GOT {@link.confirmed}\n")
+}
+
+fn Client.check_report(self) {
+  report = send("reporter", "REPORT\n")
+  close("reporter")
+
+  line = report.lines().first_where(line => line.starts_with("MACHINE {@name} ")) else "no line"
+  wrong = @predictions - @avoided - @late
+  expect line.contains(" missing={@missing()} ")
+  expect line.contains(" complete=no ") == (@missing() > 0)
+  expect line.ends_with(" waits={@waits} avoided={@avoided} late={@late} wrong={wrong}")
+}
+
+test "whatever two machines do, each gets a whole copy and an honest report" (actions: Actions) {
+  set_time_limit(120s)
+  with_server(() => {
+    teach([6, 2, 7, 4])
+    var clients = [Client { name: "pc0" }, Client { name: "pc1" }]
+    for edit client in clients { client.connect() }
+    for action in actions {
+      match action {
+        :read(seat, block) => clients[seat].read(block)
+        :overwrite(seat, block) => clients[seat].overwrite(block)
+        :confirm(seat) => clients[seat].confirm()
+        :reconnect(seat) => {
+          close("pc{seat}")
+          clients[seat].connect()
+        }
+        :wipe(seat) => {
+          close("pc{seat}")
+          clients[seat] = Client { name: "pc{seat}", wipes: clients[seat].wipes + 1 }
+          clients[seat].connect()
+        }
+        :power_cut => {
+          power_loss()
+          start([])
+          for edit client in clients {
+            close(client.name)
+            client.connect()
+          }
+        }
+      }
+
+      for client in clients { client.check_report() }
+    }
+
+    for edit client in clients {
+      while client.missing() > 0 { client.confirm() }
+      client.check_report()
+    }
+  })
+}
