@@ -265,6 +265,38 @@ test "blocks don't wait for a disk that is slow or full, and the write is saved 
   })
 }
 
+test "a write that couldn't be saved isn't confirmed, and can be repeated on a new connection" {
+  with_server(() => {
+    hello("pc1", "monday")
+    set_disk_fault(:full)
+    expect send("pc1", "WROTE 0 1\n") == ""
+    close("pc1")
+    expect send("again", "HELLO pc1 monday\nWROTE 0 1\nSTART\n")
+      == image_line + frames("fill", [1, 2])
+
+    set_disk_fault(:ok)
+    wait(15s)
+    expect send("again", "") == "SAVED 1\n"
+  })
+}
+
+test "a write that's still being saved reaches the next connection, but doesn't outlast a wipe" {
+  (start_id, first_blocks) = each(("monday", [2, 3]), ("tuesday", [0, 1]))
+  with_server(() => {
+    hello("pc1", "monday")
+    expect send("pc1", "WROTE 0 1\n") == "SAVED 1\n"
+
+    // The longer delays are over the time limit of a save.
+    set_disk_fault(:slow(each(2s, 12s, 25s)))
+    expect send("pc1", "WROTE 1 1\n") == ""
+    close("pc1")
+
+    // The reply waits for several of the slow syncs.
+    expect write_bytes("again", "HELLO pc1 {start_id}\n", 5m).bytes() == image_line
+    expect send("again", "START\n") == frames("fill", first_blocks)
+  })
+}
+
 // ## Complete copies
 
 // Returns the named field from the report's line that begins with `subject`.
@@ -297,6 +329,18 @@ test "a copy is complete once the machine has confirmed the last block, and not 
     expect reported("MACHINE pc2", "missing") == "8"
     expect reported("TOTAL", "machines") == "2"
     expect reported("TOTAL", "complete") == "1"
+  })
+}
+
+test "whatever fails, a copy that was called complete is reported so" {
+  with_server(() => {
+    hello("pc1", "monday")
+    expect send("pc1", "HAVE 0 7\nSTART\n") == frames("fill", [7])
+    reply = simulate(() => send("pc1", "GOT 1\n"))
+    close("pc1")
+    power_loss()
+    start([])
+    expect reply != "COMPLETE\n" or reported("TOTAL", "complete") == "1"
   })
 }
 
