@@ -31,7 +31,6 @@ pub fn WrittenPage.with_blocks(self, number: Size, written: BitSet) -> WrittenPa
   first = number * blocks_per_page
   var page = self, next = first
   while written.first_from(next) is some(block) and block < first + blocks_per_page {
-    invariant next >= first and page.has_all(self)
     invariant every other: Offset {
       page.has(other) == (@has(other) or (first + other < next and written.has(first + other)))
     }

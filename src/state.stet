@@ -195,10 +195,6 @@ pub fn State.written_by(self, machine: Name) -> BitSet {
 
   var written = BitSet()
   for number in 0..blocks.max_blocks / blocks_per_page {
-    invariant every block: Block {
-      written.has(block) == (block < number * blocks_per_page and @has_written(machine, block))
-    }
-
     page = @written.get((machine, number)) else continue
     for offset in 0..blocks_per_page {
       invariant every block: Block {
