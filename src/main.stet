@@ -5,12 +5,23 @@ import system
 import tasks
 import server/listener
 import server/saved_state
+import ./backlog { Backlog }
 import ./blocks { BlockSize }
 import ./image { Image }
 import ./roster { Roster }
 import ./schedule { Window }
-import ./state { database }
+import ./state { State, database }
 import ./talk
+import ./transfer
+
+// The claims on these functions are only worth having while there's no way around them.
+claim never uses Backlog.add_write except [transfer.obey]
+claim never uses Backlog.set_progress except [transfer.note_progress]
+claim never uses Backlog.next_batch except [backlog.save_batch]
+claim never uses Backlog.mark_saved except [backlog.save_batch]
+claim never uses State.record except [backlog.save_batch]
+claim never uses State.connect except [talk.serve_machine]
+claim never uses saved_state.Tx.skip_proof
 
 data Options is cli.Cli {
   listen: net.Address,             // where machines connect

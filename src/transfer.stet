@@ -32,6 +32,7 @@ pub fn run(
   }
 
   claim never uses Image.read_block except [send_block]
+  claim never uses Connection.send except [send_block, announce_saves, obey]
 
   // A block is only chosen when no line is waiting, and every line that was read has been obeyed.
   claim before Session.next_block { last arrived_line returned none and has_obeyed_every_line() }
@@ -191,6 +192,15 @@ fn obey(edit connection: Connection, edit session: Session, image: Image, line: 
   // The backlog gets the session's progress as the line left it.
   claim if succeeds {
     last note_progress(noted) returned _ and identical(noted, session)
+  }
+
+  // The machine gets the session's reply, and nothing else.
+  claim before Connection.send(_, text) {
+    last Session.apply returned outcome and outcome.reply is some(reply) and text == "{reply}\n"
+  }
+
+  claim if succeeds {
+    last Session.apply returned outcome and (outcome.reply is none or Connection.send returned _)
   }
 
   // Each WROTE goes to the backlog once, so that SAVED can count them, and nothing else does.
