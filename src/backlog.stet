@@ -55,7 +55,6 @@ pub type Unsaved {
   // Only a save moves the mark that's announced, and only the connection adds to what's reported.
   claim every method except [mark_saved] { @on_disk == old @on_disk and @stored == old @stored }
   claim every method except [add_write] { @spans == old @spans }
-
   claim every method except [set_progress] { @latest == old @latest }
 
   // Nothing is left behind when the saving stops.

@@ -64,6 +64,7 @@ pub spec fn State.has_written(self, machine: Name, block: Block) -> Bool {
     and page.has(block % blocks_per_page)
 }
 
+// The same rule about writes as in `State.rules`, for a change that wipes no machine.
 spec fn keeps_pages(before: State, after: State) -> Bool {
   every key: (Name, Size) {
     or_blank(after.written.row(key)).has_all(or_blank(before.written.row(key)))

@@ -92,6 +92,8 @@ fn welcome(
   machine: Name,
   start_id: Name,
 ) -> Start {
+  claim if succeeds { State.connect returned result }
+
   edition = image.edition
   start = database.change(rules.no_caller(), (state, tx) => {
     tx.allow_when_full()

@@ -27,16 +27,26 @@ pub fn run(
   // No choice is left out, and there's no other way to send a block.
   claim before Session.next_block { has_sent_every_choice() }
   claim before obey { has_sent_every_choice() }
-  claim before send_block {
-    after Session.next_block returned some(_) { note_progress called }
-  }
-
   claim never uses Image.read_block except [send_block]
   claim never uses Connection.send except [send_block, announce_saves, obey]
 
   // A block is only chosen when no line is waiting, and every line that was read has been obeyed.
   claim before Session.next_block { last arrived_line returned none and has_obeyed_every_line() }
   claim never uses Connection.read_line except [arrived_line, wait_for_line]
+
+  // It only waits for the machine when the session has nothing to send.
+  claim before wait_for_line {
+    last Session.next_block returned none and after obey returned _ { Session.next_block called }
+  }
+
+  // The counts go on from the earlier ones, change only by lines and choices, and reach the
+  // backlog.
+  claim Session.new.calls.size <= 1
+  claim before Session.new(_, progress, _, size) { progress == earlier and size == window }
+  claim never uses Session.apply except [obey]
+  claim before send_block {
+    after Session.next_block returned some(_) { note_progress called }
+  }
 
   // No block is sent twice, or after a WROTE or a HAVE for it, or if it was written earlier.
   claim before send_block(_, _, pick) { is_lacking(written, pick.block) }
