@@ -70,28 +70,49 @@ Each predicted block is one of `avoided` (it was there when it was read), `late`
 way, so it's a wait too) and `wrong` (it hasn't been read). The four totals include earlier starts.
 
 ## How sure it is
-**Proved,** of the code that chooses the blocks for one connection:
-- Once a machine has sent START, no background block is chosen while it waits for an unsent one.
-- A block is never chosen after a WROTE for it, or if it's among the saved writes that the connection
-  began with.
-- No block is chosen twice, and each block that's sent is the one that was last chosen.
-- The schedule yields a background block exactly when the machine waits for none, some are left and
-  the window has room. It counts none as outstanding exactly when every block has been sent, held or
-  written, and all that were sent are confirmed.
-- The counters call a wait avoided only for a predicted block that was read without waiting, and
-  settle each prediction at most once.
+**Proved,** for the rules as NOTES.md numbers them:
+1. While a machine lacks a block that it has asked for, only such a block is sent to it. Every line
+   that has been read is applied before the next block is chosen.
+2. A block is never sent after a WROTE for it, or if it's among the saved writes that the connection
+   began with. SAVED only counts the WROTE lines that the store has synced. A save adds just those
+   blocks, only a wipe forgets them, and a connection begins with just what's saved for its machine.
+3. No block is sent twice on one connection, and none is chosen and then passed over.
+4. From START on, a block is chosen whenever one is awaited, or one is missing and the window has
+   room. A command changes only the blocks that it names. The blocks cover the whole image, and each is
+   sent with the file's bytes for that place, as long as the file doesn't change.
+5. `missing` counts the blocks that are unsent or unconfirmed. It's only 0 once the machine has said
+   that it had, wrote or received every block. COMPLETE is only sent after that has been saved, and no
+   start is saved as complete with a block missing.
+6. A block is called a prediction exactly when it was in the forecast and not awaited. It then counts as
+   wrong, until its first read on that connection makes it avoided (USED) or late (NEED), unless it was
+   overwritten first. The report has a line for each saved start, and its totals add up those and the
+   wiped ones.
 
-**Checked on every save:** a machine's saved writes are only forgotten when it's wiped.
+**Where the proofs stop.** Rules 2, 4, 5 and 6 are proved a function at a time, along the way from a
+line to the disk and back, and no one claim spans a restart. The proofs take the store, the sockets and
+the machine at their word. They don't say that a save or a send ever finishes, or that nothing panics. A
+write whose save fails as its connection ends is lost, which is why a client repeats what SAVED hasn't
+confirmed.
 
-**Only tested:** parsing, reading every line that has arrived before the next choice, the bytes in a
-block, learning and predicting, which reads reach the counters, COMPLETE and the report, reconnecting,
-and that confirmed writes survive crashes and power failures. test/run.stet runs the built server with
-thirty machines at once, and with the most blocks.
+**Checked at run time:** that a predicted block is inside the image. The store also checks on every
+save, besides the proofs, that no write is forgotten and that no incomplete copy is called complete.
+
+**Only tested:**
+- That a machine's old connection has ended and saved before its new one begins, that saves are retried
+  and announced promptly, and that what's confirmed survives crashes and power failures.
+- That a line which has reached this computer is noticed before the next choice.
+- Parsing HELLO, splitting a line into words, and that every valid command is accepted. That an accepted
+  one means what its words say is proved.
+- Learning, which blocks are predicted, noticing that the image has changed, and the wording of the
+  report's counts and totals.
+- The whole server, against two simulated clients that check what it sends and reports through
+  reconnections, wipes and power cuts. test/run.stet runs the built server with thirty machines at once,
+  with the most blocks, and with the most machines.
 
 ## The code
 - **main**, **talk** and **protocol** start the server, open a connection and parse its lines.
   **roster** gives each machine one connection at a time.
 - **transfer** is a connection's loop. **session** applies its commands, **schedule** orders its
   blocks, and **score** counts its waits. **image** reads the blocks.
-- **habits** learns and predicts. **state** is what's saved, **backlog** saves it without holding up
-  any block, and **report** prints it.
+- **habits** learns and predicts. **state** is what's saved, with the written blocks in **pages**.
+  **backlog** saves it without holding up any block, and **report** prints it.
