@@ -73,9 +73,9 @@ way, so it's a wait too) and `wrong` (it hasn't been read). The four totals incl
 **Proved,** for the rules as NOTES.md numbers them:
 1. While a machine lacks a block that it has asked for, only such a block is sent to it. Every line
    that has been read is applied before the next block is chosen.
-2. A block is never sent after a WROTE for it, or if it's among the saved writes that the connection
-   began with. SAVED only counts the WROTE lines that the store has synced. A save adds just those
-   blocks, only a wipe forgets them, and a connection begins with just what's saved for its machine.
+2. A connection never sends a block after its WROTE, or one of the saved writes that it began with.
+   SAVED only counts the WROTE lines that the store has synced. A save adds just those blocks, only a
+   wipe forgets them, and a connection begins with just what's saved for its machine.
 3. No block is sent twice on one connection, and none is chosen and then passed over.
 4. From START on, a block is chosen whenever one is awaited, or one is missing and the window has
    room. A command changes only the blocks that it names. The blocks cover the whole image, and each is
