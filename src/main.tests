@@ -226,6 +226,15 @@ test "a written block isn't sent on a later connection, until the machine is wip
   })
 }
 
+test "a HELLO that arrives after its machine was wiped doesn't cost the new start its writes" {
+  with_server(() => {
+    hello("pc1", "monday")
+    expect send("wiped", "HELLO pc1 tuesday\nWROTE 0 1\n") == image_line + "SAVED 1\n"
+    _ = send("late", "HELLO pc1 monday\n")
+    expect send("again", "HELLO pc1 tuesday\nSTART\n") == image_line + frames("fill", [1, 2])
+  })
+}
+
 test "a write that's reported just before a shutdown is remembered" {
   with_server(() => {
     hello("pc1", "monday")
