@@ -486,14 +486,17 @@ test "machines that start together each get their own blocks and their own count
 
 type DiskBlock = Int where 0 <= it < 8
 type Seat = Int where 0 <= it < 2
+type WipesAgo = Int where 1 <= it <= 3
 
-// In a reconnection, the blocks that the machine hadn't confirmed are lost.
+// In a reconnection, the blocks that the machine hadn't confirmed are lost. A late HELLO was sent
+// before a wipe, and held up on the network.
 type Action =
   | read(Seat, DiskBlock)
   | overwrite(Seat, DiskBlock)
   | confirm(Seat)
   | reconnect(Seat)
   | wipe(Seat)
+  | late_hello(Seat, WipesAgo)
   | power_cut
 
 type Actions = List<Action> where it.size <= 16
@@ -592,6 +595,14 @@ fn Client.confirm(edit self) {
   _ = @say("GOT {@link.confirmed}\n")
 }
 
+// It's refused, and the machine's own connection hears nothing of it.
+fn Client.echo_hello(edit self, wipes_ago: Int) {
+  if wipes_ago > @wipes { return }
+  expect send("late", "HELLO {@name} wipe-{@wipes - wipes_ago}\n").starts_with("ERR ")
+  close("late")
+  expect @say("") == ""
+}
+
 fn Client.check_report(self) {
   report = send("reporter", "REPORT\n")
   close("reporter")
@@ -623,6 +634,7 @@ test "whatever two machines do, each gets a whole copy and an honest report" (ac
           clients[seat] = Client { name: "pc{seat}", wipes: clients[seat].wipes + 1 }
           clients[seat].connect()
         }
+        :late_hello(seat, wipes_ago) => clients[seat].echo_hello(wipes_ago)
         :power_cut => {
           power_loss()
           start([])
