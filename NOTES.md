@@ -5,6 +5,8 @@
   machine, and machines take turns. A stricter order would let one stalled machine stop the lab.
 - **How long is "never" for a written block?** Until the machine is wiped, so it outlasts broken
   connections and restarts of the server. A machine shows that it was wiped by a new start id.
+  A late HELLO with one of its last three ids is refused, but one with an id that the server never saw
+  can't be told from a wipe. Start ids that count upward would settle that, if clients can keep a count.
 - **What is a wait avoided?** A read of a block that had arrived because it was predicted. A block
   that the plain background fill happened to bring in time doesn't count.
 - **When is a prediction wrong?** For as long as the machine hasn't read the block.

@@ -36,7 +36,7 @@ digits, `-`, `_`, `.` or `:`.
 
 | A machine sends | Meaning |
 |-|-|
-| `HELLO name start-id` | The first line. Choose a new start id after each wipe, and keep it when you reconnect. |
+| `HELLO name start-id` | The first line. Choose a new start id after each wipe, and keep it when you reconnect. The ids of the three starts before the current one are refused. |
 | `HAVE first count` | I already have these blocks. |
 | `START` | I've said what I have, so begin sending. |
 | `NEED block` | I'm waiting for this block. |
@@ -51,7 +51,7 @@ digits, `-`, `_`, `.` or `:`.
 | `SKIP block status` | Your NEED sends nothing, because the block is already `sent` (and may be on its way), `held` or `written`. |
 | `SAVED n` | The first n WROTE lines of this connection are safely on the server's disk. |
 | `COMPLETE` | You have every block. Stay connected to go on reporting reads, or leave. |
-| `ERR reason` | The connection ends. The reason is `bad_line`, `bad_block`, `not_sent`, `other_image`, `replaced`, `full` or `down`, as src/protocol.stet explains. |
+| `ERR reason` | The connection ends. The reason is `bad_line`, `bad_block`, `not_sent`, `other_image`, `old_start`, `replaced`, `full` or `down`, as src/protocol.stet explains. |
 
 A client has three duties:
 - **A block can cross a WROTE on the network.** Discard a block that you've written, but count it in GOT.

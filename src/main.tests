@@ -230,7 +230,7 @@ test "a HELLO that arrives after its machine was wiped doesn't cost the new star
   with_server(() => {
     hello("pc1", "monday")
     expect send("wiped", "HELLO pc1 tuesday\nWROTE 0 1\n") == image_line + "SAVED 1\n"
-    _ = send("late", "HELLO pc1 monday\n")
+    expect send("late", "HELLO pc1 monday\n") == "ERR old_start\n"
     expect send("again", "HELLO pc1 tuesday\nSTART\n") == image_line + frames("fill", [1, 2])
   })
 }
@@ -598,7 +598,7 @@ fn Client.confirm(edit self) {
 // It's refused, and the machine's own connection hears nothing of it.
 fn Client.echo_hello(edit self, wipes_ago: Int) {
   if wipes_ago > @wipes { return }
-  expect send("late", "HELLO {@name} wipe-{@wipes - wipes_ago}\n").starts_with("ERR ")
+  expect send("late", "HELLO {@name} wipe-{@wipes - wipes_ago}\n") == "ERR old_start\n"
   close("late")
   expect @say("") == ""
 }

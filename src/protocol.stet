@@ -17,6 +17,7 @@ pub type Refusal =
   | bad_block    // The image has no such block.
   | not_sent     // The machine says that it has a block that it can't have.
   | other_image  // The start began with another image, so the machine has to be wiped.
+  | old_start    // The machine has been wiped since the start with this id.
   | replaced     // The same machine has connected again.
   | full         // There's no room for another machine or connection.
   | down         // The server can't save, or can't read the image. Try again later.

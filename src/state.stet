@@ -11,6 +11,7 @@ import ./protocol { Name, Refusal }
 import ./score { Tally }
 
 const max_machines = 10_000
+const max_ended_ids = 3  // No HELLO is held up on the network for more wipes than this.
 const max_removals_per_change = 10_000
 
 // A machine's latest start, which lasts from one wipe to the next.
@@ -20,6 +21,7 @@ pub data Start {
   began: Moment,
   progress: Progress,
   completed: Moment? = none,
+  ended_ids: List<Name> = [],  // Those of the starts just before this one, the latest first.
 }
 
 // `missing` counts the blocks that the machine isn't known to have.
@@ -85,7 +87,12 @@ pub fn adopt_edition(edition: Edition) {
   }
 }
 
-// Resumes the machine's start if it has this id. Any other id means that the machine was wiped.
+// Whether a recent wipe ended the machine's start with this id.
+pub fn State.has_ended(self, machine: Name, id: Name) -> Bool {
+  @starts.get(machine) is some(start) and start.ended_ids.has(id)
+}
+
+// Resumes the machine's start if it has this id. A new id means that the machine was wiped.
 pub fn State.connect(edit self, machine: Name, id: Name, edition: Edition, now: Moment) -> Start {
   spec is_resumed = (old @starts).row(machine)?.id == id
 
@@ -116,22 +123,30 @@ pub fn State.connect(edit self, machine: Name, id: Name, edition: Edition, now: 
   }
 
   claim fails == match (old @starts).row(machine) {
-    some(start) => is_resumed and start.edition != edition
+    some(start) => start.ended_ids.has(id) or (is_resumed and start.edition != edition)
     none => (old @starts).size() >= max_machines
   }
 
+  if @has_ended(machine, id) { fail Refusal.old_start }
+
+  var ended_ids = List<Name>()
   match @starts.get(machine) {
     some(start) if start.id == id => {
       // The blocks of two images would make a disk that is neither of them.
       if start.edition != edition { fail Refusal.other_image }
       return start
     }
-    some(wiped) => @wiped_tally = @wiped_tally.plus(wiped.progress.tally)
+    some(wiped) => {
+      @wiped_tally = @wiped_tally.plus(wiped.progress.tally)
+      ended_ids.push(wiped.id)
+      ended_ids.extend(wiped.ended_ids.first_items(max_ended_ids - 1))
+    }
     none => if @starts.size() >= max_machines { fail Refusal.full }
   }
 
   _ = @written.remove_range(:under(machine))
-  start = Start { id, edition, began: now, progress: Progress { missing: edition.block_count } }
+  progress = Progress { missing: edition.block_count }
+  start = Start { id, edition, began: now, progress, ended_ids }
   @starts.put(machine, start)
   start
 }

@@ -10,6 +10,18 @@ test "a full lab refuses a new machine, and still starts the ones that it knows"
   expect state.connect("pc-0", "second", edition, Moment.epoch()).id == "second"
 }
 
+test "a start's id is refused for three wipes after it has ended, and is then free again" {
+  var state = State {}
+  for id in ["a", "b", "c", "d", "e"] { _ = state.connect("pc", id, edition, Moment.epoch()) }
+
+  for id in ["b", "c", "d"] {
+    expect state.connect("pc", id, edition, Moment.epoch()) fails :old_start
+    expect state.connect("other-pc", id, edition, Moment.epoch()).id == id
+  }
+
+  expect state.connect("pc", "a", edition, Moment.epoch()).id == "a"
+}
+
 type TestBlock = Int where 0 <= it < 3 * blocks_per_page
 
 test "a machine's writes add up, and are its own" (

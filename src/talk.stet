@@ -43,7 +43,11 @@ fn serve(edit connection: listener.Connection, image: Image, window: Window) {
   connection.mark_idle()
   match protocol.parse_opening(connection.read_line(protocol.max_line_size)) {
     :report => connection.send(report.text(database.state()))
-    :hello(machine, start_id) => serve_machine(edit connection, image, window, machine, start_id)
+    :hello(machine, start_id) => {
+      // A late HELLO is refused before it takes a turn, which would end the machine's connection.
+      if database.state().has_ended(machine, start_id) { fail Refusal.old_start }
+      serve_machine(edit connection, image, window, machine, start_id)
+    }
   }
 }
 
