@@ -36,7 +36,8 @@
 - A server has one image. With other contents or another block size, it forgets what it has learned,
   and refuses to resume the starts that began before.
 - If the image's size or date changes while it's served, a machine gets `ERR down` in place of its next
-  block, until the server is restarted. Renaming a new file over it is safe, and takes effect then.
+  block, until the server is restarted. So does one that's due a block whose bytes have changed.
+  Renaming a new file over it is safe, and takes effect at the restart.
 - While nothing can be saved, blocks still flow and starts can be resumed, but SAVED and COMPLETE wait,
   and a new start gets `ERR down`.
 - The server knows at most 10,000 machine names, and never drops one. Another name gets `ERR full`.

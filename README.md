@@ -25,7 +25,7 @@ Build it with `stet release`, which writes out/main. To try it in bash on a tiny
 | Option | Default | |
 |-|-|-|
 | `--listen HOST:PORT` | | There's no sign-in, so keep this on the lab's own network. |
-| `--image FILE` | | At most 4,194,304 blocks. It's read once at startup, for its SHA-256. |
+| `--image FILE` | | At most 4,194,304 blocks. It's read once at startup, for its SHA-256 and a checksum of each block. |
 | `--data FOLDER` | `data` | Holds what has been learned, and each machine's writes and counts. |
 | `--block-size BYTES` | 65536 | From 1 to 1,048,576. |
 | `--window BLOCKS` | 4 | Background blocks wait while this many are unconfirmed, from 1 to 1,024. A smaller window makes waits shorter, and a larger one suits a distant machine. |
@@ -94,8 +94,9 @@ the machine at their word. They don't say that a save or a send ever finishes, o
 write whose save fails as its connection ends is lost, which is why a client repeats what SAVED hasn't
 confirmed.
 
-**Checked at run time:** that a predicted block is inside the image. The store also checks on every
-save, besides the proofs, that no write is forgotten and that no incomplete copy is called complete.
+**Checked at run time:** that a predicted block is inside the image, and that each block that's sent
+has the checksum that it had at startup. The store also checks on every save,
+besides the proofs, that no write is forgotten and that no incomplete copy is called complete.
 
 **Only tested:**
 - That a machine's old connection has ended and saved before its new one begins, that saves are retried

@@ -2,13 +2,19 @@
 import codec
 import io
 import sha256
+import xxh
 import server/config
 import ./blocks { Block, BlockCount, BlockSize }
 
 // A block's number only means the same bytes for as long as the edition is the same.
 pub data Edition { digest: Text, size: Size, block_size: BlockSize, block_count: BlockCount }
 
-pub type Image { pub readonly edition: Edition, file: io.File, opened_as: io.Stat }
+pub type Image {
+  pub readonly edition: Edition,
+  file: io.File,
+  opened_as: io.Stat,
+  checksums: List<u64>,  // Of each block, as it went into the edition's digest.
+}
   // The blocks cover the whole image, and none is empty.
   claim (@edition.block_count - 1) * @edition.block_size < @edition.size
     and @edition.size <= @edition.block_count * @edition.block_size
@@ -16,8 +22,8 @@ pub type Image { pub readonly edition: Edition, file: io.File, opened_as: io.Sta
 // The file was changed in place, so its blocks no longer belong to the edition.
 pub data Changed {}
 
-// Reads the whole file once, for its digest. A size and a date wouldn't do in its place, since two
-// builds of an image can share both.
+// Reads the whole file once, for its digest and its blocks' checksums. A size and a date wouldn't
+// do in their place, since two builds of an image can share both.
 pub fn open(path: Path, block_size: BlockSize) -> Image {
   claim if succeeds {
     result.edition.block_size == block_size and io.File.size returned result.edition.size
@@ -32,10 +38,18 @@ pub fn open(path: Path, block_size: BlockSize) -> Image {
     "the image has over {blocks.max_blocks} blocks: raise --block-size",
   )
 
-  var hash = sha256.Sha256.new()
-  file.fail_if_changed(() => file.read_with(chunk => hash.add(chunk)))
+  var hash = sha256.Sha256.new(), checksums = List<u64>()
+  read_size = blocks.max_block_size / block_size * block_size  // A whole number of blocks.
+  file.fail_if_changed(() => {
+    for at in 0..size by read_size {
+      bytes = file.read_exact(at, min(read_size, size - at)) else fail Changed {}
+      hash.add(bytes)
+      for block in bytes.chunks(block_size) { checksums.push(xxh.xxh64(block)) }
+    }
+  })
+
   edition = Edition { digest: codec.hex(hash.digest()), size, block_size, block_count }
-  Image { edition, file, opened_as }
+  Image { edition, file, opened_as, checksums }
 }
 
 // The last block is shorter than the others, unless the image ends exactly with it.
@@ -50,6 +64,6 @@ pub fn Image.read_block(self, block: Block) -> List<u8> {
 
   at = block * @edition.block_size
   bytes = @file.read_exact(at, min(@edition.block_size, @edition.size - at)) else fail Changed {}
-  if @file.stat() != @opened_as { fail Changed {} }
+  if @file.stat() != @opened_as or xxh.xxh64(bytes) != @checksums[block] { fail Changed {} }
   bytes
 }

@@ -10,6 +10,15 @@ test "another image of the same size and date isn't served as the first" {
   expect image.read_block(1) fails Changed {}
 }
 
+test "an image that takes several reads at startup is served whole" {
+  contents = List.filled_by((2 << 20) + 5, at => u8.wrap(at % 251))
+  Fs.files["lab.img"] = contents
+  image = open("lab.img", each(100_003, 1 << 20))
+  served = List.filled_by(image.edition.block_count, block => image.read_block(block))
+  expect served.flat_map(bytes => bytes) == contents
+  expect image.edition.digest == codec.hex(sha256.sha256(contents))
+}
+
 type SmallBlockSize = Int where 1 <= it <= 5
 
 test "whichever bytes change, a block is served exactly if it's as it was at startup" (
