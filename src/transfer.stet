@@ -33,6 +33,18 @@ pub fn run(
   // A block is only chosen when no line is waiting, and every line that was read has been obeyed.
   claim before Session.next_block { last arrived_line returned none and has_obeyed_every_line() }
   claim never uses Connection.read_line except [arrived_line, wait_for_line]
+  claim never uses Connection.read_line_or except [wait_for_line]
+
+  // Those claims name the ways to send and to take input, so there mustn't be any others.
+  claim never uses network except [
+    Connection.send,
+    Connection.flush,
+    Connection.read_line,
+    Connection.read_line_or,
+    Connection.wait_for_more_input_or,
+  ]
+
+  claim never uses Connection.skip except [Connection.read_line, Connection.read_line_or]
 
   // It only waits for the machine when the session has nothing to send.
   claim before wait_for_line {
