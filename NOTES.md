@@ -9,7 +9,17 @@
   can't be told from a wipe. Start ids that count upward would settle that, if clients can keep a count.
 - **What is a wait avoided?** A read of a block that had arrived because it was predicted. A block
   that the plain background fill happened to bring in time doesn't count.
-- **When is a prediction wrong?** For as long as the machine hasn't read the block.
+- **When is a prediction wrong?** For as long as the machine hasn't read the block on that connection.
+- **Should the counts be exact across reconnections?** They're kept for each connection and added up,
+  so a block that's asked for or predicted again counts again, and a prediction that's read after a
+  reconnection stays wrong. Exact counts would need two more saved bits for each block of each machine.
+- **May learning be dropped to keep a reconnection quick?** None is. A connection saves about 16,000
+  reads a second, and whatever is left over holds up that machine's next HELLO, and a shutdown, by about
+  2.5 s for each million. Nor is there a limit on the memory that learning takes, but the image's size.
+- **Is a copy of an earlier image complete?** The report says so until the machine is wiped, and
+  doesn't show which image a start has.
+- **May a machine's name be dropped?** None is, since its writes would go too. So once 10,000 have been
+  used, even by mistake, no new machine can start until the data folder is cleared.
 - **Who may connect?** The spec has no sign-in, so anyone who can reach the port may read the image
   and the report, and may use any machine's name.
 
@@ -19,7 +29,7 @@
 3. No block is sent twice on one connection.
 4. My machine gets every block that it lacks, and each has the image's bytes for that place.
 5. A copy is only called complete once the machine has every block.
-6. The report is honest: each predicted block counts once, as a wait avoided, as late or as wrong.
+6. The report is honest: each prediction that's sent counts once, as a wait avoided, late or wrong.
 
 ## Other rules
 - Awaited blocks go in the order they were asked for, and the fill goes from the lowest block up.
@@ -31,7 +41,8 @@
   keeps four followers for each block, favors the frequent and the recent, and looks 128 blocks ahead.
 - A machine's new connection ends its old one, once the old one's reports have been saved.
 - The report shows what's saved, so it runs about a quarter of a second behind, and a crash loses that
-  much of the counts and the learning.
+  much of the counts, and the learning that's unsaved. A time of completion is that of its save.
+- A machine that closes its sending side ends the connection, even if it still awaits blocks.
 - A machine that reconnects without some of its blocks is no longer complete.
 - A server has one image. With other contents or another block size, it forgets what it has learned,
   and refuses to resume the starts that began before.

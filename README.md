@@ -67,7 +67,9 @@ Send `REPORT` as the first line, to get a line for each machine's latest start a
 
 `complete` is when the machine had every block, or `no`. `waits` counts the blocks that it waited for.
 Each predicted block is one of `avoided` (it was there when it was read), `late` (it was still on its
-way, so it's a wait too) and `wrong` (it hasn't been read). The four totals include earlier starts.
+way, so it's a wait too) and `wrong` (it hasn't been read). A block that's asked for or
+predicted on several connections can count on each, and a prediction that's only read on a later one
+stays wrong. The four totals include earlier starts.
 
 ## How sure it is
 **Proved,** for the rules as NOTES.md numbers them:
@@ -95,8 +97,8 @@ write whose save fails as its connection ends is lost, which is why a client rep
 confirmed.
 
 **Checked at run time:** that a predicted block is inside the image, and that each block that's sent
-has the checksum that it had at startup. The store also checks on every save,
-besides the proofs, that no write is forgotten and that no incomplete copy is called complete.
+has the checksum that it had at startup. The store also checks on every save, besides the proofs, that
+no write is forgotten and that no incomplete copy is called complete.
 
 **Only tested:**
 - That a machine's old connection has ended and saved before its new one begins, that saves are retried
@@ -104,6 +106,7 @@ besides the proofs, that no write is forgotten and that no incomplete copy is ca
 - That a line which has reached this computer is noticed before the next choice.
 - Parsing HELLO, splitting a line into words, and that every valid command is accepted. That an accepted
   one means what its words say is proved.
+- That a HELLO which arrives after its machine's wipe is refused, and isn't taken for another wipe.
 - Learning, which blocks are predicted, noticing that the image has changed, and the wording of the
   report's counts and totals.
 - The whole server, against two simulated clients that check what it sends and reports through

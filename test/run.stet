@@ -78,8 +78,6 @@ fn start_machine(number: Int, start_id: Str, image: [u8], seed: u64) -> Int {
     for i in 0..reads_per_start {
       block = if rng.below(20) == 0 { rng.below(block_count) } else { (i * 389 + 7) % block_count }
 
-      // This stands for the time between reads.
-
       // Two messages arrive in the time between reads.
       for _ in 0..2 {
         if not machine.is_complete { machine.receive(edit link, image) }
