@@ -482,6 +482,96 @@ test "machines that start together each get their own blocks and their own count
   })
 }
 
+// ## Counting through reconnections
+
+const first_image = "aaabbbcccdddeeefffggghhh"
+
+fn with_first_image(scenario: fn()) {
+  with_image(first_image, "--block-size 3 --window 2", scenario)
+}
+
+// One whole connection, which waits for its save. Returns what was sent after the IMAGE line.
+fn visit(machine: Str, start_id: Str, lines: Str) -> Text {
+  (opening, rest) = send(machine, "HELLO {machine} {start_id}\n{lines}").cut('\n')
+  expect opening.starts_with("IMAGE ")
+  wait(1s)
+  close(machine)
+  rest else ""
+}
+
+// Three machines reconnect, and leave their starts unfinished.
+fn count_through_reconnections() {
+  for _ in 0..3 {
+    expect visit("pc1", "a", "NEED 5\nNEED 6\nSTART\n") == frames("demand", [5, 6])
+  }
+
+  expect tally_of("MACHINE pc1") == ["2", "0", "0", "0"]
+
+  for _ in 0..3 {
+    expect visit("pc2", "a", "START\n") == frames("prediction", [5, 6])
+  }
+
+  expect tally_of("MACHINE pc2") == ["0", "0", "0", "2"]
+
+  send_sigterm()
+  start([])
+  expect visit("pc2", "a", "HAVE 5 1\nUSED 5\nNEED 6\nSTART\n")
+    == frames("demand", [6]) + frames("fill", [0])
+  expect tally_of("MACHINE pc2") == ["1", "1", "1", "0"]
+
+  expect visit("pc2", "b", "NEED 5\nSTART\n") == frames("demand", [5]) + frames("prediction", [6])
+  expect visit("pc2", "b", "WROTE 6 1\nUSED 6\nSTART\n") == frames("fill", [0, 1]) + "SAVED 1\n"
+  expect tally_of("MACHINE pc2") == ["1", "0", "0", "1"]
+  expect tally_of("TOTAL") == ["4", "1", "1", "1"]
+
+  expect visit("pc3", "a", "NEED 6\nNEED 5\nSTART\n") == frames("demand", [6, 5])
+  expect visit("pc3", "a", "START\n") == frames("prediction", [6]) + frames("fill", [0])
+  expect tally_of("MACHINE pc3") == ["2", "0", "0", "0"]
+}
+
+test "a block counts once in a start, however often it's asked for or predicted" {
+  with_first_image(count_through_reconnections)
+}
+
+fn uses(first: Int, end: Int) -> Text {
+  List.filled_by(end - first, i => "USED {first + i}\n").join("")
+}
+
+test "a long start that reads every prediction has none wrong, with or without a reconnection" {
+  reconnects = each(false, true)
+  with_image("x".repeat(800), "--block-size 1 --window 100", () => {
+    _ = visit("teacher", "a", "HAVE 0 800\nSTART\n" + uses(0, 800))
+    hello("pc1", "a")
+    _ = send("pc1", "START\n")
+
+    var received = 0
+    for first in 0..800 by 100 {
+      received += 100
+      if reconnects and first == 400 {
+        close("pc1")
+        hello("pc1", "a")
+        _ = send("pc1", "HAVE 0 500\n{uses(400, 500)}START\n")
+        received = 0
+      } else {
+        _ = send("pc1", "{uses(first, first + 100)}GOT {received}\n")
+      }
+    }
+
+    expect tally_of("MACHINE pc1") == ["0", "800", "0", "0"]
+  })
+}
+
+test "a read that's repeated on new connections is only learned from once" {
+  ending = each("START\n", "")
+  with_server(() => {
+    for _ in 0..3 { _ = visit("pc1", "a", "NEED 5\nNEED 3\n{ending}") }
+    for machine in ["pc2", "pc3"] { _ = visit(machine, "a", "NEED 5\nNEED 6\nSTART\n") }
+
+    // Two starts read 6 after 5, and one read 3.
+    expect visit("pc4", "a", "HAVE 5 1\nUSED 5\nSTART\n") == frames("prediction", [6, 3])
+  })
+}
+
 // ## All of the rules together
 
 type DiskBlock = Int where 0 <= it < 8
