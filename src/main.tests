@@ -572,6 +572,23 @@ test "a read that's repeated on new connections is only learned from once" {
   })
 }
 
+// Whether or not the first attempt was saved, or was saved twice, the second makes up the rest.
+test "whatever fails, a machine that repeats itself is counted once" {
+  lines = "HAVE 5 1\nUSED 5\nNEED 6\nSTART\n"
+  with_server(() => {
+    teach([5, 6, 7])
+    expect visit("pc1", "a", "START\n") == frames("prediction", [5, 6])
+    hello("pc1", "a")
+    _ = simulate(() => send("pc1", lines))
+    close("pc1")
+    power_loss()
+    start([])
+
+    _ = visit("pc1", "a", lines)
+    expect tally_of("MACHINE pc1") == ["1", "1", "1", "1"]
+  })
+}
+
 // ## All of the rules together
 
 type DiskBlock = Int where 0 <= it < 8
@@ -579,12 +596,15 @@ type Seat = Int where 0 <= it < 2
 type WipesAgo = Int where 1 <= it <= 3
 
 // In a reconnection, the blocks that the machine hadn't confirmed are lost. A late HELLO was sent
-// before a wipe, and held up on the network.
+// before a wipe, and held up on the network. A false start is a connection that reads a block and
+// ends before START. With `need`, a machine asks for a block whether or not it has it.
 type Action =
   | read(Seat, DiskBlock)
+  | need(Seat, DiskBlock)
   | overwrite(Seat, DiskBlock)
   | confirm(Seat)
   | reconnect(Seat)
+  | false_start(Seat, DiskBlock)
   | wipe(Seat)
   | late_hello(Seat, WipesAgo)
   | power_cut
@@ -597,22 +617,13 @@ type Client {
   wipes: Int = 0,
   present: Set<Int> = Set(),  // The blocks that it has confirmed, or has written.
   written: Set<Int> = Set(),
-  last_read: Int? = none,
-  waits: Int = 0,
-  avoided: Int = 0,
-  late: Int = 0,
-  predictions: Int = 0,
+  first_reads: Map<Int, Bool> = Map(),  // Whether each was a wait.
+  predicted: Set<Int> = Set(),          // The blocks that were predicted before they were read.
   link: Link = Link {},
 }
 
 // What a client knows of its latest connection.
-type Link {
-  sent: List<Int> = [],
-  confirmed: Int = 0,
-  predicted: Set<Int> = Set(),
-  reads: Set<Int> = Set(),
-  is_told_complete: Bool = false,
-}
+type Link { sent: List<Int> = [], confirmed: Int = 0, is_told_complete: Bool = false }
 
 fn Client.lacks(self, block: Int) -> Bool { not @present.has(block) and not @link.sent.has(block) }
 
@@ -635,10 +646,7 @@ fn Client.say(edit self, lines: Str) -> Text {
     expect reply.contains(frames(reason, [block]))
     expect (reason == "demand") == (lines == "NEED {block}\n")
     @link.sent.push(block)
-    if reason == "prediction" {
-      @link.predicted.add(block)
-      @predictions += 1
-    }
+    if reason == "prediction" and not @first_reads.has(block) { @predicted.add(block) }
   }
 
   // The background only stops at the end of the image or of the window.
@@ -655,21 +663,24 @@ fn Client.connect(edit self) {
   _ = @say(held.map(block => "HAVE {block} 1\n").join("") + "START\n")
 }
 
-fn Client.read(edit self, block: Int) {
-  has_waited = not @present.has(block)
-  if not @written.has(block) and @link.reads.add(block) and @last_read != block {
-    @last_read = block
-    if has_waited { @waits += 1 }
-    if @link.predicted.has(block) and has_waited { @late += 1 }
-    if @link.predicted.has(block) and not has_waited { @avoided += 1 }
-  }
+fn Client.note_read(edit self, block: Int, is_wait: Bool) {
+  if not @written.has(block) and not @first_reads.has(block) { @first_reads[block] = is_wait }
+}
 
-  if not has_waited {
-    expect @say("USED {block}\n") == ""
-  } else if @lacks(block) {
+fn Client.read(edit self, block: Int) {
+  if not @present.has(block) { return @need(block) }
+  @note_read(block, is_wait: false)
+  expect @say("USED {block}\n") == ""
+}
+
+fn Client.need(edit self, block: Int) {
+  is_sent = @link.sent.has(block)
+  @note_read(block, is_wait: is_sent or @lacks(block))
+  if @lacks(block) {
     expect @say("NEED {block}\n") == frames("demand", [block])
   } else {
-    expect @say("NEED {block}\n") == "SKIP {block} sent\n"
+    status = if @written.has(block) { "written" } else if is_sent { "sent" } else { "held" }
+    expect @say("NEED {block}\n") == "SKIP {block} {status}\n"
   }
 }
 
@@ -698,10 +709,13 @@ fn Client.check_report(self) {
   close("reporter")
 
   line = report.lines().first_where(line => line.starts_with("MACHINE {@name} ")) else "no line"
-  wrong = @predictions - @avoided - @late
+  waits = @first_reads.count((_, was_wait) => was_wait)
+  avoided = @predicted.count(block => @first_reads.get(block) == false)
+  late = @predicted.count(block => @first_reads.get(block) == true)
+  wrong = @predicted.count(block => not @first_reads.has(block))
   expect line.contains(" missing={@missing()} ")
   expect line.contains(" complete=no ") == (@missing() > 0)
-  expect line.ends_with(" waits={@waits} avoided={@avoided} late={@late} wrong={wrong}")
+  expect line.ends_with(" waits={waits} avoided={avoided} late={late} wrong={wrong}")
 }
 
 test "whatever two machines do, each gets a whole copy and an honest report" (actions: Actions) {
@@ -713,10 +727,16 @@ test "whatever two machines do, each gets a whole copy and an honest report" (ac
     for action in actions {
       match action {
         :read(seat, block) => clients[seat].read(block)
+        :need(seat, block) => clients[seat].need(block)
         :overwrite(seat, block) => clients[seat].overwrite(block)
         :confirm(seat) => clients[seat].confirm()
         :reconnect(seat) => {
           close("pc{seat}")
+          clients[seat].connect()
+        }
+        :false_start(seat, block) => {
+          close("pc{seat}")
+          _ = visit("pc{seat}", "wipe-{clients[seat].wipes}", "NEED {block}\n")
           clients[seat].connect()
         }
         :wipe(seat) => {
