@@ -6,7 +6,7 @@ import server/store
 import ./blocks { Block }
 import ./habits { Habits, Position, Step }
 import ./image { Edition }
-import ./pages { WrittenPage, blocks_per_page, or_blank }
+import ./pages { Pages, or_blank }
 import ./protocol { Name, Refusal }
 import ./score { Tally }
 
@@ -32,7 +32,7 @@ pub data Update { written: BitSet = BitSet(), progress: Progress? = none, steps:
 
 pub type State {
   pub readonly starts: store.Table<Name, Start> = store.Table(max_rows: max_machines),
-  written: store.Table<(Name, Size), WrittenPage> = store.Table(),
+  written: Pages = store.Table(),
   pub readonly habits: Habits = Habits(),
   learned_from: Edition? = none,
   pub readonly wiped_tally: Tally = Tally {},  // The sum over the starts that a wipe has ended.
@@ -62,15 +62,7 @@ pub State is saved_state.Stored {
 
 // Whether it's saved that the machine has written this block.
 pub spec fn State.has_written(self, machine: Name, block: Block) -> Bool {
-  @written.row((machine, block / blocks_per_page)) is some(page)
-    and page.has(block % blocks_per_page)
-}
-
-// The same rule about writes as in `State.rules`, for a change that wipes no machine.
-spec fn keeps_pages(before: State, after: State) -> Bool {
-  every key: (Name, Size) {
-    or_blank(after.written.row(key)).has_all(or_blank(before.written.row(key)))
-  }
+  pages.has(@written, machine, block)
 }
 
 pub fn State.new() -> State { State {} }
@@ -160,7 +152,7 @@ pub fn State.record(edit self, machine: Name, update: Update, now: Moment) {
     }
   }
 
-  claim keeps_pages(old self, self)
+  claim pages.keeps_all(old @written, @written)
 
   // The start takes the update's progress, and is complete from when it first had nothing missing.
   claim @starts.differs_only_at(old @starts, machine) and @wiped_tally == old @wiped_tally
@@ -174,7 +166,7 @@ pub fn State.record(edit self, machine: Name, update: Update, now: Moment) {
     none => @starts.row(machine) == (old @starts).row(machine)
   }
 
-  @add_writes(machine, update.written)
+  pages.add(edit @written, machine, update.written)
   for step in update.steps { @habits.learn(step) }
   if update.progress is some(progress) {
     var start = @starts.get(machine) else panic("a machine connects before it reports")
@@ -184,43 +176,9 @@ pub fn State.record(edit self, machine: Name, update: Update, now: Moment) {
   }
 }
 
-fn State.add_writes(edit self, machine: Name, written: BitSet) {
-  claim keeps_pages(old self, self)
-
-  var number = 0
-  while written.first_from(number * blocks_per_page) is some(first) {
-    invariant number >= 0 and keeps_pages(old self, self)
-    invariant every name: Name {
-      every block: Block {
-        @has_written(name, block)
-          == ((old self).has_written(name, block)
-            or (name == machine and block < number * blocks_per_page and written.has(block)))
-      }
-    }
-
-    number = first / blocks_per_page
-    page = or_blank(@written.get((machine, number)))
-    @written.put((machine, number), page.with_blocks(number, written))
-    number += 1
-  }
-}
-
 // The blocks that the machine has written since it was last wiped.
 pub fn State.written_by(self, machine: Name) -> BitSet {
   claim every block: Block { result.has(block) == @has_written(machine, block) }
 
-  var written = BitSet()
-  for number in 0..blocks.max_blocks / blocks_per_page {
-    page = @written.get((machine, number)) else continue
-    for offset in 0..blocks_per_page {
-      invariant every block: Block {
-        written.has(block)
-          == (block < number * blocks_per_page + offset and @has_written(machine, block))
-      }
-
-      if page.has(offset) { written.add(number * blocks_per_page + offset) }
-    }
-  }
-
-  written
+  pages.load(@written, machine)
 }

@@ -1,3 +1,5 @@
+import ./pages { blocks_per_page }
+
 const edition = Edition { digest: "a", size: 4 << 22, block_size: 4, block_count: 1 << 22 }
 
 test "a full lab refuses a new machine, and still starts the ones that it knows" {
@@ -77,7 +79,7 @@ fn is_allowed(make_edit: fn(edit State) fails Refusal) -> Bool {
 
 test "only a wipe may forget a write" {
   expect is_allowed(state => _ = state.connect("pc", "tuesday", edition, Moment.epoch()))
-  expect is_allowed(state => state.add_writes("pc", BitSet.of([6])))
+  expect is_allowed(state => pages.add(edit state.written, "pc", BitSet.of([6])))
   expect not is_allowed(state => state.written.remove(("pc", 0)))
   expect not is_allowed(state => {
     state.written.put(("pc", 0), or_blank(none).with_blocks(0, BitSet.of([6])))
