@@ -9,10 +9,7 @@
   can't be told from a wipe. Start ids that count upward would settle that, if clients can keep a count.
 - **What is a wait avoided?** A read of a block that had arrived because it was predicted. A block
   that the plain background fill happened to bring in time doesn't count.
-- **When is a prediction wrong?** For as long as the machine hasn't read the block on that connection.
-- **Should the counts be exact across reconnections?** They're kept for each connection and added up,
-  so a block that's asked for or predicted again counts again, and a prediction that's read after a
-  reconnection stays wrong. Exact counts would need two more saved bits for each block of each machine.
+- **When is a prediction wrong?** For as long as the machine hasn't read the block in that start.
 - **May learning be dropped to keep a reconnection quick?** None is. A connection saves about 16,000
   reads a second, and whatever is left over holds up that machine's next HELLO, and a shutdown, by about
   2.5 s for each million. Nor is there a limit on the memory that learning takes, but the image's size.
@@ -29,19 +26,22 @@
 3. No block is sent twice on one connection.
 4. My machine gets every block that it lacks, and each has the image's bytes for that place.
 5. A copy is only called complete once the machine has every block.
-6. The report is honest: each prediction that's sent counts once, as a wait avoided, late or wrong.
+6. In one start, a block counts as a wait at most once, and each predicted block counts once, as
+   avoided, late or wrong, however often my machine reconnects.
 
 ## Other rules
 - Awaited blocks go in the order they were asked for, and the fill goes from the lowest block up.
 - A block that's written or held while it's awaited isn't sent, and no SKIP follows.
-- Only a block's first read on a connection is learned from or counted, and never a read of a written
-  block. A prediction that's unread when its connection ends stays wrong.
-- If a connection's first read repeats the last one of the connection before, it isn't counted again.
+- Only a block's first read in a start is learned from or counted, and never a read of a written block.
+  A prediction that's overwritten before it's read stays wrong.
+- A block that was already read in this start may still be sent as a prediction, but counts nothing.
+- A connection that ends before START counts nothing, so its reads can count on a later one.
 - The server learns while machines run, so the first machine of a class already helps the others. It
   keeps four followers for each block, favors the frequent and the recent, and looks 128 blocks ahead.
 - A machine's new connection ends its old one, once the old one's reports have been saved.
 - The report shows what's saved, so it runs about a quarter of a second behind, and a crash loses that
-  much of the counts, and the learning that's unsaved. A time of completion is that of its save.
+  much of the counts, and the learning that's unsaved. Neither a crash nor a repeated save makes anything
+  count twice. A time of completion is that of its save.
 - A machine that closes its sending side ends the connection, even if it still awaits blocks.
 - A machine that reconnects without some of its blocks is no longer complete.
 - A server has one image. With other contents or another block size, it forgets what it has learned,

@@ -6,6 +6,7 @@ import server/saved_state
 import ./blocks { Block, Span }
 import ./habits { Step }
 import ./protocol { Name }
+import ./score { Event }
 import ./state { Progress, State, Update, database }
 
 const pause_between_saves = 250ms
@@ -15,6 +16,7 @@ const max_steps_per_save = 4_096
 pub shared port Backlog = Unsaved {
   add_write,
   add_step,
+  add_event,
   set_progress,
   saved,
   changed,
@@ -30,7 +32,8 @@ data Batch { update: Update, mark: Mark }
 
 pub type Unsaved {
   update: Update = Update {},
-  steps: Deque<Step> = Deque(),  // A connection has at most one for each block.
+  steps: Deque<Step> = Deque(),   // A connection has at most one for each block.
+  held_events: List<Event> = [],  // These wait for the progress that counts them, and so for START.
   has_news: Bool = false,
   batch: Batch? = none,  // What is being saved. It stays here until a save succeeds.
   reported: Mark = Mark {},
@@ -57,6 +60,11 @@ pub type Unsaved {
   claim every method except [add_write] { @spans == old @spans }
   claim every method except [set_progress] { @latest == old @latest }
 
+  // An event is only saved along with a progress, and none is dropped on the way to a batch.
+  claim @update.progress is not none or @update.events.is_empty()
+  claim every method except [add_event, set_progress] { @held_events == old @held_events }
+  claim every method except [set_progress, next_batch] { @update.events == old @update.events }
+
   // Nothing is left behind when the saving stops.
   claim @has_news
     or (taken(@batch, @on_disk) == @reported and @update.progress is none and @steps.is_empty())
@@ -80,6 +88,7 @@ spec fn has_just(update: Update, spans: [Span], from: Mark, to: Mark) -> Bool {
 
 pub fn new() -> Unsaved {
   claim result.spans.size == 0 and result.on_disk == Mark {} and result.latest is none
+  claim result.held_events.is_empty() and result.update.events.is_empty()
 
   Unsaved { notify: tasks.Notify.new() }
 }
@@ -100,12 +109,21 @@ pub fn Unsaved.add_step(edit self, step: Step) {
   @steps.push_back(step)
 }
 
+pub fn Unsaved.add_event(edit self, event: Event) {
+  claim @held_events == old @held_events + [event]
+
+  @held_events.push(event)
+}
+
 pub fn Unsaved.set_progress(edit self, progress: Progress) {
   claim @latest == progress
+  claim @update.events == old @update.events + old @held_events and @held_events.is_empty()
 
   @note_news()
   @latest = proof_only(some(progress))
   @update.progress = progress
+  @update.events.extend(@held_events)
+  @held_events.clear()
   @reported.is_complete = progress.missing == 0
 }
 
@@ -145,9 +163,11 @@ fn Unsaved.is_empty(self) -> Bool {
 fn Unsaved.next_batch(edit self) -> Batch {
   claim @batch is some(batch) and identical(batch, result)
   claim if old @batch is some(unsaved) {
-    identical(result, unsaved)
+    identical(result, unsaved) and @update.events == old @update.events
   } else {
     result.mark == @reported
+      and result.update.progress == old @update.progress
+      and result.update.events == old @update.events
   }
 
   if @batch is some(unsaved) { return unsaved }

@@ -73,7 +73,7 @@ fn comes_first(a: Candidate, b: Candidate) -> Bool {
 
 // Returns up to `limit` different blocks that have come soon after `from`, the most pressing first.
 pub fn Habits.predict(self, from: Position, limit: Size) -> List<Block> {
-  // A session doesn't count a read of the block that it's at, so that one mustn't be predicted.
+  // The machine has just read the block that it's at.
   claim every block in result { block != from }
 
   var predicted = List<Block>(), seen = Set<Int>(), candidates = Heap<Candidate>()

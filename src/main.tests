@@ -495,8 +495,9 @@ fn visit(machine: Str, start_id: Str, lines: Str) -> Text {
   (opening, rest) = send(machine, "HELLO {machine} {start_id}\n{lines}").cut('\n')
   expect opening.starts_with("IMAGE ")
   wait(1s)
+  after_save = send(machine, "")
   close(machine)
-  rest else ""
+  (rest else "") + after_save
 }
 
 // Three machines reconnect, and leave their starts unfinished.
@@ -586,6 +587,38 @@ test "whatever fails, a machine that repeats itself is counted once" {
 
     _ = visit("pc1", "a", lines)
     expect tally_of("MACHINE pc1") == ["1", "1", "1", "1"]
+  })
+}
+
+test "a save that's late or lost as its connection ends doesn't count anything twice" {
+  lines = "HAVE 5 1\nUSED 5\nNEED 6\nSTART\n"
+  with_server(() => {
+    teach([5, 6, 7])
+    expect visit("pc1", "a", "START\n") == frames("prediction", [5, 6])
+    hello("pc1", "a")
+
+    // The longer delays are over the time limit of a save.
+    set_disk_fault(each(:full, :slow(2s), :slow(12s), :slow(25s)))
+    _ = send("pc1", lines)
+    close("pc1")
+    expect write_bytes("again", "HELLO pc1 a\n", 5m).bytes() == image_line
+    _ = send("again", lines)
+
+    set_disk_fault(:ok)
+    wait(40s)
+    expect tally_of("MACHINE pc1") == ["1", "1", "1", "1"]
+  })
+}
+
+test "a connection that ends before START counts nothing, and its reads count on a later one" {
+  with_server(() => {
+    teach([5, 6])
+    expect visit("pc1", "a", "START\n") == frames("prediction", [5, 6])
+    expect visit("pc1", "a", "HAVE 5 1\nUSED 5\nNEED 6\nWROTE 0 1\n") == "SAVED 1\n"
+    expect tally_of("MACHINE pc1") == ["0", "0", "0", "2"]
+
+    _ = visit("pc1", "a", "HAVE 5 2\nNEED 5\nUSED 6\nSTART\n")
+    expect tally_of("MACHINE pc1") == ["0", "2", "0", "0"]
   })
 }
 

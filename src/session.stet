@@ -4,7 +4,7 @@ import ./blocks { Block, BlockCount }
 import ./habits { Habits, Position, Step }
 import ./protocol { Command, Refusal }
 import ./schedule { Pick, Schedule, Status, Window }
-import ./score { Score, Tally }
+import ./score { Counted, Score, Tally }
 import ./state { Progress }
 
 // How many blocks are predicted from each read.
@@ -13,27 +13,10 @@ const lookahead = 128
 pub type Session {
   pub readonly schedule: Schedule,
   pub readonly has_started: Bool = false,  // Until START, the machine is still saying what it has.
-  pub readonly read_blocks: BitSet = BitSet(),
   pub readonly score: Score,
   pub readonly position: Position,
   forecast_from: Position? = none,
 }
-  // A block that has been read can't be predicted, and nor can the one that the machine is at.
-  claim every block, status in @schedule.statuses {
-    if @read_blocks.has(block) { status is not :missing }
-  }
-  claim @read_blocks.has(@position) or every block in @schedule.forecast { block != @position }
-
-  // So a prediction that's counted as wrong was sent, and its first read is still to come.
-  claim every block: Block {
-    if @score.unread_predictions.has(block) {
-      block < @schedule.statuses.size
-        and @schedule.statuses[block] is :sent | :written
-        and not @read_blocks.has(block)
-        and block != @position
-    }
-  }
-
   // Nothing that a machine says can put a block back among those to be sent.
   claim every method { keeps_settled(old @schedule.statuses, @schedule.statuses) }
 
@@ -53,10 +36,11 @@ spec fn keeps_settled(was: [Status], now: [Status]) -> Bool {
   }
 }
 
-// `earlier` and `written` are what the machine's earlier connections left.
+// `earlier`, `counted` and `written` are what the machine's earlier connections left.
 pub fn Session.new(
   block_count: BlockCount,
   earlier: Progress,
+  counted: Counted,
   written: BitSet,
   window: Window,
 ) -> Session {
@@ -66,9 +50,8 @@ pub fn Session.new(
 
   claim result.schedule.statuses.size == block_count and not result.has_started
   claim result.schedule.window == window and result.schedule.picked.size == 0
-  claim result.score.tally == earlier.tally and result.score.unread_predictions.is_empty()
+  claim result.score.tally == earlier.tally and identical(result.score.counted, counted)
   claim result.position == earlier.position
-  claim every block: Block { not result.read_blocks.has(block) }
 
   var schedule = Schedule(block_count, window)
   for block in 0..schedule.statuses.size {
@@ -79,7 +62,7 @@ pub fn Session.new(
     if written.has(block) { schedule.mark_written(block) }
   }
 
-  Session { schedule, score: Score(earlier.tally), position: earlier.position }
+  Session { schedule, score: Score(earlier.tally, counted), position: earlier.position }
 }
 
 // A line to reply with, and a step to learn from.
@@ -139,28 +122,35 @@ pub fn Session.apply(edit self, command: Command) -> Outcome {
     }
   }
 
-  // A read of a predicted block moves it from wrong to avoided (USED) or to late (NEED), once.
+  // A wait is a NEED that's the start's first read of a block that the machine didn't already have.
   spec read = (old self).read_by(command)
   spec tally = old @score.tally
-  spec settles = read is some(block) and (old @score.unread_predictions).has(block)
+  spec counted = old @score.counted
+  spec is_first = read is some(block) and not counted.reads.has(block)
+  spec is_wait = is_first and command is :need(block) and was.statuses[block] is not :held
 
-  claim @score.tally.avoided == tally.avoided + one_if(settles and command is :used(_))
-  claim @score.tally.late == tally.late + one_if(settles and command is :need(_))
+  claim @score.tally.waits == tally.waits + one_if(is_wait)
+
+  // The first read of a predicted block moves it from wrong to late if it's a wait, and otherwise
+  // to avoided.
+  spec settles = read is some(block) and counted.is_wrong(block)
+
+  claim @score.tally.avoided == tally.avoided + one_if(settles and not is_wait)
+  claim @score.tally.late == tally.late + one_if(settles and is_wait)
   claim @score.tally.wrong == tally.wrong - one_if(settles)
   claim every block: Block {
-    @score.unread_predictions.has(block)
-      == ((old @score.unread_predictions).has(block) and read != block)
+    @score.counted.reads.has(block) == (counted.reads.has(block) or read == block)
+      and @score.counted.predictions.has(block) == counted.predictions.has(block)
   }
 
-  // A wait is a NEED that's the first read of a block that the machine didn't already have.
-  spec is_first =
-    read is some(block) and not (old @read_blocks).has(block) and block != old @position
-
-  claim @score.tally.waits
-    == tally.waits
-      + one_if(is_first and command is :need(block) and was.statuses[block] is not :held)
-  claim every block: Block {
-    @read_blocks.has(block) == ((old @read_blocks).has(block) or read == block)
+  // Just the first reads are steps.
+  claim if succeeds {
+    result.step
+      == if is_first and read is some(block) {
+        Step { from: old @position, to: block }
+      } else {
+        none
+      }
   }
 
   claim @position == if is_first and read is some(block) { block } else { old @position }
@@ -196,13 +186,12 @@ fn Session.use(edit self, block: Block) -> Outcome {
 // Only the first read of an image's block can be a wait, so there's nothing to count or learn in
 // a later one, or in a read of what the machine wrote itself.
 fn Session.note_read(edit self, block: Block, has_waited: Bool) -> Step? {
-  proved require block < @schedule.statuses.size and @schedule.statuses[block] is not :missing
+  proved require block < @schedule.statuses.size
 
-  if @schedule.statuses[block] is :written or not @read_blocks.add(block) { return none }
+  if @schedule.statuses[block] is :written or not @score.note_read(block, has_waited) {
+    return none
+  }
 
-  // A machine repeats its last NEED if the connection broke while it waited.
-  if block == @position { return none }
-  @score.note_read(block, has_waited)
   Step { from: replace(edit @position, block), to: block }
 }
 
@@ -247,17 +236,23 @@ pub fn Session.next_block(edit self, known: Habits) -> Pick? {
       and (pick.reason is :prediction) == (was.statuses[pick.block] is :missing and is_predicted)
   }
 
-  // A predicted block counts as wrong until it's read, and no other choice is counted.
+  // A predicted block counts as wrong unless it has been predicted or read before in this start,
+  // and no other choice is counted.
+  spec counted = old @score.counted
   spec is_prediction = result?.reason == :prediction
+  spec is_new = result is some(pick)
+    and not counted.predictions.has(pick.block)
+    and not counted.reads.has(pick.block)
 
-  claim @score.tally.wrong == old @score.tally.wrong + one_if(is_prediction)
+  claim @score.tally.wrong == old @score.tally.wrong + one_if(is_prediction and is_new)
   claim @score.tally == Tally { ..old @score.tally, wrong: @score.tally.wrong }
   claim every block: Block {
-    @score.unread_predictions.has(block)
-      == ((old @score.unread_predictions).has(block) or (is_prediction and result?.block == block))
+    @score.counted.predictions.has(block)
+        == (counted.predictions.has(block) or (is_prediction and result?.block == block))
+      and @score.counted.reads.has(block) == counted.reads.has(block)
   }
 
-  claim identical(@read_blocks, old @read_blocks) and @position == old @position
+  claim @position == old @position
 
   if not @has_started or @schedule.outstanding() == 0 { return none }
   if @forecast_from != @position {

@@ -8,7 +8,7 @@ import ./habits { Habits, Position, Step }
 import ./image { Edition }
 import ./pages { Pages, or_blank }
 import ./protocol { Name, Refusal }
-import ./score { Tally }
+import ./score { Counted, Event, Tally }
 
 const max_machines = 10_000
 const max_ended_ids = 3  // No HELLO is held up on the network for more wipes than this.
@@ -27,12 +27,20 @@ pub data Start {
 // `missing` counts the blocks that the machine isn't known to have.
 pub data Progress { missing: Size, position: Position = habits.beginning, tally: Tally = Tally {} }
 
-// What a connection has to save.
-pub data Update { written: BitSet = BitSet(), progress: Progress? = none, steps: List<Step> = [] }
+// What a connection has to save. `events` are those that the progress's tally has taken in since
+// the last update.
+pub data Update {
+  written: BitSet = BitSet(),
+  progress: Progress? = none,
+  events: List<Event> = [],
+  steps: List<Step> = [],
+}
 
 pub type State {
   pub readonly starts: store.Table<Name, Start> = store.Table(max_rows: max_machines),
   written: Pages = store.Table(),
+  reads: Pages = store.Table(),  // With `predictions`, what each start's tally has taken in.
+  predictions: Pages = store.Table(),
   pub readonly habits: Habits = Habits(),
   learned_from: Edition? = none,
   pub readonly wiped_tally: Tally = Tally {},  // The sum over the starts that a wipe has ended.
@@ -65,6 +73,14 @@ pub spec fn State.has_written(self, machine: Name, block: Block) -> Bool {
   pages.has(@written, machine, block)
 }
 
+// Whether the saved tally of the machine's start has taken in this event.
+pub spec fn State.has_counted(self, machine: Name, event: Event) -> Bool {
+  match event {
+    :read(block) => pages.has(@reads, machine, block)
+    :prediction(block) => pages.has(@predictions, machine, block)
+  }
+}
+
 pub fn State.new() -> State { State {} }
 
 pub const database = saved_state.Database<State>.new()
@@ -93,6 +109,14 @@ pub fn State.connect(edit self, machine: Name, id: Name, edition: Edition, now: 
     every block: Block {
       @has_written(name, block)
         == ((old self).has_written(name, block) and (name != machine or is_resumed or fails))
+    }
+  }
+
+  // The same goes for what has been counted.
+  claim every name: Name {
+    every event: Event {
+      @has_counted(name, event)
+        == ((old self).has_counted(name, event) and (name != machine or is_resumed or fails))
     }
   }
 
@@ -137,6 +161,8 @@ pub fn State.connect(edit self, machine: Name, id: Name, edition: Edition, now: 
   }
 
   _ = @written.remove_range(:under(machine))
+  _ = @reads.remove_range(:under(machine))
+  _ = @predictions.remove_range(:under(machine))
   progress = Progress { missing: edition.block_count }
   start = Start { id, edition, began: now, progress, ended_ids }
   @starts.put(machine, start)
@@ -153,6 +179,12 @@ pub fn State.record(edit self, machine: Name, update: Update, now: Moment) {
   }
 
   claim pages.keeps_all(old @written, @written)
+  claim every name: Name {
+    every event: Event {
+      @has_counted(name, event)
+        == ((old self).has_counted(name, event) or (name == machine and update.events.has(event)))
+    }
+  }
 
   // The start takes the update's progress, and is complete from when it first had nothing missing.
   claim @starts.differs_only_at(old @starts, machine) and @wiped_tally == old @wiped_tally
@@ -166,7 +198,16 @@ pub fn State.record(edit self, machine: Name, update: Update, now: Moment) {
     none => @starts.row(machine) == (old @starts).row(machine)
   }
 
+  var counted = Counted {}
+  for at, event in update.events {
+    invariant every other: Event { counted.has(other) == update.events[..at].has(other) }
+
+    counted.add(event)
+  }
+
   pages.add(edit @written, machine, update.written)
+  pages.add(edit @reads, machine, counted.reads)
+  pages.add(edit @predictions, machine, counted.predictions)
   for step in update.steps { @habits.learn(step) }
   if update.progress is some(progress) {
     var start = @starts.get(machine) else panic("a machine connects before it reports")
@@ -181,4 +222,10 @@ pub fn State.written_by(self, machine: Name) -> BitSet {
   claim every block: Block { result.has(block) == @has_written(machine, block) }
 
   pages.load(@written, machine)
+}
+
+pub fn State.counted_for(self, machine: Name) -> Counted {
+  claim every event: Event { result.has(event) == @has_counted(machine, event) }
+
+  Counted { reads: pages.load(@reads, machine), predictions: pages.load(@predictions, machine) }
 }

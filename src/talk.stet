@@ -11,6 +11,7 @@ import ./protocol { Name, Refusal }
 import ./report
 import ./roster
 import ./schedule { Window }
+import ./score { Event }
 import ./state { Start, State, database }
 import ./transfer
 
@@ -69,10 +70,11 @@ fn serve_machine(
   claim before saved_state.Database.state { welcome returned _ } except [transfer.run]
 
   // The transfer begins with just those writes and that start's counts, and saves under that name.
-  claim before transfer.run(_, _, earlier, written, _) {
+  claim before transfer.run(_, _, earlier, counted, written, _) {
     (any welcome returned start { earlier == start.progress })
       and any saved_state.Database<State>.state returned saved {
-        every block: Block { written.has(block) == saved.has_written(machine, block) }
+        (every block: Block { written.has(block) == saved.has_written(machine, block) })
+          and every event: Event { counted.has(event) == saved.has_counted(machine, event) }
       }
   }
 
@@ -80,11 +82,15 @@ fn serve_machine(
 
   turn = roster.take_turn(machine)
   start = welcome(edit connection, image, machine, start_id)
-  written = database.state().written_by(machine)
+  (counted, written) = {
+    saved = database.state()
+    (saved.counted_for(machine), saved.written_by(machine))
+  }
+
   with Backlog = backlog.new() {
     backlog.save_during(machine, () => {
       turn.run_until_replaced(
-        () => transfer.run(edit connection, image, start.progress, written, window)
+        () => transfer.run(edit connection, image, start.progress, counted, written, window)
       )
     })
   }

@@ -6,16 +6,18 @@ import ./backlog { Backlog, Mark }
 import ./image { Image }
 import ./protocol { Refusal, max_line_size }
 import ./schedule { Pick, Window }
+import ./score { Counted }
 import ./session { Session, status_after }
 import ./state { Progress, database }
 
 // Runs until the connection ends. Every line that has arrived is applied before the next block is
-// chosen, since any of them may be a NEED or a WROTE. `earlier` and `written` are what the
-// machine's earlier connections left.
+// chosen, since any of them may be a NEED or a WROTE. `earlier`, `counted` and `written` are
+// what the machine's earlier connections left.
 pub fn run(
   edit connection: Connection,
   image: Image,
   earlier: Progress,
+  counted: Counted,
   written: BitSet,
   window: Window,
 ) {
@@ -54,10 +56,14 @@ pub fn run(
   // The counts go on from the earlier ones, change only by lines and choices, and reach the
   // backlog.
   claim Session.new.calls.size <= 1
-  claim before Session.new(_, progress, _, size) { progress == earlier and size == window }
+  claim before Session.new(_, progress, events, _, size) {
+    progress == earlier and identical(events, counted) and size == window
+  }
+
   claim never uses Session.apply except [obey]
+  claim before note_pick(_, noted) { last Session.next_block returned some(noted) }
   claim before send_block {
-    after Session.next_block returned some(_) { note_progress called }
+    after Session.next_block returned some(_) { note_pick called }
   }
 
   // No block is sent twice, or after a WROTE or a HAVE for it, or if it was written earlier.
@@ -79,7 +85,8 @@ pub fn run(
     }
   }
 
-  var session = Session(image.edition.block_count, earlier, written, window), announced = Mark {}
+  var session = Session(image.edition.block_count, earlier, counted, written, window)
+  var announced = Mark {}
   loop {
     invariant session.schedule.statuses.size == image.edition.block_count
     invariant every block, status in session.schedule.statuses {
@@ -99,7 +106,7 @@ pub fn run(
     if arrived_line(edit connection) is some(line) {
       obey(edit connection, edit session, image, line)
     } else if session.next_block(database.state().habits) is some(pick) {
-      note_progress(session)
+      note_pick(session, pick)
       send_block(edit connection, image, pick)
     } else if wait_for_line(edit connection, announced) is some(line) {
       obey(edit connection, edit session, image, line)
@@ -230,12 +237,38 @@ fn obey(edit connection: Connection, edit session: Session, image: Image, line: 
   claim before Backlog.add_write(span) { protocol.parse_command returned :wrote(span) }
   claim after protocol.parse_command returned :wrote(span) { Backlog.add_write(span) called }
 
+  // So does each first read, ahead of the progress that counts it.
+  claim before Backlog.add_event(event) {
+    last Session.apply returned outcome and outcome.step is some(step) and event == :read(step.to)
+  }
+
+  claim before note_progress {
+    last Session.apply returned outcome and (outcome.step is none or Backlog.add_event called)
+  }
+
   command = protocol.parse_command(line, image.edition.block_count)
   if command is :wrote(span) { Backlog.add_write(span) }
   outcome = session.apply(command)
-  if outcome.step is some(step) { Backlog.add_step(step) }
+  if outcome.step is some(step) {
+    Backlog.add_step(step)
+    Backlog.add_event(:read(step.to))
+  }
+
   note_progress(session)
   if outcome.reply is some(reply) { connection.send("{reply}\n") }
+}
+
+fn note_pick(session: Session, pick: Pick) {
+  // A prediction goes to the backlog ahead of the progress that counts it, and no other pick does.
+  claim before Backlog.add_event(event) {
+    pick.reason is :prediction and event == :prediction(pick.block)
+  }
+
+  claim before note_progress { pick.reason is not :prediction or Backlog.add_event called }
+  claim last note_progress(noted) returned _ and identical(noted, session)
+
+  if pick.reason is :prediction { Backlog.add_event(:prediction(pick.block)) }
+  note_progress(session)
 }
 
 fn note_progress(session: Session) {
