@@ -35,7 +35,8 @@
 - Only a block's first read in a start is learned from or counted, and never a read of a written block.
   A prediction that's overwritten before it's read stays wrong.
 - A block that was already read in this start may still be sent as a prediction, but counts nothing.
-- A connection that ends before START counts nothing, so its reads can count on a later one.
+- A connection that ends before START counts nothing, so its reads can count on a later one. They're
+  learned from at once, and not again.
 - The server learns while machines run, so the first machine of a class already helps the others. It
   keeps four followers for each block, favors the frequent and the recent, and looks 128 blocks ahead.
 - A machine's new connection ends its old one, once the old one's reports have been saved.

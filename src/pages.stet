@@ -12,6 +12,12 @@ pub spec fn has(pages: Pages, machine: Name, block: Block) -> Bool {
   pages.row((machine, block / blocks_per_page)) is some(page) and page.has(block % blocks_per_page)
 }
 
+pub fn contains(pages: Pages, machine: Name, block: Block) -> Bool {
+  claim result == has(pages, machine, block)
+
+  pages.read((machine, block / blocks_per_page), page => page.has(block % blocks_per_page)) == true
+}
+
 // No machine's set has lost a block.
 pub spec fn keeps_all(before: Pages, after: Pages) -> Bool {
   every key: (Name, Size) { or_blank(after.row(key)).has_all(or_blank(before.row(key))) }

@@ -41,6 +41,7 @@ pub type State {
   written: Pages = store.Table(),
   reads: Pages = store.Table(),  // With `predictions`, what each start's tally has taken in.
   predictions: Pages = store.Table(),
+  taught: Pages = store.Table(),  // The reads of each start that have been learned from.
   pub readonly habits: Habits = Habits(),
   learned_from: Edition? = none,
   pub readonly wiped_tally: Tally = Tally {},  // The sum over the starts that a wipe has ended.
@@ -163,13 +164,14 @@ pub fn State.connect(edit self, machine: Name, id: Name, edition: Edition, now: 
   _ = @written.remove_range(:under(machine))
   _ = @reads.remove_range(:under(machine))
   _ = @predictions.remove_range(:under(machine))
+  _ = @taught.remove_range(:under(machine))
   progress = Progress { missing: edition.block_count }
   start = Start { id, edition, began: now, progress, ended_ids }
   @starts.put(machine, start)
   start
 }
 
-// A save whose outcome is unknown can be repeated. That only gives its steps some extra weight.
+// A save whose outcome is unknown can be repeated, and changes nothing the second time.
 pub fn State.record(edit self, machine: Name, update: Update, now: Moment) {
   claim every name: Name {
     every block: Block {
@@ -208,13 +210,26 @@ pub fn State.record(edit self, machine: Name, update: Update, now: Moment) {
   pages.add(edit @written, machine, update.written)
   pages.add(edit @reads, machine, counted.reads)
   pages.add(edit @predictions, machine, counted.predictions)
-  for step in update.steps { @habits.learn(step) }
+  @learn(machine, update.steps)
   if update.progress is some(progress) {
     var start = @starts.get(machine) else panic("a machine connects before it reports")
     start.progress = progress
     start.completed = if progress.missing == 0 { start.completed else now } else { none }
     @starts.put(machine, start)
   }
+}
+
+// A start only teaches one step to each block. That can't go by `reads`, since steps are saved
+// before START, and may be saved long after their reads.
+fn State.learn(edit self, machine: Name, steps: [Step]) {
+  claim identical(self, State { ..old self, habits: @habits, taught: @taught })
+
+  var taught = BitSet()
+  for step in steps {
+    if not pages.contains(@taught, machine, step.to) and taught.add(step.to) { @habits.learn(step) }
+  }
+
+  pages.add(edit @taught, machine, taught)
 }
 
 // The blocks that the machine has written since it was last wiped.

@@ -54,6 +54,28 @@ test "a machine's writes add up, and are its own" (
   expect state.written_by("pc1").is_empty()
 }
 
+fn saved_steps(starts: [(Name, List<Step>)]) -> State {
+  var state = State {}
+  for (id, steps) in starts {
+    _ = state.connect("pc", id, edition, Moment.epoch())
+    state.record("pc", Update { steps }, Moment.epoch())
+  }
+
+  state
+}
+
+test "a step that's saved again teaches nothing, until the machine is wiped" {
+  to_5 = Step { from: 0, to: 5 }
+  to_6 = Step { from: 0, to: 6 }
+
+  // Of two followers with the same weight, the latest comes first.
+  repeated = saved_steps([("a", [to_5, to_5]), ("a", [to_5]), ("b", [to_6])])
+  expect repeated.habits.predict(0, 2) == [6, 5]
+
+  wiped = saved_steps([("a", [to_5]), ("b", [to_5]), ("c", [to_6])])
+  expect wiped.habits.predict(0, 2) == [5, 6]
+}
+
 test "a copy is complete from when it first had every block, unless the machine loses some" {
   var state = State {}
   _ = state.connect("pc", "monday", edition, Moment.epoch())
