@@ -37,6 +37,8 @@
 - A block that was already read in this start may still be sent as a prediction, but counts nothing.
 - A connection that ends before START counts nothing, so its reads can count on a later one. They're
   learned from at once, and not again.
+- A start that was saved before reads and predictions were keeps its counts. Only its last read is known,
+  so any other block can count once more, and its earlier predictions stay wrong.
 - The server learns while machines run, so the first machine of a class already helps the others. It
   keeps four followers for each block, favors the frequent and the recent, and looks 128 blocks ahead.
 - A machine's new connection ends its old one, once the old one's reports have been saved.

@@ -53,6 +53,7 @@ fn main() {
   data: Path = options.data?.path() else "data"
   with saved_state.Store = database.open_in(data, saved_state.Options {}), Roster = roster.new() {
     state.adopt_edition(served.edition)
+    state.adopt_last_reads()
     database.upkeep().run(() => run_listener(options.listen, served, options.window))
   }
 }

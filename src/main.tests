@@ -622,6 +622,40 @@ test "a connection that ends before START counts nothing, and its reads count on
   })
 }
 
+// The program wrote this before it saved reads and predictions. pc1 had waited for 5 and then 6,
+// and written 7. Two connections of pc2 had each been sent 5 and 6 as predictions.
+const old_log_head: [u8] = embed "../test/old-data/state.0"
+const old_log: [u8] = embed "../test/old-data/state.1"
+
+test "older data keeps its counts, and each block counts once from then on" {
+  command = "--listen 127.0.0.1:8090 --image lab.img --block-size 3 --window 2"
+  files: List<(Str, [u8])> = [
+    ("lab.img", first_image),
+    ("data/state.0", old_log_head),
+    ("data/state.1", old_log),
+  ]
+  scenarios.run(main, settings: command.words().list(), files: files, () => {
+    expect tally_of("MACHINE pc1") == ["2", "0", "0", "0"]
+    expect tally_of("MACHINE pc2") == ["0", "0", "0", "4"]
+    expect reported("MACHINE pc3", "complete") == "2027-01-07T05:08:21.491Z"
+
+    for _ in 0..2 {
+      expect visit("pc2", "a", "START\n") == frames("prediction", [5, 6])
+    }
+
+    _ = visit("pc2", "a", "HAVE 5 1\nUSED 5\nSTART\n")
+    expect tally_of("MACHINE pc2") == ["0", "1", "0", "5"]
+
+    // Block 6 is known to have been read, since it was the last.
+    for lines in ["NEED 3\n", "NEED 6\nNEED 3\nNEED 7\n"] {
+      _ = visit("pc1", "a", "{lines}START\n")
+      expect reported("MACHINE pc1", "waits") == "3"
+      send_sigterm()
+      start([])
+    }
+  })
+}
+
 // ## All of the rules together
 
 type DiskBlock = Int where 0 <= it < 8

@@ -96,6 +96,20 @@ pub fn adopt_edition(edition: Edition) {
   }
 }
 
+// Data from before reads were saved only has each start's last one, which a machine repeats if its
+// connection broke while it waited. This has to finish before any machine connects.
+pub fn adopt_last_reads() {
+  database.change(rules.no_caller(), (state, tx) => {
+    tx.allow_when_full()
+    for (machine, start) in state.starts.all().to_list() {
+      block = Block.of(start.progress.position) else continue
+      if not pages.contains(state.reads, machine, block) {
+        pages.add(edit state.reads, machine, BitSet.of([block]))
+      }
+    }
+  })
+}
+
 // Whether a recent wipe ended the machine's start with this id.
 pub fn State.has_ended(self, machine: Name, id: Name) -> Bool {
   @starts.get(machine) is some(start) and start.ended_ids.has(id)
