@@ -308,10 +308,15 @@ test "a write that's still being saved reaches the next connection, but doesn't 
 
 // ## Complete copies
 
-// Returns the named field from the report's line that begins with `subject`.
-fn reported(subject: Str, field: Str) -> Text {
+fn whole_report() -> Text {
   report = send("reporter", "REPORT\n")
   close("reporter")
+  report
+}
+
+// Returns the named field from the report's line that begins with `subject`.
+fn reported(subject: Str, field: Str) -> Text {
+  report = whole_report()
   line = report.lines().first_where(line => line.starts_with("{subject} ")) else return "no line"
   line.words().filter_map(word => word.strip_prefix("{field}=")).first() else "no field"
 }
@@ -656,6 +661,54 @@ test "older data keeps its counts, and each block counts once from then on" {
   })
 }
 
+// ## New images
+
+fn restart_with(contents: [u8], block_size: Int) {
+  send_sigterm()
+  write_file("lab.img", contents)
+  command = "--listen 127.0.0.1:8090 --image lab.img --block-size {block_size} --window 2"
+  start(command.words().map(word => Text(word)))
+}
+
+// The report's lines, each from its `missing` on, and then the totals.
+fn report_endings() -> List<Text> {
+  whole_report().lines().map(line => line[line.find_bytes("missing=") else 0..])
+}
+
+test "a copy of an earlier image isn't complete, until that image is served again" {
+  with_first_image(() => {
+    count_through_reconnections()
+    expect visit("pc4", "a", "HAVE 0 8\nSTART\n") == "COMPLETE\n"
+    first_report = whole_report()
+    expect time.parse(reported("MACHINE pc4", "complete")) is not none
+    expect reported("TOTAL", "complete") == "1"
+
+    old_starts: List<Text> = [
+      "missing=9 complete=no waits=2 avoided=0 late=0 wrong=0 image=old",
+      "missing=9 complete=no waits=1 avoided=0 late=0 wrong=1 image=old",
+      "missing=9 complete=no waits=2 avoided=0 late=0 wrong=0 image=old",
+      "missing=9 complete=no waits=0 avoided=0 late=0 wrong=0 image=old",
+    ]
+    restart_with("{first_image}iii", 3)
+    expect report_endings()
+      == old_starts + ["TOTAL machines=4 complete=0 waits=6 avoided=1 late=1 wrong=1"]
+    expect send("refused", "HELLO pc4 a\n") == "ERR other_image\n"
+
+    for block_size in [3, 4] {
+      restart_with(first_image, block_size)
+      expect whole_report() == first_report
+    }
+
+    restart_with("{first_image}iii", 3)
+    expect visit("pc1", "b", "HAVE 0 9\nSTART\n") == "COMPLETE\n"
+    completed = time.parse(reported("MACHINE pc1", "complete")) else panic("pc1 isn't complete")
+    endings = report_endings()
+    expect endings[0] == "missing=0 complete={completed} waits=0 avoided=0 late=0 wrong=0"
+    expect endings[1..4] == old_starts[1..]
+    expect endings[4..] == ["TOTAL machines=4 complete=1 waits=6 avoided=1 late=1 wrong=1"]
+  })
+}
+
 // ## All of the rules together
 
 type DiskBlock = Int where 0 <= it < 8
@@ -772,9 +825,7 @@ fn Client.echo_hello(edit self, wipes_ago: Int) {
 }
 
 fn Client.check_report(self) {
-  report = send("reporter", "REPORT\n")
-  close("reporter")
-
+  report = whole_report()
   line = report.lines().first_where(line => line.starts_with("MACHINE {@name} ")) else "no line"
   waits = @first_reads.count((_, was_wait) => was_wait)
   avoided = @predicted.count(block => @first_reads.get(block) == false)
