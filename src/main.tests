@@ -709,6 +709,55 @@ test "a copy of an earlier image isn't complete, until that image is served agai
   })
 }
 
+table Build | contents: Str {
+  first     | "aaabbbcccdddeeefffggghhh"
+  patched   | "aaabbbcccdddeeefffggghhX"
+  longer    | "aaabbbcccdddeeefffggghhhiii"
+}
+
+type SmallBlockSize = Int where 3 <= it <= 4
+
+// In a new start, a machine says that it has the whole image, or all but the first block.
+type Change = serve(Build, SmallBlockSize) | new_start(Seat, is_whole: Bool)
+type Changes = List<Change> where it.size <= 8
+
+data MachineDisk { build: Build, is_whole: Bool }
+
+test "whichever images are served, only a whole copy of the current one is complete" (
+  changes: Changes,
+) {
+  set_time_limit(120s)
+  with_first_image(() => {
+    var served = Build.first, block_count = 8, disks = Map<Text, MachineDisk>()
+    for at, change in changes {
+      match change {
+        :serve(build, block_size) => {
+          restart_with(build.contents, block_size)
+          served = build
+          block_count = build.contents.size.ceil_div(block_size)
+        }
+        :new_start(seat, is_whole) => {
+          first = if is_whole { 0 } else { 1 }
+          _ = visit("pc{seat}", "start-{at}", "HAVE {first} {block_count - first}\nSTART\n")
+          disks["pc{seat}"] = MachineDisk { build: served, is_whole }
+        }
+      }
+
+      report = whole_report()
+      for machine, held in disks {
+        line = report.lines().first_where(line => line.starts_with("MACHINE {machine} ")) else ""
+        missing = if held.build != served { block_count } else if held.is_whole { 0 } else { 1 }
+        expect line.contains(" missing={missing} ")
+        expect line.contains(" complete=no ") == (missing > 0)
+        expect line.ends_with(if held.build == served { " wrong=0" } else { " wrong=0 image=old" })
+      }
+
+      ready = disks.count((_, held) => held.build == served and held.is_whole)
+      expect report.contains("TOTAL machines={disks.size} complete={ready} ")
+    }
+  })
+}
+
 // ## All of the rules together
 
 type DiskBlock = Int where 0 <= it < 8
