@@ -13,8 +13,6 @@
 - **May learning be dropped to keep a reconnection quick?** None is. A connection saves about 16,000
   reads a second, and whatever is left over holds up that machine's next HELLO, and a shutdown, by about
   2.5 s for each million. Nor is there a limit on the memory that learning takes, but the image's size.
-- **Is a copy of an earlier image complete?** The report says so until the machine is wiped, and
-  doesn't show which image a start has.
 - **May a machine's name be dropped?** None is, since its writes would go too. So once 10,000 have been
   used, even by mistake, no new machine can start until the data folder is cleared.
 - **Who may connect?** The spec has no sign-in, so anyone who can reach the port may read the image
@@ -25,7 +23,7 @@
 2. A block that my machine has reported writing is never scheduled again, until it's wiped.
 3. No block is sent twice on one connection.
 4. My machine gets every block that it lacks, and each has the image's bytes for that place.
-5. A copy is only called complete once the machine has every block.
+5. A copy is only called complete once the machine has every block of the image that's being served.
 6. In one start, a block counts as a wait at most once, and each predicted block counts once, as
    avoided, late or wrong, however often my machine reconnects.
 
@@ -48,7 +46,8 @@
 - A machine that closes its sending side ends the connection, even if it still awaits blocks.
 - A machine that reconnects without some of its blocks is no longer complete.
 - A server has one image. With other contents or another block size, it forgets what it has learned,
-  and refuses to resume the starts that began before.
+  and refuses to resume the starts that began before. It keeps those starts, so if their image is served
+  again, the report shows them as it did.
 - If the image's size or date changes while it's served, a machine gets `ERR down` in place of its next
   block, until the server is restarted. So does one that's due a block whose bytes have changed.
   Renaming a new file over it is safe, and takes effect at the restart.

@@ -67,9 +67,13 @@ Send `REPORT` as the first line, to get a line for each machine's latest start a
 
 `complete` is when the machine had every block, or `no`. `waits` counts the blocks that it waited for.
 Each predicted block is one of `avoided` (it was there when it was read), `late` (it was still on its
-way, so it's a wait too) and `wrong` (it hasn't been read). A block that's asked for or
-predicted on several connections can count on each, and a prediction that's only read on a later one
-stays wrong. The four totals include earlier starts.
+way, so it's a wait too) and `wrong` (it hasn't been read). A block counts once in a start, from one
+wipe to the next, through reconnections and restarts of the server. The four totals include earlier
+starts.
+
+A start whose image has other contents than the one being served shows `complete=no`, with all of the
+served image's blocks as `missing`, and its line ends with ` image=old`. TOTAL's `complete` leaves it
+out. Another block size alone doesn't make an image old.
 
 ## How sure it is
 **Proved,** for the rules as NOTES.md numbers them:

@@ -37,13 +37,14 @@ fn serve(edit connection: listener.Connection, image: Image, window: Window) {
     protocol.parse_opening returned :hello(machine, start_id)
   }
 
-  claim before report.text(shown) {
-    any saved_state.Database<State>.state returned saved { identical(shown, saved.value) }
+  claim before report.text(shown, served) {
+    served == image.edition
+      and any saved_state.Database<State>.state returned saved { identical(shown, saved.value) }
   }
 
   connection.mark_idle()
   match protocol.parse_opening(connection.read_line(protocol.max_line_size)) {
-    :report => connection.send(report.text(database.state()))
+    :report => connection.send(report.text(database.state(), image.edition))
     :hello(machine, start_id) => {
       // A late HELLO is refused before it takes a turn, which would end the machine's connection.
       if database.state().has_ended(machine, start_id) { fail Refusal.old_start }
