@@ -78,6 +78,8 @@ pub type Score {
   // Each late prediction is a wait too.
   claim @tally.late - @earlier.tally.late <= @tally.waits - @earlier.tally.waits
 
+  claim every method { identical(@earlier, old @earlier) }
+
 // What the start's earlier connections came to.
 data Earlier { tally: Tally, counted: Counted }
 
@@ -95,6 +97,7 @@ spec fn are_new(added: [Block], was: BitSet, now: BitSet) -> Bool {
 
 pub fn Score.new(tally: Tally, counted: Counted) -> Score {
   claim result.tally == tally and identical(result.counted, counted)
+  claim result.earlier.tally == tally and identical(result.earlier.counted, counted)
 
   Score { tally, counted, earlier: proof_only(Earlier { tally, counted }) }
 }
