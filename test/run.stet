@@ -158,6 +158,24 @@ fn try_most_blocks() {
   }))
 }
 
+// One block in every 61 is read, over the whole image, and then again after a restart.
+fn try_most_reads() {
+  needs = List.filled_by(most_blocks / 61, i => "NEED {most_blocks - 1 - 61 * i}\n")
+  for _ in 0..2 {
+    with_server("--block-size 1 --data reads", () => {
+      talk(link => {
+        hello(edit link, "reader", "one")
+        link.send(needs.join("") + "HAVE 0 {most_blocks}\nSTART\n")
+        verify(next_line(edit link) == "COMPLETE", "the copy is complete")
+      })
+    })
+  }
+
+  with_server("--block-size 1 --data reads", () => {
+    verify(report_totals().contains(" waits={needs.size} "), "each wait counts once")
+  })
+}
+
 // ## The most machines
 
 // With the longest names, this is the largest report.
@@ -185,10 +203,19 @@ fn try_most_machines() {
       verify(next_line(edit link).starts_with("TOTAL machines={most_machines} "), "all are counted")
     })
   })
+
+  io.save("lab.img", "y", durable: false)
+  with_server("--data full-lab", () => talk(link => {
+    link.send("REPORT\n")
+    for i in 0..most_machines {
+      verify(next_line(edit link).ends_with(" image=old"), "machine {i} has the old image")
+    }
+  }))
 }
 
 fn main() {
   try_classes()
   try_most_blocks()
+  try_most_reads()
   try_most_machines()
 }
