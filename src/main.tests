@@ -122,6 +122,17 @@ test "while nothing can be saved, a new start is refused and an earlier one can 
   })
 }
 
+test "a server that restarts on a full disk still resumes a start" {
+  with_server(() => {
+    hello("pc1", "monday")
+    expect send("pc1", "NEED 5\nSTART\n") == frames("demand", [5]) + frames("fill", [0])
+    send_sigterm()
+    set_disk_fault(:full)
+    start([])
+    expect send("again", "HELLO pc1 monday\nSTART\n") == image_line + frames("fill", [0, 1])
+  })
+}
+
 // ## Sending blocks
 
 test "the whole image arrives in the background, a window at a time" {

@@ -186,7 +186,7 @@ fn Session.use(edit self, block: Block) -> Outcome {
 // Only the first read of an image's block can be a wait, so there's nothing to count or learn in
 // a later one, or in a read of what the machine wrote itself.
 fn Session.note_read(edit self, block: Block, has_waited: Bool) -> Step? {
-  proved require block < @schedule.statuses.size
+  proved require block < @schedule.statuses.size and @schedule.statuses[block] is not :missing
 
   if @schedule.statuses[block] is :written or not @score.note_read(block, has_waited) {
     return none
