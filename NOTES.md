@@ -1,22 +1,8 @@
 # Notes
 
 ## Open questions
-- **Does a waiting machine go before other machines' background blocks?** The order is kept for each
-  machine, and machines take turns. A stricter order would let one stalled machine stop the lab.
-- **How long is "never" for a written block?** Until the machine is wiped, so it outlasts broken
-  connections and restarts of the server. A machine shows that it was wiped by a new start id.
-  A late HELLO with one of its last three ids is refused, but one with an id that the server never saw
-  can't be told from a wipe. Start ids that count upward would settle that, if clients can keep a count.
-- **What is a wait avoided?** A read of a block that had arrived because it was predicted. A block
-  that the plain background fill happened to bring in time doesn't count.
-- **When is a prediction wrong?** For as long as the machine hasn't read the block in that start.
-- **May learning be dropped to keep a reconnection quick?** None is. A connection saves about 16,000
-  reads a second, and whatever is left over holds up that machine's next HELLO, and a shutdown, by about
-  2.5 s for each million. Nor is there a limit on the memory that learning takes, but the image's size.
-- **May a machine's name be dropped?** None is, since its writes would go too. So once 10,000 have been
-  used, even by mistake, no new machine can start until the data folder is cleared.
-- **Who may connect?** The spec has no sign-in, so anyone who can reach the port may read the image
-  and the report, and may use any machine's name.
+- **Is a read before START learned from, if its connection then ends?** It counts nothing, but no
+  learning is dropped. So it's learned from at once, and not again when it counts on a later connection.
 
 ## Rules that must always hold
 1. A block that my machine is waiting for goes before every background block that hasn't been sent.
@@ -28,15 +14,29 @@
    avoided, late or wrong, however often my machine reconnects.
 
 ## Other rules
+The owner has settled these:
+- Machines take turns. Rule 1's order is kept for each machine, so a stalled one can't stop the lab.
+- A written block stays written through broken connections and restarts of the server. An unknown start
+  id is a wipe, and a late HELLO with one of the machine's last three ids is refused.
+- A wait avoided is a first read, without a wait, of a block that was predicted in that start. A block
+  that only the plain background fill brought in time doesn't count.
+- A prediction is wrong for as long as the machine hasn't read the block in that start.
+- No learning is dropped. A connection saves about 16,000 reads a second, and whatever is left over holds
+  up that machine's next HELLO, and a shutdown, by 2.5 s for each million, or about 10 s if they're
+  scattered over the largest image. Only the image's size limits the memory that it takes.
+- No name is dropped, since its writes would go too. After 10,000, another gets `ERR full`.
+- There's no sign-in. Anyone who can reach the port may read the image and the report, and may use any
+  machine's name.
+
+And these are the rest:
 - Awaited blocks go in the order they were asked for, and the fill goes from the lowest block up.
 - A block that's written or held while it's awaited isn't sent, and no SKIP follows.
 - Only a block's first read in a start is learned from or counted, and never a read of a written block.
   A prediction that's overwritten before it's read stays wrong.
 - A block that was already read in this start may still be sent as a prediction, but counts nothing.
-- A connection that ends before START counts nothing, so its reads can count on a later one. They're
-  learned from at once, and not again.
-- A start that was saved before reads and predictions were keeps its counts. Only its last read is known,
-  so any other block can count once more, and its earlier predictions stay wrong.
+- A connection that ends before START counts nothing, so its reads can count on a later one.
+- A start from a build that didn't save reads and predictions keeps its counts. Only its last read is
+  known, so any other block can count once more, and its earlier predictions stay wrong.
 - The server learns while machines run, so the first machine of a class already helps the others. It
   keeps four followers for each block, favors the frequent and the recent, and looks 128 blocks ahead.
 - A machine's new connection ends its old one, once the old one's reports have been saved.
@@ -52,5 +52,4 @@
   block, until the server is restarted. So does one that's due a block whose bytes have changed.
   Renaming a new file over it is safe, and takes effect at the restart.
 - While nothing can be saved, blocks still flow and starts can be resumed, but SAVED and COMPLETE wait,
-  and a new start gets `ERR down`.
-- The server knows at most 10,000 machine names, and never drops one. Another name gets `ERR full`.
+  and a new start gets `ERR down`. A connection that ends then loses its unsaved counts.

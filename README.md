@@ -26,9 +26,19 @@ Build it with `stet release`, which writes out/main. To try it in bash on a tiny
 |-|-|-|
 | `--listen HOST:PORT` | | There's no sign-in, so keep this on the lab's own network. |
 | `--image FILE` | | At most 4,194,304 blocks. It's read once at startup, for its SHA-256 and a checksum of each block. |
-| `--data FOLDER` | `data` | Holds what has been learned, and each machine's writes and counts. |
+| `--data FOLDER` | `data` | Holds what has been learned, and each machine's writes, reads and counts. |
 | `--block-size BYTES` | 65536 | From 1 to 1,048,576. |
 | `--window BLOCKS` | 4 | Background blocks wait while this many are unconfirmed, from 1 to 1,024. A smaller window makes waits shorter, and a larger one suits a distant machine. |
+
+### Limits
+- **A late HELLO with a start id that the server never saw looks like a wipe,** so the machine's writes
+  are forgotten.
+- **The server knows at most 10,000 names, and never drops one.** Once they're used, even by mistake,
+  no new machine can start until the data folder is cleared.
+- **Allow 512 MB of memory for learning on the largest image.** When five machines had each read all
+  4,194,304 blocks in another order, the server peaked at 326 MB, and it stops saving at three quarters
+  of its limit. On that image, add 3 MB for each name's saved blocks, and 17 MB and four times the block
+  size for each machine that's connected. The limit is the computer's memory, or as in `STET_MEMORY=2G`.
 
 ## The protocol
 Messages are lines of words, and blocks are numbered from 0. A name or a start id is 1 to 64 letters,
@@ -88,11 +98,14 @@ out. Another block size alone doesn't make an image old.
    sent with the file's bytes for that place, as long as the file doesn't change.
 5. `missing` counts the blocks that are unsent or unconfirmed. It's only 0 once the machine has said
    that it had, wrote or received every block. COMPLETE is only sent after that has been saved, and no
-   start is saved as complete with a block missing.
-6. A block is called a prediction exactly when it was in the forecast and not awaited. It then counts as
-   wrong, until its first read on that connection makes it avoided (USED) or late (NEED), unless it was
-   overwritten first. The report has a line for each saved start, and its totals add up those and the
-   wiped ones.
+   start is saved as complete with a block missing. The report only calls a start complete, in its line
+   or in the totals, if it has the served image's digest, and marks every other one `image=old`.
+6. A block is called a prediction exactly when it was in the forecast and not awaited. Unless it was
+   already predicted or read in that start, it then counts as wrong, until its first read makes it late
+   (a wait) or avoided, unless it was overwritten first. Only a block's first read can be a wait. Each
+   read and prediction is put in a save with the counts that include it, only a wipe forgets them, and a
+   connection begins with just those that are saved. The report has a line for each saved start, and its
+   totals add up those and the wiped ones.
 
 **Where the proofs stop.** Rules 2, 4, 5 and 6 are proved a function at a time, along the way from a
 line to the disk and back, and no one claim spans a restart. The proofs take the store, the sockets and
@@ -107,12 +120,14 @@ no write is forgotten and that no incomplete copy is called complete.
 **Only tested:**
 - That a machine's old connection has ended and saved before its new one begins, that saves are retried
   and announced promptly, and that what's confirmed survives crashes and power failures.
+- That the saved counts and the saved reads and predictions still agree after a failed save or a crash,
+  and that data from before those were saved opens with its counts.
 - That a line which has reached this computer is noticed before the next choice.
 - Parsing HELLO, splitting a line into words, and that every valid command is accepted. That an accepted
   one means what its words say is proved.
 - That a HELLO which arrives after its machine's wipe is refused, and isn't taken for another wipe.
-- Learning, which blocks are predicted, noticing that the image has changed, and the wording of the
-  report's counts and totals.
+- Learning, and that a read only teaches once. Which blocks are predicted, noticing that the image has
+  changed, and the wording of the report's counts and totals.
 - The whole server, against two simulated clients that check what it sends and reports through
   reconnections, wipes and power cuts. test/run.stet runs the built server with thirty machines at once,
   with the most blocks, and with the most machines.
@@ -122,5 +137,5 @@ no write is forgotten and that no incomplete copy is called complete.
   **roster** gives each machine one connection at a time.
 - **transfer** is a connection's loop. **session** applies its commands, **schedule** orders its
   blocks, and **score** counts its waits. **image** reads the blocks.
-- **habits** learns and predicts. **state** is what's saved, with the written blocks in **pages**.
+- **habits** learns and predicts. **state** is what's saved, with its sets of blocks in **pages**.
   **backlog** saves it without holding up any block, and **report** prints it.
