@@ -36,9 +36,10 @@ Build it with `stet release`, which writes out/main. To try it in bash on a tiny
 - **The server knows at most 10,000 names, and never drops one.** Once they're used, even by mistake,
   no new machine can start until the data folder is cleared.
 - **Allow 512 MB of memory for learning on the largest image.** When five machines had each read all
-  4,194,304 blocks in another order, the server peaked at 326 MB, and it stops saving at three quarters
-  of its limit. On that image, add 3 MB for each name's saved blocks, and 17 MB and four times the block
-  size for each machine that's connected. The limit is the computer's memory, or as in `STET_MEMORY=2G`.
+  4,194,304 blocks in another order, the server peaked at 326 MB, and it saves no new data once three
+  quarters of its limit are in use. On that image, add 3 MB for each name's saved blocks, and 17 MB plus
+  four blocks for each machine that's connected. The limit is the computer's memory, unless you set one,
+  as in `STET_MEMORY=2G`.
 
 ## The protocol
 Messages are lines of words, and blocks are numbered from 0. A name or a start id is 1 to 64 letters,
@@ -99,13 +100,13 @@ out. Another block size alone doesn't make an image old.
 5. `missing` counts the blocks that are unsent or unconfirmed. It's only 0 once the machine has said
    that it had, wrote or received every block. COMPLETE is only sent after that has been saved, and no
    start is saved as complete with a block missing. The report only calls a start complete, in its line
-   or in the totals, if it has the served image's digest, and marks every other one `image=old`.
+   or in the totals, if it has the served image's digest, and marks a start with another as old.
 6. A block is called a prediction exactly when it was in the forecast and not awaited. Unless it was
    already predicted or read in that start, it then counts as wrong, until its first read makes it late
-   (a wait) or avoided, unless it was overwritten first. Only a block's first read can be a wait. Each
-   read and prediction is put in a save with the counts that include it, only a wipe forgets them, and a
-   connection begins with just those that are saved. The report has a line for each saved start, and its
-   totals add up those and the wiped ones.
+   (a wait) or avoided, unless it was overwritten first. Only a block's first read can be a wait. From
+   START on, each first read and prediction is put in a save with the counts that include it. Only a wipe
+   forgets them, and a connection begins with just those that are saved. The report has a line for each
+   saved start, and its totals add up those and the wiped ones.
 
 **Where the proofs stop.** Rules 2, 4, 5 and 6 are proved a function at a time, along the way from a
 line to the disk and back, and no one claim spans a restart. The proofs take the store, the sockets and
