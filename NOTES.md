@@ -1,8 +1,7 @@
 # Notes
 
 ## Open questions
-- **Is a read before START learned from, if its connection then ends?** It counts nothing, but no
-  learning is dropped. So it's learned from at once, and not again when it counts on a later connection.
+None.
 
 ## Rules that must always hold
 1. A block that my machine is waiting for goes before every background block that hasn't been sent.
@@ -12,10 +11,24 @@
 5. A copy is only called complete once the machine has every block of the image that's being served.
 6. In one start, a block counts as a wait at most once, and each predicted block counts once, as
    avoided, late or wrong, however often my machine reconnects.
+7. The server never sends more than my limits allow: in any t seconds, limit × (t + 0.01) bytes and
+   one block.
+8. With `--rate`, a block that any ready machine is waiting for goes before every unsent background
+   block in the lab.
+9. No stalled machine stops another from getting its blocks, and rules 1 to 6 hold with the limits on.
 
 ## Other rules
 The owner has settled these:
-- Machines take turns. Rule 1's order is kept for each machine, so a stalled one can't stop the lab.
+- With no limit, machines take turns, and rule 1's order is kept for each machine.
+- With a limit, any ready machine's demand goes before any prediction, and any prediction before any
+  fill. Fill that's held back never delays the other two. While a machine stays ready for one kind, no
+  other gets two of that kind, even by reconnecting.
+- A machine is ready if there's a block for it and its connection can take one. One that hasn't sent
+  START, has left, has stopped reading, or has only background blocks and a full window, holds nobody up.
+- A block's own bytes count toward the limits, all at the moment that its sending begins. It goes as
+  soon as they allow, and idle time, reconnections and wipes earn nothing more. Only blocks wait.
+- A block that's waiting for its turn is unsent, so a NEED, HAVE or WROTE takes effect first, and a
+  prediction that was never sent counts nothing.
 - A written block stays written through broken connections and restarts of the server. An unknown start
   id is a wipe, and a late HELLO with one of the machine's last three ids is refused.
 - A wait avoided is a first read, without a wait, of a block that was predicted in that start. A block
@@ -24,12 +37,20 @@ The owner has settled these:
 - No learning is dropped. A connection saves about 16,000 reads a second, and whatever is left over holds
   up that machine's next HELLO, and a shutdown, by 2.5 s for each million, or about 10 s if they're
   scattered over the largest image. Only the image's size limits the memory that it takes.
+- A read before START is learned from once, even if its connection then ends and it counts on a later one.
 - No name is dropped, since its writes would go too. After 10,000, another gets `ERR full`.
 - There's no sign-in. Anyone who can reach the port may read the image and the report, and may use any
   machine's name.
 
 And these are the rest:
 - Awaited blocks go in the order they were asked for, and the fill goes from the lowest block up.
+- A block goes once the ones before it are within 5 ms of being paid for, whatever its own size. The
+  other half of rule 7's hundredth of a second is left for blocks that bunch up on their way.
+- A machine joins the back of the line for a kind when it becomes ready for it, and after each block.
+- A machine has stopped reading once the system's buffers for its connection are full. The block that
+  fills them counts in full, toward the limits and in the report.
+- A machine that sends over 1,024 lines faster than they're applied isn't ready until they all have been.
+- A minute of silence ends a connection even while its block is waiting for a turn.
 - A block that's written or held while it's awaited isn't sent, and no SKIP follows.
 - Only a block's first read in a start is learned from or counted, and never a read of a written block.
   A prediction that's overwritten before it's read stays wrong.
