@@ -170,6 +170,28 @@ pub fn Schedule.next(edit self) -> Pick? {
   pick
 }
 
+// Says why the next block would be sent, if there is one, and leaves it unsent.
+pub fn Schedule.next_reason(edit self) -> Reason? {
+  claim result == (old self).pressing_reason() and result == @pressing_reason()
+  claim @statuses == old @statuses and @picked == old @picked
+
+  @choose()?.reason
+}
+
+// The reason for the most pressing block that may be sent.
+pub spec fn Schedule.pressing_reason(self) -> Reason? {
+  if @statuses.has(:awaited) {
+    :demand
+  } else if @unconfirmed() >= @window or not @statuses.has(:missing) {
+    none
+  } else if any block in @forecast { @statuses[block] is :missing } {
+    :prediction
+  } else {
+    :fill
+  }
+}
+
+// It only drops what's no longer due, so the same block is chosen until something changes.
 fn Schedule.choose(edit self) -> Pick? {
   while @demands.first() is some(block) {
     if @statuses[block] is :awaited { return Pick { block, reason: :demand } }
@@ -178,10 +200,11 @@ fn Schedule.choose(edit self) -> Pick? {
 
   if @sent_count - @confirmed_count >= @window { return none }
 
-  while @forecast.pop() is some(block) {
+  while @forecast.last() is some(block) {
     invariant @forecast.is_prefix_of(old @forecast)
 
     if @statuses[block] is :missing { return Pick { block, reason: :prediction } }
+    @forecast.pop()
   }
 
   while @fill_from < @statuses.size {

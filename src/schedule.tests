@@ -30,6 +30,7 @@ type Step =
   | write(SmallBlock)
   | predict(List<SmallBlock>)
   | receive
+  | look_ahead
   | send
 
 // The spec's rules, over plain lists of what has happened.
@@ -75,6 +76,7 @@ test "a schedule agrees with a plain model" (steps: List<Step>, window: SmallWin
         expect schedule.confirm(model.received + 1) == is_possible
         if is_possible { model.received += 1 }
       }
+      :look_ahead => expect schedule.next_reason() == model.next(window).map(pick => pick.1)
       :send => {
         expected = model.next(window)
         expect schedule.next().map(pick => (Int(pick.block), pick.reason)) == expected

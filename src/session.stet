@@ -3,7 +3,7 @@ import bitset { BitSet }
 import ./blocks { Block, BlockCount }
 import ./habits { Habits, Position, Step }
 import ./protocol { Command, Refusal }
-import ./schedule { Pick, Schedule, Status, Window }
+import ./schedule { Pick, Reason, Schedule, Status, Window }
 import ./score { Counted, Score, Tally }
 import ./state { Progress }
 
@@ -255,19 +255,33 @@ pub fn Session.next_block(edit self, known: Habits) -> Pick? {
   claim @position == old @position
 
   if not @has_started or @schedule.outstanding() == 0 { return none }
-  if @forecast_from != @position {
-    @forecast_from = @position
-
-    // After a read that no earlier start explains, the last forecast is still the best one.
-    predicted = known.predict(@position, lookahead)
-
-    // allow(slow-guard): the check is over `lookahead` blocks, which cost far more to predict.
-    if not predicted.is_empty() { @schedule.set_forecast(predicted) }
-  }
-
+  @update_forecast(known)
   pick = try @schedule.next()
   if pick.reason is :prediction { @score.note_prediction(pick.block) }
   pick
+}
+
+// Says why the next block would be sent, if there is one. It stays unsent, and counts nothing.
+pub fn Session.next_reason(edit self, known: Habits) -> Reason? {
+  claim result == if @has_started { @schedule.pressing_reason() } else { none }
+  claim @schedule.statuses == old @schedule.statuses and @schedule.picked == old @schedule.picked
+  claim @schedule.confirmed_count == old @schedule.confirmed_count
+  claim identical(@score, old @score) and @position == old @position
+
+  if not @has_started or @schedule.outstanding() == 0 { return none }
+  @update_forecast(known)
+  @schedule.next_reason()
+}
+
+fn Session.update_forecast(edit self, known: Habits) {
+  if @forecast_from == @position { return }
+  @forecast_from = @position
+
+  // After a read that no earlier start explains, the last forecast is still the best one.
+  predicted = known.predict(@position, lookahead)
+
+  // allow(slow-guard): the check is over `lookahead` blocks, which cost far more to predict.
+  if not predicted.is_empty() { @schedule.set_forecast(predicted) }
 }
 
 // Before START, the blocks that the machine already has aren't known yet.
