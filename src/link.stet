@@ -1,0 +1,164 @@
+// Shares the lab's link. The machines that are ready stand in one line, and the one with the most
+// urgent block goes as soon as the limits allow.
+import tasks
+import ./blocks { BlockSize }
+import ./meter { Begun, Meter, Rate }
+import ./schedule { Reason }
+
+const changed = tasks.Notify.new()
+
+pub shared port Link = Line { new_seat, stand, leave, is_turn, begin, call_next }
+
+// `rate` is for all blocks, and `fill_rate` for fill alone.
+pub data Limits { rate: Rate? = none, fill_rate: Rate? = none }
+
+// A ready connection, the kind of its next block, and how to wake it for its turn.
+pub data Waiter { seat: Int, reason: Reason, notify: tasks.Notify }
+
+pub type Line {
+  limits: Limits,
+  all: Meter?,
+  fill: Meter?,
+  waiting: List<Waiter> = [],  // Whoever has stood longest for its next block is first.
+  last_seat: Int = 0,
+}
+  claim @all?.rate == @limits.rate and @fill?.rate == @limits.fill_rate
+  claim every method { @limits == old @limits }
+
+  // Only a block that begins is counted, and nothing makes a meter forget one.
+  claim every method except [begin] { identical(@all, old @all) and identical(@fill, old @fill) }
+
+pub fn new(limits: Limits) -> Line {
+  claim result.limits == limits and result.waiting.is_empty()
+
+  Line {
+    limits,
+    all: limits.rate.map(rate => Meter(rate)),
+    fill: limits.fill_rate.map(rate => Meter(rate)),
+  }
+}
+
+// ## Standing in line
+
+pub fn Line.new_seat(edit self) -> Int {
+  claim @waiting == old @waiting
+
+  @last_seat += 1
+  @last_seat
+}
+
+// A connection keeps its place for as long as its next block is of the same kind.
+pub fn Line.stand(edit self, waiter: Waiter) {
+  claim @waiting
+    == if (old @waiting).any(other => other.seat == waiter.seat and other.reason == waiter.reason) {
+      old @waiting
+    } else {
+      without(old @waiting, waiter.seat) + [waiter]
+    }
+
+  if @waiting.any(other => other.seat == waiter.seat and other.reason == waiter.reason) { return }
+  @move_to_back(waiter)
+}
+
+pub fn Line.leave(edit self, seat: Int) {
+  claim @waiting == without(old @waiting, seat)
+
+  @waiting.retain(other => other.seat != seat)
+  changed.wake_all()
+}
+
+fn Line.move_to_back(edit self, waiter: Waiter) {
+  @leave(waiter.seat)
+  @waiting.push(waiter)
+}
+
+spec fn without(waiting: [Waiter], seat: Int) -> [Waiter] {
+  waiting.filter(other => other.seat != seat)
+}
+
+// ## Taking turns
+
+table rank(reason: Reason) -> Int {
+  :demand     => 0
+  :prediction => 1
+  :fill       => 2
+}
+
+// Whose block goes next, once the limits allow.
+fn Line.next(self) -> Waiter? { @waiting.min_by(waiter => rank(waiter.reason)) }
+
+// How long the limits hold back a block of this kind.
+fn Line.delay(self, reason: Reason, now: MonotonicTime) -> Duration {
+  for_all = @all?.delay(now) else 0s
+  if reason is :fill { max(for_all, @fill?.delay(now) else 0s) } else { for_all }
+}
+
+pub fn Line.is_turn(self, seat: Int, now: MonotonicTime) -> Bool {
+  @next() is some(next) and next.seat == seat and @delay(next.reason, now) == 0s
+}
+
+// Counts a block that begins now, and sends its connection to the back of the line. Returns false
+// if it's not that connection's turn for a block of that kind.
+pub fn Line.begin(
+  edit self,
+  seat: Int,
+  reason: Reason,
+  size: BlockSize,
+  now: MonotonicTime,
+) -> Bool {
+  spec was = old @waiting
+
+  // Nobody in line has a more urgent block, or has stood longer for one of the same kind.
+  claim if result {
+    any place, own in was {
+      own.seat == seat and own.reason == reason and every at, other in was {
+        (other.reason is not :demand or reason is :demand)
+          and (other.reason is not :prediction or reason is not :fill)
+          and (other.reason != reason or at >= place)
+      }
+    }
+  }
+
+  // So everyone else who stands for that kind gets one before it gets another.
+  claim if result {
+    @waiting.last() is some(own)
+      and own.seat == seat
+      and own.reason == reason
+      and @waiting == without(was, seat) + [own]
+  } else {
+    identical(self, old self)
+  }
+
+  // Every block counts toward `rate`, and just fill toward `fill_rate`.
+  spec block = Begun { at: now, size }
+
+  claim if result and old @all is some(before) and @all is some(after) {
+    after.begun == before.begun + [block]
+  }
+
+  claim if result and old @fill is some(before) and @fill is some(after) {
+    after.begun == if reason is :fill { before.begun + [block] } else { before.begun }
+  }
+
+  next = @next() else return false
+  if next.seat != seat or next.reason != reason or @delay(reason, now) > 0s { return false }
+  if edit @all is some(all) { all.spend(size, now) }
+  if reason is :fill and edit @fill is some(fill) { fill.spend(size, now) }
+  @move_to_back(next)
+  true
+}
+
+// Wakes the connection whose turn has come. Returns how long it is until there's one to wake, if
+// the line doesn't change.
+pub fn Line.call_next(self, now: MonotonicTime) -> Duration {
+  next = @next() else return forever
+  delay = @delay(next.reason, now)
+  if delay > 0s { return delay }
+  next.notify.wake_all()
+  forever
+}
+
+// Calls each connection for its turn, until it's canceled.
+pub fn keep_calling() {
+  while not tasks.is_canceled() { _ = changed.wait(Link.call_next(Clock.monotonic())) }
+}
