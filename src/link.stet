@@ -7,7 +7,7 @@ import ./schedule { Reason }
 
 const changed = tasks.Notify.new()
 
-pub shared port Link = Line { new_seat, stand, leave, is_turn, begin, call_next }
+pub shared port Link = Line { limits, new_seat, stand, leave, is_turn, begin, call_next }
 
 // `rate` is for all blocks, and `fill_rate` for fill alone.
 pub data Limits { rate: Rate? = none, fill_rate: Rate? = none }
@@ -16,27 +16,29 @@ pub data Limits { rate: Rate? = none, fill_rate: Rate? = none }
 pub data Waiter { seat: Int, reason: Reason, notify: tasks.Notify }
 
 pub type Line {
-  limits: Limits,
+  given: Limits,
   all: Meter?,
   fill: Meter?,
   waiting: List<Waiter> = [],  // Whoever has stood longest for its next block is first.
   last_seat: Int = 0,
 }
-  claim @all?.rate == @limits.rate and @fill?.rate == @limits.fill_rate
-  claim every method { @limits == old @limits }
+  claim @all?.rate == @given.rate and @fill?.rate == @given.fill_rate
+  claim every method { @given == old @given }
 
   // Only a block that begins is counted, and nothing makes a meter forget one.
   claim every method except [begin] { identical(@all, old @all) and identical(@fill, old @fill) }
 
 pub fn new(limits: Limits) -> Line {
-  claim result.limits == limits and result.waiting.is_empty()
+  claim result.given == limits and result.waiting.is_empty()
 
   Line {
-    limits,
+    given: limits,
     all: limits.rate.map(rate => Meter(rate)),
     fill: limits.fill_rate.map(rate => Meter(rate)),
   }
 }
+
+pub fn Line.limits(self) -> Limits { @given }
 
 // ## Standing in line
 

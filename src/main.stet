@@ -8,6 +8,8 @@ import server/saved_state
 import ./backlog { Backlog }
 import ./blocks { BlockSize }
 import ./image { Image }
+import ./link
+import ./meter { Rate }
 import ./roster { Roster }
 import ./schedule { Window }
 import ./state { State, database }
@@ -30,6 +32,8 @@ data Options is cli.Cli {
   data: cli.File?,                 // the folder for what the server remembers (data by default)
   block_size: BlockSize = 65_536,  // the bytes in a block
   window: Window = 4,              // how many background blocks may be on their way to a machine
+  rate: Rate?,                     // the most bytes a second, for all blocks together
+  fill_rate: Rate?,                // the most bytes a second, for all fill together
 }
 
 fn run_listener(address: net.Address, served: Image, window: Window) {
@@ -40,6 +44,7 @@ fn run_listener(address: net.Address, served: Image, window: Window) {
     port => Console.line("listening on {address.line_with_port(port)}"),
     connection => talk.handle_connection(edit connection, served, window),
     talk.send_goodbye,
+    background: link.keep_calling,
   )
   if not has_listened { tasks.quit(1) }
 }
@@ -54,6 +59,8 @@ fn main() {
   with saved_state.Store = database.open_in(data, saved_state.Options {}), Roster = roster.new() {
     state.adopt_edition(served.edition)
     state.adopt_last_reads()
-    database.upkeep().run(() => run_listener(options.listen, served, options.window))
+    with link.Link = link.new(link.Limits { rate: options.rate, fill_rate: options.fill_rate }) {
+      database.upkeep().run(() => run_listener(options.listen, served, options.window))
+    }
   }
 }

@@ -1,5 +1,6 @@
 // These tests run the real main on a simulated network, disk and clock.
 import net
+import sim
 import tasks
 import time
 import server/listener
@@ -940,5 +941,150 @@ test "whatever two machines do, each gets a whole copy and an honest report" (ac
       while client.missing() > 0 { client.confirm() }
       client.check_report()
     }
+  })
+}
+
+// ## Sharing the link
+
+fn with_limits(flags: Str, scenario: fn()) {
+  sim.set_max_delay(0ms)
+  with_image(first_image, "--block-size 3 --window 8 {flags}", scenario)
+}
+
+// A line from the server, or a block as "5 demand", and when it arrived.
+data Heard { at: MonotonicTime, message: Text }
+
+// A machine on a socket of its own, so that it can tell when each block arrives.
+unique type Pc { socket: net.Conn, connection: listener.Connection }
+
+// Says HELLO and then these lines, and waits for the IMAGE line.
+fn join(machine: Str, start_id: Str, lines: Str) -> Pc {
+  socket = net.connect("127.0.0.1", 8090)
+  connection = listener.wrap_outgoing(socket.id(), 30s)
+  var pc = Pc { socket, connection }
+  pc.say("HELLO {machine} {start_id}\n{lines}")
+  expect pc.hear().message.starts_with("IMAGE ")
+  pc
+}
+
+fn Pc.say(edit self, lines: Str) {
+  @connection.send(lines)
+  @connection.flush()
+}
+
+// In these images, a block's bytes are all its own letter.
+fn Pc.hear(edit self) -> Heard {
+  line = @connection.read_line(300).utf8_lossy()
+  at = Clock.monotonic()
+  ["BLOCK", number, reason, size] = line.words().list() else return Heard { at, message: line }
+  letter = u8('a') + u8((number.to_int() else panic("a block has a number")) % 26)
+  expect @connection.read_line(1 << 20)
+    == List.filled(size.to_int() else panic("a block has a size"), letter)
+  Heard { at, message: "{number} {reason}" }
+}
+
+fn Pc.hear_many(edit self, count: Size) -> List<Heard> { List.filled_by(count, _ => @hear()) }
+
+// Returns when the case's first block arrived, which is at once.
+fn Pc.hear_first(edit self, message: Str) -> MonotonicTime {
+  asked = Clock.monotonic()
+  heard = @hear()
+  expect heard.message == message and heard.at - asked <= 100ms
+  heard.at
+}
+
+// Each message with its time, to the tenth of a second that it's at most a hundredth early for.
+fn timed(heard: [Heard], began: MonotonicTime) -> List<Text> {
+  heard.map(one => "{one.message} at {(one.at - began + 10ms).round_down(100ms).float_seconds()}")
+}
+
+test "a limit that isn't from 1 to 100,000,000,000 is a bad option" {
+  option = each("--rate", "--fill-rate")
+  scenarios.run(main, autostart: false, files: [("lab.img", first_image)], () => {
+    for limit in ["0", "100000000001", "fast", "-1", "1.5", "1M"] {
+      expect run_command("--listen 127.0.0.1:8090 --image lab.img {option} {limit}").exit_code == 2
+    }
+  })
+}
+
+test "with no limit, or with the highest, all of the blocks come at once" {
+  with_limits(each("", "--rate 100000000000 --fill-rate 100000000000"), () => {
+    var pc1 = join("pc1", "a", "START\n")
+    began = Clock.monotonic()
+    expect timed(pc1.hear_many(8), began) == List.filled_by(8, block => "{block} fill at 0")
+  })
+}
+
+test "blocks come at the rate, and idle time earns no more" {
+  with_limits("--rate 6", () => {
+    wait(2s)
+    var pc1 = join("pc1", "a", "START\n")
+    began = pc1.hear_first("0 fill")
+    expect timed(pc1.hear_many(7), began)
+      == List.filled_by(7, i => "{i + 1} fill at {F64(i + 1) / 2.0}")
+    pc1.say("GOT 8\n")
+    expect pc1.hear().message == "COMPLETE"
+  })
+}
+
+fn demand_beside_fill() {
+  var pc1 = join("pc1", "a", "START\n")
+  began = pc1.hear_first("0 fill")
+  (first, second) = tasks.all(
+    () => pc1.hear_many(1),
+    () => {
+      var pc2 = join("pc2", "a", "NEED 5\nNEED 6\nSTART\n")
+      pc2.hear_many(3)
+    },
+  )
+
+  expect timed(first, began) == ["1 fill at 1.5"]
+  expect timed(second, began) == ["5 demand at 0.5", "6 demand at 1", "0 fill at 2"]
+}
+
+test "one machine's demands go before another's fill, and then they take turns" {
+  with_limits("--rate 6", () => demand_beside_fill())
+}
+
+test "a line that arrives while a block waits takes effect first, and its reply doesn't wait" {
+  with_limits("--rate 3", () => {
+    var pc1 = join("pc1", "a", "START\n")
+    began = pc1.hear_first("0 fill")
+    wait(200ms)
+    pc1.say("WROTE 1 1\nHAVE 2 1\nNEED 0\nNEED 7\n")
+    expect timed(pc1.hear_many(4), began)
+      == ["SKIP 0 sent at 0.2", "SAVED 1 at 0.2", "7 demand at 1", "3 fill at 2"]
+  })
+}
+
+fn needs(count: Size) -> Text { List.filled_by(count, block => "NEED {block}\n").join("") }
+
+test "a machine that asks for everything doesn't shut out another's demand" {
+  with_limits("--rate 6", () => {
+    var pc1 = join("pc1", "a", "{needs(6)}START\n")
+    began = pc1.hear_first("0 demand")
+    (first, second) = tasks.all(
+      () => pc1.hear_many(5),
+      () => {
+        var pc2 = join("pc2", "a", "NEED 7\nSTART\n")
+        pc2.hear_many(2)
+      },
+    )
+
+    expect timed(first, began)
+      == ["1 demand at 0.5", "2 demand at 1.5", "3 demand at 2", "4 demand at 2.5", "5 demand at 3"]
+    expect timed(second, began) == ["7 demand at 1", "0 fill at 3.5"]
+  })
+}
+
+test "fill that's held back doesn't delay a demand" {
+  (flags, first, second) =
+    each(("--rate 30 --fill-rate 3", "0.1", "0.2"), ("--fill-rate 3", "0", "0"))
+  with_limits(flags, () => {
+    var pc1 = join("pc1", "a", "START\n")
+    began = pc1.hear_first("0 fill")
+    pc1.say("NEED 5\nNEED 6\n")
+    expect timed(pc1.hear_many(4), began)
+      == ["5 demand at {first}", "6 demand at {second}", "1 fill at 1", "2 fill at 2"]
   })
 }

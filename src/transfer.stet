@@ -7,6 +7,7 @@ import ./image { Image }
 import ./protocol { Refusal, max_line_size }
 import ./schedule { Pick, Window }
 import ./score { Counted }
+import ./seat { Seat, sit_down }
 import ./session { Session, status_after }
 import ./state { Progress, database }
 
@@ -22,7 +23,7 @@ pub fn run(
   window: Window,
 ) {
   // Only the session's latest choice is sent.
-  claim before send_block(_, _, sent) {
+  claim before send_block(_, _, _, sent) {
     last Session.next_block returned some(chosen) and chosen == sent
   }
 
@@ -30,7 +31,8 @@ pub fn run(
   claim before Session.next_block { has_sent_every_choice() }
   claim before obey { has_sent_every_choice() }
   claim never uses Image.read_block except [send_block]
-  claim never uses Connection.send except [send_block, announce_saves, obey]
+  claim never uses Seat.send except [send_block, announce_saves, obey]
+  claim never uses Connection.send except [Seat.send]
 
   // A block is only chosen when no line is waiting, and every line that was read has been obeyed.
   claim before Session.next_block { last arrived_line returned none and has_obeyed_every_line() }
@@ -39,7 +41,7 @@ pub fn run(
 
   // Those claims name the ways to send and to take input, so there mustn't be any others.
   claim never uses network except [
-    Connection.send,
+    Seat.send,
     Connection.flush,
     Connection.read_line,
     Connection.read_line_or,
@@ -48,9 +50,9 @@ pub fn run(
 
   claim never uses Connection.skip except [Connection.read_line, Connection.read_line_or]
 
-  // It only waits for the machine when the session has nothing to send.
+  // It only waits for the machine when there's nothing to send, or it isn't that block's turn.
   claim before wait_for_line {
-    last Session.next_block returned none and after obey returned _ { Session.next_block called }
+    last choose_block returned none and after obey returned _ { choose_block called }
   }
 
   // The counts go on from the earlier ones, change only by lines and choices, and reach the
@@ -67,10 +69,10 @@ pub fn run(
   }
 
   // No block is sent twice, or after a WROTE or a HAVE for it, or if it was written earlier.
-  claim before send_block(_, _, pick) { is_lacking(written, pick.block) }
+  claim before send_block(_, _, _, pick) { is_lacking(written, pick.block) }
 
   // While the machine lacks a block that it has asked for, only such a block is sent.
-  claim before send_block(_, _, pick) {
+  claim before send_block(_, _, _, pick) {
     is_needed(pick.block) or every block in 0..image.edition.block_count {
       not (is_needed(block) and is_lacking(written, block))
     }
@@ -87,6 +89,7 @@ pub fn run(
 
   var session = Session(image.edition.block_count, earlier, counted, written, window)
   var announced = Mark {}
+  seat = sit_down(edit connection, Backlog.changed())
   loop {
     invariant session.schedule.statuses.size == image.edition.block_count
     invariant every block, status in session.schedule.statuses {
@@ -101,15 +104,15 @@ pub fn run(
     invariant is_confirmed(session.schedule.confirmed_count)
     invariant has_sent_every_choice() and has_obeyed_every_line()
 
-    announce_saves(edit connection, edit announced)
+    announce_saves(edit connection, seat, edit announced)
     connection.mark_idle()
     if arrived_line(edit connection) is some(line) {
-      obey(edit connection, edit session, image, line)
-    } else if session.next_block(database.state().habits) is some(pick) {
+      obey(edit connection, seat, edit session, image, line)
+    } else if choose_block(edit session, seat) is some(pick) {
       note_pick(session, pick)
-      send_block(edit connection, image, pick)
-    } else if wait_for_line(edit connection, announced) is some(line) {
-      obey(edit connection, edit session, image, line)
+      send_block(edit connection, seat, image, pick)
+    } else if wait_for_line(edit connection, seat, announced) is some(line) {
+      obey(edit connection, seat, edit session, image, line)
     }
   }
 }
@@ -128,7 +131,7 @@ spec fn has_obeyed_every_line() -> Bool {
 // Going by what has crossed the connection, and not by what the session remembers.
 spec fn is_lacking(written: BitSet, block: Int) -> Bool {
   not written.has(block)
-    and (every send_block(_, _, pick) returned _ { pick.block != block })
+    and (every send_block(_, _, _, pick) returned _ { pick.block != block })
     and (every protocol.parse_command returned command {
       not (command is :have(span) | :wrote(span) and span.has(block))
     })
@@ -142,9 +145,16 @@ spec fn is_confirmed(count: Int) -> Bool {
   count == 0 or any protocol.parse_command returned :got(got) { got == count }
 }
 
-fn announce_saves(edit connection: Connection, edit announced: Mark) {
+// With a limit, the block stays unsent until its turn, so a line that arrives meanwhile comes
+// first.
+fn choose_block(edit session: Session, seat: Seat) -> Pick? {
+  if seat.is_limited and not seat.ask(session.next_reason(database.state().habits)) { return none }
+  session.next_block(database.state().habits)
+}
+
+fn announce_saves(edit connection: Connection, seat: Seat, edit announced: Mark) {
   // The machine is only told what the backlog has saved.
-  claim before Connection.send(_, line) {
+  claim before Seat.send(_, _, line) {
     last Backlog.saved returned mark
       and (line == "SAVED {mark.writes}\n" or (line == "COMPLETE\n" and mark.is_complete))
   }
@@ -154,24 +164,28 @@ fn announce_saves(edit connection: Connection, edit announced: Mark) {
     last Backlog.saved returned mark
       and announced == mark
       and (mark.writes <= old announced.writes
-        or any Connection.send(_, line) returned _ { line == "SAVED {mark.writes}\n" })
+        or any Seat.send(_, _, line) returned _ { line == "SAVED {mark.writes}\n" })
       and (not mark.is_complete
         or old announced.is_complete
-        or any Connection.send(_, line) returned _ { line == "COMPLETE\n" })
+        or any Seat.send(_, _, line) returned _ { line == "COMPLETE\n" })
   }
 
   saved = Backlog.saved()
-  if saved.writes > announced.writes { connection.send("SAVED {saved.writes}\n") }
-  if saved.is_complete and not announced.is_complete { connection.send("COMPLETE\n") }
+  if saved.writes > announced.writes { seat.send(edit connection, "SAVED {saved.writes}\n") }
+  if saved.is_complete and not announced.is_complete { seat.send(edit connection, "COMPLETE\n") }
   announced = saved
 }
 
-// Returns none if there's a save to announce first.
-fn wait_for_line(edit connection: Connection, announced: Mark) -> List<u8>? {
+// Returns none if there's a save to announce first, or the connection's turn has come.
+fn wait_for_line(edit connection: Connection, seat: Seat, announced: Mark) -> List<u8>? {
   claim Connection.read_line_or.calls.size <= 1
   claim if succeeds { Connection.read_line_or returned result }
 
-  connection.read_line_or(max_line_size, Backlog.changed(), () => Backlog.saved() != announced)
+  connection.read_line_or(
+    max_line_size,
+    Backlog.changed(),
+    () => Backlog.saved() != announced or seat.is_called(),
+  )
 }
 
 // Returns the next line if all of it has reached this computer. It doesn't wait for the machine.
@@ -195,7 +209,7 @@ fn arrived_line(edit connection: Connection) -> List<u8>? {
   connection.read_line(max_line_size)
 }
 
-fn obey(edit connection: Connection, edit session: Session, image: Image, line: [u8]) {
+fn obey(edit connection: Connection, seat: Seat, edit session: Session, image: Image, line: [u8]) {
   spec was = (old session).schedule
 
   // The line is applied once, as it was parsed.
@@ -224,12 +238,12 @@ fn obey(edit connection: Connection, edit session: Session, image: Image, line: 
   }
 
   // The machine gets the session's reply, and nothing else.
-  claim before Connection.send(_, text) {
+  claim before Seat.send(_, _, text) {
     last Session.apply returned outcome and outcome.reply is some(reply) and text == "{reply}\n"
   }
 
   claim if succeeds {
-    last Session.apply returned outcome and (outcome.reply is none or Connection.send returned _)
+    last Session.apply returned outcome and (outcome.reply is none or Seat.send returned _)
   }
 
   // Each WROTE goes to the backlog once, so that SAVED can count them, and nothing else does.
@@ -255,7 +269,7 @@ fn obey(edit connection: Connection, edit session: Session, image: Image, line: 
   }
 
   note_progress(session)
-  if outcome.reply is some(reply) { connection.send("{reply}\n") }
+  if outcome.reply is some(reply) { seat.send(edit connection, "{reply}\n") }
 }
 
 fn note_pick(session: Session, pick: Pick) {
@@ -278,12 +292,12 @@ fn note_progress(session: Session) {
   if session.progress() is some(progress) { Backlog.set_progress(progress) }
 }
 
-fn send_block(edit connection: Connection, image: Image, pick: Pick) {
+fn send_block(edit connection: Connection, seat: Seat, image: Image, pick: Pick) {
   // One frame goes out, and it has the number, the reason and the bytes of the block that was
   // picked.
-  claim Connection.send.calls.size <= 1
-  claim if succeeds { Connection.send returned _ and Connection.flush returned _ }
-  claim before Connection.send(_, frame) {
+  claim Seat.send.calls.size <= 1
+  claim if succeeds { Seat.send returned _ and Connection.flush returned _ }
+  claim before Seat.send(_, _, frame) {
     any Image.read_block(_, block) returned contents {
       block == pick.block
         and frame == "BLOCK {block} {pick.reason.name} {contents.size}\n".bytes + contents + ['\n']
@@ -295,7 +309,9 @@ fn send_block(edit connection: Connection, image: Image, pick: Pick) {
     fail Refusal.down
   }
 
-  connection.send(concat(["BLOCK {pick.block} {pick.reason.name} {bytes.size}\n", bytes, "\n"]))
+  frame = concat(["BLOCK {pick.block} {pick.reason.name} {bytes.size}\n", bytes, "\n"])
+  seat.begin(pick.reason, bytes.size)
+  seat.send(edit connection, frame)
   connection.flush()
   _ = tasks.yield_now()  // A fast machine mustn't keep the others from their turns.
 }

@@ -1,0 +1,52 @@
+// One connection's use of the link. Everyone behind it in line waits for it, so it leaves the line
+// before it waits for its machine to read.
+import tasks
+import server/listener { Connection, EndReason }
+import ./blocks { BlockSize }
+import ./link { Limits, Link, Waiter }
+import ./schedule { Reason }
+
+// With no limit, no block is held back, and so nobody stands in line.
+pub unique type Seat { id: Int, pub readonly is_limited: Bool, notify: tasks.Notify }
+  cleanup Link.leave(id)
+
+// `notify` is woken when the connection's turn comes.
+pub fn sit_down(edit connection: Connection, notify: tasks.Notify) -> Seat {
+  is_limited = Link.limits() != Limits {}
+  if is_limited { connection.flush() }  // `send` mustn't overtake what the connection holds back.
+  Seat { id: Link.new_seat(), is_limited, notify }
+}
+
+// Stands in line for a block of this kind, or leaves the line if there's none. Returns true if the
+// block may begin, which holds until this task next waits.
+pub fn Seat.ask(self, next: Reason?) -> Bool {
+  if next is some(reason) {
+    Link.stand(Waiter { seat: @id, reason, notify: @notify })
+  } else {
+    Link.leave(@id)
+  }
+
+  @is_called()
+}
+
+pub fn Seat.is_called(self) -> Bool { @is_limited and Link.is_turn(@id, Clock.monotonic()) }
+
+// Counts a block whose sending begins now.
+pub fn Seat.begin(self, reason: Reason, size: BlockSize) {
+  if @is_limited and not Link.begin(@id, reason, size, Clock.monotonic()) {
+    panic("nothing waits between a turn and its block")
+  }
+}
+
+// The connection keeps its place if it can take all of the bytes at once. `Connection.send` doesn't
+// say whether it will wait, and leaving the line for every send would let fill pass a demand.
+pub fn Seat.send(self, edit connection: Connection, bytes: [u8]) {
+  if not @is_limited { return connection.send(bytes) }
+
+  :sent(taken) = Net.write_some(connection.socket, bytes) else fail EndReason.aborted
+  if taken == bytes.size { return }
+
+  Link.leave(@id)
+  connection.send(bytes[taken..])
+  connection.flush()
+}
