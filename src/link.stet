@@ -7,38 +7,45 @@ import ./schedule { Reason }
 
 const changed = tasks.Notify.new()
 
-pub shared port Link = Line { limits, new_seat, stand, leave, is_turn, begin, call_next }
+pub shared port Link = Line { usage, new_seat, stand, leave, is_turn, begin, call_next }
 
 // `rate` is for all blocks, and `fill_rate` for fill alone.
 pub data Limits { rate: Rate? = none, fill_rate: Rate? = none }
+
+pub fn Limits.has_any(self) -> Bool { @rate is not none or @fill_rate is not none }
+
+// The limits, and the bytes of each kind that have been sent under them since the server started.
+pub data Usage { limits: Limits, demand: Int = 0, prediction: Int = 0, fill: Int = 0 }
 
 // A ready connection, the kind of its next block, and how to wake it for its turn.
 pub data Waiter { seat: Int, reason: Reason, notify: tasks.Notify }
 
 pub type Line {
-  given: Limits,
+  used: Usage,
   all: Meter?,
   fill: Meter?,
   waiting: List<Waiter> = [],  // Whoever has stood longest for its next block is first.
   last_seat: Int = 0,
 }
-  claim @all?.rate == @given.rate and @fill?.rate == @given.fill_rate
-  claim every method { @given == old @given }
+  claim @all?.rate == @used.limits.rate and @fill?.rate == @used.limits.fill_rate
+  claim every method { @used.limits == old @used.limits }
 
   // Only a block that begins is counted, and nothing makes a meter forget one.
-  claim every method except [begin] { identical(@all, old @all) and identical(@fill, old @fill) }
+  claim every method except [begin] {
+    identical(@all, old @all) and identical(@fill, old @fill) and @used == old @used
+  }
 
 pub fn new(limits: Limits) -> Line {
-  claim result.given == limits and result.waiting.is_empty()
+  claim result.used == Usage { limits } and result.waiting.is_empty()
 
   Line {
-    given: limits,
+    used: Usage { limits },
     all: limits.rate.map(rate => Meter(rate)),
     fill: limits.fill_rate.map(rate => Meter(rate)),
   }
 }
 
-pub fn Line.limits(self) -> Limits { @given }
+pub fn Line.usage(self) -> Usage { @used }
 
 // ## Standing in line
 
@@ -142,10 +149,22 @@ pub fn Line.begin(
     after.begun == if reason is :fill { before.begun + [block] } else { before.begun }
   }
 
+  // It's reported under its own kind.
+  claim @used.demand == old @used.demand + if result and reason is :demand { size } else { 0 }
+  claim @used.fill == old @used.fill + if result and reason is :fill { size } else { 0 }
+  claim @used.prediction
+    == old @used.prediction + if result and reason is :prediction { size } else { 0 }
+
   next = @next() else return false
   if next.seat != seat or next.reason != reason or @delay(reason, now) > 0s { return false }
   if edit @all is some(all) { all.spend(size, now) }
   if reason is :fill and edit @fill is some(fill) { fill.spend(size, now) }
+  match reason {
+    :demand => @used.demand += size
+    :prediction => @used.prediction += size
+    :fill => @used.fill += size
+  }
+
   @move_to_back(next)
   true
 }

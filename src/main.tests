@@ -998,6 +998,14 @@ fn timed(heard: [Heard], began: MonotonicTime) -> List<Text> {
   heard.map(one => "{one.message} at {(one.at - began + 10ms).round_down(100ms).float_seconds()}")
 }
 
+// The report's line just before TOTAL.
+fn link_line() -> Text {
+  report = whole_report()
+  [.., line, total] = report.lines() else return "no line"
+  expect total.starts_with("TOTAL ")
+  line
+}
+
 test "a limit that isn't from 1 to 100,000,000,000 is a bad option" {
   option = each("--rate", "--fill-rate")
   scenarios.run(main, autostart: false, files: [("lab.img", first_image)], () => {
@@ -1008,10 +1016,12 @@ test "a limit that isn't from 1 to 100,000,000,000 is a bad option" {
 }
 
 test "with no limit, or with the highest, all of the blocks come at once" {
-  with_limits(each("", "--rate 100000000000 --fill-rate 100000000000"), () => {
+  flags = each("", "--rate 100000000000 --fill-rate 100000000000")
+  with_limits(flags, () => {
     var pc1 = join("pc1", "a", "START\n")
     began = Clock.monotonic()
     expect timed(pc1.hear_many(8), began) == List.filled_by(8, block => "{block} fill at 0")
+    expect whole_report().contains("LINK") == (flags != "")
   })
 }
 
@@ -1024,6 +1034,7 @@ test "blocks come at the rate, and idle time earns no more" {
       == List.filled_by(7, i => "{i + 1} fill at {F64(i + 1) / 2.0}")
     pc1.say("GOT 8\n")
     expect pc1.hear().message == "COMPLETE"
+    expect link_line() == "LINK rate=6 fill-rate=none demand=0 prediction=0 fill=24"
   })
 }
 
@@ -1044,6 +1055,32 @@ fn demand_beside_fill() {
 
 test "one machine's demands go before another's fill, and then they take turns" {
   with_limits("--rate 6", () => demand_beside_fill())
+}
+
+test "a restart may change the limits, and a prediction that's never sent counts nothing" {
+  with_limits("--rate 6", () => {
+    demand_beside_fill()
+    send_sigterm()
+    command = "--listen 127.0.0.1:8090 --image lab.img --block-size 3 --window 8 --rate 3"
+    start(command.words().map(word => Text(word)))
+    expect link_line() == "LINK rate=3 fill-rate=none demand=0 prediction=0 fill=0"
+
+    var pc1 = join("pc1", "b", "HAVE 5 2\nSTART\n")
+    began = pc1.hear_first("0 fill")
+    (first, third) = tasks.all(
+      () => pc1.hear_many(1),
+      () => {
+        var pc3 = join("pc3", "a", "START\n")
+        pc3.hear_many(1)
+      },
+    )
+
+    expect timed(third, began) == ["5 prediction at 1"]
+    expect timed(first, began) == ["1 fill at 2"]
+    expect link_line() == "LINK rate=3 fill-rate=none demand=0 prediction=3 fill=6"
+    expect reported("MACHINE pc3", "wrong") == "1"
+    hello("pc2", "a")
+  })
 }
 
 test "a line that arrives while a block waits takes effect first, and its reply doesn't wait" {
@@ -1078,13 +1115,15 @@ test "a machine that asks for everything doesn't shut out another's demand" {
 }
 
 test "fill that's held back doesn't delay a demand" {
-  (flags, first, second) =
-    each(("--rate 30 --fill-rate 3", "0.1", "0.2"), ("--fill-rate 3", "0", "0"))
-  with_limits(flags, () => {
+  (flag, rate, first, second) = each(("--rate 30", "30", "0.1", "0.2"), ("", "none", "0", "0"))
+  with_limits("{flag} --fill-rate 3", () => {
     var pc1 = join("pc1", "a", "START\n")
     began = pc1.hear_first("0 fill")
     pc1.say("NEED 5\nNEED 6\n")
     expect timed(pc1.hear_many(4), began)
       == ["5 demand at {first}", "6 demand at {second}", "1 fill at 1", "2 fill at 2"]
+
+    wait(500ms)
+    expect link_line() == "LINK rate={rate} fill-rate=3 demand=6 prediction=0 fill=9"
   })
 }

@@ -1,14 +1,18 @@
-// The reply to REPORT: a line for each machine, in order of name, and then the totals.
+// The reply to REPORT: a line for each machine, in order of name, then the link's if it has a
+// limit, and then the totals.
 import ./image { Edition }
+import ./link { Usage }
+import ./meter { Rate }
 import ./protocol { Name }
 import ./score { Tally }
 import ./state { Start, State }
 
-pub fn text(state: State, served: Edition) -> Text {
+pub fn text(state: State, served: Edition, usage: Usage) -> Text {
   spec rows = state.starts.entries()
 
   claim result.bytes
     == rows.flat_map(row => machine_line(row.0, row.1, served).bytes)
+      + link_line(usage).bytes
       + total_line(totals(rows, state.wiped_tally, served)).bytes
 
   starts = state.starts.all().to_list()
@@ -19,6 +23,7 @@ pub fn text(state: State, served: Edition) -> Text {
     lines.add(machine_line(name, start, served))
   }
 
+  lines.add(link_line(usage))
   lines.add(total_line(totals(starts, state.wiped_tally, served)))
   lines
 }
@@ -45,6 +50,17 @@ fn machine_line(name: Name, start: Start, served: Edition) -> Text {
   } else {
     "MACHINE {name} {start_fields(start, start.progress.missing, start.completed)} {fields}\n"
   }
+}
+
+// With no limit, there's no such line.
+fn link_line(usage: Usage) -> Text {
+  if not usage.limits.has_any() { return "" }
+  "LINK rate={limit_text(usage.limits.rate)} fill-rate={limit_text(usage.limits.fill_rate)}"
+    + " demand={usage.demand} prediction={usage.prediction} fill={usage.fill}\n"
+}
+
+fn limit_text(limit: Rate?) -> Text {
+  if limit is some(rate) { "{rate}" } else { "none" }
 }
 
 data Totals { machines: Size, complete: Size, tally: Tally }

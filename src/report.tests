@@ -1,3 +1,4 @@
+import ./link { Limits }
 import ./state { Progress, Update }
 
 test "the report lists each machine, and totals that outlast a wipe" {
@@ -14,7 +15,7 @@ test "the report lists each machine, and totals that outlast a wipe" {
 
   _ = state.connect("pc1", "tuesday", edition, Moment.from_seconds(120))
 
-  expect text(state, edition).lines() == [
+  expect text(state, edition, Usage { limits: Limits {} }).lines() == [
     "MACHINE pc1 start=tuesday began=1970-01-01T00:02:00.000Z missing=8 complete=no"
       + " waits=0 avoided=0 late=0 wrong=0",
     "MACHINE pc2 start=monday began=1970-01-01T00:00:00.000Z missing=0"

@@ -3,7 +3,7 @@
 import tasks
 import server/listener { Connection, EndReason }
 import ./blocks { BlockSize }
-import ./link { Limits, Link, Waiter }
+import ./link { Link, Waiter }
 import ./schedule { Reason }
 
 // With no limit, no block is held back, and so nobody stands in line.
@@ -12,7 +12,7 @@ pub unique type Seat { id: Int, pub readonly is_limited: Bool, notify: tasks.Not
 
 // `notify` is woken when the connection's turn comes.
 pub fn sit_down(edit connection: Connection, notify: tasks.Notify) -> Seat {
-  is_limited = Link.limits() != Limits {}
+  is_limited = Link.usage().limits.has_any()
   if is_limited { connection.flush() }  // `send` mustn't overtake what the connection holds back.
   Seat { id: Link.new_seat(), is_limited, notify }
 }

@@ -7,6 +7,7 @@ import server/saved_state
 import ./backlog { Backlog }
 import ./blocks { Block }
 import ./image { Image }
+import ./link { Link }
 import ./protocol { Name, Refusal }
 import ./report
 import ./roster
@@ -37,14 +38,15 @@ fn serve(edit connection: listener.Connection, image: Image, window: Window) {
     protocol.parse_opening returned :hello(machine, start_id)
   }
 
-  claim before report.text(shown, served) {
+  claim before report.text(shown, served, usage) {
     served == image.edition
+      and Link.usage returned usage
       and any saved_state.Database<State>.state returned saved { identical(shown, saved.value) }
   }
 
   connection.mark_idle()
   match protocol.parse_opening(connection.read_line(protocol.max_line_size)) {
-    :report => connection.send(report.text(database.state(), image.edition))
+    :report => connection.send(report.text(database.state(), image.edition, Link.usage()))
     :hello(machine, start_id) => {
       // A late HELLO is refused before it takes a turn, which would end the machine's connection.
       if database.state().has_ended(machine, start_id) { fail Refusal.old_start }
