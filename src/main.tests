@@ -1127,3 +1127,131 @@ test "fill that's held back doesn't delay a demand" {
     expect link_line() == "LINK rate={rate} fill-rate=3 demand=6 prediction=0 fill=9"
   })
 }
+
+// ## Stalled machines, with a limit
+
+fn lettered(block_count: Size, block_size: Size) -> List<u8> {
+  List.filled_by(block_count, block => List.filled(block_size, u8('a') + u8(block % 26))).join([])
+}
+
+fn with_forty_blocks(block_size: Size, flags: Str, scenario: fn()) {
+  sim.set_max_delay(0ms)
+  with_image(lettered(40, block_size), "--block-size {block_size} {flags}", scenario)
+}
+
+type Stall = before_start | full_window | gone | unread_blocks | unread_replies
+
+test "a machine that isn't ready holds nobody up" {
+  stall = each(Stall.all)
+  with_forty_blocks(10_000, "--window 4 --rate 100000", () => {
+    var stalled = join("stalled", "a", "")
+    match stall {
+      :before_start => stalled.say(needs(40))
+      :full_window => stalled.say("START\n")
+      :gone => {
+        stalled.say("{needs(40)}START\n")
+        _ = stalled.hear()
+        Net.shutdown(stalled.socket)
+      }
+      :unread_blocks => stalled.say("{needs(40)}START\n")
+      :unread_replies => {
+        stalled.say("{needs(40)}START\n")
+        wait(550ms)  // Six blocks leave room on the link for only some of these replies.
+        stalled.say("NEED 0\n".repeat(1_000))
+      }
+    }
+
+    wait(if stall is :unread_replies | :gone { 100ms } else { 1s })
+    var pc1 = join("pc1", "a", "HAVE 39 1\nUSED 39\nSTART\n")
+    began = pc1.hear_first("0 fill")
+    expect timed(pc1.hear_many(3), began) == ["1 fill at 0.1", "2 fill at 0.2", "3 fill at 0.3"]
+  })
+}
+
+test "a machine that reads again gets the rest of its blocks" {
+  with_forty_blocks(10_000, "--rate 100000", () => {
+    var pc1 = join("pc1", "a", "{needs(40)}START\n")
+    wait(5s)
+    expect pc1.hear_many(40).map(heard => heard.message)
+      == List.filled_by(40, block => "{block} demand")
+  })
+}
+
+// The link has room for 65,536 bytes, so it fills up a few bytes before the first block's end.
+test "a connection that's replaced partway through a block gets no line in place of its bytes" {
+  with_forty_blocks(65_520, each("", "--rate 100000"), () => {
+    var pc1 = join("pc1", "a", "")
+    pc1.say("START\n")
+    wait(1s)
+    began = Clock.monotonic()
+    _ = join("pc1", "a", "")
+    expect Clock.monotonic() - began <= 100ms
+
+    var received = List<u8>()
+    while Net.read(pc1.socket, edit received, 1 << 20) is :ok(_) {}
+    expect received.size == 65_536
+    expect "BLOCK 0 fill 65520\n{"a".repeat(65_520)}\n".bytes.starts_with(received)
+  })
+}
+
+// The simulated clock wakes a task once a millisecond, which is the time for ten of these blocks.
+test "no fill passes a machine's demands, even when the limit lets several blocks go at once" {
+  sim.set_max_delay(0ms)
+  with_image(lettered(400, 1), "--block-size 1 --window 400 --rate 10000", () => {
+    var filling = join("filling", "a", "START\n")
+    (fills, demands) = tasks.all(
+      () => filling.hear_many(400),
+      () => {
+        var urgent = join("urgent", "a", "{needs(200)}START\n")
+        urgent.hear_many(200)
+      },
+    )
+
+    expect fills[0].at <= demands[0].at and demands[199].at <= fills[399].at
+    expect demands[199].message == "199 demand"
+    expect not fills.any(fill => demands[0].at < fill.at < demands[199].at)
+  })
+}
+
+test "reconnections and wipes earn no extra blocks, and no extra turns" {
+  is_wiped = each(false, true)
+  with_limits("--rate 6", () => {
+    var pc1 = join("pc1", "a", "START\n")
+    began = pc1.hear_first("0 fill")
+    (first, second) = tasks.all(
+      () => pc1.hear_many(3),
+      () => {
+        List.filled_by(3, i => {
+          var pc2 = join("pc2", if is_wiped { "wipe-{i}" } else { "a" }, "START\n")
+          pc2.hear()
+        })
+      },
+    )
+
+    expect timed(first, began) == ["1 fill at 0.5", "2 fill at 1.5", "3 fill at 2.5"]
+    expect timed(second, began) == ["0 fill at 1", "0 fill at 2", "0 fill at 3"]
+  })
+}
+
+test "a new connection and a shutdown don't wait for a block's turn" {
+  with_limits("--rate 1", () => {
+    var pc1 = join("pc1", "a", "START\n")
+    began = pc1.hear_first("0 fill")
+    var again = join("pc1", "a", "WROTE 0 1\nSTART\n")
+    expect timed(pc1.hear_many(1), began) == ["ERR replaced at 0"]
+    expect timed(again.hear_many(1), began) == ["SAVED 1 at 0"]
+    send_sigterm()
+    expect Clock.monotonic() - began < 1s
+  })
+}
+
+test "a minute of silence ends a connection that's waiting for its turn" {
+  with_forty_blocks(100, "--rate 1", () => {
+    hello("pc1", "a")
+    expect send("pc1", "START\n").starts_with("BLOCK 0 fill ")
+    wait(55s)
+    expect not write_bytes("pc1", "", 1s).is_closed()
+    wait(5s)
+    expect write_bytes("pc1", "", 1s).is_closed()
+  })
+}
