@@ -897,9 +897,8 @@ fn Client.check_report(self) {
   expect line.ends_with(" waits={waits} avoided={avoided} late={late} wrong={wrong}")
 }
 
-test "whatever two machines do, each gets a whole copy and an honest report" (actions: Actions) {
-  set_time_limit(120s)
-  with_server(() => {
+fn check_two_machines(flags: Str, actions: Actions) {
+  with_image(disk, "--block-size 3 --window 2 {flags}", () => {
     teach([6, 2, 7, 4])
     var clients = [Client { name: "pc0" }, Client { name: "pc1" }]
     for edit client in clients { client.connect() }
@@ -942,6 +941,17 @@ test "whatever two machines do, each gets a whole copy and an honest report" (ac
       client.check_report()
     }
   })
+}
+
+test "whatever two machines do, each gets a whole copy and an honest report" (actions: Actions) {
+  set_time_limit(120s)
+  check_two_machines("", actions)
+}
+
+// Each block waits for its turn, but not for so long that `send` takes the reply to be over.
+test "with limits too, each machine gets a whole copy and an honest report" (actions: Actions) {
+  set_time_limit(120s)
+  check_two_machines("--rate 150 --fill-rate 60", actions)
 }
 
 // ## Sharing the link
@@ -1125,6 +1135,31 @@ test "fill that's held back doesn't delay a demand" {
 
     wait(500ms)
     expect link_line() == "LINK rate={rate} fill-rate=3 demand=6 prediction=0 fill=9"
+  })
+}
+
+test "in whatever order tasks run, machines that start together all finish, within the limits" {
+  with_image(first_image, "--block-size 3 --window 2 --rate 60 --fill-rate 30", () => {
+    began = Clock.monotonic()
+    copies = simulate(only: [], () => tasks.map_index(3, i => {
+      var pc = join("pc{i}", "a", "NEED {i}\nNEED 7\nSTART\n")
+      List.filled_by(8, count => {
+        heard = pc.hear()
+        pc.say("GOT {count + 1}\n")
+        heard
+      })
+    }))
+
+    for blocks in copies {
+      expect blocks.map(heard => Text(heard.message.cut(' ').0)).sorted().join("") == "01234567"
+    }
+
+    // Each arrival is at least as late as the blocks before it take.
+    blocks = copies.flat_map(heard => heard).sorted_by(heard => heard.at)
+    for count, heard in blocks { expect heard.at - began >= count * 50ms - 10ms }
+    for count, heard in blocks.filter(heard => heard.message.ends_with("fill")) {
+      expect heard.at - began >= count * 100ms - 10ms
+    }
   })
 }
 
