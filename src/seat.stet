@@ -6,9 +6,15 @@ import ./blocks { BlockSize }
 import ./link { Link, Waiter }
 import ./schedule { Reason }
 
-// With no limit, no block is held back, and so nobody stands in line.
-pub unique type Seat { id: Int, pub readonly is_limited: Bool, notify: tasks.Notify }
-  cleanup Link.leave(id)
+// About a millisecond's work.
+const max_lines_in_place = 1_024
+
+pub unique type Seat {
+  id: Int,
+  pub readonly is_limited: Bool,  // With no limit, no block is held back, so nobody stands in line.
+  notify: tasks.Notify,
+  lines_since_asking: Size = 0,
+} cleanup Link.leave(id)
 
 // `notify` is woken when the connection's turn comes.
 pub fn sit_down(edit connection: Connection, notify: tasks.Notify) -> Seat {
@@ -19,7 +25,8 @@ pub fn sit_down(edit connection: Connection, notify: tasks.Notify) -> Seat {
 
 // Stands in line for a block of this kind, or leaves the line if there's none. Returns true if the
 // block may begin, which holds until this task next waits.
-pub fn Seat.ask(self, next: Reason?) -> Bool {
+pub fn Seat.ask(edit self, next: Reason?) -> Bool {
+  @lines_since_asking = 0
   if next is some(reason) {
     Link.stand(Waiter { seat: @id, reason, notify: @notify })
   } else {
@@ -27,6 +34,13 @@ pub fn Seat.ask(self, next: Reason?) -> Bool {
   }
 
   @is_called()
+}
+
+// A connection keeps its place while it applies its machine's lines, or each GOT would let fill
+// pass a demand. But it sends no block until they end, so a flood of them costs it that place.
+pub fn Seat.note_line(edit self) {
+  @lines_since_asking += 1
+  if @lines_since_asking == max_lines_in_place { Link.leave(@id) }
 }
 
 pub fn Seat.is_called(self) -> Bool { @is_limited and Link.is_turn(@id, Clock.monotonic()) }

@@ -89,7 +89,7 @@ pub fn run(
 
   var session = Session(image.edition.block_count, earlier, counted, written, window)
   var announced = Mark {}
-  seat = sit_down(edit connection, Backlog.changed())
+  var seat = sit_down(edit connection, Backlog.changed())
   loop {
     invariant session.schedule.statuses.size == image.edition.block_count
     invariant every block, status in session.schedule.statuses {
@@ -107,8 +107,9 @@ pub fn run(
     announce_saves(edit connection, seat, edit announced)
     connection.mark_idle()
     if arrived_line(edit connection) is some(line) {
+      seat.note_line()
       obey(edit connection, seat, edit session, image, line)
-    } else if choose_block(edit session, seat) is some(pick) {
+    } else if choose_block(edit session, edit seat) is some(pick) {
       note_pick(session, pick)
       send_block(edit connection, seat, image, pick)
     } else if wait_for_line(edit connection, seat, announced) is some(line) {
@@ -145,9 +146,8 @@ spec fn is_confirmed(count: Int) -> Bool {
   count == 0 or any protocol.parse_command returned :got(got) { got == count }
 }
 
-// With a limit, the block stays unsent until its turn, so a line that arrives meanwhile comes
-// first.
-fn choose_block(edit session: Session, seat: Seat) -> Pick? {
+// With a limit, a block stays unsent until its turn, so a line can still change what goes next.
+fn choose_block(edit session: Session, edit seat: Seat) -> Pick? {
   if seat.is_limited and not seat.ask(session.next_reason(database.state().habits)) { return none }
   session.next_block(database.state().habits)
 }

@@ -1,5 +1,5 @@
 // Runs the built server on real sockets: a class of thirty machines, an image that is overwritten
-// while it is served, and the most blocks and the most machines that are allowed.
+// while it is served, a link with a limit, and the most blocks and machines that are allowed.
 import exec
 import io
 import net
@@ -43,6 +43,13 @@ fn next_line(edit link: Connection) -> Text { link.read_line(1_000).utf8_lossy()
 fn hello(edit link: Connection, name: Str, start_id: Str) {
   link.send("HELLO {name} {start_id}\n")
   verify(next_line(edit link).starts_with("IMAGE "), "HELLO is answered")
+}
+
+fn save_random_image(size: Size) -> List<u8> {
+  var rng = random.new(1)
+  image = List.filled_by(size, _ => u8(rng.below(256)))
+  io.save("lab.img", image, durable: false)
+  image
 }
 
 // ## A class of machines
@@ -114,9 +121,7 @@ fn report_totals() -> Text {
 }
 
 fn try_classes() {
-  var rng = random.new(1)
-  image = List.filled_by(block_count * block_size - 100, _ => u8(rng.below(256)))
-  io.save("lab.img", image, durable: false)
+  image = save_random_image(block_count * block_size - 100)
   with_server("", () => {
     first = start_class("first", 1, image)
     class = start_class("class", class_size, image)
@@ -134,6 +139,45 @@ fn try_classes() {
       verify(next_line(edit link) == "ERR down", "a changed image isn't served")
     })
   })
+}
+
+// ## A link with a limit
+
+fn needs(count: Size) -> Text { List.filled_by(count, block => "NEED {block}\n").join("") }
+
+// Returns how long a machine that keeps up takes from its START to its last block.
+fn time_whole_copy(name: Str, image: [u8]) -> Duration {
+  talk(link => {
+    var machine = Machine {}
+    hello(edit link, name, "a")
+    began = Clock.monotonic()
+    link.send("START\n")
+    while machine.present.size < image.size / block_size { machine.receive(edit link, image) }
+    Clock.monotonic() - began
+  })
+}
+
+// The flood only ends once the other machine has its copy, or after 20 s.
+fn try_flood_of_lines() {
+  image = save_random_image(128 * block_size)
+  with_server("--rate 10000000 --data flood", () => talk(link => {
+    hello(edit link, "flooder", "a")
+    link.send("{needs(128)}START\n")
+    verify(next_line(edit link).starts_with("BLOCK 0 demand "), "the flooder is served")
+
+    flood = "GOT 0\n".repeat(100_000)
+    socket = link.socket
+    taken = tasks.cancel_when(
+      () => time_whole_copy("pc1", image),
+      () => {
+        _ = tasks.within(20s, () => {
+          while Net.write(socket, flood) is :sent {}
+        })
+      },
+    )
+
+    verify(taken < 10s, "a machine that floods the server with lines holds nobody up")
+  }))
 }
 
 // ## The most blocks
@@ -160,19 +204,19 @@ fn try_most_blocks() {
 
 // One block in every 61 is read, over the whole image, and then again after a restart.
 fn try_most_reads() {
-  needs = List.filled_by(most_blocks / 61, i => "NEED {most_blocks - 1 - 61 * i}\n")
+  lines = List.filled_by(most_blocks / 61, i => "NEED {most_blocks - 1 - 61 * i}\n")
   for _ in 0..2 {
     with_server("--block-size 1 --data reads", () => {
       talk(link => {
         hello(edit link, "reader", "one")
-        link.send(needs.join("") + "HAVE 0 {most_blocks}\nSTART\n")
+        link.send(lines.join("") + "HAVE 0 {most_blocks}\nSTART\n")
         verify(next_line(edit link) == "COMPLETE", "the copy is complete")
       })
     })
   }
 
   with_server("--block-size 1 --data reads", () => {
-    verify(report_totals().contains(" waits={needs.size} "), "each wait counts once")
+    verify(report_totals().contains(" waits={lines.size} "), "each wait counts once")
   })
 }
 
@@ -215,6 +259,7 @@ fn try_most_machines() {
 
 fn main() {
   try_classes()
+  try_flood_of_lines()
   try_most_blocks()
   try_most_reads()
   try_most_machines()
