@@ -157,6 +157,31 @@ fn time_whole_copy(name: Str, image: [u8]) -> Duration {
   })
 }
 
+fn try_class_at_rate() {
+  rate = 125_000_000
+  image = save_random_image(256 * block_size)
+  with_server("--rate {rate} --data class-at-rate", () => {
+    began = Clock.monotonic()
+    _ = tasks.map_index(class_size, i => time_whole_copy("pc{i}", image))
+    taken = Clock.monotonic() - began
+    bytes = class_size * image.size
+    Console.print("{class_size} machines got {bytes} bytes in {taken}")
+    verify(bytes <= rate * (taken + 10ms).micros() / 1_000_000 + block_size, "the limit is kept")
+    verify(bytes >= rate * taken.ms() / 1_000 * 9 / 10, "the class gets 90% of the limit")
+  })
+}
+
+fn try_stalled_machine() {
+  image = save_random_image(2_048 * block_size)
+  with_server("--rate 50000000 --data stalled", () => talk(link => {
+    link.send("HELLO pc1 a\n{needs(2_048)}START\n")
+    link.flush()
+    taken = time_whole_copy("pc2", image)
+    Console.print("beside a machine that never reads, a copy took {taken}")
+    verify(2.6s <= taken <= 4s, "a machine that never reads holds nobody up")
+  }))
+}
+
 // The flood only ends once the other machine has its copy, or after 20 s.
 fn try_flood_of_lines() {
   image = save_random_image(128 * block_size)
@@ -259,6 +284,8 @@ fn try_most_machines() {
 
 fn main() {
   try_classes()
+  try_class_at_rate()
+  try_stalled_machine()
   try_flood_of_lines()
   try_most_blocks()
   try_most_reads()
