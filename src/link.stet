@@ -25,8 +25,10 @@ pub type Line {
   all: Meter?,
   fill: Meter?,
   waiting: List<Waiter> = [],  // Whoever has stood longest for its next block is first.
+  next: Waiter? = none,  // Whose block goes next. It's asked for far more often than it changes.
   last_seat: Int = 0,
 }
+  claim @next == most_urgent(@waiting)
   claim @all?.rate == @used.limits.rate and @fill?.rate == @used.limits.fill_rate
   claim every method { @used.limits == old @used.limits }
 
@@ -73,12 +75,15 @@ pub fn Line.leave(edit self, seat: Int) {
   claim @waiting == without(old @waiting, seat)
 
   @waiting.retain(other => other.seat != seat)
+  @next = most_urgent(@waiting)
   changed.wake_all()
 }
 
 fn Line.move_to_back(edit self, waiter: Waiter) {
-  @leave(waiter.seat)
+  @waiting.retain(other => other.seat != waiter.seat)
   @waiting.push(waiter)
+  @next = most_urgent(@waiting)
+  changed.wake_all()
 }
 
 spec fn without(waiting: [Waiter], seat: Int) -> [Waiter] {
@@ -93,8 +98,8 @@ table rank(reason: Reason) -> Int {
   :fill       => 2
 }
 
-// Whose block goes next, once the limits allow.
-fn Line.next(self) -> Waiter? { @waiting.min_by(waiter => rank(waiter.reason)) }
+// Of several with the same kind of block, it's the first.
+fn most_urgent(waiting: [Waiter]) -> Waiter? { waiting.min_by(waiter => rank(waiter.reason)) }
 
 // How long the limits hold back a block of this kind.
 fn Line.delay(self, reason: Reason, now: MonotonicTime) -> Duration {
@@ -103,7 +108,7 @@ fn Line.delay(self, reason: Reason, now: MonotonicTime) -> Duration {
 }
 
 pub fn Line.is_turn(self, seat: Int, now: MonotonicTime) -> Bool {
-  @next() is some(next) and next.seat == seat and @delay(next.reason, now) == 0s
+  @next is some(next) and next.seat == seat and @delay(next.reason, now) == 0s
 }
 
 // Counts a block that begins now, and sends its connection to the back of the line. Returns false
@@ -155,7 +160,7 @@ pub fn Line.begin(
   claim @used.prediction
     == old @used.prediction + if result and reason is :prediction { size } else { 0 }
 
-  next = @next() else return false
+  next = @next else return false
   if next.seat != seat or next.reason != reason or @delay(reason, now) > 0s { return false }
   if edit @all is some(all) { all.spend(size, now) }
   if reason is :fill and edit @fill is some(fill) { fill.spend(size, now) }
@@ -172,7 +177,7 @@ pub fn Line.begin(
 // Wakes the connection whose turn has come. Returns how long it is until there's one to wake, if
 // the line doesn't change.
 pub fn Line.call_next(self, now: MonotonicTime) -> Duration {
-  next = @next() else return forever
+  next = @next else return forever
   delay = @delay(next.reason, now)
   if delay > 0s { return delay }
   next.notify.wake_all()

@@ -4,7 +4,7 @@ fn waiter(seat: Int, reason: Reason) -> Waiter {
 
 // Lets the next block of three bytes begin, as soon as it may. Returns whose it was.
 fn Line.serve(edit self, edit now: MonotonicTime) -> Int {
-  next = @next() else panic("nobody is in line")
+  next = @next else panic("nobody is in line")
   now += @delay(next.reason, now)
   expect @begin(next.seat, next.reason, 3, now)
   next.seat
