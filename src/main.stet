@@ -25,6 +25,7 @@ claim never uses Backlog.mark_saved except [backlog.save_batch]
 claim never uses State.record except [backlog.save_batch]
 claim never uses State.connect except [talk.serve_machine]
 claim never uses saved_state.Tx.skip_proof
+claim never uses link.Link.begin except [transfer.send_block]
 
 data Options is cli.Cli {
   listen: net.Address,             // where machines connect

@@ -193,20 +193,27 @@ pub spec fn Schedule.pressing_reason(self) -> Reason? {
 
 // It only drops what's no longer due, so the same block is chosen until something changes.
 fn Schedule.choose(edit self) -> Pick? {
+  claim result?.reason == (old self).pressing_reason() and result?.reason == @pressing_reason()
+
   while @demands.first() is some(block) {
     if @statuses[block] is :awaited { return Pick { block, reason: :demand } }
     @demands.pop_front()
   }
 
+  prove not @statuses.has(:awaited)
   if @sent_count - @confirmed_count >= @window { return none }
 
   while @forecast.last() is some(block) {
     invariant @forecast.is_prefix_of(old @forecast)
+    invariant every other in old @forecast {
+      if @statuses[other] is :missing { @forecast.has(other) }
+    }
 
     if @statuses[block] is :missing { return Pick { block, reason: :prediction } }
     @forecast.pop()
   }
 
+  prove every block in old @forecast { @statuses[block] is not :missing }
   while @fill_from < @statuses.size {
     if @statuses[@fill_from] is :missing { return Pick { block: @fill_from, reason: :fill } }
     @fill_from += 1

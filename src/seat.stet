@@ -18,6 +18,10 @@ pub unique type Seat {
 
 // `notify` is woken when the connection's turn comes.
 pub fn sit_down(edit connection: Connection, notify: tasks.Notify) -> Seat {
+  claim if succeeds {
+    last Link.usage returned usage and result.is_limited == (usage.limits != link.Limits {})
+  }
+
   is_limited = Link.usage().limits.has_any()
   if is_limited { connection.flush() }  // `send` mustn't overtake what the connection holds back.
   Seat { id: Link.new_seat(), is_limited, notify }
@@ -47,6 +51,10 @@ pub fn Seat.is_called(self) -> Bool { @is_limited and Link.is_turn(@id, Clock.mo
 
 // Counts a block whose sending begins now.
 pub fn Seat.begin(self, reason: Reason, size: BlockSize) {
+  claim if @is_limited {
+    last Clock.monotonic returned now and Link.begin(@id, reason, size, now) returned true
+  }
+
   if @is_limited and not Link.begin(@id, reason, size, Clock.monotonic()) {
     panic("nothing waits between a turn and its block")
   }
@@ -55,6 +63,27 @@ pub fn Seat.begin(self, reason: Reason, size: BlockSize) {
 // The connection keeps its place if it can take all of the bytes at once. `Connection.send` doesn't
 // say whether it will wait, and leaving the line for every send would let fill pass a demand.
 pub fn Seat.send(self, edit connection: Connection, bytes: [u8]) {
+  // The bytes go once each, and in order.
+  claim Net.write_some.calls.size <= 1 and Connection.send.calls.size <= 1 except [Connection.send]
+  claim before Net.write_some(_, first) { first == bytes and Connection.send never called } except [
+    Connection.send,
+    Connection.flush,
+  ]
+  claim before Connection.send(_, rest) {
+    if @is_limited {
+      last Net.write_some returned :sent(taken) and rest == bytes[taken..]
+    } else {
+      rest == bytes
+    }
+  }
+
+  claim if succeeds {
+    Connection.send returned _ or Net.write_some returned :sent(bytes.size)
+  }
+
+  // It never waits for its machine while it stands in line.
+  claim before Connection.send { not @is_limited or Link.leave(@id) called }
+
   if not @is_limited { return connection.send(bytes) }
 
   :sent(taken) = Net.write_some(connection.socket, bytes) else fail EndReason.aborted

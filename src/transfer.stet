@@ -52,7 +52,9 @@ pub fn run(
 
   // It only waits for the machine when there's nothing to send, or it isn't that block's turn.
   claim before wait_for_line {
-    last choose_block returned none and after obey returned _ { choose_block called }
+    (last has_turn returned false and after obey returned _ { has_turn called })
+      or (last Session.next_block returned none
+        and after obey returned _ { Session.next_block called })
   }
 
   // The counts go on from the earlier ones, change only by lines and choices, and reach the
@@ -109,7 +111,8 @@ pub fn run(
     if arrived_line(edit connection) is some(line) {
       seat.note_line()
       obey(edit connection, seat, edit session, image, line)
-    } else if choose_block(edit session, edit seat) is some(pick) {
+    } else if has_turn(edit session, edit seat)
+        and session.next_block(database.state().habits) is some(pick) {
       note_pick(session, pick)
       send_block(edit connection, seat, image, pick)
     } else if wait_for_line(edit connection, seat, announced) is some(line) {
@@ -147,9 +150,18 @@ spec fn is_confirmed(count: Int) -> Bool {
 }
 
 // With a limit, a block stays unsent until its turn, so a line can still change what goes next.
-fn choose_block(edit session: Session, edit seat: Seat) -> Pick? {
-  if seat.is_limited and not seat.ask(session.next_reason(database.state().habits)) { return none }
-  session.next_block(database.state().habits)
+fn has_turn(edit session: Session, edit seat: Seat) -> Bool {
+  spec was = (old session).schedule
+
+  // The connection stands in line for the kind of its next block. With no limit, it never waits.
+  claim before Seat.ask(_, next) { last Session.next_reason returned next }
+  claim result == (not old seat.is_limited or last Seat.ask returned true)
+  claim seat.is_limited == old seat.is_limited
+
+  claim session.schedule.statuses == was.statuses and session.schedule.picked == was.picked
+  claim session.schedule.confirmed_count == was.confirmed_count
+
+  not seat.is_limited or seat.ask(session.next_reason(database.state().habits))
 }
 
 fn announce_saves(edit connection: Connection, seat: Seat, edit announced: Mark) {
@@ -301,6 +313,14 @@ fn send_block(edit connection: Connection, seat: Seat, image: Image, pick: Pick)
     any Image.read_block(_, block) returned contents {
       block == pick.block
         and frame == "BLOCK {block} {pick.reason.name} {contents.size}\n".bytes + contents + ['\n']
+    }
+  }
+
+  // First it's counted, by its own kind and size, and only once.
+  claim Seat.begin.calls.size <= 1
+  claim before Seat.send {
+    any Image.read_block returned contents {
+      any Seat.begin(_, reason, size) returned _ { reason == pick.reason and size == contents.size }
     }
   }
 
