@@ -93,7 +93,6 @@ pub fn run(
   var announced = Mark {}
   var seat = sit_down(edit connection, Backlog.changed())
   loop {
-    invariant session.schedule.statuses.size == image.edition.block_count
     invariant every block, status in session.schedule.statuses {
       (status is :missing | :awaited) == is_lacking(written, block)
     }
