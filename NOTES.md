@@ -50,6 +50,7 @@ And these are the rest:
 - A machine has stopped reading once the system's buffers for its connection are full. The block that
   fills them counts in full, toward the limits and in the report.
 - A machine that sends over 1,024 lines faster than they're applied isn't ready until they all have been.
+- What the limits have counted isn't saved, so a block may go at once after a restart.
 - A minute of silence ends a connection even while its block is waiting for a turn.
 - A block that's written or held while it's awaited isn't sent, and no SKIP follows.
 - Only a block's first read in a start is learned from or counted, and never a read of a written block.

@@ -29,6 +29,20 @@ Build it with `stet release`, which writes out/main. To try it in bash on a tiny
 | `--data FOLDER` | `data` | Holds what has been learned, and each machine's writes, reads and counts. |
 | `--block-size BYTES` | 65536 | From 1 to 1,048,576. |
 | `--window BLOCKS` | 4 | Background blocks wait while this many are unconfirmed, from 1 to 1,024. A smaller window makes waits shorter, and a larger one suits a distant machine. |
+| `--rate BYTES` | no limit | The most bytes a second for all blocks, over all machines together, from 1 to 100,000,000,000. |
+| `--fill-rate BYTES` | no limit | The same for fill alone, which counts toward both. |
+
+### Sharing the link
+Set `--rate` a little under what the lab's link carries, such as 110000000 on a 1 Gbit/s link. Blocks
+then wait in the server, where an urgent one can pass them, and not in the network. Only a block's own
+bytes count, so leave room for its header and for TCP's. Set `--fill-rate` by what the students can
+spare, since fill is what keeps the link busy long after a machine has started. Either works without the
+other, and a restart may change them.
+
+With a limit, any machine's demand goes before any prediction, and any prediction before any fill.
+Machines with the same kind of block take turns, and one that isn't ready for a block holds nobody up. A
+machine that stops reading still has its turns until the system's buffers for it are full, which can be a
+few megabytes. With neither limit, each machine gets blocks as fast as it takes them.
 
 ### Limits
 - **A late HELLO with a start id that the server never saw looks like a wipe,** so the machine's writes
@@ -68,7 +82,8 @@ A client has three duties:
 - **A block can cross a WROTE on the network.** Discard a block that you've written, but count it in GOT.
 - **When you reconnect,** send HAVE for what you have, and repeat each WROTE that SAVED hasn't
   confirmed, before START.
-- **A minute of silence ends the connection.** Repeat your last GOT to keep it open.
+- **A minute of silence ends the connection.** Repeat your last GOT to keep it open, even while
+  you wait for a block, which a limit may hold back for longer than that.
 
 ### The report
 Send `REPORT` as the first line, to get a line for each machine's latest start and then the totals:
@@ -81,6 +96,11 @@ Each predicted block is one of `avoided` (it was there when it was read), `late`
 way, so it's a wait too) and `wrong` (it hasn't been read). A block counts once in a start, from one
 wipe to the next, through reconnections and restarts of the server. The four totals include earlier
 starts.
+
+With `--rate` or `--fill-rate`, one more line comes just before TOTAL. It gives the limits, and the
+bytes of each kind that have been sent since the server last started:
+
+    LINK rate=30 fill-rate=none demand=6 prediction=0 fill=9
 
 A start whose image has other contents than the one being served shows `complete=no`, with all of the
 served image's blocks as `missing`, and its line ends with ` image=old`. TOTAL's `complete` leaves it
@@ -95,8 +115,9 @@ out. Another block size alone doesn't make an image old.
    wipe forgets them, and a connection begins with just what's saved for its machine.
 3. No block is sent twice on one connection, and none is chosen and then passed over.
 4. From START on, a block is chosen whenever one is awaited, or one is missing and the window has
-   room. A command changes only the blocks that it names. The blocks cover the whole image, and each is
-   sent with the file's bytes for that place, as long as the file doesn't change.
+   room, unless there's a limit and the link says that it isn't that machine's turn. A command changes
+   only the blocks that it names. The blocks cover the whole image, and each is sent with the file's
+   bytes for that place, as long as the file doesn't change.
 5. `missing` counts the blocks that are unsent or unconfirmed. It's only 0 once the machine has said
    that it had, wrote or received every block. COMPLETE is only sent after that has been saved, and no
    start is saved as complete with a block missing. The report only calls a start complete, in its line
@@ -107,16 +128,23 @@ out. Another block size alone doesn't make an image old.
    START on, each first read and prediction is put in a save with the counts that include it. Only a wipe
    forgets them, and a connection begins with just those that are saved. The report has a line for each
    saved start, and its totals add up those and the wiped ones.
+7. With a limit, each block is counted once before it's sent, by its own size and kind, at the clock's
+   time. All count toward `--rate`, and just fill toward `--fill-rate`. In any t seconds, the blocks that
+   a limit counts come to at most limit × (t + 0.01) bytes, plus the last of them.
+8. A block is only counted if no machine in the link's line has a more urgent kind, or has stood longer
+   for the same kind. Its machine then goes to the back, as does one that joins or changes its kind.
+9. A connection leaves that line before it waits for its machine to read a block or a reply.
 
-**Where the proofs stop.** Rules 2, 4, 5 and 6 are proved a function at a time, along the way from a
-line to the disk and back, and no one claim spans a restart. The proofs take the store, the sockets and
-the machine at their word. They don't say that a save or a send ever finishes, or that nothing panics. A
-write whose save fails as its connection ends is lost, which is why a client repeats what SAVED hasn't
-confirmed.
+**Where the proofs stop.** Rules 2 and 4 to 9 are proved a function at a time, along the way from a
+line to the disk or the link, and no one claim spans a restart. The proofs take the store, the sockets,
+the clock and the machine at their word. They don't say that a save or a send ever finishes, that a turn
+ever comes, or that nothing panics. A write whose save fails as its connection ends is lost, which is why
+a client repeats what SAVED hasn't confirmed.
 
 **Checked at run time:** that a predicted block is inside the image, and that each block that's sent
-has the checksum that it had at startup. The store also checks on every save, besides the proofs, that
-no write is forgotten and that no incomplete copy is called complete.
+has the checksum that it had at startup, and is still its machine's turn as it's counted. The store also
+checks on every save, besides the proofs, that no write is forgotten and that no incomplete copy is
+called complete.
 
 **Only tested:**
 - That a machine's old connection has ended and saved before its new one begins, that saves are retried
@@ -127,10 +155,13 @@ no write is forgotten and that no incomplete copy is called complete.
 - Parsing HELLO, splitting a line into words, and that every valid command is accepted. That an accepted
   one means what its words say is proved.
 - That a HELLO which arrives after its machine's wipe is refused, and isn't taken for another wipe.
+- That the options set the limits, that the link's line holds just the machines that are ready, and that
+  a block goes as soon as the limits allow. That replies, new connections and a shutdown don't wait.
 - Learning, and that a read only teaches once. Which blocks are predicted, noticing that the image has
-  changed, and the wording of the report's counts and totals.
+  changed, and the wording of the report's counts, totals and LINK line.
 - The whole server, against two simulated clients that check what it sends and reports through
-  reconnections, wipes and power cuts. test/run.stet runs the built server with thirty machines at once,
+  reconnections, wipes and power cuts, with and without limits. test/run.stet runs the built server with
+  thirty machines at once, at 1 Gbit/s, beside a machine that never reads or that floods it with lines,
   with the most blocks, and with the most machines.
 
 ## The code
@@ -138,5 +169,7 @@ no write is forgotten and that no incomplete copy is called complete.
   **roster** gives each machine one connection at a time.
 - **transfer** is a connection's loop. **session** applies its commands, **schedule** orders its
   blocks, and **score** counts its waits. **image** reads the blocks.
+- **link** decides whose block goes next under the limits, which **meter** keeps. **seat** is one
+  connection's place in its line.
 - **habits** learns and predicts. **state** is what's saved, with its sets of blocks in **pages**.
   **backlog** saves it without holding up any block, and **report** prints it.
