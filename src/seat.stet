@@ -30,6 +30,10 @@ pub fn sit_down(edit connection: Connection, notify: tasks.Notify) -> Seat {
 // Stands in line for a block of this kind, or leaves the line if there's none. Returns true if the
 // block may begin, which holds until this task next waits.
 pub fn Seat.ask(edit self, next: Reason?) -> Bool {
+  claim before Link.stand(waiter) { waiter.seat == old @id and waiter.reason == next }
+  claim if next is none { Link.leave(@id) called } else { Link.stand called }
+  claim if @is_limited { last Link.is_turn(@id) returned result }
+
   @lines_since_asking = 0
   if next is some(reason) {
     Link.stand(Waiter { seat: @id, reason, notify: @notify })
@@ -51,6 +55,7 @@ pub fn Seat.is_called(self) -> Bool { @is_limited and Link.is_turn(@id, Clock.mo
 
 // Counts a block whose sending begins now.
 pub fn Seat.begin(self, reason: Reason, size: BlockSize) {
+  claim Link.begin.calls.size <= 1
   claim if @is_limited {
     last Clock.monotonic returned now and Link.begin(@id, reason, size, now) returned true
   }
@@ -63,6 +68,8 @@ pub fn Seat.begin(self, reason: Reason, size: BlockSize) {
 // The connection keeps its place if it can take all of the bytes at once. `Connection.send` doesn't
 // say whether it will wait, and leaving the line for every send would let fill pass a demand.
 pub fn Seat.send(self, edit connection: Connection, bytes: [u8]) {
+  claim never uses network except [Net.write_some, Connection.send, Connection.flush]
+
   // The bytes go once each, and in order.
   claim Net.write_some.calls.size <= 1 and Connection.send.calls.size <= 1 except [Connection.send]
   claim before Net.write_some(_, first) { first == bytes and Connection.send never called } except [
