@@ -1,7 +1,13 @@
 # Notes
 
 ## Open questions
-None.
+- Should the `--first` machine's predictions and fill pass a block that another machine is waiting for?
+  It's to be served first "wherever a limit holds blocks back", but rule 8 forbids that, and the ticket
+  didn't lift rule 8. So they don't. If they did, a student's machine could hang on one read until the
+  lecturer's whole copy was done.
+- Should its fill pass the other machines' predictions? It does, since its copy is wanted early and no
+  rule below forbids it. The price is that the others start on demand alone until that copy is done,
+  unless `--fill-rate` leaves them room.
 
 ## Rules that must always hold
 1. A block that my machine is waiting for goes before every background block that hasn't been sent.
@@ -16,13 +22,19 @@ None.
 8. With `--rate`, a block that any ready machine is waiting for goes before every unsent background
    block in the lab.
 9. No stalled machine stops another from getting its blocks, and rules 1 to 6 hold with the limits on.
+10. The machine that I name with `--first` never has to take turns with the others. Rule 8 still holds,
+    so its background blocks wait for their demands.
+11. Naming a machine that's absent changes nobody's blocks, nor when they come.
 
 ## Other rules
 The owner has settled these:
 - With no limit, machines take turns, and rule 1's order is kept for each machine.
 - With a limit, any ready machine's demand goes before any prediction, and any prediction before any
   fill. Fill that's held back never delays the other two. While a machine stays ready for one kind, no
-  other gets two of that kind, even by reconnecting.
+  other gets two of that kind, even by reconnecting. Only the `--first` machine goes out of this order,
+  and the others keep their places while it does.
+- The `--first` machine stays first through reconnections and wipes. Its blocks count as anyone's do, and
+  its window is the usual one. The name isn't saved, and adds no machine to the report.
 - A machine is ready if there's a block for it and its connection can take one. One that hasn't sent
   START, has left, has stopped reading, or has only background blocks and a full window, holds nobody up.
 - A block's own bytes count toward the limits, all at the moment that its sending begins. It goes as
@@ -47,6 +59,9 @@ And these are the rest:
 - A block goes once the ones before it are within 5 ms of being paid for, whatever its own size. The
   other half of rule 7's hundredth of a second is left for blocks that bunch up on their way.
 - A machine joins the back of the line for a kind when it becomes ready for it, and after each block.
+- With `--first`, the order is that machine's demands, the others' demands, its predictions, its fill,
+  their predictions and their fill. But if the last block left `--fill-rate` holding fill back for longer
+  than `--rate` does, their predictions go before its fill.
 - A machine has stopped reading once the system's buffers for its connection are full. The block that
   fills them counts in full, toward the limits and in the report.
 - A machine that sends over 1,024 lines faster than they're applied isn't ready until they all have been.
