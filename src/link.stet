@@ -1,5 +1,6 @@
 // Shares the lab's link. The machines that are ready stand in one line, and the one with the most
-// urgent block goes as soon as the limits allow.
+// urgent block goes as soon as the limits allow. One machine may be served first, and takes no
+// turns.
 import tasks
 import ./blocks { BlockSize }
 import ./meter { Begun, Meter, Rate }
@@ -18,7 +19,7 @@ pub fn Limits.has_any(self) -> Bool { @rate is not none or @fill_rate is not non
 pub data Usage { limits: Limits, demand: Int = 0, prediction: Int = 0, fill: Int = 0 }
 
 // A ready connection, the kind of its next block, and how to wake it for its turn.
-pub data Waiter { seat: Int, reason: Reason, notify: tasks.Notify }
+pub data Waiter { seat: Int, reason: Reason, notify: tasks.Notify, is_first: Bool = false }
 
 pub type Line {
   used: Usage,
@@ -26,15 +27,19 @@ pub type Line {
   fill: Meter?,
   waiting: List<Waiter> = [],  // Whoever has stood longest for its next block is first.
   next: Waiter? = none,  // Whose block goes next. It's asked for far more often than it changes.
+  is_fill_held: Bool = false,  // The last block left `fill_rate` holding for longer than `rate`.
   last_seat: Int = 0,
 }
-  claim @next == most_urgent(@waiting)
+  claim @next == most_urgent(@waiting, @is_fill_held)
   claim @all?.rate == @used.limits.rate and @fill?.rate == @used.limits.fill_rate
   claim every method { @used.limits == old @used.limits }
 
   // Only a block that begins is counted, and nothing makes a meter forget one.
   claim every method except [begin] {
-    identical(@all, old @all) and identical(@fill, old @fill) and @used == old @used
+    identical(@all, old @all)
+      and identical(@fill, old @fill)
+      and @used == old @used
+      and @is_fill_held == old @is_fill_held
   }
 
 pub fn new(limits: Limits) -> Line {
@@ -75,14 +80,14 @@ pub fn Line.leave(edit self, seat: Int) {
   claim @waiting == without(old @waiting, seat)
 
   @waiting.retain(other => other.seat != seat)
-  @next = most_urgent(@waiting)
+  @next = most_urgent(@waiting, @is_fill_held)
   changed.wake_all()
 }
 
 fn Line.move_to_back(edit self, waiter: Waiter) {
   @waiting.retain(other => other.seat != waiter.seat)
   @waiting.push(waiter)
-  @next = most_urgent(@waiting)
+  @next = most_urgent(@waiting, @is_fill_held)
   changed.wake_all()
 }
 
@@ -92,14 +97,23 @@ spec fn without(waiting: [Waiter], seat: Int) -> [Waiter] {
 
 // ## Taking turns
 
-table rank(reason: Reason) -> Int {
-  :demand     => 0
-  :prediction => 1
-  :fill       => 2
+// The machine that's served first goes ahead of the others, except that no background block passes
+// a demand, and fill that's held back delays no prediction.
+table rank(reason: Reason, is_first: Bool, is_fill_held: Bool) -> Int {
+  :demand     | true  | _     => 0
+  :demand     | false | _     => 1
+  :prediction | true  | _     => 2
+  :fill       | true  | false => 3
+  :prediction | false | _     => 4
+  :fill       | true  | true  => 5
+  :fill       | false | _     => 6
 }
 
-// Of several with the same kind of block, it's the first.
-fn most_urgent(waiting: [Waiter]) -> Waiter? { waiting.min_by(waiter => rank(waiter.reason)) }
+// Of several with the same rank, it's the one that has stood longest. The clock has no say, so a
+// turn can't pass to another machine while its block is being read.
+fn most_urgent(waiting: [Waiter], is_fill_held: Bool) -> Waiter? {
+  waiting.min_by(waiter => rank(waiter.reason, waiter.is_first, is_fill_held))
+}
 
 // How long the limits hold back a block of this kind.
 fn Line.delay(self, reason: Reason, now: MonotonicTime) -> Duration {
@@ -122,18 +136,33 @@ pub fn Line.begin(
 ) -> Bool {
   spec was = old @waiting
 
-  // Nobody in line has a more urgent block, or has stood longer for one of the same kind.
+  // No background block passes a demand, whoever is served first.
+  claim if result and reason is not :demand {
+    every other in was { other.reason is not :demand }
+  }
+
   claim if result {
     any place, own in was {
       own.seat == seat and own.reason == reason and every at, other in was {
-        (other.reason is not :demand or reason is :demand)
-          and (other.reason is not :prediction or reason is not :fill)
-          and (other.reason != reason or at >= place)
+        if own.is_first == other.is_first {
+          // Nobody else has a more urgent block, or has stood longer for one of the same kind.
+          (other.reason is not :prediction or reason is not :fill)
+            and (other.reason != reason or at >= place)
+        } else if other.is_first {
+          may_pass_first(reason, other.reason, old @is_fill_held)
+        } else {
+          // Fill that's held back delays no prediction.
+          not (old @is_fill_held and reason is :fill and other.reason is :prediction)
+        }
       }
     }
   }
 
-  // So everyone else who stands for that kind gets one before it gets another.
+  claim if result {
+    @is_fill_held == (@delay(:fill, now) > @delay(:prediction, now))
+  }
+
+  // So everyone else who takes turns for that kind gets one before it gets another.
   claim if result {
     @waiting.last() is some(own)
       and own.seat == seat
@@ -170,8 +199,15 @@ pub fn Line.begin(
     :fill => @used.fill += size
   }
 
+  @is_fill_held = @delay(:fill, now) > @delay(:prediction, now)
   @move_to_back(next)
   true
+}
+
+// Whether another machine's block may go while the one that's served first stands for `passed`.
+spec fn may_pass_first(reason: Reason, passed: Reason, is_fill_held: Bool) -> Bool {
+  (reason is :demand and passed is not :demand)
+    or (reason is :prediction and passed is :fill and is_fill_held)
 }
 
 // Wakes the connection whose turn has come. Returns how long it is until there's one to wake, if

@@ -1,5 +1,5 @@
-fn waiter(seat: Int, reason: Reason) -> Waiter {
-  Waiter { seat, reason, notify: tasks.Notify.new() }
+fn waiter(seat: Int, reason: Reason, is_first: Bool = false) -> Waiter {
+  Waiter { seat, reason, notify: tasks.Notify.new(), is_first }
 }
 
 // Lets the next block of three bytes begin, as soon as it may. Returns whose it was.
@@ -35,6 +35,49 @@ test "fill that's held back doesn't delay a demand" {
   expect line.serve(edit now) == 0 and now - began == 995ms
 }
 
+test "the first machine passes every block but a demand, and the others keep their places" {
+  var line = new(Limits { rate: 6 }), now = Clock.monotonic()
+  for seat, reason in [Reason.fill, :prediction, :demand, :demand] {
+    line.stand(waiter(seat, reason))
+  }
+
+  line.stand(waiter(9, :demand, is_first: true))
+  for seat in [9, 9] { expect line.serve(edit now) == seat }
+
+  line.stand(waiter(9, each(Reason.prediction, :fill), is_first: true))
+  for seat in [2, 3] {
+    expect line.serve(edit now) == seat
+    line.leave(seat)
+  }
+
+  expect line.serve(edit now) == 9
+  for seat in [9, 1, 0] {
+    expect line.serve(edit now) == seat
+    line.leave(seat)
+  }
+}
+
+test "the first machine gets all of the fill's limit, and predictions get the rest of the link" {
+  var line = new(Limits { rate: 9, fill_rate: 3 }), now = Clock.monotonic()
+  began = now
+  line.stand(waiter(0, :fill))
+  line.stand(waiter(1, :prediction))
+  line.stand(waiter(9, :fill, is_first: true))
+  for seat in [9, 1, 1, 9, 1, 1, 9] { expect line.serve(edit now) == seat }
+  expect now - began == 1_995ms
+}
+
+test "a prediction keeps its turn if the first machine's fill comes due while its block is read" {
+  var line = new(Limits { fill_rate: 3 }), now = Clock.monotonic()
+  line.stand(waiter(9, :fill, is_first: true))
+  expect line.serve(edit now) == 9
+
+  line.stand(waiter(1, :prediction))
+  expect line.is_turn(1, now + 994ms)
+  expect line.begin(1, :prediction, 3, now + 996ms)
+  expect line.is_turn(9, now + 996ms)
+}
+
 type SmallSeat = Int where 0 <= it < 3
 type SmallRate = Int where 1 <= it <= 3
 type Tenths = Int where 0 <= it <= 10
@@ -43,6 +86,7 @@ type Step = stand(SmallSeat, Reason) | leave(SmallSeat) | pass(Tenths) | try_all
 
 // The ticket's rules, over plain lists of what has happened. Each block is one byte.
 type Model {
+  first: Int?,
   ready: Map<Int, Reason> = Map(),
   served: Map<Int, Set<Int>> = Map(),  // Who has had a block of its kind while each one waited.
   sent: List<(MonotonicTime, Reason)> = [],
@@ -56,28 +100,41 @@ fn has_room(times: [MonotonicTime], rate: Rate?, now: MonotonicTime) -> Bool {
     .all(first => (times.size - first) * 1000 <= limit * ((now - times[first]).ms() + 5))
 }
 
-fn Model.most_urgent(self) -> Reason? {
-  [Reason.demand, :prediction, :fill].first_where(kind => @ready.values().has(kind))
-}
-
-fn Model.is_due(self, limits: Limits, now: MonotonicTime) -> Bool {
-  reason = @most_urgent() else return false
+fn Model.allows(self, reason: Reason, limits: Limits, now: MonotonicTime) -> Bool {
   fills = @sent.filter(block => block.1 is :fill).map(block => block.0)
   has_room(@sent.map(block => block.0), limits.rate, now)
     and (reason is not :fill or has_room(fills, limits.fill_rate, now))
 }
 
-test "one block is due exactly when the limits allow, and it's the most urgent and nobody's second" (
-  rate: SmallRate?,
-  fill_rate: SmallRate?,
-  steps: List<Step>,
-) {
+// Whether there's been a moment since the last block when only a prediction could have gone.
+fn Model.has_held_fill(self, limits: Limits) -> Bool {
+  (last, _) = @sent.last() else return false
+  List
+    .filled_by(1_001, ms => last + ms * 1ms)
+    .any(at => @allows(:prediction, limits, at) and not @allows(:fill, limits, at))
+}
+
+// The kind of the next block, and whether it's the first machine's.
+fn Model.most_urgent(self, limits: Limits) -> (Reason, Bool)? {
+  reason = try [Reason.demand, :prediction, :fill].first_where(kind => @ready.values().has(kind))
+  own = @first.map(seat => @ready.get(seat)) else none
+  if own == reason { return (reason, true) }
+  if own == :fill and reason is :prediction and not @has_held_fill(limits) { return (:fill, true) }
+  (reason, false)
+}
+
+// Nothing is wasted, so a block is due if the limits allow anyone's.
+fn Model.is_due(self, limits: Limits, now: MonotonicTime) -> Bool {
+  @ready.values().any(reason => @allows(reason, limits, now))
+}
+
+fn check_steps(rate: SmallRate?, fill_rate: SmallRate?, first: Int?, steps: [Step]) {
   limits = Limits { rate: rate.map(n => Rate(n)), fill_rate: fill_rate.map(n => Rate(n)) }
-  var line = new(limits), model = Model {}, now = Clock.monotonic()
+  var line = new(limits), model = Model { first }, now = Clock.monotonic()
   for step in steps {
     match step {
       :stand(seat, reason) => {
-        line.stand(waiter(seat, reason))
+        line.stand(waiter(seat, reason, is_first: seat == first))
         if model.ready.get(seat) != reason { model.served[seat] = Set() }
         model.ready[seat] = reason
       }
@@ -89,24 +146,44 @@ test "one block is due exactly when the limits allow, and it's the most urgent a
       :try_all => {
         due = [0, 1, 2].filter(seat => line.is_turn(seat, now))
         expect due.size == if model.is_due(limits, now) { 1 } else { 0 }
+        next = model.most_urgent(limits)
         for seat in 0..3 {
           for reason in Reason.all {
-            if not due.has(seat) or reason != model.most_urgent() {
+            if not due.has(seat) or reason != next?.0 {
               expect not line.begin(seat, reason, 1, now)
             }
           }
         }
 
         seat = due.first() else continue
-        reason = model.most_urgent() else panic("someone is ready")
+        (reason, is_first) = next else panic("someone is ready")
+        expect (seat == first) == is_first
         expect line.begin(seat, reason, 1, now)
         model.sent.push((now, reason))
         for other, kind in model.ready {
-          if kind == reason { expect model.served.get_or_insert(other, Set()).add(seat) }
+          if kind == reason and not is_first {
+            expect model.served.get_or_insert(other, Set()).add(seat)
+          }
         }
 
         model.served[seat] = Set()
       }
     }
   }
+}
+
+test "one block is due exactly when the limits allow, and it's the most urgent and nobody's second" (
+  rate: SmallRate?,
+  fill_rate: SmallRate?,
+  steps: List<Step>,
+) {
+  check_steps(rate, fill_rate, none, steps)
+}
+
+test "with a machine that's served first, nothing is wasted and the others still take turns" (
+  rate: SmallRate?,
+  fill_rate: SmallRate?,
+  steps: List<Step>,
+) {
+  check_steps(rate, fill_rate, 0, steps)
 }
