@@ -4,6 +4,7 @@
 import tasks
 import ./blocks { BlockSize }
 import ./meter { Begun, Meter, Rate }
+import ./protocol { Name }
 import ./schedule { Reason }
 
 const changed = tasks.Notify.new()
@@ -15,8 +16,15 @@ pub data Limits { rate: Rate? = none, fill_rate: Rate? = none }
 
 pub fn Limits.has_any(self) -> Bool { @rate is not none or @fill_rate is not none }
 
-// The limits, and the bytes of each kind that have been sent under them since the server started.
-pub data Usage { limits: Limits, demand: Int = 0, prediction: Int = 0, fill: Int = 0 }
+// The limits, the machine that's served first, and the bytes of each kind that have been sent since
+// the server started.
+pub data Usage {
+  limits: Limits,
+  first: Name? = none,
+  demand: Int = 0,
+  prediction: Int = 0,
+  fill: Int = 0,
+}
 
 // A ready connection, the kind of its next block, and how to wake it for its turn.
 pub data Waiter { seat: Int, reason: Reason, notify: tasks.Notify, is_first: Bool = false }
@@ -32,7 +40,9 @@ pub type Line {
 }
   claim @next == most_urgent(@waiting, @is_fill_held)
   claim @all?.rate == @used.limits.rate and @fill?.rate == @used.limits.fill_rate
-  claim every method { @used.limits == old @used.limits }
+  claim every method {
+    @used.limits == old @used.limits and @used.first == old @used.first
+  }
 
   // Only a block that begins is counted, and nothing makes a meter forget one.
   claim every method except [begin] {
@@ -42,11 +52,11 @@ pub type Line {
       and @is_fill_held == old @is_fill_held
   }
 
-pub fn new(limits: Limits) -> Line {
-  claim result.used == Usage { limits } and result.waiting.is_empty()
+pub fn new(limits: Limits, first: Name? = none) -> Line {
+  claim result.used == Usage { limits, first } and result.waiting.is_empty()
 
   Line {
-    used: Usage { limits },
+    used: Usage { limits, first },
     all: limits.rate.map(rate => Meter(rate)),
     fill: limits.fill_rate.map(rate => Meter(rate)),
   }

@@ -10,6 +10,7 @@ import ./blocks { BlockSize }
 import ./image { Image }
 import ./link
 import ./meter { Rate }
+import ./protocol { Name }
 import ./roster { Roster }
 import ./schedule { Window }
 import ./state { State, database }
@@ -35,6 +36,7 @@ data Options is cli.Cli {
   window: Window = 4,              // how many background blocks may be on their way to a machine
   rate: Rate?,                     // the most bytes a second, for all blocks together
   fill_rate: Rate?,                // the most bytes a second, for all fill together
+  first: Name?,                    // the machine that's served first under those limits
 }
 
 fn run_listener(address: net.Address, served: Image, window: Window) {
@@ -55,12 +57,17 @@ fn run_listener(address: net.Address, served: Image, window: Window) {
 fn main() {
   system.private_file_modes()
   options = cli.read<Options>("lab-image")
+  limits = link.Limits { rate: options.rate, fill_rate: options.fill_rate }
+  if options.first is not none and not limits.has_any() {
+    fail cli.invalid("lab-image", "--first needs --rate or --fill-rate")
+  }
+
   served = image.open(options.image.path(), options.block_size)
   data: Path = options.data?.path() else "data"
   with saved_state.Store = database.open_in(data, saved_state.Options {}), Roster = roster.new() {
     state.adopt_edition(served.edition)
     state.adopt_last_reads()
-    with link.Link = link.new(link.Limits { rate: options.rate, fill_rate: options.fill_rate }) {
+    with link.Link = link.new(limits, options.first) {
       database.upkeep().run(() => run_listener(options.listen, served, options.window))
     }
   }

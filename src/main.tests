@@ -1290,3 +1290,158 @@ test "a minute of silence ends a connection that's waiting for its turn" {
     expect write_bytes("pc1", "", 1s).is_closed()
   })
 }
+
+// ## Serving one machine first
+
+const first_teach = "--rate 6 --first teach"
+
+test "--first needs a limit, and a name that HELLO would accept" {
+  scenarios.run(main, autostart: false, files: [("lab.img", first_image)], () => {
+    command = "--listen 127.0.0.1:8090 --image lab.img"
+    expect run_command("{command} --first teach").exit_code == 2
+    for name in ["a/b", "''", "'a b'", "é", "a".repeat(65)] {
+      expect run_command("{command} --rate 6 --first {name}").exit_code == 2
+    }
+  })
+}
+
+// Connections that are all listened to at once. Times are from the first block.
+unique type Lab { began: MonotonicTime, members: List<Member> }
+unique type Member { label: Text, pc: Pc, heard: List<Heard> = [] }
+
+// The machine says these lines, and gets `first_block` at once.
+fn open_lab(machine: Str, lines: Str, first_block: Str) -> Lab {
+  var pc = join(machine, "a", lines)
+  began = pc.hear_first(first_block)
+  Lab { began, members: [Member { label: machine, pc }] }
+}
+
+fn Lab.admit(edit self, machine: Str, lines: Str) {
+  @members.push(Member { label: machine, pc: join(machine, "a", lines) })
+}
+
+fn Pc.has_message_by(edit self, deadline: MonotonicTime) -> Bool {
+  left = max(deadline - Clock.monotonic(), 0s)
+  @connection.buffered_size() > 0
+    or @connection.wait_for_more_input_or(tasks.Notify.new(), left, () => false) is :input
+}
+
+// All that anyone gets from now until that time, in order, as "pc1 0 fill at 0.5".
+fn Lab.hear_until(edit self, end: Duration) -> List<Text> {
+  deadline = @began + end
+  tasks.each(edit @members, (_, member) => {
+    member.heard.clear()
+    while member.pc.has_message_by(deadline) {
+      heard = member.pc.hear()
+      member.heard.push(Heard { ..heard, message: "{member.label} {heard.message}" })
+    }
+  })
+
+  timed(@members.flat_map(member => member.heard).sorted_by(heard => heard.at), @began)
+}
+
+fn restart_with_limits(flags: Str) {
+  command = "--listen 127.0.0.1:8090 --image lab.img --block-size 3 --window 8 {flags}"
+  start(command.words().map(word => Text(word)))
+}
+
+test "the first machine's demands go before the others' demands" {
+  with_limits(first_teach, () => {
+    var lab = open_lab("pc1", "{needs(4)}START\n", "0 demand")
+    lab.admit("teach", "HAVE 0 5\nNEED 5\nNEED 6\nNEED 7\nSTART\n")
+    expect lab.hear_until(3.25s) == [
+      "teach 5 demand at 0.5",
+      "teach 6 demand at 1",
+      "teach 7 demand at 1.5",
+      "pc1 1 demand at 2",
+      "pc1 2 demand at 2.5",
+      "pc1 3 demand at 3",
+    ]
+  })
+}
+
+// With no limit, pc9 reads blocks 5 to 7, so that they're predicted after the restart.
+fn with_predictions(flags: Str, scenario: fn()) {
+  with_limits("", () => {
+    _ = visit("pc9", "a", "NEED 5\nNEED 6\nNEED 7\nSTART\n")
+    restart_with_limits(flags)
+    scenario()
+  })
+}
+
+test "the first machine's predictions go before the others' predictions" {
+  with_predictions(first_teach, () => {
+    var lab = open_lab("pc1", "START\n", "5 prediction")
+    lab.admit("teach", "HAVE 0 5\nSTART\n")
+    expect lab.hear_until(2.25s) == [
+      "teach 5 prediction at 0.5",
+      "teach 6 prediction at 1",
+      "teach 7 prediction at 1.5",
+      "pc1 6 prediction at 2",
+    ]
+  })
+}
+
+test "the others keep their places while the first machine's fill goes" {
+  with_limits(first_teach, () => {
+    var lab = open_lab("pc1", "START\n", "0 fill")
+    expect lab.hear_until(100ms) == []
+    lab.admit("pc2", "START\n")
+    expect lab.hear_until(200ms) == []
+    lab.admit("teach", "HAVE 0 5\nSTART\n")
+    expect lab.hear_until(3.25s) == [
+      "teach 5 fill at 0.5",
+      "teach 6 fill at 1",
+      "teach 7 fill at 1.5",
+      "pc1 1 fill at 2",
+      "pc2 0 fill at 2.5",
+      "pc1 2 fill at 3",
+    ]
+  })
+}
+
+test "the first machine holds nobody up while its window is full" {
+  with_limits("--window 2 {first_teach}", () => {
+    var lab = open_lab("teach", "START\n", "0 fill")
+    lab.admit("pc1", "START\n")
+    expect lab.hear_until(1.2s) == ["teach 1 fill at 0.5", "pc1 0 fill at 1"]
+    lab.members[0].pc.say("GOT 2\n")
+    expect lab.hear_until(2.75s)
+      == ["teach 2 fill at 1.5", "teach 3 fill at 2", "pc1 1 fill at 2.5"]
+  })
+}
+
+test "another machine's demands go before the first machine's predictions and fill" {
+  with_predictions(first_teach, () => {
+    var lab = open_lab("teach", "HAVE 0 4\nHAVE 7 1\nSTART\n", "5 prediction")
+    lab.admit("pc1", "NEED 0\nSTART\n")
+    expect lab.hear_until(1.25s) == ["pc1 0 demand at 0.5", "teach 6 prediction at 1"]
+    lab.members[1].pc.say("NEED 1\nNEED 2\n")
+    expect lab.hear_until(2.75s)
+      == ["pc1 1 demand at 1.5", "pc1 2 demand at 2", "teach 4 fill at 2.5"]
+  })
+}
+
+test "the first machine's fill goes before the others' predictions" {
+  with_predictions(first_teach, () => {
+    var lab = open_lab("pc1", "START\n", "5 prediction")
+    lab.admit("teach", "HAVE 2 6\nSTART\n")
+    expect lab.hear_until(1.75s)
+      == ["teach 0 fill at 0.5", "teach 1 fill at 1", "pc1 6 prediction at 1.5"]
+  })
+}
+
+test "the first machine's fill delays no prediction while --fill-rate holds it back" {
+  (flag, first, second) = each(("--rate 12", "0.2", "0.5"), ("", "0", "0"))
+  with_predictions("{flag} --fill-rate 3 --first teach", () => {
+    var lab = open_lab("teach", "HAVE 3 5\nSTART\n", "0 fill")
+    lab.admit("pc1", "HAVE 7 1\nSTART\n")
+    expect lab.hear_until(3.25s) == [
+      "pc1 5 prediction at {first}",
+      "pc1 6 prediction at {second}",
+      "teach 1 fill at 1",
+      "teach 2 fill at 2",
+      "pc1 0 fill at 3",
+    ]
+  })
+}

@@ -4,6 +4,7 @@ import tasks
 import server/listener { Connection, EndReason }
 import ./blocks { BlockSize }
 import ./link { Link, Waiter }
+import ./protocol { Name }
 import ./schedule { Reason }
 
 // About a millisecond's work.
@@ -12,31 +13,40 @@ const max_lines_in_place = 1_024
 pub unique type Seat {
   id: Int,
   pub readonly is_limited: Bool,  // With no limit, no block is held back, so nobody stands in line.
+  is_first: Bool,                 // Its machine is the one that's served first.
   notify: tasks.Notify,
   lines_since_asking: Size = 0,
 } cleanup Link.leave(id)
 
 // `notify` is woken when the connection's turn comes.
-pub fn sit_down(edit connection: Connection, notify: tasks.Notify) -> Seat {
+pub fn sit_down(edit connection: Connection, machine: Name, notify: tasks.Notify) -> Seat {
   claim if succeeds {
     last Link.usage returned usage and result.is_limited == (usage.limits != link.Limits {})
   }
 
-  is_limited = Link.usage().limits.has_any()
+  claim if succeeds {
+    last Link.usage returned usage and result.is_first == (usage.first == machine)
+  }
+
+  usage = Link.usage()
+  is_limited = usage.limits.has_any()
   if is_limited { connection.flush() }  // `send` mustn't overtake what the connection holds back.
-  Seat { id: Link.new_seat(), is_limited, notify }
+  Seat { id: Link.new_seat(), is_limited, is_first: usage.first == machine, notify }
 }
 
 // Stands in line for a block of this kind, or leaves the line if there's none. Returns true if the
 // block may begin, which holds until this task next waits.
 pub fn Seat.ask(edit self, next: Reason?) -> Bool {
-  claim before Link.stand(waiter) { waiter.seat == old @id and waiter.reason == next }
+  claim before Link.stand(waiter) {
+    waiter.seat == old @id and waiter.reason == next and waiter.is_first == old @is_first
+  }
+
   claim if next is none { Link.leave(@id) called } else { Link.stand called }
   claim if @is_limited { last Link.is_turn(@id) returned result }
 
   @lines_since_asking = 0
   if next is some(reason) {
-    Link.stand(Waiter { seat: @id, reason, notify: @notify })
+    Link.stand(Waiter { seat: @id, reason, notify: @notify, is_first: @is_first })
   } else {
     Link.leave(@id)
   }

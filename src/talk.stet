@@ -73,8 +73,9 @@ fn serve_machine(
   claim before saved_state.Database.state { welcome returned _ } except [transfer.run]
 
   // The transfer begins with just those writes and that start's counts, and saves under that name.
-  claim before transfer.run(_, _, earlier, counted, written, _) {
-    (any welcome returned start { earlier == start.progress })
+  claim before transfer.run(_, _, earlier, counted, written, _, name) {
+    name == machine
+      and (any welcome returned start { earlier == start.progress })
       and any saved_state.Database<State>.state returned saved {
         (every block: Block { written.has(block) == saved.has_written(machine, block) })
           and every event: Event { counted.has(event) == saved.has_counted(machine, event) }
@@ -93,7 +94,15 @@ fn serve_machine(
   with Backlog = backlog.new() {
     backlog.save_during(machine, () => {
       turn.run_until_replaced(
-        () => transfer.run(edit connection, image, start.progress, counted, written, window)
+        () => transfer.run(
+          edit connection,
+          image,
+          start.progress,
+          counted,
+          written,
+          window,
+          machine,
+        )
       )
     })
   }

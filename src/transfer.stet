@@ -4,7 +4,7 @@ import tasks
 import server/listener { Connection }
 import ./backlog { Backlog, Mark }
 import ./image { Image }
-import ./protocol { Refusal, max_line_size }
+import ./protocol { Name, Refusal, max_line_size }
 import ./schedule { Pick, Window }
 import ./score { Counted }
 import ./seat { Seat, sit_down }
@@ -21,6 +21,7 @@ pub fn run(
   counted: Counted,
   written: BitSet,
   window: Window,
+  machine: Name,
 ) {
   // Only the session's latest choice is sent.
   claim before send_block(_, _, _, sent) {
@@ -91,7 +92,7 @@ pub fn run(
 
   var session = Session(image.edition.block_count, earlier, counted, written, window)
   var announced = Mark {}
-  var seat = sit_down(edit connection, Backlog.changed())
+  var seat = sit_down(edit connection, machine, Backlog.changed())
   loop {
     invariant every block, status in session.schedule.statuses {
       (status is :missing | :awaited) == is_lacking(written, block)
