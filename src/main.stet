@@ -36,7 +36,18 @@ data Options is cli.Cli {
   window: Window = 4,              // how many background blocks may be on their way to a machine
   rate: Rate?,                     // the most bytes a second, for all blocks together
   fill_rate: Rate?,                // the most bytes a second, for all fill together
-  first: Name?,                    // the machine that's served first under those limits
+  first: cli.AnyText?,             // the machine that's served first under those limits
+}
+
+// The option is AnyText, since a name may begin with a dash.
+fn first_machine(option: cli.AnyText?, limits: link.Limits) -> Name? {
+  given = try option
+  if not limits.has_any() {
+    fail cli.invalid("lab-image", "--first needs --rate or --fill-rate")
+  }
+
+  Name.of(given.text())
+    else fail cli.invalid("lab-image", "--first needs 1 to 64 letters, digits, -, _, . or :")
 }
 
 fn run_listener(address: net.Address, served: Image, window: Window) {
@@ -58,16 +69,13 @@ fn main() {
   system.private_file_modes()
   options = cli.read<Options>("lab-image")
   limits = link.Limits { rate: options.rate, fill_rate: options.fill_rate }
-  if options.first is not none and not limits.has_any() {
-    fail cli.invalid("lab-image", "--first needs --rate or --fill-rate")
-  }
-
+  first = first_machine(options.first, limits)
   served = image.open(options.image.path(), options.block_size)
   data: Path = options.data?.path() else "data"
   with saved_state.Store = database.open_in(data, saved_state.Options {}), Roster = roster.new() {
     state.adopt_edition(served.edition)
     state.adopt_last_reads()
-    with link.Link = link.new(limits, options.first) {
+    with link.Link = link.new(limits, first) {
       database.upkeep().run(() => run_listener(options.listen, served, options.window))
     }
   }

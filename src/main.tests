@@ -1299,7 +1299,7 @@ test "--first needs a limit, and a name that HELLO would accept" {
   scenarios.run(main, autostart: false, files: [("lab.img", first_image)], () => {
     command = "--listen 127.0.0.1:8090 --image lab.img"
     expect run_command("{command} --first teach").exit_code == 2
-    for name in ["a/b", "''", "'a b'", "é", "a".repeat(65)] {
+    for name in ["a/b", "''", "'a b'", "", "--window 2", "é", "a".repeat(65)] {
       expect run_command("{command} --rate 6 --first {name}").exit_code == 2
     }
   })
@@ -1443,5 +1443,60 @@ test "the first machine's fill delays no prediction while --fill-rate holds it b
       "teach 2 fill at 2",
       "pc1 0 fill at 3",
     ]
+  })
+}
+
+test "the first machine gets its whole copy before another gets more, and the report names it" {
+  with_limits(first_teach, () => {
+    var lab = open_lab("pc1", "START\n", "0 fill")
+    lab.admit("teach", "START\n")
+    copy_of_teach = List.filled_by(8, block => "teach {block} fill at {F64(block + 1) / 2.0}")
+    expect lab.hear_until(4.75s) == copy_of_teach + ["pc1 1 fill at 4.5"]
+    expect link_line() == "LINK rate=6 fill-rate=none demand=0 prediction=0 fill=30 first=teach"
+  })
+}
+
+test "the first machine stays first through a reconnection or a wipe, with just --fill-rate" {
+  start_id = each("a", "b")
+  with_limits("--fill-rate 6 --first teach", () => {
+    var lab = open_lab("pc1", "START\n", "0 fill")
+    lab.admit("teach", "START\n")
+    expect lab.hear_until(700ms) == ["teach 0 fill at 0.5"]
+
+    var old_one = lab.members.remove(1)
+    lab.members.push(Member { label: "teach", pc: join("teach", start_id, "START\n") })
+    expect old_one.pc.hear().message == "ERR replaced"
+    expect lab.hear_until(1.75s) == ["teach 0 fill at 1", "teach 1 fill at 1.5"]
+    expect link_line() == "LINK rate=none fill-rate=6 demand=0 prediction=0 fill=12 first=teach"
+  })
+}
+
+test "only the exact name is first, and it's neither saved nor listed as a machine" {
+  name = each("teacher", "teac", "Teach")
+  with_limits(first_teach, () => {
+    var lab = open_lab("pc1", "START\n", "0 fill")
+    expect lab.hear_until(100ms) == []
+    lab.admit(name, "START\n")
+    expect lab.hear_until(2.25s)
+      == ["pc1 1 fill at 0.5", "{name} 0 fill at 1", "pc1 2 fill at 1.5", "{name} 1 fill at 2"]
+
+    report = whole_report()
+    machines = report.lines().filter_map(line => line.strip_prefix("MACHINE "))
+    expect machines.map(line => Text(line.cut(' ').0)) == [Text("pc1"), Text(name)].sorted()
+
+    restart_with_limits("--rate 6")
+    expect link_line() == "LINK rate=6 fill-rate=none demand=0 prediction=0 fill=0"
+  })
+}
+
+test "a restart may name another machine, by any name that HELLO would accept" {
+  name = each("7", "-a_B.9:", "a".repeat(64))
+  with_limits(first_teach, () => {
+    hello("teach", "a")
+    restart_with_limits("--rate 6 --first {name}")
+    var lab = open_lab("teach", "START\n", "0 fill")
+    lab.admit(name, "START\n")
+    expect lab.hear_until(1.25s) == ["{name} 0 fill at 0.5", "{name} 1 fill at 1"]
+    expect link_line().ends_with(" fill=9 first={name}")
   })
 }

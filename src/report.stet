@@ -55,8 +55,9 @@ fn machine_line(name: Name, start: Start, served: Edition) -> Text {
 // With no limit, there's no such line.
 fn link_line(usage: Usage) -> Text {
   if not usage.limits.has_any() { return "" }
+  first = if usage.first is some(name) { " first={name}" } else { "" }
   "LINK rate={limit_text(usage.limits.rate)} fill-rate={limit_text(usage.limits.fill_rate)}"
-    + " demand={usage.demand} prediction={usage.prediction} fill={usage.fill}\n"
+    + " demand={usage.demand} prediction={usage.prediction} fill={usage.fill}{first}\n"
 }
 
 fn limit_text(limit: Rate?) -> Text {
