@@ -954,6 +954,13 @@ test "with limits too, each machine gets a whole copy and an honest report" (act
   check_two_machines("--rate 150 --fill-rate 60", actions)
 }
 
+test "with one served first, each machine gets a whole copy and an honest report" (
+  actions: Actions,
+) {
+  set_time_limit(120s)
+  check_two_machines("--rate 150 --fill-rate 60 --first pc0", actions)
+}
+
 // ## Sharing the link
 
 fn with_limits(flags: Str, scenario: fn()) {
@@ -1139,7 +1146,8 @@ test "fill that's held back doesn't delay a demand" {
 }
 
 test "in whatever order tasks run, machines that start together all finish, within the limits" {
-  with_image(first_image, "--block-size 3 --window 2 --rate 60 --fill-rate 30", () => {
+  first = each("", "--first pc1")
+  with_image(first_image, "--block-size 3 --window 2 --rate 60 --fill-rate 30 {first}", () => {
     began = Clock.monotonic()
     copies = simulate(only: [], () => tasks.map_index(3, i => {
       var pc = join("pc{i}", "a", "NEED {i}\nNEED 7\nSTART\n")
@@ -1178,7 +1186,8 @@ type Stall = before_start | full_window | gone | unread_blocks | unread_replies
 
 test "a machine that isn't ready holds nobody up" {
   stall = each(Stall.all)
-  with_forty_blocks(10_000, "--window 4 --rate 100000", () => {
+  first = each("", "--first stalled", "--first pc1")
+  with_forty_blocks(10_000, "--window 4 --rate 100000 {first}", () => {
     var stalled = join("stalled", "a", "")
     match stall {
       :before_start => stalled.say(needs(40))
@@ -1499,4 +1508,29 @@ test "a restart may name another machine, by any name that HELLO would accept" {
     expect lab.hear_until(1.25s) == ["{name} 0 fill at 0.5", "{name} 1 fill at 1"]
     expect link_line().ends_with(" fill=9 first={name}")
   })
+}
+
+// Three machines have blocks of every kind. Returns when each of them came after the first.
+fn arrival_times(flags: Str) -> Map<Text, Duration> {
+  var times = Map<Text, Duration>()
+  with_predictions(flags, () => {
+    var lab = open_lab("pc1", "START\n", "5 prediction")
+    lab.admit("pc2", "NEED 6\nNEED 1\nSTART\n")
+    lab.admit("pc3", "NEED 3\nNEED 5\nSTART\n")
+    expect lab.hear_until(20s).size == 23
+    for member in lab.members {
+      for heard in member.heard { times[heard.message] = heard.at - lab.began }
+    }
+  })
+
+  times
+}
+
+// Even with the same options, the simulated clock's times differ by up to 2 ms from run to run.
+test "naming a machine that's absent changes nobody's blocks, nor when they come" {
+  limits = each("--rate 6", "--fill-rate 6", "--rate 15 --fill-rate 6")
+  named = arrival_times("{limits} --first teach")
+  for block, time in arrival_times(limits) {
+    expect named.get(block) is some(other) and -2ms <= other - time <= 2ms
+  }
 }
