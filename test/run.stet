@@ -1,5 +1,6 @@
 // Runs the built server on real sockets: a class of thirty machines, an image that is overwritten
-// while it is served, a link with a limit, and the most blocks and machines that are allowed.
+// while it is served, a link with a limit and a machine that's first on it, and the most blocks and
+// machines that are allowed.
 import exec
 import io
 import net
@@ -171,6 +172,17 @@ fn try_class_at_rate() {
   })
 }
 
+// Taking turns, the lecturer's copy would take as long as the class's.
+fn try_first_in_class() {
+  image = save_random_image(256 * block_size)
+  with_server("--rate 125000000 --window 64 --first pc29 --data first", () => {
+    times = tasks.map_index(class_size, i => time_whole_copy("pc{i}", image))
+    others = times[..29].min() else panic("the class has other machines")
+    Console.print("the first machine's copy took {times[29]}, and the next one {others}")
+    verify(times[29] < others / 5, "the first machine takes no turns")
+  })
+}
+
 fn try_stalled_machine() {
   image = save_random_image(2_048 * block_size)
   with_server("--rate 50000000 --data stalled", () => talk(link => {
@@ -285,6 +297,7 @@ fn try_most_machines() {
 fn main() {
   try_classes()
   try_class_at_rate()
+  try_first_in_class()
   try_stalled_machine()
   try_flood_of_lines()
   try_most_blocks()
