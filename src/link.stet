@@ -83,7 +83,9 @@ pub fn Line.stand(edit self, waiter: Waiter) {
     }
 
   if @waiting.any(other => other.seat == waiter.seat and other.reason == waiter.reason) { return }
-  @move_to_back(waiter)
+  move_to_back(edit @waiting, waiter)
+  @next = most_urgent(@waiting, @is_fill_held)
+  changed.wake_all()
 }
 
 pub fn Line.leave(edit self, seat: Int) {
@@ -94,11 +96,9 @@ pub fn Line.leave(edit self, seat: Int) {
   changed.wake_all()
 }
 
-fn Line.move_to_back(edit self, waiter: Waiter) {
-  @waiting.retain(other => other.seat != waiter.seat)
-  @waiting.push(waiter)
-  @next = most_urgent(@waiting, @is_fill_held)
-  changed.wake_all()
+fn move_to_back(edit waiting: List<Waiter>, waiter: Waiter) {
+  waiting.retain(other => other.seat != waiter.seat)
+  waiting.push(waiter)
 }
 
 spec fn without(waiting: [Waiter], seat: Int) -> [Waiter] {
@@ -122,6 +122,15 @@ table rank(reason: Reason, is_first: Bool, is_fill_held: Bool) -> Int {
 // Of several with the same rank, it's the one that has stood longest. The clock has no say, so a
 // turn can't pass to another machine while its block is being read.
 fn most_urgent(waiting: [Waiter], is_fill_held: Bool) -> Waiter? {
+  // While the machine that's served first isn't in line, only the kinds of block matter.
+  claim if waiting.all(waiter => not waiter.is_first) {
+    result == waiting.min_by(waiter => match waiter.reason {
+      :demand => 0
+      :prediction => 1
+      :fill => 2
+    })
+  }
+
   waiting.min_by(waiter => rank(waiter.reason, waiter.is_first, is_fill_held))
 }
 
@@ -210,7 +219,9 @@ pub fn Line.begin(
   }
 
   @is_fill_held = @delay(:fill, now) > @delay(:prediction, now)
-  @move_to_back(next)
+  move_to_back(edit @waiting, next)
+  @next = most_urgent(@waiting, @is_fill_held)
+  changed.wake_all()
   true
 }
 
