@@ -31,6 +31,7 @@ Build it with `stet release`, which writes out/main. To try it in bash on a tiny
 | `--window BLOCKS` | 4 | Background blocks wait while this many are unconfirmed, from 1 to 1,024. A smaller window makes waits shorter, and a larger one suits a distant machine. |
 | `--rate BYTES` | no limit | The most bytes a second for all blocks, over all machines together, from 1 to 100,000,000,000. |
 | `--fill-rate BYTES` | no limit | The same for fill alone, which counts toward both. |
+| `--first NAME` | none | The machine that's served first under those limits, by its exact name in HELLO. It needs `--rate` or `--fill-rate`. |
 
 ### Sharing the link
 Set `--rate` a little under what the lab's link carries, such as 110000000 on a 1 Gbit/s link. Blocks
@@ -40,9 +41,27 @@ spare, since fill is what keeps the link busy long after a machine has started. 
 other, and a restart may change them.
 
 With a limit, any machine's demand goes before any prediction, and any prediction before any fill.
-Machines with the same kind of block take turns, and one that isn't ready for a block holds nobody up. A
-machine that stops reading still has its turns until the system's buffers for it are full, which can be a
-few megabytes. With neither limit, each machine gets blocks as fast as it takes them.
+Machines with the same kind of block take turns, and one that isn't ready for a block holds nobody up.
+Only `--first` changes that order. A machine that stops reading still has its turns until the system's
+buffers for it are full, which can be a few megabytes. With neither limit, each machine gets blocks as
+fast as it takes them.
+
+### Serving one machine first
+With `--first teach`, the machine named teach takes no turns. Its demands go before everything, and its
+predictions and fill go before everything but another machine's demand. Its blocks count toward the
+limits, and its window is the usual one. While it's absent or isn't ready, it holds nobody up. The name
+isn't saved, so a restart may change it.
+
+What it costs the other machines:
+- **Their demands wait for all of its demands,** though never for its predictions or fill.
+- **Their predictions and fill can stop until it has its whole copy,** and again after each of its wipes.
+  That's about 90 s for a 10 GB image at `--rate 110000000`. They still start, but they may wait for
+  every block that they read, and their copies are complete up to that much later. They must keep
+  repeating GOT meanwhile.
+- **To leave room for their predictions, set `--fill-rate` below `--rate`.** Its fill then takes the
+  fill's limit, and their predictions get the rest. With `--fill-rate` alone, only their fill is held back.
+
+There's no sign-in, so any machine that uses the name is served first.
 
 ### Limits
 - **A late HELLO with a start id that the server never saw looks like a wipe,** so the machine's writes
@@ -102,6 +121,8 @@ bytes of each kind that have been sent since the server last started:
 
     LINK rate=30 fill-rate=none demand=6 prediction=0 fill=9
 
+With `--first`, it ends with ` first=NAME`.
+
 A start whose image has other contents than the one being served shows `complete=no`, with all of the
 served image's blocks as `missing`, and its line ends with ` image=old`. TOTAL's `complete` leaves it
 out. Another block size alone doesn't make an image old.
@@ -131,11 +152,17 @@ out. Another block size alone doesn't make an image old.
 7. With a limit, each block is counted once before it's sent, by its own size and kind, at the clock's
    time. All count toward `--rate`, and just fill toward `--fill-rate`. In any t seconds, the blocks that
    a limit counts come to at most limit × (t + 0.01) bytes, plus the last of them.
-8. A block is only counted if no machine in the link's line has a more urgent kind, or has stood longer
-   for the same kind. Its machine then goes to the back, as does one that joins or changes its kind.
+8. No background block is counted while any machine in the link's line has a demand. Leaving the
+   `--first` machine aside, a block is only counted if no machine in that line has a more urgent kind, or
+   has stood longer for the same kind. Its machine then goes to the back, as does one that joins or
+   changes its kind, and the rest keep their order.
 9. A connection leaves that line before it waits for its machine to read a block or a reply.
+10. While the `--first` machine is in that line, another's block is only counted in two cases. A demand
+    may pass its background blocks. A prediction may pass its fill, if the last block left `--fill-rate`
+    holding fill back for longer than `--rate` does.
+11. While it isn't in that line, the next machine is chosen by its kind of block and its place alone.
 
-**Where the proofs stop.** Rules 2 and 4 to 9 are proved a function at a time, along the way from a
+**Where the proofs stop.** Rules 2 and 4 to 11 are proved a function at a time, along the way from a
 line to the disk or the link, and no one claim spans a restart. The proofs take the store, the sockets,
 the clock and the machine at their word. They don't say that a save or a send ever finishes, that a turn
 ever comes, or that nothing panics. A write whose save fails as its connection ends is lost, which is why
@@ -157,12 +184,14 @@ called complete.
 - That a HELLO which arrives after its machine's wipe is refused, and isn't taken for another wipe.
 - That the options set the limits, that the link's line holds just the machines that are ready, and that
   a block goes as soon as the limits allow. That replies, new connections and a shutdown don't wait.
+- That the machine which stands in line as first is the one that `--first` names, through reconnections
+  and wipes, and that naming an absent one changes no block's time.
 - Learning, and that a read only teaches once. Which blocks are predicted, noticing that the image has
   changed, and the wording of the report's counts, totals and LINK line.
 - The whole server, against two simulated clients that check what it sends and reports through
-  reconnections, wipes and power cuts, with and without limits. test/run.stet runs the built server with
-  thirty machines at once, at 1 Gbit/s, beside a machine that never reads or that floods it with lines,
-  with the most blocks, and with the most machines.
+  reconnections, wipes and power cuts, with and without limits and `--first`. test/run.stet runs the
+  built server with thirty machines at once, at 1 Gbit/s, with one of them first, beside a machine that
+  never reads or that floods it with lines, with the most blocks, and with the most machines.
 
 ## The code
 - **main**, **talk** and **protocol** start the server, open a connection and parse its lines.
