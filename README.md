@@ -129,44 +129,49 @@ out. Another block size alone doesn't make an image old.
 
 ## How sure it is
 **Proved,** for the rules as NOTES.md numbers them:
-1. While a machine lacks a block that it has asked for, only such a block is sent to it. Every line
-   that has been read is applied before the next block is chosen.
+1. While a machine lacks a block that it has asked for on this connection, only such a block is sent to
+   it. Every line that has been read is applied before the next block is chosen.
 2. A connection never sends a block after its WROTE, or one of the saved writes that it began with.
    SAVED only counts the WROTE lines that the store has synced. A save adds just those blocks, only a
    wipe forgets them, and a connection begins with just what's saved for its machine.
 3. No block is sent twice on one connection, and none is chosen and then passed over.
 4. From START on, a block is chosen whenever one is awaited, or one is missing and the window has
-   room, unless there's a limit and the link says that it isn't that machine's turn. A command changes
-   only the blocks that it names. The blocks cover the whole image, and each is sent with the file's
-   bytes for that place, as long as the file doesn't change.
+   room, unless there's a limit and it isn't that machine's turn. A command changes only the blocks that
+   it names. The blocks cover the whole image, and each is sent with the file's bytes for that place, as
+   long as the file doesn't change.
 5. `missing` counts the blocks that are unsent or unconfirmed. It's only 0 once the machine has said
    that it had, wrote or received every block. COMPLETE is only sent after that has been saved, and no
    start is saved as complete with a block missing. The report only calls a start complete, in its line
    or in the totals, if it has the served image's digest, and marks a start with another as old.
-6. A block is called a prediction exactly when it was in the forecast and not awaited. Unless it was
-   already predicted or read in that start, it then counts as wrong, until its first read makes it late
-   (a wait) or avoided, unless it was overwritten first. Only a block's first read can be a wait. From
-   START on, each first read and prediction is put in a save with the counts that include it. Only a wipe
-   forgets them, and a connection begins with just those that are saved. The report has a line for each
-   saved start, and its totals add up those and the wiped ones.
-7. With a limit, each block is counted once before it's sent, by its own size and kind, at the clock's
-   time. All count toward `--rate`, and just fill toward `--fill-rate`. In any t seconds, the blocks that
-   a limit counts come to at most limit × (t + 0.01) bytes, plus the last of them.
-8. No background block is counted while any machine in the link's line has a demand. Leaving the
-   `--first` machine aside, a block is only counted if no machine in that line has a more urgent kind, or
-   has stood longer for the same kind. Its machine then goes to the back, as does one that joins or
-   changes its kind, and the rest keep their order.
-9. A connection leaves that line before it waits for its machine to read a block or a reply.
-10. While the `--first` machine is in that line, another's block is only counted in two cases. A demand
-    may pass its background blocks. A prediction may pass its fill, if the last block left `--fill-rate`
-    holding fill back for longer than `--rate` does.
-11. While it isn't in that line, the next machine is chosen by its kind of block and its place alone.
+6. A block is called a prediction exactly when the server expected it to be read soon, and it wasn't
+   awaited. It counts as wrong from when it's chosen, even if sending it then fails, unless it was already
+   predicted or read in that start. Its first read makes it late (a wait) or avoided, unless it was
+   overwritten first. Only a block's first read can be a wait. From START on, each first read and
+   prediction is put in a save with the counts that include it. Only a wipe forgets them, and a connection
+   begins with just those that are saved. The report has a line for each saved start, and its totals add
+   up those and the wiped ones.
+
+With a limit, the machines that are ready for a block wait in one queue. These are proved too:
+
+7. Each block is counted once before it's sent, by its own size and kind. All count toward `--rate`, and
+   just fill toward `--fill-rate`. In any t seconds, the blocks that a limit counts come to at most
+   limit × (t + 0.01) bytes, plus the last of them.
+8. No background block goes while any machine in the queue has a demand. Apart from the `--first`
+   machine, none passes one that has a more urgent kind of block, or has waited longer for the same kind.
+   A machine goes to the back when it joins, gets a block or changes its kind, and the rest keep their order.
+9. A machine whose connection can't take all of a block or a reply leaves the queue before the rest is
+   sent. That a stalled machine holds nobody up in any other way is only tested.
+10. While the `--first` machine is in the queue, just two things can pass it. Another machine's demand can
+    pass its predictions and fill. Another's prediction can pass its fill, but only when the last block
+    left fill waiting longer for `--fill-rate` than for `--rate`. That can happen after each of its fill
+    blocks, so it may get less than `--fill-rate` allows.
+11. While it isn't in the queue, the next machine is chosen by its kind of block and its place alone.
 
 **Where the proofs stop.** Rules 2 and 4 to 11 are proved a function at a time, along the way from a
 line to the disk or the link, and no one claim spans a restart. The proofs take the store, the sockets,
 the clock and the machine at their word. They don't say that a save or a send ever finishes, that a turn
-ever comes, or that nothing panics. A write whose save fails as its connection ends is lost, which is why
-a client repeats what SAVED hasn't confirmed.
+ever comes or how long it takes, or that nothing panics. A write whose save fails as its connection ends
+is lost, which is why a client repeats what SAVED hasn't confirmed.
 
 **Checked at run time:** that a predicted block is inside the image, and that each block that's sent
 has the checksum that it had at startup, and is still its machine's turn as it's counted. The store also
@@ -182,9 +187,9 @@ called complete.
 - Parsing HELLO, splitting a line into words, and that every valid command is accepted. That an accepted
   one means what its words say is proved.
 - That a HELLO which arrives after its machine's wipe is refused, and isn't taken for another wipe.
-- That the options set the limits, that the link's line holds just the machines that are ready, and that
+- That the options set the limits, that the queue holds just the machines that are ready, and that
   a block goes as soon as the limits allow. That replies, new connections and a shutdown don't wait.
-- That the machine which stands in line as first is the one that `--first` names, through reconnections
+- That the machine which the queue treats as first is the one that `--first` names, through reconnections
   and wipes, and that naming an absent one changes no block's time.
 - Learning, and that a read only teaches once. Which blocks are predicted, noticing that the image has
   changed, and the wording of the report's counts, totals and LINK line.
@@ -199,6 +204,6 @@ called complete.
 - **transfer** is a connection's loop. **session** applies its commands, **schedule** orders its
   blocks, and **score** counts its waits. **image** reads the blocks.
 - **link** decides whose block goes next under the limits, which **meter** keeps. **seat** is one
-  connection's place in its line.
+  connection's place in its queue.
 - **habits** learns and predicts. **state** is what's saved, with its sets of blocks in **pages**.
   **backlog** saves it without holding up any block, and **report** prints it.
