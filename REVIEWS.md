@@ -63,3 +63,65 @@ README.md or NOTES.md names each of these gaps. I tried them, and they could hur
   server never saw, from a stranger or from a late connection, forgets its confirmed writes. Its own id
   then gets `ERR old_start`, and with a new id it's sent the block that it had written.
 - **The names can run out** (settled). After 10,000 stray HELLOs, a new machine gets `ERR full`.
+
+## 2027-01-07, a second look: memory, learning and races
+I ran the built server on loopback, where the review above didn't look, and found three more bugs. The
+first loses learning. None loses a confirmed write or sends a wrong block.
+
+**Tried, and found right:**
+- The ticket's cases 3 and 7, and a server that's paused for two seconds under `--rate`.
+- Six starts of 620 reads with some out of order and some stray. Waits fell from 603 to about 20, and all
+  four counts in the report matched the client's own.
+- Six checking clients with both limits and `--first`, while the image kept being dropped from the cache.
+- Kills during starts that forget two million learned reads, and a data folder removed while in use.
+- Folders, devices and links as the image or the data, and running out of file descriptors.
+- Names that begin with another name, lines at and over the longest, a line cut off by a close, and a
+  refusal with 200,000 lines behind it.
+- Machines that read at 20 KB a second, or keep ending their packets halfway through a line.
+
+### Bugs
+**1. With the memory that README.md asks for, machines that read quickly are cut off, and what they
+taught is lost.** It takes reads at well over the 16,000 a second that a connection saves, as when a class
+scans its disks with small blocks.
+- Input: a 16 GiB image, `--block-size 4096` and `STET_MEMORY=1120M`. Thirty machines each send HELLO,
+  `HAVE 0 4194304` and `START`, and then a USED for each block in order, at 50,000 a second (about 200 MB/s).
+- Right answer: all stay connected, and every read is learned from. README.md's "Limits" come to 1,113 MB
+  here (512, and 3 + 17 for each machine), and NOTES.md says "No learning is dropped".
+- What it did: it reset 20 of the 30 connections with no ERR line, the first after 30 s, and logged
+  `task stopped: Memory`. With no limit set, nobody was cut off, and it peaked at 2.3 GB.
+- In a second run of 35 s, each machine also read two blocks of its own at 20 s. After a clean restart, the
+  second followed the first as a prediction for the 20 machines that had stayed, and for none of the 10 that
+  were reset. Their confirmed writes were kept.
+
+**2. A late HELLO that comes just after a wipe ends the new start's connection, and may be accepted.**
+- Input: any image. `HELLO pc1 a`, `START`, and leave. Then, on two connections, send `HELLO pc1 b`, `START`
+  and, straight after it, `HELLO pc1 a`.
+- Right answer: `ERR old_start` for a, and b carries on, as they do when a comes 2 ms later. NOTES.md says
+  that a late HELLO with one of the last three ids is refused, and a refused one shouldn't cost b anything.
+- What it did: b got its IMAGE line and then `ERR replaced`, and a got `ERR old_start`, so the machine had no
+  connection left. That was 20 times out of 20 with no gap, and 10 out of 20 with half a millisecond.
+- It's worse while the old connection has reads to save. With 1,048,576 blocks, a sends HAVE for all,
+  `START` and a USED for each. Then comes `HELLO pc1 b`, and half a second later `HELLO pc1 a`. b got only
+  `ERR replaced`, the late HELLO got an IMAGE line, and the report still called the wiped machine complete,
+  with `start=a`. Another `HELLO pc1 b` was accepted.
+
+**3. Three old habits can keep two new ones from ever being learned.** This one is small. It needs the new
+ones to alternate strictly, since in a random order they took over within about thirty starts.
+- Input: the image `aaabbbcccdddeeefffggghhh`, and `--block-size 3 --window 8`. Each start is `HELLO pc9`
+  with a new id, `HAVE 0 8`, one USED and `START`, and waits for COMPLETE. Six starts read 1, 1, 2, 2, 3 and
+  3. The next hundred read 4 and 5 by turns. Before each of those, another machine sends HELLO and `START`
+  to see the predictions.
+- Right answer: 4 and 5 are soon both predicted. NOTES.md says that the server "favors the frequent and the
+  recent", and each is both more frequent and more recent than 1, 2 or 3.
+- What it did: the block that was about to be read was predicted in none of the hundred starts, against 98
+  without the first six. At the end, the predictions were 3, 2, 1 and 5, in that order.
+
+### For the owner to decide
+NOTES.md names each of these, and the review above doesn't list them.
+- **One mistaken start erases all that was learned, even if it never listens.** I left `--block-size` at
+  another value on a port that was in use. The server exited with code 1, and after a restart with the right
+  options it predicted nothing. It doesn't say that it has forgotten anything.
+- **A `touch` of the image stops the whole lab until a restart,** though no byte has changed. Every machine
+  gets `ERR down` for its next block. The log says `Changed`, and the report shows nothing amiss.
+- **A shutdown can take minutes** (settled). After bug 1's class with no memory limit, it took 121 s. A
+  service manager that kills it sooner would drop the learning that's left.
