@@ -1,13 +1,7 @@
 # Notes
 
 ## Open questions
-- Should the `--first` machine's predictions and fill pass a block that another machine is waiting for?
-  It's to be served first "wherever a limit holds blocks back", but rule 8 forbids that, and the ticket
-  didn't lift rule 8. So they don't. If they did, a student's machine could hang on one read until the
-  lecturer's whole copy was done.
-- Should its fill pass the other machines' predictions? It does, since its copy is wanted early and no
-  rule below forbids it. The price is that the others start on demand alone until that copy is done,
-  unless `--fill-rate` leaves them room.
+None.
 
 ## Rules that must always hold
 1. A block that my machine is waiting for goes before every background block that hasn't been sent.
@@ -22,8 +16,9 @@
 8. With `--rate`, a block that any ready machine is waiting for goes before every unsent background
    block in the lab.
 9. No stalled machine stops another from getting its blocks, and rules 1 to 6 hold with the limits on.
-10. The machine that I name with `--first` never has to take turns with the others. Rule 8 still holds,
-    so its background blocks wait for their demands.
+10. The machine that I name with `--first` goes before the others, with two exceptions. Its background
+    blocks wait for their demands, as rule 8 says. And while `--fill-rate` holds its fill back, their
+    predictions go first, so that fill may get less than `--fill-rate`.
 11. Naming a machine that's absent changes nobody's blocks, nor when they come.
 
 ## Other rules
@@ -32,7 +27,8 @@ The owner has settled these:
 - With a limit, any ready machine's demand goes before any prediction, and any prediction before any
   fill. Fill that's held back never delays the other two. While a machine stays ready for one kind, no
   other gets two of that kind, even by reconnecting. Only the `--first` machine goes out of this order,
-  and the others keep their places while it does.
+  and the others keep their places while it does. Its fill passes their predictions, unless `--fill-rate`
+  is holding it back.
 - The `--first` machine stays first through reconnections and wipes. Its blocks count as anyone's do, and
   its window is the usual one. The name isn't saved, and adds no machine to the report.
 - A machine is ready if there's a block for it and its connection can take one. One that hasn't sent

@@ -47,10 +47,10 @@ buffers for it are full, which can be a few megabytes. With neither limit, each 
 fast as it takes them.
 
 ### Serving one machine first
-With `--first teach`, the machine named teach takes no turns. Its demands go before everything, and its
-predictions and fill go before everything but another machine's demand. Its blocks count toward the
-limits, and its window is the usual one. While it's absent or isn't ready, it holds nobody up. The name
-isn't saved, so a restart may change it.
+With `--first teach`, the machine named teach goes ahead of the others. Its demands go before everything,
+and its predictions and fill go before everything but another machine's demand, unless `--fill-rate` is
+holding that fill back. Its blocks count toward the limits, and its window is the usual one. While it's
+absent or isn't ready, it holds nobody up. The name isn't saved, so a restart may change it.
 
 What it costs the other machines:
 - **Their demands wait for all of its demands,** though never for its predictions or fill.
@@ -58,8 +58,9 @@ What it costs the other machines:
   That's about 90 s for a 10 GB image at `--rate 110000000`. They still start, but they may wait for
   every block that they read, and their copies are complete up to that much later. They must keep
   repeating GOT meanwhile.
-- **To leave room for their predictions, set `--fill-rate` below `--rate`.** Its fill then takes the
-  fill's limit, and their predictions get the rest. With `--fill-rate` alone, only their fill is held back.
+- **To leave room for their predictions, set `--fill-rate` below `--rate`.** Their predictions then go
+  whenever its fill is held back. That fill may have to wait for one of them, so it may get less than
+  `--fill-rate`. With `--fill-rate` alone, only their fill is held back.
 
 There's no sign-in, so any machine that uses the name is served first.
 
