@@ -247,6 +247,44 @@ test "a HELLO that arrives after its machine was wiped doesn't cost the new star
   })
 }
 
+test "a late HELLO that's read just behind a wipe's leaves the new start connected" {
+  with_limits("", () => {
+    _ = visit("pc1", "a", "START\n")
+    set_disk_fault(:slow(10ms))
+
+    var wiped = dial("HELLO pc1 b\nSTART\n")
+    wait(2ms)
+    var late = dial("HELLO pc1 a\n")
+    expect late.hear().message == "ERR old_start"
+    expect wiped.hear().message.starts_with("IMAGE ")
+    expect wiped.hear_many(8).map(heard => heard.message) == List.filled_by(8, n => "{n} fill")
+
+    wiped.say("GOT 8\n")
+    expect wiped.hear().message == "COMPLETE"
+  })
+}
+
+test "a late HELLO is refused while the wipe before it waits for the old start's reads" {
+  block_count = 20_000
+  with_image(lettered(block_count, 1), "--block-size 1", () => {
+    set_disk_fault(:slow(300ms))
+    var before = join("pc1", "a", "HAVE 0 {block_count}\nSTART\n{uses(0, block_count)}")
+    expect before.hear().message == "COMPLETE"
+
+    var wiped = dial("HELLO pc1 b\nSTART\n")
+    wait(500ms)
+    var late = dial("HELLO pc1 a\n")
+    expect late.hear().message == "ERR old_start"
+    expect wiped.hear().message.starts_with("IMAGE ")
+    expect wiped.hear_many(4).map(heard => heard.message) == List.filled_by(4, n => "{n} fill")
+
+    wiped.say("GOT 1\n")
+    expect wiped.hear().message == "4 fill"
+    expect reported("MACHINE pc1", "start") == "b"
+    expect reported("MACHINE pc1", "complete") == "no"
+  })
+}
+
 test "a write that's reported just before a shutdown is remembered" {
   with_server(() => {
     hello("pc1", "monday")
@@ -974,12 +1012,18 @@ data Heard { at: MonotonicTime, message: Text }
 // A machine on a socket of its own, so that it can tell when each block arrives.
 unique type Pc { socket: net.Conn, connection: listener.Connection }
 
-// Says HELLO and then these lines, and waits for the IMAGE line.
-fn join(machine: Str, start_id: Str, lines: Str) -> Pc {
+// Connects and says these lines, without waiting for a reply.
+fn dial(lines: Str) -> Pc {
   socket = net.connect("127.0.0.1", 8090)
   connection = listener.wrap_outgoing(socket.id(), 30s)
   var pc = Pc { socket, connection }
-  pc.say("HELLO {machine} {start_id}\n{lines}")
+  pc.say(lines)
+  pc
+}
+
+// Says HELLO and then these lines, and waits for the IMAGE line.
+fn join(machine: Str, start_id: Str, lines: Str) -> Pc {
+  var pc = dial("HELLO {machine} {start_id}\n{lines}")
   expect pc.hear().message.starts_with("IMAGE ")
   pc
 }
