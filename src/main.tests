@@ -285,6 +285,72 @@ test "a late HELLO is refused while the wipe before it waits for the old start's
   })
 }
 
+// With four ids, every start that has ended is recent enough to be refused.
+type StartId = Int where 0 <= it < 4
+
+table Lag | time: Duration {
+  short   | 5ms
+  medium  | 200ms
+  long    | 3s
+}
+
+// A connection that begins a while after the one before it. Its WROTE is something to save.
+data Greeting { gap: Lag, seat: Seat, start_id: StartId, writes: Bool }
+type Greetings = List<Greeting> where it.size <= 8
+
+// All that the server has said, besides SAVED, with just the first word of an IMAGE line.
+fn Pc.replies(edit self) -> List<Text> {
+  var replies = List<Text>()
+  while @has_message_by(Clock.monotonic() + 10ms) {
+    message = @hear().message
+    if not message.starts_with("SAVED ") {
+      replies.push(message.trim_suffix(image_line[5..].trim_end()))
+    }
+
+    if message.starts_with("ERR ") { break }
+  }
+
+  replies
+}
+
+test "however HELLOs overlap, they end as if each had waited for the one before" (
+  greetings: Greetings,
+  disk_lag: Lag,
+) {
+  set_time_limit(120s)
+  sim.set_max_delay(0ms)
+  with_server(() => {
+    set_disk_fault(:slow(min(disk_lag.time, 500ms)), optional: true)
+    var connections = List<Pc>(), expected = List<List<Text>>()
+    var ended = Set<(Seat, StartId)>(), served = Map<Seat, Int>()
+    for at, greeting in greetings {
+      Greeting { gap, seat, start_id, writes } = greeting
+      wait(gap.time)
+      connections.push(dial("HELLO pc{seat} {start_id}\n{if writes { "WROTE 0 1\n" } else { "" }}"))
+      if ended.has((seat, start_id)) {
+        expected.push(["ERR old_start"])
+        continue
+      }
+
+      if served.get(seat) is some(earlier) {
+        expected[earlier].push("ERR replaced")
+        if greetings[earlier].start_id != start_id {
+          ended.add((seat, greetings[earlier].start_id))
+        }
+      }
+
+      expected.push(["IMAGE"])
+      served[seat] = at
+    }
+
+    wait(20s)
+    for at in 0..connections.size { expect connections[at].replies() == expected[at] }
+    for seat, at in served {
+      expect reported("MACHINE pc{seat}", "start") == "{greetings[at].start_id}"
+    }
+  })
+}
+
 test "a write that's reported just before a shutdown is remembered" {
   with_server(() => {
     hello("pc1", "monday")
