@@ -20,6 +20,7 @@ None.
     blocks wait for their demands, as rule 8 says. And while `--fill-rate` holds its fill back, their
     predictions go first, so that fill may get less than `--fill-rate`.
 11. Naming a machine that's absent changes nobody's blocks, nor when they come.
+12. A late HELLO from one of its last three starts never costs my machine its current start or its connection.
 
 ## Other rules
 The owner has settled these:
@@ -72,6 +73,8 @@ And these are the rest:
   known, so any other block can count once more, and its earlier predictions stay wrong.
 - The server learns while machines run, so the first machine of a class already helps the others. It
   keeps four followers for each block, favors the frequent and the recent, and looks 128 blocks ahead.
+- A machine's HELLOs take effect in the order that they're read, so each waits until those before it have
+  been answered. Only one whose start has already ended is refused without waiting.
 - A machine's new connection ends its old one, once the old one's reports have been saved.
 - The report shows what's saved, so it runs about a quarter of a second behind, and a crash loses that
   much of the counts, and the learning that's unsaved. Neither a crash nor a repeated save makes anything

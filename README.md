@@ -187,7 +187,8 @@ called complete.
 - That a line which has reached this computer is noticed before the next choice.
 - Parsing HELLO, splitting a line into words, and that every valid command is accepted. That an accepted
   one means what its words say is proved.
-- That a HELLO which arrives after its machine's wipe is refused, and isn't taken for another wipe.
+- That a machine's HELLOs take effect in order, so that one which is read after its machine's wipe is
+  refused, isn't taken for another wipe, and ends no connection (rule 12).
 - That the options set the limits, that the queue holds just the machines that are ready, and that
   a block goes as soon as the limits allow. That replies, new connections and a shutdown don't wait.
 - That the machine which the queue treats as first is the one that `--first` names, through reconnections
@@ -201,7 +202,7 @@ called complete.
 
 ## The code
 - **main**, **talk** and **protocol** start the server, open a connection and parse its lines.
-  **roster** gives each machine one connection at a time.
+  **roster** takes each machine's HELLOs in order, and gives it one connection at a time.
 - **transfer** is a connection's loop. **session** applies its commands, **schedule** orders its
   blocks, and **score** counts its waits. **image** reads the blocks.
 - **link** decides whose block goes next under the limits, which **meter** keeps. **seat** is one

@@ -276,10 +276,11 @@ test "a late HELLO is refused while the wipe before it waits for the old start's
     var late = dial("HELLO pc1 a\n")
     expect late.hear().message == "ERR old_start"
     expect wiped.hear().message.starts_with("IMAGE ")
-    expect wiped.hear_many(4).map(heard => heard.message) == List.filled_by(4, n => "{n} fill")
+    expect wiped.hear_many(4).map(heard => heard.message)
+      == List.filled_by(4, n => "{n} prediction")
 
     wiped.say("GOT 1\n")
-    expect wiped.hear().message == "4 fill"
+    expect wiped.hear().message == "4 prediction"
     expect reported("MACHINE pc1", "start") == "b"
     expect reported("MACHINE pc1", "complete") == "no"
   })

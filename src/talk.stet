@@ -34,8 +34,10 @@ pub fn handle_connection(edit connection: listener.Connection, image: Image, win
 }
 
 fn serve(edit connection: listener.Connection, image: Image, window: Window) {
-  claim before serve_machine(_, _, _, machine, start_id) {
+  // A machine is only served once its earlier connections have ended.
+  claim before serve_machine(_, _, _, machine, start_id, _) {
     protocol.parse_opening returned :hello(machine, start_id)
+      and take_turn(machine, start_id) returned _
   }
 
   claim before report.text(shown, served, usage) {
@@ -48,11 +50,31 @@ fn serve(edit connection: listener.Connection, image: Image, window: Window) {
   match protocol.parse_opening(connection.read_line(protocol.max_line_size)) {
     :report => connection.send(report.text(database.state(), image.edition, Link.usage()))
     :hello(machine, start_id) => {
-      // A late HELLO is refused before it takes a turn, which would end the machine's connection.
-      if database.state().has_ended(machine, start_id) { fail Refusal.old_start }
-      serve_machine(edit connection, image, window, machine, start_id)
+      turn = take_turn(machine, start_id)
+      serve_machine(edit connection, image, window, machine, start_id, turn)
     }
   }
+}
+
+// Ends the machine's earlier connection, unless this HELLO is a late one.
+fn take_turn(machine: Name, start_id: Name) -> roster.Turn {
+  claim before roster.Turn.take_over {
+    roster.wait_for_turn(machine) returned _
+      and after roster.wait_for_turn returned _ { refuse_if_ended(machine, start_id) returned _ }
+  }
+
+  claim if succeeds { roster.Turn.take_over returned _ }
+
+  // A start that's known to have ended needn't wait, but a HELLO that's ahead may end this one.
+  refuse_if_ended(machine, start_id)
+  turn = roster.wait_for_turn(machine)
+  refuse_if_ended(machine, start_id)
+  turn.take_over()
+  turn
+}
+
+fn refuse_if_ended(machine: Name, start_id: Name) {
+  if database.state().has_ended(machine, start_id) { fail Refusal.old_start }
 }
 
 fn serve_machine(
@@ -61,13 +83,11 @@ fn serve_machine(
   window: Window,
   machine: Name,
   start_id: Name,
+  turn: roster.Turn,
 ) {
-  // The machine's writes are read after its earlier connections have ended, and after any wipe.
+  // The machine's writes are read after any wipe.
   claim before State.connect(_, name, id, edition, _) {
-    name == machine
-      and id == start_id
-      and edition == image.edition
-      and roster.take_turn(machine) returned _
+    name == machine and id == start_id and edition == image.edition
   }
 
   claim before saved_state.Database.state { welcome returned _ } except [transfer.run]
@@ -84,7 +104,6 @@ fn serve_machine(
 
   claim before backlog.save_during(name, _) { name == machine }
 
-  turn = roster.take_turn(machine)
   start = welcome(edit connection, image, machine, start_id)
   (counted, written) = {
     saved = database.state()

@@ -1,6 +1,6 @@
 // Runs the built server on real sockets: a class of thirty machines, an image that is overwritten
-// while it is served, a link with a limit and a machine that's first on it, and the most blocks and
-// machines that are allowed.
+// while it is served, late HELLOs, a link with a limit and a machine that's first on it, and the
+// most blocks and machines that are allowed.
 import exec
 import io
 import net
@@ -111,12 +111,12 @@ fn start_class(start_id: Str, size: Int, image: [u8]) -> Int {
   tasks.map_index(size, i => start_machine(i, start_id, image, u64(seed + i))).sum()
 }
 
-fn report_totals() -> Text {
+fn report_line(subject: Str) -> Text {
   talk(link => {
     link.send("REPORT\n")
     loop {
       line = next_line(edit link)
-      if line.starts_with("TOTAL ") { return line }
+      if line.starts_with("{subject} ") { return line }
     }
   })
 }
@@ -126,7 +126,7 @@ fn try_classes() {
   with_server("", () => {
     first = start_class("first", 1, image)
     class = start_class("class", class_size, image)
-    totals = report_totals()
+    totals = report_line("TOTAL")
     Console.print(
       "the first machine waited {first} times, and then {class_size} waited {class} times\n{totals}"
     )
@@ -140,6 +140,64 @@ fn try_classes() {
       verify(next_line(edit link) == "ERR down", "a changed image isn't served")
     })
   })
+}
+
+// ## Late HELLOs
+
+// Reads the next block, of an image that has no newline, and returns its number and reason.
+fn next_block(edit link: Connection) -> Text {
+  line = next_line(edit link)
+  ["BLOCK", number, reason, _] = line.words().list() else panic("unexpected line: {line}")
+  _ = next_line(edit link)
+  "{number} {reason}"
+}
+
+// Wipes the machine, and sends its old HELLO after the gap. Returns the replies to that one, once
+// the new start has had a window of blocks and shown that it's still connected.
+fn wipe_then_echo(name: Str, gap: Duration, window: Int) -> Text {
+  talk(wiped => talk(late => {
+    wiped.send("HELLO {name} b\nSTART\n")
+    if gap > 0s { _ = tasks.sleep(gap) }
+    late.send("HELLO {name} a\n")
+    var replies = next_line(edit late)
+    if replies.starts_with("IMAGE ") { replies = "IMAGE, {next_line(edit late)}" }
+
+    verify(next_line(edit wiped).starts_with("IMAGE "), "the wipe is answered")
+    for _ in 0..window { _ = next_block(edit wiped) }
+    wiped.send("NEED 0\n")
+    verify(next_line(edit wiped) == "SKIP 0 sent", "the new start stays connected")
+
+    line = report_line("MACHINE {name}")
+    verify(line.contains(" start=b ") and line.contains(" complete=no "), "the report has the wipe")
+    replies
+  }))
+}
+
+fn try_late_hellos() {
+  io.save("lab.img", "aaabbbcccdddeeefffggghhh", durable: false)
+  with_server("--block-size 3 --window 8 --data late", () => {
+    for i in 0..20 {
+      talk(link => {
+        hello(edit link, "pc{i}", "a")
+        link.send("START\n")
+        _ = next_block(edit link)
+      })
+
+      // It's only welcomed if it was read first.
+      replies = wipe_then_echo("pc{i}", 0s, 8)
+      verify(replies == "ERR old_start" or replies == "IMAGE, ERR replaced", "the old start ends")
+    }
+  })
+}
+
+fn try_late_hello_behind_reads() {
+  count = 1 << 20
+  io.save("lab.img", "x".repeat(count), durable: false)
+  with_server("--block-size 1 --data behind", () => talk(link => {
+    hello(edit link, "pc1", "a")
+    link.send("HAVE 0 {count}\nSTART\n" + List.filled_by(count, n => "USED {n}\n").join(""))
+    verify(wipe_then_echo("pc1", 500ms, 4) == "ERR old_start", "the late HELLO is refused")
+  }))
 }
 
 // ## A link with a limit
@@ -253,7 +311,7 @@ fn try_most_reads() {
   }
 
   with_server("--block-size 1 --data reads", () => {
-    verify(report_totals().contains(" waits={lines.size} "), "each wait counts once")
+    verify(report_line("TOTAL").contains(" waits={lines.size} "), "each wait counts once")
   })
 }
 
@@ -296,6 +354,8 @@ fn try_most_machines() {
 
 fn main() {
   try_classes()
+  try_late_hellos()
+  try_late_hello_behind_reads()
   try_class_at_rate()
   try_first_in_class()
   try_stalled_machine()
