@@ -5,8 +5,8 @@ import tasks
 import time
 import server/listener
 import server/scenarios {
-  close, power_loss, run_command, set_disk_fault, wait, send_sigterm, start, write_bytes,
-  write_file,
+  checkpoint, close, power_loss, run_command, set_disk_fault, wait, send_sigterm, start,
+  write_bytes, write_file,
 }
 
 with scenarios
@@ -872,6 +872,66 @@ test "whichever images are served, only a whole copy of the current one is compl
       ready = disks.count((_, held) => held.build == served and held.is_whole)
       expect report.contains("TOTAL machines={disks.size} complete={ready} ")
     }
+  })
+}
+
+// ## Forgetting
+
+const usual_options = "--image lab.img --block-size 3 --window 8"
+
+fn start_with(options: Str) {
+  start("--listen 127.0.0.1:8090 {options}".words().map(word => Text(word)))
+}
+
+fn count_forgetting(lines: [Text]) -> Int {
+  lines.count(line => line.contains("forgetting what was learned"))
+}
+
+// Starts the server, and returns how many of its lines say that it's forgetting.
+fn forgetting_at_start(options: Str) -> Int {
+  since = checkpoint()
+  start_with(options)
+  wait(1s)
+  count_forgetting(since.log_lines())
+}
+
+// The server has learned that blocks 4 to 7 are read first, and has been stopped.
+fn with_taught_data(scenario: fn()) {
+  files: List<(Str, [u8])> = [("lab.img", first_image), ("other.img", first_image.upper_ascii())]
+  scenarios.run(main, autostart: false, files: files, () => {
+    expect forgetting_at_start(usual_options) == 0
+    expect visit("pc9", "a", "HAVE 0 8\n{uses(4, 8)}START\n") == "COMPLETE\n"
+    send_sigterm()
+    scenario()
+  })
+}
+
+fn first_blocks(machine: Str, count: Size) -> List<Text> {
+  visit(machine, "a", "START\n")
+    .lines()
+    .filter_map(line => line.strip_prefix("BLOCK ").map(rest => Text(rest.cut_last(' ').0)))
+    .first_items(count)
+}
+
+test "a server that finds its port in use forgets nothing" {
+  mistake = each("--image lab.img --block-size 4", "--image other.img --block-size 3")
+  with_taught_data(() => {
+    _squatter = net.listen("127.0.0.1", 9100)
+    failed = run_command("--listen 127.0.0.1:9100 {mistake}")
+    expect failed.exit_code == 1 and not failed.stderr.contains("forgetting")
+
+    expect forgetting_at_start(usual_options) == 0
+    expect first_blocks("pc1", 4) == List.filled_by(4, i => "{4 + i} prediction")
+  })
+}
+
+test "a server that listens with another block size says once that it's forgetting" {
+  other_size = "--image lab.img --block-size 4 --window 8"
+  with_taught_data(() => {
+    expect forgetting_at_start(usual_options) == 0
+    expect forgetting_at_start(other_size) == 1
+    expect first_blocks("pc1", 8) == List.filled_by(6, block => "{block} fill")
+    expect forgetting_at_start(other_size) == 0
   })
 }
 
