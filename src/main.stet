@@ -7,6 +7,7 @@ import server/listener
 import server/saved_state
 import ./backlog { Backlog }
 import ./blocks { BlockSize }
+import ./habits { Habits }
 import ./image { Image }
 import ./link
 import ./meter { Rate }
@@ -27,6 +28,9 @@ claim never uses State.record except [backlog.save_batch]
 claim never uses State.connect except [talk.serve_machine]
 claim never uses saved_state.Tx.skip_proof
 claim never uses link.Link.begin except [transfer.send_block]
+
+// A server that hasn't said that it's listening has forgotten nothing.
+claim before Habits.forget { say_listening returned _ }
 
 data Options is cli.Cli {
   listen: net.Address,             // where machines connect
@@ -50,12 +54,16 @@ fn first_machine(option: cli.AnyText?, limits: link.Limits) -> Name? {
     else fail cli.invalid("lab-image", "--first needs 1 to 64 letters, digits, -, _, . or :")
 }
 
+fn say_listening(address: net.Address, port: Int) {
+  Console.line("listening on {address.line_with_port(port)}")
+}
+
 fn run_listener(address: net.Address, served: Image, window: Window) {
   has_listened = listener.serve(
     address.host,
     address.port,
     talk.options(served),
-    port => Console.line("listening on {address.line_with_port(port)}"),
+    port => say_listening(address, port),
     connection => talk.handle_connection(edit connection, served, window),
     talk.send_goodbye,
     background: link.keep_calling,
