@@ -21,6 +21,7 @@ None.
     predictions go first, so that fill may get less than `--fill-rate`.
 11. Naming a machine that's absent changes nobody's blocks, nor when they come.
 12. A late HELLO from one of its last three starts never costs my machine its current start or its connection.
+13. A server that never listened has forgotten nothing.
 
 ## Other rules
 The owner has settled these:
@@ -84,6 +85,9 @@ And these are the rest:
 - A server has one image. With other contents or another block size, it forgets what it has learned,
   and refuses to resume the starts that began before. It keeps those starts, so if their image is served
   again, the report shows them as it did.
+- It says that it's forgetting whenever the last server that listened had other contents or another block
+  size, even if that one learned nothing. New connections and a shutdown wait until it has forgotten,
+  which takes about 7 s on the largest image. If it can't save that, it exits with code 1.
 - If the image's size or date changes while it's served, a machine gets `ERR down` in place of its next
   block, until the server is restarted. So does one that's due a block whose bytes have changed.
   Renaming a new file over it is safe, and takes effect at the restart.

@@ -33,6 +33,10 @@ Build it with `stet release`, which writes out/main. To try it in bash on a tiny
 | `--fill-rate BYTES` | no limit | The same for fill alone, which counts toward both. |
 | `--first NAME` | none | The machine that's served first under those limits, by its exact name in HELLO. It needs `--rate` or `--fill-rate`. |
 
+What's learned belongs to one image and block size. A server that listens with other contents or another
+`--block-size` forgets it, and says `forgetting what was learned` on standard error. One that exits without
+having listened, as when its port is in use, forgets nothing.
+
 ### Sharing the link
 Set `--rate` a little under what the lab's link carries, such as 110000000 on a 1 Gbit/s link. Blocks
 then wait in the server, where an urgent one can pass them, and not in the network. Only a block's own
@@ -167,6 +171,11 @@ With a limit, the machines that are ready for a block wait in one queue. These a
     left fill waiting longer for `--fill-rate` than for `--rate`. That can happen after each of its fill
     blocks, so it may get less than `--fill-rate` allows.
 11. While it isn't in the queue, the next machine is chosen by its kind of block and its place alone.
+
+And at startup:
+
+13. The server never clears what was learned before it has printed `listening on`. That it only prints that
+    once it listens, and its line about forgetting, are only tested.
 
 **Where the proofs stop.** Rules 2 and 4 to 11 are proved a function at a time, along the way from a
 line to the disk or the link, and no one claim spans a restart. The proofs take the store, the sockets,

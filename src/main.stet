@@ -8,7 +8,7 @@ import server/saved_state
 import ./backlog { Backlog }
 import ./blocks { BlockSize }
 import ./habits { Habits }
-import ./image { Image }
+import ./image { Edition, Image }
 import ./link
 import ./meter { Rate }
 import ./protocol { Name }
@@ -58,12 +58,26 @@ fn say_listening(address: net.Address, port: Int) {
   Console.line("listening on {address.line_with_port(port)}")
 }
 
+// Runs once the port is open, and before the first connection is accepted. The warning comes
+// first, so that whoever sees the server listening can already find it in the log.
+fn get_ready(address: net.Address, port: Int, edition: Edition) {
+  if database.state().learned_from is some(earlier) and earlier != edition {
+    Log.line("forgetting what was learned, since the image's contents or --block-size have changed")
+  }
+
+  say_listening(address, port)
+  state.adopt_edition(edition) catch failure {
+    Log.line("can't save which image is served: {failure}")
+    tasks.quit(1)
+  }
+}
+
 fn run_listener(address: net.Address, served: Image, window: Window) {
   has_listened = listener.serve(
     address.host,
     address.port,
     talk.options(served),
-    port => say_listening(address, port),
+    port => get_ready(address, port, served.edition),
     connection => talk.handle_connection(edit connection, served, window),
     talk.send_goodbye,
     background: link.keep_calling,
@@ -81,7 +95,6 @@ fn main() {
   served = image.open(options.image.path(), options.block_size)
   data: Path = options.data?.path() else "data"
   with saved_state.Store = database.open_in(data, saved_state.Options {}), Roster = roster.new() {
-    state.adopt_edition(served.edition)
     state.adopt_last_reads()
     with link.Link = link.new(limits, first) {
       database.upkeep().run(() => run_listener(options.listen, served, options.window))

@@ -935,6 +935,13 @@ test "a server that listens with another block size says once that it's forgetti
   })
 }
 
+test "a server that can't save its forgetting serves nobody" {
+  with_taught_data(() => {
+    set_disk_fault(:full)
+    expect run_command("--listen 127.0.0.1:8090 --image other.img --block-size 3").exit_code == 1
+  })
+}
+
 // ## All of the rules together
 
 type DiskBlock = Int where 0 <= it < 8

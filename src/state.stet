@@ -43,7 +43,7 @@ pub type State {
   predictions: Pages = store.Table(),
   taught: Pages = store.Table(),  // The reads of each start that have been learned from.
   pub readonly habits: Habits = Habits(),
-  learned_from: Edition? = none,
+  pub readonly learned_from: Edition? = none,
   pub readonly wiped_tally: Tally = Tally {},  // The sum over the starts that a wipe has ended.
 }
 
@@ -87,7 +87,7 @@ pub fn State.new() -> State { State {} }
 pub const database = saved_state.Database<State>.new()
 
 // Forgets the habits if they were learned from another image, where the same numbers meant other
-// blocks. This has to finish before any machine connects.
+// blocks. This has to finish before any machine is served.
 pub fn adopt_edition(edition: Edition) {
   while database.state().learned_from != edition {
     database.change(rules.no_caller(), (state, _) => {
