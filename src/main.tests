@@ -203,6 +203,28 @@ test "an image that is changed in place isn't served" {
   })
 }
 
+// Writing the same bytes again only changes the file's date.
+test "an image whose date has changed is still served" {
+  with_limits("", () => {
+    wait(1s)
+    write_file("lab.img", first_image)
+    var pc1 = join("pc1", "a", "NEED 3\nSTART\n")
+    expect pc1.hear_many(8).map(heard => heard.message)
+      == ["3 demand", "0 fill", "1 fill", "2 fill", "4 fill", "5 fill", "6 fill", "7 fill"]
+  })
+}
+
+test "only a block that has changed is refused, unless the image has another size" {
+  with_limits("", () => {
+    wait(1s)
+    write_file("lab.img", first_image.replace("eee", "EEE"))
+    expect visit("pc1", "a", "NEED 3\nNEED 4\nSTART\n") == frames("demand", [3]) + "ERR down\n"
+
+    write_file("lab.img", "{first_image}i")
+    expect visit("pc2", "a", "NEED 3\nSTART\n") == "ERR down\n"
+  })
+}
+
 test "a machine that breaks the protocol is told why" {
   (lines, reason) = each(
     ("NEED 8\n", "bad_block"),
