@@ -22,6 +22,7 @@ None.
 11. Naming a machine that's absent changes nobody's blocks, nor when they come.
 12. A late HELLO from one of its last three starts never costs my machine its current start or its connection.
 13. A server that never listened has forgotten nothing.
+14. Every block that's sent has the bytes that the image had at startup.
 
 ## Other rules
 The owner has settled these:
@@ -88,8 +89,10 @@ And these are the rest:
 - It says that it's forgetting whenever the last server that listened had other contents or another block
   size, even if that one learned nothing. New connections and a shutdown wait until it has forgotten,
   which takes about 7 s on the largest image. If it can't save that, it exits with code 1.
-- If the image's size or date changes while it's served, a machine gets `ERR down` in place of its next
-  block, until the server is restarted. So does one that's due a block whose bytes have changed.
-  Renaming a new file over it is safe, and takes effect at the restart.
+- A machine gets `ERR down` in place of a block whose bytes have changed since startup, or of any block
+  while the image has another size. The image's date doesn't matter, and once its bytes are put back,
+  they're served again. Renaming a new file over it is safe, and takes effect at the restart.
+- If the image is written to or touched while it's read at startup, it's read again, and the server exits
+  with code 1 unless the two readings agree.
 - While nothing can be saved, blocks still flow and starts can be resumed, but SAVED and COMPLETE wait,
   and a new start gets `ERR down`. A connection that ends then loses its unsaved counts.

@@ -184,7 +184,8 @@ ever comes or how long it takes, or that nothing panics. A write whose save fail
 is lost, which is why a client repeats what SAVED hasn't confirmed.
 
 **Checked at run time:** that a predicted block is inside the image, and that each block that's sent
-has the checksum that it had at startup, and is still its machine's turn as it's counted. The store also
+has the checksum that it had at startup (rule 14), and is still its machine's turn as it's counted. The
+checksum is XXH64, which catches an accident, but not bytes that were forged to match. The store also
 checks on every save, besides the proofs, that no write is forgotten and that no incomplete copy is
 called complete.
 

@@ -12,7 +12,6 @@ pub data Edition { digest: Text, size: Size, block_size: BlockSize, block_count:
 pub type Image {
   pub readonly edition: Edition,
   file: io.File,
-  opened_as: io.Stat,
   checksums: List<u64>,  // Of each block, as it went into the edition's digest.
 }
   // The blocks cover the whole image, and none is empty.
@@ -21,6 +20,10 @@ pub type Image {
 
 // The file was changed in place, so its blocks no longer belong to the edition.
 pub data Changed {}
+
+Changed is Shown {
+  fn text(self) -> LogLine { "the image's bytes or size have changed since it was opened" }
+}
 
 // Reads the whole file once, for its digest and its blocks' checksums. A size and a date wouldn't
 // do in their place, since two builds of an image can share both.
@@ -40,16 +43,22 @@ pub fn open(path: Path, block_size: BlockSize) -> Image {
 
   var hash = sha256.Sha256.new(), checksums = List<u64>()
   read_size = blocks.max_block_size / block_size * block_size  // A whole number of blocks.
-  file.fail_if_changed(() => {
-    for at in 0..size by read_size {
-      bytes = file.read_exact(at, min(read_size, size - at)) else fail Changed {}
-      hash.add(bytes)
-      for block in bytes.chunks(block_size) { checksums.push(xxh.xxh64(block)) }
-    }
-  })
+  for at in 0..size by read_size {
+    bytes = file.read_exact(at, min(read_size, size - at)) else fail Changed {}
+    hash.add(bytes)
+    for block in bytes.chunks(block_size) { checksums.push(xxh.xxh64(block)) }
+  }
 
+  // If the file was written to meanwhile, the digest may be of a mix of two images. But it may only
+  // have been touched, so a second reading decides.
+  is_in_doubt = file.stat() != opened_as
   edition = Edition { digest: codec.hex(hash.digest()), size, block_size, block_count }
-  Image { edition, file, opened_as, checksums }
+  image = Image { edition, file, checksums }
+  if is_in_doubt {
+    for block in 0..block_count { _ = image.read_block(block) }
+  }
+
+  image
 }
 
 // The last block is shorter than the others, unless the image ends exactly with it.
@@ -64,6 +73,6 @@ pub fn Image.read_block(self, block: Block) -> List<u8> {
 
   at = block * @edition.block_size
   bytes = @file.read_exact(at, min(@edition.block_size, @edition.size - at)) else fail Changed {}
-  if @file.stat() != @opened_as or xxh.xxh64(bytes) != @checksums[block] { fail Changed {} }
+  if @file.size() != @edition.size or xxh.xxh64(bytes) != @checksums[block] { fail Changed {} }
   bytes
 }

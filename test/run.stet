@@ -136,8 +136,11 @@ fn try_classes() {
     talk(link => {
       hello(edit link, "late", "late")
       io.open_to_write("lab.img").write_at(0, "another image")
-      link.send("START\n")
-      verify(next_line(edit link) == "ERR down", "a changed image isn't served")
+      link.send("NEED 1\nNEED 0\nSTART\n")
+      var machine = Machine {}
+      machine.receive(edit link, image)
+      verify(machine.present.has(1), "a block that hasn't changed is still served")
+      verify(next_line(edit link) == "ERR down", "a changed block isn't served")
     })
   })
 }
