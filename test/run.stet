@@ -1,13 +1,11 @@
 // Runs the built server on real sockets: a class of thirty machines, an image that is overwritten
 // while it is served, late HELLOs, a link with a limit and a machine that's first on it, and the
 // most blocks and machines that are allowed.
-import exec
 import io
-import net
 import random
-import settings
 import tasks
 import server/listener { Connection }
+import ./harness { hello, next_line, talk, verify, with_server }
 
 const class_size = 30
 const block_size = 65_536
@@ -15,36 +13,6 @@ const block_count = 1_024
 const reads_per_start = 150
 const most_blocks = 1 << 22
 const most_machines = 10_000
-
-fn verify(is_true: Bool, what: Str) {
-  if not is_true { panic("expected that {what}") }
-}
-
-fn server_port() -> net.Port { settings.port("PORT") else panic("PORT isn't set") }
-
-fn with_server<E>(flags: Str, work: fn() fails E) {
-  program = Env.get("PROGRAM") else panic("PROGRAM isn't set")
-  arguments = "--listen 127.0.0.1:{server_port()} --image lab.img {flags}"
-  command = exec.any_program(program, arguments.words().map(word => Text(word)))
-  :started(server) = exec.start(command, exec.Start { output: :pipe, error: :inherit })
-    else panic("the server didn't start")
-  verify(Exec.stream(server, :output)?.next() is not none, "the server listens")
-  work()
-  verify(exec.stop(server, :term, 10s) is :exited(0), "the server stops cleanly")
-}
-
-fn talk<T: Owned, E>(work: fn(edit Connection) -> T fails E) -> T {
-  socket = net.connect("127.0.0.1", server_port())
-  var link = listener.wrap_outgoing(socket.id(), 60s)
-  work(edit link)
-}
-
-fn next_line(edit link: Connection) -> Text { link.read_line(1_000).utf8_lossy() }
-
-fn hello(edit link: Connection, name: Str, start_id: Str) {
-  link.send("HELLO {name} {start_id}\n")
-  verify(next_line(edit link).starts_with("IMAGE "), "HELLO is answered")
-}
 
 fn save_random_image(size: Size) -> List<u8> {
   var rng = random.new(1)

@@ -1,0 +1,46 @@
+// Starts the built server and talks to it, for the scripts here and in slow/.
+import exec
+import net
+import settings
+import server/listener { Connection }
+
+pub fn verify(is_true: Bool, what: Str) {
+  if not is_true { panic("expected that {what}") }
+}
+
+fn server_port() -> net.Port { settings.port("PORT") else panic("PORT isn't set") }
+
+// Returns once the server listens. `megabytes` is its limit on memory.
+pub fn start_server(flags: Str, megabytes: Int? = none) -> exec.Child {
+  program = Env.get("PROGRAM") else panic("PROGRAM isn't set")
+  arguments = "--listen 127.0.0.1:{server_port()} --image lab.img {flags}"
+  command = exec.any_program(program, arguments.words().map(word => Text(word)))
+  var env = List<exec.Variable>()
+  if megabytes is some(limit) {
+    env.push(exec.Variable { name: "STET_MEMORY", value: "{limit}M" })
+  }
+
+  :started(server) = exec.start(command, exec.Start { output: :pipe, error: :inherit, env })
+    else panic("the server didn't start")
+  verify(Exec.stream(server, :output)?.next() is not none, "the server listens")
+  server
+}
+
+pub fn with_server<E>(flags: Str, work: fn() fails E) {
+  server = start_server(flags)
+  work()
+  verify(exec.stop(server, :term, 10s) is :exited(0), "the server stops cleanly")
+}
+
+pub fn talk<T: Owned, E>(work: fn(edit Connection) -> T fails E) -> T {
+  socket = net.connect("127.0.0.1", server_port())
+  var link = listener.wrap_outgoing(socket.id(), 60s)
+  work(edit link)
+}
+
+pub fn next_line(edit link: Connection) -> Text { link.read_line(1_000).utf8_lossy() }
+
+pub fn hello(edit link: Connection, name: Str, start_id: Str) {
+  link.send("HELLO {name} {start_id}\n")
+  verify(next_line(edit link).starts_with("IMAGE "), "HELLO is answered")
+}
