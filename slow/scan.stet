@@ -6,7 +6,7 @@ import exec
 import io
 import tasks
 import ../test/harness { start_server, verify }
-import ../test/scanning { block_count, class_size }
+import ../test/scanning { Scan, block_count, class_size }
 
 const flags = "--block-size 4096"
 
@@ -16,7 +16,7 @@ fn main() {
 
   megabytes = scanning.for_learning + class_size * scanning.for_each_machine
   server = start_server(flags, megabytes)
-  _ = tasks.map_index(class_size, scanning.scan)
+  _ = tasks.map_index(class_size, number => Scan { style: :after_start, pause: 100ms }.run(number))
   verify(exec.stop(server, :term, 1h) is :exited(0), "the server stops cleanly")
 
   restarted = start_server(flags, megabytes)

@@ -15,19 +15,40 @@ const shared_count = block_count - 2 * class_size
 
 const lines_per_send = 5_000
 
+// Each leaves the server more to remember than the one before it.
+pub type Style =
+  | after_start
+  | before_start  // No read can be counted until START.
+  | waiting       // Each read is a NEED too, and its block can't be sent until START.
+
+// A machine reads every `stride`th block, round and round, so that has to be a prime that doesn't
+// divide `shared_count`, or 1. It pauses after each 5,000 lines.
+pub data Scan { style: Style, stride: Int = 1, pause: Duration = 0s }
+
 // Returns once the server has applied all of the machine's lines.
-pub fn scan(number: Int) {
+pub fn Scan.run(self, number: Int) {
+  have_all = "HAVE 0 {block_count}\n"
+  (opening, verb, closing) = match @style {
+    :after_start => ("{have_all}START\n", "USED", "")
+    :before_start => (have_all, "USED", "START\n")
+    :waiting => ("", "NEED", "{have_all}START\n")
+  }
+
   own = shared_count + 2 * number
   talk(link => {
     hello(edit link, "pc{number}", "a")
-    link.send("HAVE 0 {block_count}\nSTART\n")
+    link.send(opening)
     for first in 0..shared_count by lines_per_send {
-      count = min(lines_per_send, shared_count - first)
-      link.send(List.filled_by(count, i => "USED {first + i}\n").join(""))
-      _ = tasks.sleep(100ms)
+      var lines = ""
+      for i in first..min(first + lines_per_send, shared_count) {
+        lines.add("{verb} {i * @stride % shared_count}\n")
+      }
+
+      link.send(lines)
+      _ = tasks.sleep(@pause)
     }
 
-    link.send("USED {own}\nUSED {own + 1}\nWROTE 0 1\n")
+    link.send("{verb} {own}\n{verb} {own + 1}\n{closing}WROTE 0 1\n")
     var reply = next_line(edit link)
     if reply == "COMPLETE" { reply = next_line(edit link) }
     verify(reply == "SAVED 1", "machine {number} stays connected")
