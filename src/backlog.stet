@@ -8,10 +8,10 @@ import ./habits { Step }
 import ./protocol { Name }
 import ./score { Event }
 import ./state { Progress, State, Update, database }
+import ./trail { Trail }
 
 const pause_between_saves = 250ms
 const save_timeout = 10s
-const max_steps_per_save = 4_096
 
 pub shared port Backlog = Unsaved {
   add_write,
@@ -32,7 +32,7 @@ data Batch { update: Update, mark: Mark }
 
 pub type Unsaved {
   update: Update = Update {},
-  steps: Deque<Step> = Deque(),   // A connection has at most one for each block.
+  steps: Trail = Trail(),         // A connection has at most one for each block.
   held_events: List<Event> = [],  // These wait for the progress that counts them, and so for START.
   has_news: Bool = false,
   batch: Batch? = none,  // What is being saved. It stays here until a save succeeds.
@@ -106,7 +106,7 @@ pub fn Unsaved.add_write(edit self, span: Span) {
 
 pub fn Unsaved.add_step(edit self, step: Step) {
   @note_news()
-  @steps.push_back(step)
+  @steps.add(step)
 }
 
 pub fn Unsaved.add_event(edit self, event: Event) {
@@ -171,10 +171,7 @@ fn Unsaved.next_batch(edit self) -> Batch {
   }
 
   if @batch is some(unsaved) { return unsaved }
-  while @update.steps.size < max_steps_per_save and @steps.pop_front() is some(step) {
-    @update.steps.push(step)
-  }
-
+  @update.steps = @steps.take_oldest()
   batch = Batch { update: replace(edit @update, Update {}), mark: @reported }
   @has_news = not @steps.is_empty()
   @batch = batch
