@@ -6,7 +6,7 @@ import server/saved_state
 import ./blocks { Block, Span }
 import ./habits { Step }
 import ./protocol { Name }
-import ./score { Event }
+import ./score { Counted, Event }
 import ./state { Progress, State, Update, database }
 import ./trail { Trail }
 
@@ -16,7 +16,6 @@ const save_timeout = 10s
 pub shared port Backlog = Unsaved {
   add_write,
   add_step,
-  add_event,
   set_progress,
   saved,
   changed,
@@ -32,8 +31,8 @@ data Batch { update: Update, mark: Mark }
 
 pub type Unsaved {
   update: Update = Update {},
-  steps: Trail = Trail(),         // A connection has at most one for each block.
-  held_events: List<Event> = [],  // These wait for the progress that counts them, and so for START.
+  steps: Trail = Trail(),        // A connection has at most one for each block.
+  events: Counted = Counted {},  // These wait for a progress that counts them, and so for START.
   has_news: Bool = false,
   batch: Batch? = none,  // What is being saved. It stays here until a save succeeds.
   reported: Mark = Mark {},
@@ -60,10 +59,8 @@ pub type Unsaved {
   claim every method except [add_write] { @spans == old @spans }
   claim every method except [set_progress] { @latest == old @latest }
 
-  // An event is only saved along with a progress, and none is dropped on the way to a batch.
-  claim @update.progress is not none or @update.events.is_empty()
-  claim every method except [add_event, set_progress] { @held_events == old @held_events }
-  claim every method except [set_progress, next_batch] { @update.events == old @update.events }
+  // No event is dropped on the way to a batch.
+  claim every method except [set_progress, next_batch] { identical(@events, old @events) }
 
   // Nothing is left behind when the saving stops.
   claim @has_news
@@ -88,7 +85,7 @@ spec fn has_just(update: Update, spans: [Span], from: Mark, to: Mark) -> Bool {
 
 pub fn new() -> Unsaved {
   claim result.spans.size == 0 and result.on_disk == Mark {} and result.latest is none
-  claim result.held_events.is_empty() and result.update.events.is_empty()
+  claim every event: Event { not result.events.has(event) }
 
   Unsaved { notify: tasks.Notify.new() }
 }
@@ -109,22 +106,22 @@ pub fn Unsaved.add_step(edit self, step: Step) {
   @steps.add(step)
 }
 
-pub fn Unsaved.add_event(edit self, event: Event) {
-  claim @held_events == old @held_events + [event]
+// The event is the one that the progress has just taken in, if any. They come in one call, so that
+// no batch can have just one of them. Before START there's no progress yet.
+pub fn Unsaved.set_progress(edit self, progress: Progress?, event: Event?) {
+  claim @latest == (progress else old @latest)
+  claim @update.progress == (progress else old @update.progress)
+  claim every other: Event {
+    @events.has(other) == ((old @events).has(other) or other == event)
+  }
 
-  @held_events.push(event)
-}
-
-pub fn Unsaved.set_progress(edit self, progress: Progress) {
-  claim @latest == progress
-  claim @update.events == old @update.events + old @held_events and @held_events.is_empty()
-
-  @note_news()
-  @latest = proof_only(some(progress))
-  @update.progress = progress
-  @update.events.extend(@held_events)
-  @held_events.clear()
-  @reported.is_complete = progress.missing == 0
+  if event is some(counted) { @events.add(counted) }
+  if progress is some(latest) {
+    @note_news()
+    @latest = proof_only(some(latest))
+    @update.progress = latest
+    @reported.is_complete = latest.missing == 0
+  }
 }
 
 fn Unsaved.note_news(edit self) {
@@ -163,15 +160,30 @@ fn Unsaved.is_empty(self) -> Bool {
 fn Unsaved.next_batch(edit self) -> Batch {
   claim @batch is some(batch) and identical(batch, result)
   claim if old @batch is some(unsaved) {
-    identical(result, unsaved) and @update.events == old @update.events
+    identical(result, unsaved)
   } else {
-    result.mark == @reported
-      and result.update.progress == old @update.progress
-      and result.update.events == old @update.events
+    result.mark == @reported and result.update.progress == old @update.progress
+  }
+
+  // The events all go with a new batch's progress, and otherwise they all stay.
+  claim if old @batch is none and result.update.progress is not none {
+    identical(result.update.events, old @events)
+  } else {
+    identical(@events, old @events)
+  }
+
+  claim if old @batch is none and result.update.progress is none {
+    every event: Event { not result.update.events.has(event) }
   }
 
   if @batch is some(unsaved) { return unsaved }
   @update.steps = @steps.take_oldest()
+  @update.events = if @update.progress is none {
+    Counted {}
+  } else {
+    replace(edit @events, Counted {})
+  }
+
   batch = Batch { update: replace(edit @update, Update {}), mark: @reported }
   @has_news = not @steps.is_empty()
   @batch = batch

@@ -32,7 +32,7 @@ pub data Progress { missing: Size, position: Position = habits.beginning, tally:
 pub data Update {
   written: BitSet = BitSet(),
   progress: Progress? = none,
-  events: List<Event> = [],
+  events: Counted = Counted {},
   steps: List<Step> = [],
 }
 
@@ -214,16 +214,9 @@ pub fn State.record(edit self, machine: Name, update: Update, now: Moment) {
     none => @starts.row(machine) == (old @starts).row(machine)
   }
 
-  var counted = Counted {}
-  for at, event in update.events {
-    invariant every other: Event { counted.has(other) == update.events[..at].has(other) }
-
-    counted.add(event)
-  }
-
   pages.add(edit @written, machine, update.written)
-  pages.add(edit @reads, machine, counted.reads)
-  pages.add(edit @predictions, machine, counted.predictions)
+  pages.add(edit @reads, machine, update.events.reads)
+  pages.add(edit @predictions, machine, update.events.predictions)
   @learn(machine, update.steps)
   if update.progress is some(progress) {
     var start = @starts.get(machine) else panic("a machine connects before it reports")

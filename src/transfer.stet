@@ -6,7 +6,7 @@ import ./backlog { Backlog, Mark }
 import ./image { Image }
 import ./protocol { Name, Refusal, max_line_size }
 import ./schedule { Pick, Window }
-import ./score { Counted }
+import ./score { Counted, Event }
 import ./seat { Seat, sit_down }
 import ./session { Session, status_after }
 import ./state { Progress, database }
@@ -83,8 +83,8 @@ pub fn run(
 
   // A copy is only reported complete when the machine lacks no block, and has confirmed all that
   // were sent.
-  claim before Backlog.set_progress(progress) {
-    if progress.missing == 0 {
+  claim before Backlog.set_progress(progress, _) {
+    if progress?.missing == 0 {
       is_confirmed(send_block.calls.size)
         and every block in 0..image.edition.block_count { not is_lacking(written, block) }
     }
@@ -246,7 +246,7 @@ fn obey(edit connection: Connection, seat: Seat, edit session: Session, image: I
 
   // The backlog gets the session's progress as the line left it.
   claim if succeeds {
-    last note_progress(noted) returned _ and identical(noted, session)
+    last note_progress(noted, _) returned _ and identical(noted, session)
   }
 
   // The machine gets the session's reply, and nothing else.
@@ -263,45 +263,41 @@ fn obey(edit connection: Connection, seat: Seat, edit session: Session, image: I
   claim before Backlog.add_write(span) { protocol.parse_command returned :wrote(span) }
   claim after protocol.parse_command returned :wrote(span) { Backlog.add_write(span) called }
 
-  // So does each first read, ahead of the progress that counts it.
-  claim before Backlog.add_event(event) {
-    last Session.apply returned outcome and outcome.step is some(step) and event == :read(step.to)
-  }
-
-  claim before note_progress {
-    last Session.apply returned outcome and (outcome.step is none or Backlog.add_event called)
+  // So does each first read, with the progress that counts it.
+  claim before note_progress(_, event) {
+    last Session.apply returned outcome and match outcome.step {
+      some(step) => event == :read(step.to)
+      none => event is none
+    }
   }
 
   command = protocol.parse_command(line, image.edition.block_count)
   if command is :wrote(span) { Backlog.add_write(span) }
   outcome = session.apply(command)
-  if outcome.step is some(step) {
-    Backlog.add_step(step)
-    Backlog.add_event(:read(step.to))
-  }
-
-  note_progress(session)
+  if outcome.step is some(step) { Backlog.add_step(step) }
+  note_progress(session, outcome.step.map(step => Event.read(step.to)))
   if outcome.reply is some(reply) { seat.send(edit connection, "{reply}\n") }
 }
 
 fn note_pick(session: Session, pick: Pick) {
-  // A prediction goes to the backlog ahead of the progress that counts it, and no other pick does.
-  claim before Backlog.add_event(event) {
-    pick.reason is :prediction and event == :prediction(pick.block)
+  // A prediction goes to the backlog with the progress that counts it, and no other pick does.
+  claim before note_progress(_, event) {
+    if pick.reason is :prediction { event == :prediction(pick.block) } else { event is none }
   }
 
-  claim before note_progress { pick.reason is not :prediction or Backlog.add_event called }
-  claim last note_progress(noted) returned _ and identical(noted, session)
+  claim last note_progress(noted, _) returned _ and identical(noted, session)
 
-  if pick.reason is :prediction { Backlog.add_event(:prediction(pick.block)) }
-  note_progress(session)
+  note_progress(session, if pick.reason is :prediction { :prediction(pick.block) } else { none })
 }
 
-fn note_progress(session: Session) {
-  claim before Backlog.set_progress(progress) { session.progress() == progress }
-  claim if session.has_started { Backlog.set_progress called }
+fn note_progress(session: Session, event: Event?) {
+  claim before Backlog.set_progress(progress, noted) {
+    session.progress() == progress and noted == event
+  }
 
-  if session.progress() is some(progress) { Backlog.set_progress(progress) }
+  claim Backlog.set_progress called
+
+  Backlog.set_progress(session.progress(), event)
 }
 
 fn send_block(edit connection: Connection, seat: Seat, image: Image, pick: Pick) {
