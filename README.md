@@ -73,11 +73,12 @@ There's no sign-in, so any machine that uses the name is served first.
   are forgotten.
 - **The server knows at most 10,000 names, and never drops one.** Once they're used, even by mistake,
   no new machine can start until the data folder is cleared.
-- **Allow 512 MB of memory for learning on the largest image.** When five machines had each read all
-  4,194,304 blocks in another order, the server peaked at 326 MB, and it saves no new data once three
-  quarters of its limit are in use. On that image, add 3 MB for each name's saved blocks, and 17 MB plus
-  four blocks for each machine that's connected. The limit is the computer's memory, unless you set one,
-  as in `STET_MEMORY=2G`.
+- **On the largest image, allow 512 MB of memory plus 80 MB for each machine, which is 2,912 MB for
+  thirty.** That covers machines that report every block as fast as they can, in any order. A machine
+  counts until its reads have all been learned from, which can be minutes after it has left, and after
+  that its name takes 3 MB. The figure leaves a quarter free, since with less the server saves no new
+  data and cuts machines off. The limit is the computer's memory, unless you set one, as in
+  `STET_MEMORY=2912M`.
 
 ## The protocol
 Messages are lines of words, and blocks are numbered from 0. A name or a start id is 1 to 64 letters,
@@ -209,6 +210,8 @@ called complete.
   reconnections, wipes and power cuts, with and without limits and `--first`. test/run.stet runs the
   built server with thirty machines at once, at 1 Gbit/s, with one of them first, beside a machine that
   never reads or that floods it with lines, with the most blocks, and with the most machines.
+- The figure for memory. test/memory.stet checks each machine's share, and slow/scan.stet, which is run by
+  hand, has thirty machines report every block and checks that no learning is lost.
 
 ## The code
 - **main**, **talk** and **protocol** start the server, open a connection and parse its lines.
@@ -218,4 +221,5 @@ called complete.
 - **link** decides whose block goes next under the limits, which **meter** keeps. **seat** is one
   connection's place in its queue.
 - **habits** learns and predicts. **state** is what's saved, with its sets of blocks in **pages**.
-  **backlog** saves it without holding up any block, and **report** prints it.
+  **backlog** saves it without holding up any block, and keeps the reads that are yet to be learned from
+  in a **trail**. **report** prints it.

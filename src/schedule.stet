@@ -25,7 +25,9 @@ pub type Schedule {
   unsent_count: Size,
   sent_count: Size = 0,
   pub readonly confirmed_count: Size = 0,
-  demands: Deque<Block> = Deque(),          // Oldest first. Some may have been written since.
+
+  // Oldest first. Some may have been written since. A u32 takes half the memory of a Block.
+  demands: Deque<u32> = Deque(),
   pub readonly forecast: List<Block> = [],  // The most pressing is last.
   fill_from: Size = 0,
   pub readonly picked: ProofOnly<List<Block>> = proof_only([]),  // All that `next` has returned.
@@ -34,12 +36,12 @@ pub type Schedule {
   claim @unsent_count == @statuses.count(status => status.is_unsent())
   claim @confirmed_count <= @sent_count and @sent_count == @picked.size
   claim every block in 0..@fill_from { not @statuses[block].is_unsent() }
-  claim every block: Block {
+  claim every block: u32 {
     if @demands.has(block) { block < @statuses.size }
   }
   claim every block in @forecast { block < @statuses.size }
   claim every block, status in @statuses {
-    if status is :awaited { @demands.has(block) }
+    if status is :awaited { @demands.has(u32(block)) }
   }
   claim every block in @picked { block < @statuses.size and not @statuses[block].is_unsent() }
   claim every block, status in @statuses {
@@ -73,7 +75,7 @@ pub fn Schedule.demand(edit self, block: Block) {
 
   if @statuses[block] is :missing {
     @statuses[block] = :awaited
-    @demands.push_back(block)
+    @demands.push_back(u32(block))
   }
 }
 
@@ -196,7 +198,7 @@ fn Schedule.choose(edit self) -> Pick? {
   claim result?.reason == (old self).pressing_reason() and result?.reason == @pressing_reason()
 
   while @demands.first() is some(block) {
-    if @statuses[block] is :awaited { return Pick { block, reason: :demand } }
+    if @statuses[block] is :awaited { return Pick { block: Block(block), reason: :demand } }
     @demands.pop_front()
   }
 

@@ -1,13 +1,11 @@
 // Runs the built server on real sockets: a class of thirty machines, an image that is overwritten
 // while it is served, late HELLOs, a link with a limit and a machine that's first on it, and the
 // most blocks and machines that are allowed.
-import exec
 import io
 import random
 import tasks
 import server/listener { Connection }
-import ./harness { hello, next_line, talk, start_server, verify, with_server }
-import ./scanning { Scan, Style }
+import ./harness { hello, next_line, talk, verify, with_server }
 
 const class_size = 30
 const block_size = 65_536
@@ -288,18 +286,6 @@ fn try_most_reads() {
   })
 }
 
-// The server is killed before it has learned much, so it needs little besides each machine's share.
-fn try_fastest_reads() {
-  megabytes_for_image = 100
-  machines = 2
-  for style in Style.all {
-    megabytes = megabytes_for_image + machines * scanning.for_each_machine
-    server = start_server("--block-size 1 --data {style.name}", megabytes)
-    _ = tasks.map_index(machines, number => Scan { style }.run(number))
-    verify(exec.stop(server, :kill, 10s) is :killed(_), "the server is still running")
-  }
-}
-
 // ## The most machines
 
 // With the longest names, this is the largest report.
@@ -347,6 +333,5 @@ fn main() {
   try_flood_of_lines()
   try_most_blocks()
   try_most_reads()
-  try_fastest_reads()
   try_most_machines()
 }

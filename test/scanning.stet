@@ -4,7 +4,7 @@ import ./harness { hello, next_line, talk, verify }
 
 // What README.md asks for, in megabytes.
 pub const for_learning = 512
-pub const for_each_machine = 20
+pub const for_each_machine = 80
 
 pub const class_size = 30
 pub const block_count = 1 << 22
@@ -21,9 +21,16 @@ pub type Style =
   | before_start  // No read can be counted until START.
   | waiting       // Each read is a NEED too, and its block can't be sent until START.
 
-// A machine reads every `stride`th block, round and round, so that has to be a prime that doesn't
-// divide `shared_count`, or 1. It pauses after each 5,000 lines.
-pub data Scan { style: Style, stride: Int = 1, pause: Duration = 0s }
+// Scattered machines each read in another order, which leaves the most to learn. The pause comes
+// after each 5,000 lines.
+pub data Scan { style: Style, is_scattered: Bool = false, pause: Duration = 0s }
+
+// A step that visits every shared block before it comes round again.
+fn wide_stride(number: Int) -> Int {
+  var stride = 100_003 * (number + 1)
+  while stride.gcd(shared_count) != 1 { stride += 1 }
+  stride
+}
 
 // Returns once the server has applied all of the machine's lines.
 pub fn Scan.run(self, number: Int) {
@@ -34,6 +41,7 @@ pub fn Scan.run(self, number: Int) {
     :waiting => ("", "NEED", "{have_all}START\n")
   }
 
+  stride = if @is_scattered { wide_stride(number) } else { 1 }
   own = shared_count + 2 * number
   talk(link => {
     hello(edit link, "pc{number}", "a")
@@ -41,7 +49,7 @@ pub fn Scan.run(self, number: Int) {
     for first in 0..shared_count by lines_per_send {
       var lines = ""
       for i in first..min(first + lines_per_send, shared_count) {
-        lines.add("{verb} {i * @stride % shared_count}\n")
+        lines.add("{verb} {i * stride % shared_count}\n")
       }
 
       link.send(lines)
