@@ -5,7 +5,7 @@
 import exec
 import io
 import tasks
-import ../test/harness { start_server, verify }
+import ../test/harness { start_server, verify, with_server }
 import ../test/scanning { Scan, block_count, class_size }
 
 fn try_class(data: Str, scan: Scan) {
@@ -21,9 +21,28 @@ fn try_class(data: Str, scan: Scan) {
   Console.print("{data}: nobody was cut off, and no learning was lost")
 }
 
+// The server is paused, as by a slow disk, so that its time for shutting down is long over while
+// nearly all of the reads are still unsaved.
+fn try_slow_shutdown() {
+  flags = "--block-size 4096 --data paused"
+  server = start_server(flags)
+  Scan { style: :after_start }.run(0)
+  _ = Exec.signal(server, :term, false)
+  for pause in [4s, 6s] {
+    _ = tasks.sleep(20ms)
+    _ = Exec.signal(server, :stop, false)
+    _ = tasks.sleep(pause)
+    _ = Exec.signal(server, :cont, false)
+  }
+
+  verify(exec.wait_for_end(server) is :exited(0), "the server stops cleanly")
+  with_server(flags, () => scanning.verify_learned(0))
+}
+
 fn main() {
   io.save("lab.img", "", durable: false)
   io.open_to_write("lab.img").resize(4_096 * block_count)
+  try_slow_shutdown()
   try_class("in-order", Scan { style: :after_start, pause: 100ms })
   try_class("worst", Scan { style: :waiting, is_scattered: true })
 }
