@@ -144,7 +144,8 @@ pub fn save_during<E>(machine: Name, work: fn() fails E) fails E {
   claim if fails { save_rest called }
 
   tasks.cancel_when(work, () => keep_saving(machine)) catch ending {
-    save_rest(machine)
+    // A canceled task is stopped after 1,000 saves, unless they're all inside one such call.
+    tasks.uncanceled(forever, () => save_rest(machine))
     fail ending
   }
 }
