@@ -246,6 +246,66 @@ fn try_flood_of_lines() {
   }))
 }
 
+// Runs `work` beside a machine that always has demands waiting, and returns the longest that this
+// machine went without a block.
+fn longest_pause<E>(name: Str, work: fn() fails E) -> Duration {
+  talk(link => {
+    hello(edit link, name, "a")
+    link.send("{needs(20_000)}START\n")
+    _ = next_block(edit link)
+
+    tasks.cancel_when(
+      () => time_blocks_until_canceled(edit link),
+      () => work() catch _ { panic("the other machine was cut off") },
+    )
+  })
+}
+
+fn time_blocks_until_canceled(edit link: Connection) -> Duration {
+  var longest = 0s, received = 0
+  while not tasks.is_canceled() {
+    began = Clock.monotonic()
+    received += 1
+    {
+      link.send("GOT {received}\n")
+      _ = next_block(edit link)
+    } catch _ {
+      verify(tasks.is_canceled(), "the waiting machine stays connected")
+    }
+
+    longest = max(longest, Clock.monotonic() - began)
+  }
+
+  longest
+}
+
+fn try_wide_writes() {
+  io.save("lab.img", "x".repeat(most_blocks), durable: false)
+  with_server("--block-size 1 --rate 1000 --data wide", () => {
+    pause = longest_pause("pc1", () => talk(link => {
+      hello(edit link, "pc2", "a")
+      link.send("{needs(1_000)}START\n")
+      verify(next_block(edit link) == "0 demand", "the sender is served")
+      link.send("WROTE 1000 {most_blocks - 1_000}\n".repeat(1_000))
+
+      var next = 1, saved = ""
+      while next < 1_000 or saved != "SAVED 1000" {
+        line = next_line(edit link)
+        if line.starts_with("SAVED ") {
+          saved = line
+        } else {
+          verify(line == "BLOCK {next} demand 1", "the sender gets its blocks in order")
+          _ = next_line(edit link)
+          next += 1
+        }
+      }
+    }))
+
+    Console.print("beside a thousand wide writes, a machine's longest pause was {pause}")
+    verify(pause <= 500ms, "wide writes hold nobody up")
+  })
+}
+
 // ## The most blocks
 
 fn try_most_blocks() {
@@ -331,6 +391,7 @@ fn main() {
   try_first_in_class()
   try_stalled_machine()
   try_flood_of_lines()
+  try_wide_writes()
   try_most_blocks()
   try_most_reads()
   try_most_machines()
