@@ -306,6 +306,40 @@ fn try_wide_writes() {
   })
 }
 
+// Each flood is of one kind of line, and comes from a machine that has demands waiting.
+fn try_every_flood() {
+  var floods: List<Text> = ["NEED 0\n", "USED 0\n", "GOT 0\n"]
+  for verb in ["HAVE", "WROTE"] {
+    for width in [1, 1_000, 100_000, most_blocks - 1_000] { floods.push("{verb} 1000 {width}\n") }
+  }
+
+  for run, limit in ["--rate 1000", ""] {
+    with_server("--block-size 1 {limit} --data floods{run}", () => {
+      for number, line in floods {
+        pause = longest_pause("pc{number}", () => flood("flooder{number}", line))
+        verify(pause <= 500ms, "a flood of {line.trim()} holds nobody up, but it did for {pause}")
+      }
+    })
+  }
+}
+
+// Repeats the line for longer than anyone may be held up. Its next HELLO ends the connection, and
+// so drops the lines that are still on their way.
+fn flood(name: Str, line: Str) {
+  talk(link => {
+    hello(edit link, name, "a")
+    link.send("{needs(1_000)}START\n")
+    _ = next_block(edit link)
+
+    lines = line.repeat(1_000)
+    _ = tasks.within(600ms, () => {
+      while Net.write(link.socket, lines) is :sent {}
+    })
+
+    talk(again => hello(edit again, name, "a"))
+  })
+}
+
 // ## The most blocks
 
 fn try_most_blocks() {
@@ -392,6 +426,7 @@ fn main() {
   try_stalled_machine()
   try_flood_of_lines()
   try_wide_writes()
+  try_every_flood()
   try_most_blocks()
   try_most_reads()
   try_most_machines()
