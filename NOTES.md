@@ -23,6 +23,7 @@ None.
 12. A late HELLO from one of its last three starts never costs my machine its current start or its connection.
 13. A server that never listened has forgotten nothing.
 14. Every block that's sent has the bytes that the image had at startup.
+15. Whatever valid lines one machine sends, no other waits over half a second for them to be applied.
 
 ## Other rules
 The owner has settled these:
@@ -64,6 +65,7 @@ And these are the rest:
 - A machine has stopped reading once the system's buffers for its connection are full. The block that
   fills them counts in full, toward the limits and in the report.
 - A machine that sends over 1,024 lines faster than they're applied isn't ready until they all have been.
+  A HAVE or WROTE counts as one more line for each 1,024 blocks that it names.
 - What the limits have counted isn't saved, so a block may go at once after a restart.
 - A minute of silence ends a connection even while its block is waiting for a turn.
 - A block that's written or held while it's awaited isn't sent, and no SKIP follows.

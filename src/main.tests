@@ -1457,6 +1457,21 @@ test "no fill passes a machine's demands, even when the limit lets several block
   })
 }
 
+test "a machine keeps its place for an ordinary line, and loses it for a very wide one" {
+  wide = 1 << 20
+  verb = each("HAVE", "WROTE")
+  (width, order) = each((1_000, ["pc1", "pc2"]), (wide, ["pc2", "pc1"]))
+  sim.set_max_delay(0ms)
+  with_image(lettered(26, 1) + List.filled(wide, u8(0)), "--block-size 1 --rate 1", () => {
+    var lab = open_lab("pc1", "NEED 0\nNEED 1\nSTART\n", "0 demand")
+    lab.admit("pc2", "NEED 1\nSTART\n")
+    wait(100ms)
+    lab.members[0].pc.say("{verb} 26 {width}\n")
+    expect lab.hear_until(2.5s).filter(heard => not heard.contains("SAVED"))
+      == ["{order[0]} 1 demand at 1", "{order[1]} 1 demand at 2"]
+  })
+}
+
 test "reconnections and wipes earn no extra blocks, and no extra turns" {
   is_wiped = each(false, true)
   with_limits("--rate 6", () => {

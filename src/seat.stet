@@ -4,11 +4,12 @@ import tasks
 import server/listener { Connection, EndReason }
 import ./blocks { BlockSize }
 import ./link { Link, Waiter }
-import ./protocol { Name }
+import ./protocol { Command, Name }
 import ./schedule { Reason }
 
-// About a millisecond's work.
+// About a millisecond's work. A wide line counts as several, since its work grows with its width.
 const max_lines_in_place = 1_024
+const blocks_per_extra_line = 1_024
 
 pub unique type Seat {
   id: Int,
@@ -56,9 +57,14 @@ pub fn Seat.ask(edit self, next: Reason?) -> Bool {
 
 // A connection keeps its place while it applies its machine's lines, or each GOT would let fill
 // pass a demand. But it sends no block until they end, so a flood of them costs it that place.
-pub fn Seat.note_line(edit self) {
+pub fn Seat.note_line(edit self, command: Command) {
+  if @lines_since_asking >= max_lines_in_place { return }
   @lines_since_asking += 1
-  if @lines_since_asking == max_lines_in_place { Link.leave(@id) }
+  if command is :have(span) | :wrote(span) {
+    @lines_since_asking += (span.end - span.first) / blocks_per_extra_line
+  }
+
+  if @lines_since_asking >= max_lines_in_place { Link.leave(@id) }
 }
 
 pub fn Seat.is_called(self) -> Bool { @is_limited and Link.is_turn(@id, Clock.monotonic()) }

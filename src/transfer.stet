@@ -109,14 +109,13 @@ pub fn run(
     announce_saves(edit connection, seat, edit announced)
     connection.mark_idle()
     if arrived_line(edit connection) is some(line) {
-      seat.note_line()
-      obey(edit connection, seat, edit session, image, line)
+      obey(edit connection, edit seat, edit session, image, line)
     } else if has_turn(edit session, edit seat)
         and session.next_block(database.state().habits) is some(pick) {
       note_pick(session, pick)
       send_block(edit connection, seat, image, pick)
     } else if wait_for_line(edit connection, seat, announced) is some(line) {
-      obey(edit connection, seat, edit session, image, line)
+      obey(edit connection, edit seat, edit session, image, line)
     }
   }
 }
@@ -221,7 +220,13 @@ fn arrived_line(edit connection: Connection) -> List<u8>? {
   connection.read_line(max_line_size)
 }
 
-fn obey(edit connection: Connection, seat: Seat, edit session: Session, image: Image, line: [u8]) {
+fn obey(
+  edit connection: Connection,
+  edit seat: Seat,
+  edit session: Session,
+  image: Image,
+  line: [u8],
+) {
   spec was = (old session).schedule
 
   // The line is applied once, as it was parsed.
@@ -272,6 +277,7 @@ fn obey(edit connection: Connection, seat: Seat, edit session: Session, image: I
   }
 
   command = protocol.parse_command(line, image.edition.block_count)
+  seat.note_line(command)
   if command is :wrote(span) { Backlog.add_write(span) }
   outcome = session.apply(command)
   if outcome.step is some(step) { Backlog.add_step(step) }
