@@ -202,6 +202,7 @@ called complete.
   refused, isn't taken for another wipe, and ends no connection (rule 12).
 - That the options set the limits, that the queue holds just the machines that are ready, and that
   a block goes as soon as the limits allow. That replies, new connections and a shutdown don't wait.
+- That one machine's lines hold no other up for over half a second (rule 15).
 - That the machine which the queue treats as first is the one that `--first` names, through reconnections
   and wipes, and that naming an absent one changes no block's time.
 - Learning, and that a read only teaches once. Which blocks are predicted, noticing that the image has
@@ -209,7 +210,8 @@ called complete.
 - The whole server, against two simulated clients that check what it sends and reports through
   reconnections, wipes and power cuts, with and without limits and `--first`. test/run.stet runs the
   built server with thirty machines at once, at 1 Gbit/s, with one of them first, beside a machine that
-  never reads or that floods it with lines, with the most blocks, and with the most machines.
+  never reads or that floods it with each kind of line, with the most blocks, and with the most
+  machines.
 - The figure for memory. test/memory.stet checks each machine's share, and slow/scan.stet, which is run by
   hand, has thirty machines report every block and checks that no learning is lost.
 

@@ -1,5 +1,6 @@
 // Decides which block goes next on one connection.
-import ./blocks { Block, BlockCount }
+import bitset { BitSet }
+import ./blocks { Block, BlockCount, Span }
 
 pub type Status =
   | missing  // The machine lacks it, and hasn't asked for it.
@@ -19,6 +20,8 @@ pub data Pick { block: Block, reason: Reason }
 // to the network can't be overtaken, so this is what keeps an awaited block's wait short.
 pub type Window = Int where 1 <= it <= 1024
 
+const blocks_per_group = 1_024
+
 pub type Schedule {
   pub readonly statuses: List<Status>,
   pub readonly window: Window,
@@ -30,6 +33,8 @@ pub type Schedule {
   demands: Deque<u32> = Deque(),
   pub readonly forecast: List<Block> = [],  // The most pressing is last.
   fill_from: Size = 0,
+  settled_groups: BitSet = BitSet(),  // Groups of blocks that one HAVE or WROTE named whole.
+  written_groups: BitSet = BitSet(),  // Those that one WROTE did.
   pub readonly picked: ProofOnly<List<Block>> = proof_only([]),  // All that `next` has returned.
 }
   claim @statuses.size <= blocks.max_blocks and @fill_from <= @statuses.size
@@ -46,6 +51,10 @@ pub type Schedule {
   claim every block in @picked { block < @statuses.size and not @statuses[block].is_unsent() }
   claim every block, status in @statuses {
     if status is :sent { @picked.has(block) }
+  }
+  claim every block, status in @statuses {
+    not (@settled_groups.has(block / blocks_per_group) and status.is_unsent())
+      and not (@written_groups.has(block / blocks_per_group) and status is not :written)
   }
 
   // A written block stays written, whatever happens next.
@@ -79,7 +88,7 @@ pub fn Schedule.demand(edit self, block: Block) {
   }
 }
 
-pub fn Schedule.mark_held(edit self, block: Block) {
+fn Schedule.mark_held(edit self, block: Block) {
   require block < @statuses.size
   claim every other in 0..@statuses.size {
     spec was = (old @statuses)[other]
@@ -100,6 +109,42 @@ pub fn Schedule.mark_written(edit self, block: Block) {
 
   if @statuses[block].is_unsent() { @unsent_count -= 1 }
   @statuses[block] = :written
+}
+
+// Marks these blocks as written, or else as held. It skips each group that it has already marked,
+// so a machine can't keep the server busy by naming the whole image again and again.
+pub fn Schedule.mark_span(edit self, span: Span, is_write: Bool) {
+  require span.end <= @statuses.size
+  claim every block, was in old @statuses {
+    @statuses[block] == if span.has(block) { marked(was, is_write) } else { was }
+  }
+
+  var first: Int = span.first
+  while first < span.end {
+    invariant span.first <= first <= max(span.first, span.end)
+      and every block, was in old @statuses {
+        @statuses[block] == if span.first <= block < first { marked(was, is_write) } else { was }
+      }
+
+    group = first / blocks_per_group
+    end = min((group + 1) * blocks_per_group, span.end)
+    if is_write and not @written_groups.has(group) {
+      for block in first..end { @mark_written(block) }
+    } else if not is_write and not @settled_groups.has(group) {
+      for block in first..end { @mark_held(block) }
+    }
+
+    if end - first == blocks_per_group {
+      @settled_groups.add(group)
+      if is_write { @written_groups.add(group) }
+    }
+
+    first = end
+  }
+}
+
+spec fn marked(was: Status, is_write: Bool) -> Status {
+  if is_write { :written } else if was.is_unsent() { :held } else { was }
 }
 
 // The machine has received this many blocks in all. Returns false if that can't be so.

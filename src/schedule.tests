@@ -88,3 +88,28 @@ test "a schedule agrees with a plain model" (steps: List<Step>, window: SmallWin
     expect schedule.outstanding() == lacking + model.sent.size - model.received
   }
 }
+
+const span_blocks = 3 * blocks_per_group + 5
+
+// A place at the start of a group, or just either side of it.
+type Group = Int where 0 <= it <= 3
+type Nudge = Int where -1 <= it <= 1
+data Edge { group: Group, nudge: Nudge }
+
+fn Edge.block(self) -> Block { max(@group * blocks_per_group + @nudge, 0) }
+
+test "a span marks just its own blocks, whichever groups were named before" (
+  lines: List<(Edge, Edge, Bool)>,
+) {
+  var schedule = Schedule(span_blocks, 1), expected = List.filled(span_blocks, Status.missing)
+  for (a, b, is_write) in lines {
+    span = Span { first: min(a.block(), b.block()), end: max(a.block(), b.block()) }
+    schedule.mark_span(span, is_write)
+    for block in span.first..span.end {
+      expected[block] = if is_write or expected[block] is :written { :written } else { :held }
+    }
+
+    expect schedule.statuses == expected
+    expect schedule.outstanding() == expected.count(status => status is :missing)
+  }
+}

@@ -163,8 +163,8 @@ pub fn Session.apply(edit self, command: Command) -> Outcome {
     :need(block) => return @need(block)
     :used(block) => return @use(block)
     :got(count) => if not @schedule.confirm(count) { fail Refusal.not_sent }
-    :have(span) => for block in span.first..span.end { @schedule.mark_held(block) }
-    :wrote(span) => for block in span.first..span.end { @schedule.mark_written(block) }
+    :have(span) => @schedule.mark_span(span, is_write: false)
+    :wrote(span) => @schedule.mark_span(span, is_write: true)
   }
 
   Outcome {}
