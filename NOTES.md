@@ -1,7 +1,9 @@
 # Notes
 
 ## Open questions
-None.
+- Should a late HELLO be refused however many wipes ago its start ended? You asked that one from an
+  earlier start never cost a machine its current one, but had settled that only the last three ids are
+  refused. That stays, so rule 12 stops there: an older id looks like a wipe, and may be used again.
 
 ## Rules that must always hold
 1. A block that my machine is waiting for goes before every background block that hasn't been sent.

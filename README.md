@@ -25,7 +25,7 @@ Build it with `stet release`, which writes out/main. To try it in bash on a tiny
 | Option | Default | |
 |-|-|-|
 | `--listen HOST:PORT` | | There's no sign-in, so keep this on the lab's own network. |
-| `--image FILE` | | At most 4,194,304 blocks. It's read once at startup, for its SHA-256 and a checksum of each block. |
+| `--image FILE` | | At most 4,194,304 blocks. It's read at startup, for its SHA-256 and a checksum of each block. |
 | `--data FOLDER` | `data` | Holds what has been learned, and each machine's writes, reads and counts. |
 | `--block-size BYTES` | 65536 | From 1 to 1,048,576. |
 | `--window BLOCKS` | 4 | Background blocks wait while this many are unconfirmed, from 1 to 1,024. A smaller window makes waits shorter, and a larger one suits a distant machine. |
@@ -69,8 +69,8 @@ What it costs the other machines:
 There's no sign-in, so any machine that uses the name is served first.
 
 ### Limits
-- **A late HELLO with a start id that the server never saw looks like a wipe,** so the machine's writes
-  are forgotten.
+- **A late HELLO looks like a wipe if the server never saved its start id, or if that start ended over
+  three wipes ago,** so the machine's writes are forgotten.
 - **The server knows at most 10,000 names, and never drops one.** Once they're used, even by mistake,
   no new machine can start until the data folder is cleared.
 - **On the largest image, allow 512 MB of memory plus 80 MB for each machine, which is 2,912 MB for
