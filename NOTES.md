@@ -49,7 +49,7 @@ The owner has settled these:
   that only the plain background fill brought in time doesn't count.
 - A prediction is wrong for as long as the machine hasn't read the block in that start.
 - No learning is dropped. A connection saves about 16,000 reads a second, and whatever is left over holds
-  up that machine's next HELLO, and a shutdown, by 2.5 s for each million, or about 10 s if they're
+  up that machine's next HELLO, and a shutdown, by 2.5 s for each million, or 10 to 16 s if they're
   scattered over the largest image. Only the image's size limits the memory that it takes.
 - A read before START is learned from once, even if its connection then ends and it counts on a later one.
 - No name is dropped, since its writes would go too. After 10,000, another gets `ERR full`.

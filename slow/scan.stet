@@ -1,5 +1,5 @@
 // Thirty machines scan the largest image, with the memory that README.md asks for. It takes
-// about half an hour, so the gate doesn't run it. After `stet build`, run it in an empty folder:
+// about 45 minutes, so the gate doesn't run it. After `stet build`, run it in an empty folder:
 //
 //     PROGRAM=PROJECT/tmp/main PORT=9400 stet run PROJECT/slow/scan.stet
 import exec
