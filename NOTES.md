@@ -1,10 +1,5 @@
 # Notes
 
-## Open questions
-- Should a late HELLO be refused however many wipes ago its start ended? You asked that one from an
-  earlier start never cost a machine its current one, but had settled that only the last three ids are
-  refused. That stays, so rule 12 stops there: an older id looks like a wipe, and may be used again.
-
 ## Rules that must always hold
 1. A block that my machine is waiting for goes before every background block that hasn't been sent.
 2. A block that my machine has reported writing is never scheduled again, until it's wiped.
@@ -42,9 +37,10 @@ The owner has settled these:
 - A block's own bytes count toward the limits, all at the moment that its sending begins. It goes as
   soon as they allow, and idle time, reconnections and wipes earn nothing more. Only blocks wait.
 - A block that's waiting for its turn is unsent, so a NEED, HAVE or WROTE takes effect first, and a
-  prediction that was never sent counts nothing.
+  prediction counts nothing yet. Once its turn comes it counts as wrong, even if sending it then fails.
 - A written block stays written through broken connections and restarts of the server. An unknown start
-  id is a wipe, and a late HELLO with one of the machine's last three ids is refused.
+  id is a wipe. Only the ids of the machine's last three ended starts are refused, so an older one is a
+  wipe too, and may be used again.
 - A wait avoided is a first read, without a wait, of a block that was predicted in that start. A block
   that only the plain background fill brought in time doesn't count.
 - A prediction is wrong for as long as the machine hasn't read the block in that start.
@@ -79,6 +75,8 @@ And these are the rest:
   known, so any other block can count once more, and its earlier predictions stay wrong.
 - The server learns while machines run, so the first machine of a class already helps the others. It
   keeps four followers for each block, favors the frequent and the recent, and looks 128 blocks ahead.
+  A new follower replaces the weakest, so three old ones that were each seen twice can keep out two new
+  ones that strictly alternate, however long that goes on.
 - A machine's HELLOs take effect in the order that they're read, so each waits until those before it have
   been answered. Only one whose start has already ended is refused without waiting.
 - A machine's new connection ends its old one, once the old one's reports have been saved.
