@@ -5,8 +5,11 @@ import tasks
 import time
 import server/listener
 import server/scenarios {
-  checkpoint, close, power_loss, run_command, set_disk_fault, wait, send_sigterm, start,
-  write_bytes, write_file,
+  checkpoint, close, power_loss, remove_file, run_command, set_disk_fault, wait, send_sigterm,
+  start, write_bytes, write_file,
+}
+import ./scenes/helpers/server {
+  before_server, command_line, lettered, restart, usual_image, with_server, with_timed_server,
 }
 
 with scenarios
@@ -15,13 +18,6 @@ with scenarios
 const disk = "aaabbbcccdddeeefffggghh"
 const disk_digest = "8291f04a0be189efe7b1586d1d73e315bfe6764f38f5fd7a5ffbc9ea38096e76"
 const image_line = "IMAGE {disk_digest} 23 3 8\n"
-
-fn with_image(contents: [u8], flags: Str, scenario: fn()) {
-  command = "--listen 127.0.0.1:8090 --image lab.img {flags}"
-  scenarios.run(main, settings: command.words().list(), files: [("lab.img", contents)], scenario)
-}
-
-fn with_server(scenario: fn()) { with_image(disk, "--block-size 3 --window 2", scenario) }
 
 // Sends text on the named connection, which stays open, and returns what arrives within a second.
 fn send(connection: Str, text: Str) -> Text {
@@ -42,11 +38,11 @@ fn frames(reason: Str, numbers: [Int]) -> Text {
 // ## Connecting
 
 test "a machine is told which image it will get" {
-  with_server(() => { expect send("a", "HELLO pc1 monday\n") == image_line })
+  with_server("--window 2", disk, () => { expect send("a", "HELLO pc1 monday\n") == image_line })
 }
 
 test "a first line that isn't a command closes the connection" {
-  with_server(() => {
+  with_server("--window 2", disk, () => {
     reply = write_bytes("a", each("NEED 0\nHELLO pc1 monday\n", "\n", "x".repeat(300)), 1s)
     expect reply.bytes() == "ERR bad_line\n"
     expect reply.is_closed()
@@ -54,28 +50,28 @@ test "a first line that isn't a command closes the connection" {
 }
 
 test "a start can't go on with another image, even one of the same size" {
-  with_server(() => {
+  with_server("--window 2", disk, () => {
     expect send("a", "HELLO pc1 monday\n") == image_line
-    send_sigterm()
-    write_file("lab.img", disk.upper_ascii())
-    start([])
+    restart("--window 2", disk.upper_ascii())
     expect send("b", "HELLO pc1 monday\n") == "ERR other_image\n"
     expect send("c", "HELLO pc1 tuesday\n").starts_with("IMAGE ")
   })
 }
 
 test "the server doesn't start with an image that it can't serve" {
-  files: List<(Str, [u8])> = [("empty.img", ""), ("large.img", "x".repeat((1 << 22) + 1))]
-  scenarios.run(main, autostart: false, files: files, () => {
-    command = "--listen 127.0.0.1:8090 --block-size 1 --image"
-    expect run_command("{command} empty.img").exit_code == 2
-    expect run_command("{command} large.img").exit_code == 2
-    expect run_command("{command} missing.img").exit_code == 1
+  before_server(() => {
+    for image in [Text(""), "x".repeat((1 << 22) + 1)] {
+      write_file("lab.img", image)
+      expect run_command(command_line(block_size: 1)).exit_code == 2
+    }
+
+    remove_file("lab.img")
+    expect run_command(command_line()).exit_code == 1
   })
 }
 
 test "a machine's new connection ends its old one" {
-  with_server(() => {
+  with_server("--window 2", disk, () => {
     expect send("old", "HELLO pc1 monday\n") == image_line
     expect send("new", "HELLO pc1 monday\nSTART\n") == image_line + frames("fill", [0, 1])
 
@@ -86,7 +82,7 @@ test "a machine's new connection ends its old one" {
 }
 
 test "an old connection that has stopped reading doesn't hold up the new one" {
-  with_image("x".repeat(1 << 20), "--block-size 32768 --window 1024", () => {
+  with_server("--window 1024", "x".repeat(1 << 20), block_size: 32_768, () => {
     hello("pc1", "monday")
     _ = write_bytes("pc1", "START\n", 0s)
     expect send("new", "HELLO pc1 monday\n").starts_with("IMAGE ")
@@ -94,7 +90,7 @@ test "an old connection that has stopped reading doesn't hold up the new one" {
 }
 
 test "when a machine connects three times at once, just one connection is left" {
-  with_server(() => {
+  with_server("--window 2", disk, () => {
     _ = simulate(only: [], () => tasks.map_index(3, i => send("try-{i}", "HELLO pc1 monday\n")))
     served = List.filled_by(3, i => send("try-{i}", "START\n").contains(frames("fill", [0, 1])))
     expect served.count(is_served => is_served) == 1
@@ -102,7 +98,7 @@ test "when a machine connects three times at once, just one connection is left" 
 }
 
 test "a silent machine is disconnected, and a repeated GOT keeps it connected" {
-  with_server(() => {
+  with_server("--window 2", disk, () => {
     hello("pc1", "monday")
     for _ in 0..3 {
       wait(50s)
@@ -115,7 +111,7 @@ test "a silent machine is disconnected, and a repeated GOT keeps it connected" {
 }
 
 test "while nothing can be saved, a new start is refused and an earlier one can be resumed" {
-  with_server(() => {
+  with_server("--window 2", disk, () => {
     hello("pc1", "monday")
     set_disk_fault(:full)
     expect send("pc2", "HELLO pc2 monday\n") == "ERR down\n"
@@ -124,7 +120,7 @@ test "while nothing can be saved, a new start is refused and an earlier one can 
 }
 
 test "a server that restarts on a full disk still resumes a start" {
-  with_server(() => {
+  with_server("--window 2", disk, () => {
     hello("pc1", "monday")
     expect send("pc1", "NEED 5\nSTART\n") == frames("demand", [5]) + frames("fill", [0])
     send_sigterm()
@@ -137,7 +133,7 @@ test "a server that restarts on a full disk still resumes a start" {
 // ## Sending blocks
 
 test "the whole image arrives in the background, a window at a time" {
-  with_server(() => {
+  with_server("--window 2", disk, () => {
     hello("pc1", "monday")
     expect send("pc1", "START\n") == frames("fill", [0, 1])
     expect send("pc1", "GOT 1\n") == frames("fill", [2])
@@ -148,7 +144,7 @@ test "the whole image arrives in the background, a window at a time" {
 }
 
 test "a needed block goes before the background, and isn't sent again" {
-  with_server(() => {
+  with_server("--window 2", disk, () => {
     hello("pc1", "monday")
     expect send("pc1", "START\nNEED 5\n") == frames("demand", [5]) + frames("fill", [0])
     expect send("pc1", "NEED 7\nNEED 1\nNEED 7\n") == frames("demand", [7, 1])
@@ -162,8 +158,8 @@ test "a needed block goes before the background, and isn't sent again" {
 // link.
 test "a need overtakes the background even when the window is wide and the link is full" {
   block_size = 32 << 10  // Two of these fill the simulated link.
-  with_image("x".repeat(40 * block_size), "--block-size {block_size} --window 1024", () => {
-    socket = net.connect("127.0.0.1", 8090)
+  with_server("--window 1024", "x".repeat(40 * block_size), block_size, () => {
+    socket = net.connect("127.0.0.1", scenarios.port)
     var machine = listener.wrap_outgoing(socket.id(), 5s)
     for lines in ["HELLO pc1 monday\nSTART\n", "NEED 39\n"] {
       machine.send(lines)
@@ -178,7 +174,7 @@ test "a need overtakes the background even when the window is wide and the link 
 }
 
 test "half a line doesn't hold up the blocks" {
-  with_server(() => {
+  with_server("--window 2", disk, () => {
     hello("pc1", "monday")
     expect send("pc1", "START\nNEED 6\nNE") == frames("demand", [6]) + frames("fill", [0])
     expect send("pc1", "ED 3\n") == frames("demand", [3])
@@ -186,7 +182,7 @@ test "half a line doesn't hold up the blocks" {
 }
 
 test "blocks that the machine has, or has written, aren't sent" {
-  with_server(() => {
+  with_server("--window 2", disk, () => {
     hello("pc1", "monday")
     expect send("pc1", "NEED 4\nHAVE 0 2\nWROTE 3 4\n") == "SAVED 1\n"
     expect send("pc1", "START\n") == frames("fill", [2, 7])
@@ -195,7 +191,7 @@ test "blocks that the machine has, or has written, aren't sent" {
 }
 
 test "an image that is changed in place isn't served" {
-  with_server(() => {
+  with_server("--window 2", disk, () => {
     hello("pc1", "monday")
     expect send("pc1", "START\n") == frames("fill", [0, 1])
     write_file("lab.img", each(disk.upper_ascii(), "aaabbb"))
@@ -205,9 +201,9 @@ test "an image that is changed in place isn't served" {
 
 // Writing the same bytes again only changes the file's date.
 test "an image whose date has changed is still served" {
-  with_limits("", () => {
+  with_timed_server("--window 8", () => {
     wait(1s)
-    write_file("lab.img", first_image)
+    write_file("lab.img", usual_image)
     var pc1 = join("pc1", "a", "NEED 3\nSTART\n")
     expect pc1.hear_many(8).map(heard => heard.message)
       == ["3 demand", "0 fill", "1 fill", "2 fill", "4 fill", "5 fill", "6 fill", "7 fill"]
@@ -215,12 +211,12 @@ test "an image whose date has changed is still served" {
 }
 
 test "only a block that has changed is refused, unless the image has another size" {
-  with_limits("", () => {
+  with_timed_server("--window 8", () => {
     wait(1s)
-    write_file("lab.img", first_image.replace("eee", "EEE"))
+    write_file("lab.img", usual_image.replace("eee", "EEE"))
     expect visit("pc1", "a", "NEED 3\nNEED 4\nSTART\n") == frames("demand", [3]) + "ERR down\n"
 
-    write_file("lab.img", "{first_image}i")
+    write_file("lab.img", "{usual_image}i")
     expect visit("pc2", "a", "NEED 3\nSTART\n") == "ERR down\n"
   })
 }
@@ -235,7 +231,7 @@ test "a machine that breaks the protocol is told why" {
     ("HELLO pc2 monday\n", "bad_line"),
     ("NEED {"0".repeat(300)}", "bad_line"),
   )
-  with_server(() => {
+  with_server("--window 2", disk, () => {
     hello("pc1", "monday")
     reply = write_bytes("pc1", lines, 1s)
     expect reply.bytes() == "ERR {reason}\n"
@@ -246,7 +242,7 @@ test "a machine that breaks the protocol is told why" {
 // ## Remembering writes
 
 test "a written block isn't sent on a later connection, until the machine is wiped" {
-  with_server(() => {
+  with_server("--window 2", disk, () => {
     hello("pc1", "monday")
     expect send("pc1", "START\n") == frames("fill", [0, 1])
     expect send("pc1", "WROTE 2 1\n") == "SAVED 1\n"
@@ -261,7 +257,7 @@ test "a written block isn't sent on a later connection, until the machine is wip
 }
 
 test "a HELLO that arrives after its machine was wiped doesn't cost the new start its writes" {
-  with_server(() => {
+  with_server("--window 2", disk, () => {
     hello("pc1", "monday")
     expect send("wiped", "HELLO pc1 tuesday\nWROTE 0 1\n") == image_line + "SAVED 1\n"
     expect send("late", "HELLO pc1 monday\n") == "ERR old_start\n"
@@ -270,7 +266,7 @@ test "a HELLO that arrives after its machine was wiped doesn't cost the new star
 }
 
 test "a late HELLO that's read just behind a wipe's leaves the new start connected" {
-  with_limits("", () => {
+  with_timed_server("--window 8", () => {
     _ = visit("pc1", "a", "START\n")
     set_disk_fault(:slow(10ms))
 
@@ -288,7 +284,7 @@ test "a late HELLO that's read just behind a wipe's leaves the new start connect
 
 test "a late HELLO is refused while the wipe before it waits for the old start's reads" {
   block_count = 20_000
-  with_image(lettered(block_count, 1), "--block-size 1", () => {
+  with_server(image: lettered(block_count, 1), block_size: 1, () => {
     set_disk_fault(:slow(300ms))
     var before = join("pc1", "a", "HAVE 0 {block_count}\nSTART\n{uses(0, block_count)}")
     expect before.hear().message == "COMPLETE"
@@ -341,8 +337,7 @@ test "however HELLOs overlap, they end as if each had waited for the one before"
   disk_lag: Lag,
 ) {
   set_time_limit(120s)
-  sim.set_max_delay(0ms)
-  with_server(() => {
+  with_timed_server("--window 2", disk, () => {
     set_disk_fault(:slow(min(disk_lag.time, 500ms)), optional: true)
     var connections = List<Pc>(), expected = List<List<Text>>()
     var ended = Set<(Seat, StartId)>(), served = Map<Seat, Int>()
@@ -375,7 +370,7 @@ test "however HELLOs overlap, they end as if each had waited for the one before"
 }
 
 test "a write that's reported just before a shutdown is remembered" {
-  with_server(() => {
+  with_server("--window 2", disk, () => {
     hello("pc1", "monday")
     expect send("pc1", "WROTE 7 1\n") == "SAVED 1\n"
     _ = write_bytes("pc1", "WROTE 0 1\n", 0s)
@@ -386,7 +381,7 @@ test "a write that's reported just before a shutdown is remembered" {
 }
 
 test "whatever fails, a write that was confirmed is remembered" {
-  with_server(() => {
+  with_server("--window 2", disk, () => {
     hello("pc1", "monday")
     reply = simulate(() => send("pc1", "WROTE 0 1\n"))
     close("pc1")
@@ -401,7 +396,7 @@ test "whatever fails, a write that was confirmed is remembered" {
 }
 
 test "blocks don't wait for a disk that is slow or full, and the write is saved later" {
-  with_server(() => {
+  with_server("--window 2", disk, () => {
     hello("pc1", "monday")
     set_disk_fault(each(:slow(5s), :full))
     expect send("pc1", "WROTE 0 1\nSTART\n") == frames("fill", [1, 2])
@@ -414,7 +409,7 @@ test "blocks don't wait for a disk that is slow or full, and the write is saved 
 }
 
 test "a write that couldn't be saved isn't confirmed, and can be repeated on a new connection" {
-  with_server(() => {
+  with_server("--window 2", disk, () => {
     hello("pc1", "monday")
     set_disk_fault(:full)
     expect send("pc1", "WROTE 0 1\n") == ""
@@ -430,7 +425,7 @@ test "a write that couldn't be saved isn't confirmed, and can be repeated on a n
 
 test "a write that's still being saved reaches the next connection, but doesn't outlast a wipe" {
   (start_id, first_blocks) = each(("monday", [2, 3]), ("tuesday", [0, 1]))
-  with_server(() => {
+  with_server("--window 2", disk, () => {
     hello("pc1", "monday")
     expect send("pc1", "WROTE 0 1\n") == "SAVED 1\n"
 
@@ -461,7 +456,7 @@ fn reported(subject: Str, field: Str) -> Text {
 }
 
 test "a copy is complete once the machine has confirmed the last block, and not before" {
-  with_server(() => {
+  with_server("--window 2", disk, () => {
     hello("pc1", "monday")
     hello("pc2", "monday")
     expect send("pc1", "WROTE 0 1\n") == "SAVED 1\n"
@@ -486,7 +481,7 @@ test "a copy is complete once the machine has confirmed the last block, and not 
 }
 
 test "whatever fails, a copy that was called complete is reported so" {
-  with_server(() => {
+  with_server("--window 2", disk, () => {
     hello("pc1", "monday")
     expect send("pc1", "HAVE 0 7\nSTART\n") == frames("fill", [7])
     reply = simulate(() => send("pc1", "GOT 1\n"))
@@ -498,7 +493,7 @@ test "whatever fails, a copy that was called complete is reported so" {
 }
 
 test "blocks that were lost with a connection are sent on the next one" {
-  with_server(() => {
+  with_server("--window 2", disk, () => {
     hello("pc1", "monday")
     expect send("pc1", "HAVE 0 6\nSTART\n") == frames("fill", [6, 7])
     close("pc1")
@@ -525,7 +520,7 @@ fn teach(reads: [Int]) {
 }
 
 test "what an earlier start read is sent ahead, even after a power failure" {
-  with_server(() => {
+  with_server("--window 2", disk, () => {
     teach([6, 2, 7, 4])
     power_loss()
     start([])
@@ -538,7 +533,7 @@ test "what an earlier start read is sent ahead, even after a power failure" {
 }
 
 test "the predictions follow the machine, and skip what it has written" {
-  with_server(() => {
+  with_server("--window 2", disk, () => {
     teach([0, 1, 2, 3, 4, 5, 6, 7])
     hello("pc1", "monday")
     expect send("pc1", "WROTE 5 1\n") == "SAVED 1\n"
@@ -551,7 +546,7 @@ test "the predictions follow the machine, and skip what it has written" {
 }
 
 test "a read that didn't have to wait teaches as much as one that did" {
-  with_server(() => {
+  with_server("--window 2", disk, () => {
     hello("pc1", "monday")
     expect send("pc1", "START\n") == frames("fill", [0, 1])
     expect send("pc1", "USED 1\nUSED 0\nUSED 1\n") == ""
@@ -561,11 +556,9 @@ test "a read that didn't have to wait teaches as much as one that did" {
 }
 
 test "the habits of one image aren't used for another" {
-  with_server(() => {
+  with_server("--window 2", disk, () => {
     teach([6, 7])
-    send_sigterm()
-    write_file("lab.img", "aaabbbccc")
-    start([])
+    restart("--window 2", "aaabbbccc")
     hello("pc1", "monday")
     expect send("pc1", "START\n") == frames("fill", [0, 1])
   })
@@ -578,7 +571,7 @@ fn tally_of(subject: Str) -> List<Text> {
 }
 
 test "each prediction is reported once, as a wait avoided, as late or as wrong" {
-  with_server(() => {
+  with_server("--window 2", disk, () => {
     teach([6, 2, 7, 4, 5])
     hello("pc1", "monday")
     expect send("pc1", "START\n") == frames("prediction", [6, 2])
@@ -595,7 +588,7 @@ test "each prediction is reported once, as a wait avoided, as late or as wrong" 
 }
 
 test "the counts go on across a broken connection, and a repeated need is one wait" {
-  with_server(() => {
+  with_server("--window 2", disk, () => {
     hello("pc1", "monday")
     _ = send("pc1", "START\nNEED 5\n")
     close("pc1")
@@ -607,7 +600,7 @@ test "the counts go on across a broken connection, and a repeated need is one wa
 }
 
 test "machines that start together each get their own blocks and their own counts" {
-  with_server(() => {
+  with_server("--window 2", disk, () => {
     simulate(only: [], () => {
       _ = tasks.map_index(3, i => {
         machine = "pc{i}"
@@ -627,12 +620,6 @@ test "machines that start together each get their own blocks and their own count
 }
 
 // ## Counting through reconnections
-
-const first_image = "aaabbbcccdddeeefffggghhh"
-
-fn with_first_image(scenario: fn()) {
-  with_image(first_image, "--block-size 3 --window 2", scenario)
-}
 
 // One whole connection, which waits for its save. Returns what was sent after the IMAGE line.
 fn visit(machine: Str, start_id: Str, lines: Str) -> Text {
@@ -675,7 +662,7 @@ fn count_through_reconnections() {
 }
 
 test "a block counts once in a start, however often it's asked for or predicted" {
-  with_first_image(count_through_reconnections)
+  with_server("--window 2", count_through_reconnections)
 }
 
 fn uses(first: Int, end: Int) -> Text {
@@ -684,7 +671,7 @@ fn uses(first: Int, end: Int) -> Text {
 
 test "a long start that reads every prediction has none wrong, with or without a reconnection" {
   reconnects = each(false, true)
-  with_image("x".repeat(800), "--block-size 1 --window 100", () => {
+  with_server("--window 100", "x".repeat(800), block_size: 1, () => {
     _ = visit("teacher", "a", "HAVE 0 800\nSTART\n" + uses(0, 800))
     hello("pc1", "a")
     _ = send("pc1", "START\n")
@@ -708,7 +695,7 @@ test "a long start that reads every prediction has none wrong, with or without a
 
 test "a read that's repeated on new connections is only learned from once" {
   ending = each("START\n", "")
-  with_server(() => {
+  with_server("--window 2", disk, () => {
     for _ in 0..3 { _ = visit("pc1", "a", "NEED 5\nNEED 3\n{ending}") }
     for machine in ["pc2", "pc3"] { _ = visit(machine, "a", "NEED 5\nNEED 6\nSTART\n") }
 
@@ -720,7 +707,7 @@ test "a read that's repeated on new connections is only learned from once" {
 // Whether or not the first attempt was saved, or was saved twice, the second makes up the rest.
 test "whatever fails, a machine that repeats itself is counted once" {
   lines = "HAVE 5 1\nUSED 5\nNEED 6\nSTART\n"
-  with_server(() => {
+  with_server("--window 2", disk, () => {
     teach([5, 6, 7])
     expect visit("pc1", "a", "START\n") == frames("prediction", [5, 6])
     hello("pc1", "a")
@@ -736,7 +723,7 @@ test "whatever fails, a machine that repeats itself is counted once" {
 
 test "a save that's late or lost as its connection ends doesn't count anything twice" {
   lines = "HAVE 5 1\nUSED 5\nNEED 6\nSTART\n"
-  with_server(() => {
+  with_server("--window 2", disk, () => {
     teach([5, 6, 7])
     expect visit("pc1", "a", "START\n") == frames("prediction", [5, 6])
     hello("pc1", "a")
@@ -755,7 +742,7 @@ test "a save that's late or lost as its connection ends doesn't count anything t
 }
 
 test "a connection that ends before START counts nothing, and its reads count on a later one" {
-  with_server(() => {
+  with_server("--window 2", disk, () => {
     teach([5, 6])
     expect visit("pc1", "a", "START\n") == frames("prediction", [5, 6])
     expect visit("pc1", "a", "HAVE 5 1\nUSED 5\nNEED 6\nWROTE 0 1\n") == "SAVED 1\n"
@@ -772,13 +759,10 @@ const old_log_head: [u8] = embed "../test/old-data/state.0"
 const old_log: [u8] = embed "../test/old-data/state.1"
 
 test "older data keeps its counts, and each block counts once from then on" {
-  command = "--listen 127.0.0.1:8090 --image lab.img --block-size 3 --window 2"
-  files: List<(Str, [u8])> = [
-    ("lab.img", first_image),
-    ("data/state.0", old_log_head),
-    ("data/state.1", old_log),
-  ]
-  scenarios.run(main, settings: command.words().list(), files: files, () => {
+  before_server(() => {
+    write_file("data/state.0", old_log_head)
+    write_file("data/state.1", old_log)
+    restart("--window 2")
     expect tally_of("MACHINE pc1") == ["2", "0", "0", "0"]
     expect tally_of("MACHINE pc2") == ["0", "0", "0", "4"]
     expect reported("MACHINE pc3", "complete") == "2027-01-07T05:08:21.491Z"
@@ -802,20 +786,13 @@ test "older data keeps its counts, and each block counts once from then on" {
 
 // ## New images
 
-fn restart_with(contents: [u8], block_size: Int) {
-  send_sigterm()
-  write_file("lab.img", contents)
-  command = "--listen 127.0.0.1:8090 --image lab.img --block-size {block_size} --window 2"
-  start(command.words().map(word => Text(word)))
-}
-
 // The report's lines, each from its `missing` on, and then the totals.
 fn report_endings() -> List<Text> {
   whole_report().lines().map(line => line[line.find_bytes("missing=") else 0..])
 }
 
 test "a copy of an earlier image isn't complete, until that image is served again" {
-  with_first_image(() => {
+  with_server("--window 2", () => {
     count_through_reconnections()
     expect visit("pc4", "a", "HAVE 0 8\nSTART\n") == "COMPLETE\n"
     first_report = whole_report()
@@ -828,17 +805,17 @@ test "a copy of an earlier image isn't complete, until that image is served agai
       "missing=9 complete=no waits=2 avoided=0 late=0 wrong=0 image=old",
       "missing=9 complete=no waits=0 avoided=0 late=0 wrong=0 image=old",
     ]
-    restart_with("{first_image}iii", 3)
+    restart("--window 2", "{usual_image}iii")
     expect report_endings()
       == old_starts + ["TOTAL machines=4 complete=0 waits=6 avoided=1 late=1 wrong=1"]
     expect send("refused", "HELLO pc4 a\n") == "ERR other_image\n"
 
     for block_size in [3, 4] {
-      restart_with(first_image, block_size)
+      restart("--window 2", usual_image, block_size)
       expect whole_report() == first_report
     }
 
-    restart_with("{first_image}iii", 3)
+    restart("--window 2", "{usual_image}iii")
     expect visit("pc1", "b", "HAVE 0 9\nSTART\n") == "COMPLETE\n"
     completed = time.parse(reported("MACHINE pc1", "complete")) else panic("pc1 isn't complete")
     endings = report_endings()
@@ -866,12 +843,12 @@ test "whichever images are served, only a whole copy of the current one is compl
   changes: Changes,
 ) {
   set_time_limit(120s)
-  with_first_image(() => {
+  with_server("--window 2", () => {
     var served = Build.first, block_count = 8, disks = Map<Text, MachineDisk>()
     for at, change in changes {
       match change {
         :serve(build, block_size) => {
-          restart_with(build.contents, block_size)
+          restart("--window 2", build.contents, block_size)
           served = build
           block_count = build.contents.size.ceil_div(block_size)
         }
@@ -899,33 +876,19 @@ test "whichever images are served, only a whole copy of the current one is compl
 
 // ## Forgetting
 
-const usual_options = "--image lab.img --block-size 3 --window 8"
-
-fn start_with(options: Str) {
-  start("--listen 127.0.0.1:8090 {options}".words().map(word => Text(word)))
-}
-
-fn count_forgetting(lines: [Text]) -> Int {
-  lines.count(line => line.contains("forgetting what was learned"))
-}
-
 // Starts the server, and returns how many of its lines say that it's forgetting.
-fn forgetting_at_start(options: Str) -> Int {
+fn forgetting_at_start(block_size: Size = 3) -> Int {
   since = checkpoint()
-  start_with(options)
+  restart("--window 8", block_size: block_size)
   wait(1s)
-  count_forgetting(since.log_lines())
+  since.log_lines().count(line => line.contains("forgetting what was learned"))
 }
 
-// The server has learned that blocks 4 to 7 are read first, and has been stopped.
-fn with_taught_data(scenario: fn()) {
-  files: List<(Str, [u8])> = [("lab.img", first_image), ("other.img", first_image.upper_ascii())]
-  scenarios.run(main, autostart: false, files: files, () => {
-    expect forgetting_at_start(usual_options) == 0
-    expect visit("pc9", "a", "HAVE 0 8\n{uses(4, 8)}START\n") == "COMPLETE\n"
-    send_sigterm()
-    scenario()
-  })
+// Leaves the data of a server that has learned that blocks 4 to 7 are read first.
+fn teach_and_stop() {
+  expect forgetting_at_start() == 0
+  expect visit("pc9", "a", "HAVE 0 8\n{uses(4, 8)}START\n") == "COMPLETE\n"
+  send_sigterm()
 }
 
 fn first_blocks(machine: Str, count: Size) -> List<Text> {
@@ -936,31 +899,35 @@ fn first_blocks(machine: Str, count: Size) -> List<Text> {
 }
 
 test "a server that finds its port in use forgets nothing" {
-  mistake = each("--image lab.img --block-size 4", "--image other.img --block-size 3")
-  with_taught_data(() => {
+  (image, block_size) = each((Text(usual_image), 4), (usual_image.upper_ascii(), 3))
+  before_server(() => {
+    teach_and_stop()
     _squatter = net.listen("127.0.0.1", 9100)
-    failed = run_command("--listen 127.0.0.1:9100 {mistake}")
+    write_file("lab.img", image)
+    failed = run_command(command_line("", block_size, port: 9100))
     expect failed.exit_code == 1 and not failed.stderr.contains("forgetting")
 
-    expect forgetting_at_start(usual_options) == 0
+    expect forgetting_at_start() == 0
     expect first_blocks("pc1", 4) == List.filled_by(4, i => "{4 + i} prediction")
   })
 }
 
 test "a server that listens with another block size says once that it's forgetting" {
-  other_size = "--image lab.img --block-size 4 --window 8"
-  with_taught_data(() => {
-    expect forgetting_at_start(usual_options) == 0
-    expect forgetting_at_start(other_size) == 1
+  before_server(() => {
+    teach_and_stop()
+    expect forgetting_at_start() == 0
+    expect forgetting_at_start(block_size: 4) == 1
     expect first_blocks("pc1", 8) == List.filled_by(6, block => "{block} fill")
-    expect forgetting_at_start(other_size) == 0
+    expect forgetting_at_start(block_size: 4) == 0
   })
 }
 
 test "a server that can't save its forgetting serves nobody" {
-  with_taught_data(() => {
+  before_server(() => {
+    teach_and_stop()
+    write_file("lab.img", usual_image.upper_ascii())
     set_disk_fault(:full)
-    expect run_command("--listen 127.0.0.1:8090 --image other.img --block-size 3").exit_code == 1
+    expect run_command(command_line()).exit_code == 1
   })
 }
 
@@ -1092,7 +1059,7 @@ fn Client.check_report(self) {
 }
 
 fn check_two_machines(flags: Str, actions: Actions) {
-  with_image(disk, "--block-size 3 --window 2 {flags}", () => {
+  with_server("--window 2 {flags}", disk, () => {
     teach([6, 2, 7, 4])
     var clients = [Client { name: "pc0" }, Client { name: "pc1" }]
     for edit client in clients { client.connect() }
@@ -1157,11 +1124,6 @@ test "with one served first, each machine gets a whole copy and an honest report
 
 // ## Sharing the link
 
-fn with_limits(flags: Str, scenario: fn()) {
-  sim.set_max_delay(0ms)
-  with_image(first_image, "--block-size 3 --window 8 {flags}", scenario)
-}
-
 // A line from the server, or a block as "5 demand", and when it arrived.
 data Heard { at: MonotonicTime, message: Text }
 
@@ -1170,7 +1132,7 @@ unique type Pc { socket: net.Conn, connection: listener.Connection }
 
 // Connects and says these lines, without waiting for a reply.
 fn dial(lines: Str) -> Pc {
-  socket = net.connect("127.0.0.1", 8090)
+  socket = net.connect("127.0.0.1", scenarios.port)
   connection = listener.wrap_outgoing(socket.id(), 30s)
   var pc = Pc { socket, connection }
   pc.say(lines)
@@ -1225,16 +1187,16 @@ fn link_line() -> Text {
 
 test "a limit that isn't from 1 to 100,000,000,000 is a bad option" {
   option = each("--rate", "--fill-rate")
-  scenarios.run(main, autostart: false, files: [("lab.img", first_image)], () => {
+  before_server(() => {
     for limit in ["0", "100000000001", "fast", "-1", "1.5", "1M"] {
-      expect run_command("--listen 127.0.0.1:8090 --image lab.img {option} {limit}").exit_code == 2
+      expect run_command(command_line("{option} {limit}")).exit_code == 2
     }
   })
 }
 
 test "with no limit, or with the highest, all of the blocks come at once" {
   flags = each("", "--rate 100000000000 --fill-rate 100000000000")
-  with_limits(flags, () => {
+  with_timed_server("--window 8 {flags}", () => {
     var pc1 = join("pc1", "a", "START\n")
     began = Clock.monotonic()
     expect timed(pc1.hear_many(8), began) == List.filled_by(8, block => "{block} fill at 0")
@@ -1243,7 +1205,7 @@ test "with no limit, or with the highest, all of the blocks come at once" {
 }
 
 test "blocks come at the rate, and idle time earns no more" {
-  with_limits("--rate 6", () => {
+  with_timed_server("--window 8 --rate 6", () => {
     wait(2s)
     var pc1 = join("pc1", "a", "START\n")
     began = pc1.hear_first("0 fill")
@@ -1271,15 +1233,13 @@ fn demand_beside_fill() {
 }
 
 test "one machine's demands go before another's fill, and then they take turns" {
-  with_limits("--rate 6", () => demand_beside_fill())
+  with_timed_server("--window 8 --rate 6", () => demand_beside_fill())
 }
 
 test "a restart may change the limits, and a prediction that's never sent counts nothing" {
-  with_limits("--rate 6", () => {
+  with_timed_server("--window 8 --rate 6", () => {
     demand_beside_fill()
-    send_sigterm()
-    command = "--listen 127.0.0.1:8090 --image lab.img --block-size 3 --window 8 --rate 3"
-    start(command.words().map(word => Text(word)))
+    restart("--window 8 --rate 3")
     expect link_line() == "LINK rate=3 fill-rate=none demand=0 prediction=0 fill=0"
 
     var pc1 = join("pc1", "b", "HAVE 5 2\nSTART\n")
@@ -1301,7 +1261,7 @@ test "a restart may change the limits, and a prediction that's never sent counts
 }
 
 test "a line that arrives while a block waits takes effect first, and its reply doesn't wait" {
-  with_limits("--rate 3", () => {
+  with_timed_server("--window 8 --rate 3", () => {
     var pc1 = join("pc1", "a", "START\n")
     began = pc1.hear_first("0 fill")
     wait(200ms)
@@ -1314,7 +1274,7 @@ test "a line that arrives while a block waits takes effect first, and its reply 
 fn needs(count: Size) -> Text { List.filled_by(count, block => "NEED {block}\n").join("") }
 
 test "a machine that asks for everything doesn't shut out another's demand" {
-  with_limits("--rate 6", () => {
+  with_timed_server("--window 8 --rate 6", () => {
     var pc1 = join("pc1", "a", "{needs(6)}START\n")
     began = pc1.hear_first("0 demand")
     (first, second) = tasks.all(
@@ -1333,7 +1293,7 @@ test "a machine that asks for everything doesn't shut out another's demand" {
 
 test "fill that's held back doesn't delay a demand" {
   (flag, rate, first, second) = each(("--rate 30", "30", "0.1", "0.2"), ("", "none", "0", "0"))
-  with_limits("{flag} --fill-rate 3", () => {
+  with_timed_server("--window 8 {flag} --fill-rate 3", () => {
     var pc1 = join("pc1", "a", "START\n")
     began = pc1.hear_first("0 fill")
     pc1.say("NEED 5\nNEED 6\n")
@@ -1347,7 +1307,7 @@ test "fill that's held back doesn't delay a demand" {
 
 test "in whatever order tasks run, machines that start together all finish, within the limits" {
   first = each("", "--first pc1")
-  with_image(first_image, "--block-size 3 --window 2 --rate 60 --fill-rate 30 {first}", () => {
+  with_server("--window 2 --rate 60 --fill-rate 30 {first}", () => {
     began = Clock.monotonic()
     copies = simulate(only: [], () => tasks.map_index(3, i => {
       var pc = join("pc{i}", "a", "NEED {i}\nNEED 7\nSTART\n")
@@ -1373,21 +1333,13 @@ test "in whatever order tasks run, machines that start together all finish, with
 
 // ## Stalled machines, with a limit
 
-fn lettered(block_count: Size, block_size: Size) -> List<u8> {
-  List.filled_by(block_count, block => List.filled(block_size, u8('a') + u8(block % 26))).join([])
-}
-
-fn with_forty_blocks(block_size: Size, flags: Str, scenario: fn()) {
-  sim.set_max_delay(0ms)
-  with_image(lettered(40, block_size), "--block-size {block_size} {flags}", scenario)
-}
-
 type Stall = before_start | full_window | gone | unread_blocks | unread_replies
 
 test "a machine that isn't ready holds nobody up" {
   stall = each(Stall.all)
   first = each("", "--first stalled", "--first pc1")
-  with_forty_blocks(10_000, "--window 4 --rate 100000 {first}", () => {
+  flags = "--window 4 --rate 100000 {first}"
+  with_timed_server(flags, lettered(40, 10_000), block_size: 10_000, () => {
     var stalled = join("stalled", "a", "")
     match stall {
       :before_start => stalled.say(needs(40))
@@ -1413,7 +1365,7 @@ test "a machine that isn't ready holds nobody up" {
 }
 
 test "a machine that reads again gets the rest of its blocks" {
-  with_forty_blocks(10_000, "--rate 100000", () => {
+  with_timed_server("--rate 100000", lettered(40, 10_000), block_size: 10_000, () => {
     var pc1 = join("pc1", "a", "{needs(40)}START\n")
     wait(5s)
     expect pc1.hear_many(40).map(heard => heard.message)
@@ -1423,7 +1375,7 @@ test "a machine that reads again gets the rest of its blocks" {
 
 // The link has room for 65,536 bytes, so it fills up a few bytes before the first block's end.
 test "a connection that's replaced partway through a block gets no line in place of its bytes" {
-  with_forty_blocks(65_520, each("", "--rate 100000"), () => {
+  with_timed_server(each("", "--rate 100000"), lettered(40, 65_520), block_size: 65_520, () => {
     var pc1 = join("pc1", "a", "")
     pc1.say("START\n")
     wait(1s)
@@ -1440,8 +1392,7 @@ test "a connection that's replaced partway through a block gets no line in place
 
 // The simulated clock wakes a task once a millisecond, which is the time for ten of these blocks.
 test "no fill passes a machine's demands, even when the limit lets several blocks go at once" {
-  sim.set_max_delay(0ms)
-  with_image(lettered(400, 1), "--block-size 1 --window 400 --rate 10000", () => {
+  with_timed_server("--window 400 --rate 10000", lettered(400, 1), block_size: 1, () => {
     var filling = join("filling", "a", "START\n")
     (fills, demands) = tasks.all(
       () => filling.hear_many(400),
@@ -1461,8 +1412,7 @@ test "a machine keeps its place for an ordinary line, and loses it for a very wi
   wide = 1 << 20
   verb = each("HAVE", "WROTE")
   (width, order) = each((1_000, ["pc1", "pc2"]), (wide, ["pc2", "pc1"]))
-  sim.set_max_delay(0ms)
-  with_image(lettered(26, 1) + List.filled(wide, u8(0)), "--block-size 1 --rate 1", () => {
+  with_timed_server("--rate 1", lettered(26, 1) + List.filled(wide, u8(0)), block_size: 1, () => {
     var lab = open_lab("pc1", "NEED 0\nNEED 1\nSTART\n", "0 demand")
     lab.admit("pc2", "NEED 1\nSTART\n")
     wait(100ms)
@@ -1474,7 +1424,7 @@ test "a machine keeps its place for an ordinary line, and loses it for a very wi
 
 test "reconnections and wipes earn no extra blocks, and no extra turns" {
   is_wiped = each(false, true)
-  with_limits("--rate 6", () => {
+  with_timed_server("--window 8 --rate 6", () => {
     var pc1 = join("pc1", "a", "START\n")
     began = pc1.hear_first("0 fill")
     (first, second) = tasks.all(
@@ -1493,7 +1443,7 @@ test "reconnections and wipes earn no extra blocks, and no extra turns" {
 }
 
 test "a new connection and a shutdown don't wait for a block's turn" {
-  with_limits("--rate 1", () => {
+  with_timed_server("--window 8 --rate 1", () => {
     var pc1 = join("pc1", "a", "START\n")
     began = pc1.hear_first("0 fill")
     var again = join("pc1", "a", "WROTE 0 1\nSTART\n")
@@ -1505,7 +1455,7 @@ test "a new connection and a shutdown don't wait for a block's turn" {
 }
 
 test "a minute of silence ends a connection that's waiting for its turn" {
-  with_forty_blocks(100, "--rate 1", () => {
+  with_timed_server("--rate 1", lettered(40, 100), block_size: 100, () => {
     hello("pc1", "a")
     expect send("pc1", "START\n").starts_with("BLOCK 0 fill ")
     wait(55s)
@@ -1517,14 +1467,13 @@ test "a minute of silence ends a connection that's waiting for its turn" {
 
 // ## Serving one machine first
 
-const first_teach = "--rate 6 --first teach"
+const first_teach = "--window 8 --rate 6 --first teach"
 
 test "--first needs a limit, and a name that HELLO would accept" {
-  scenarios.run(main, autostart: false, files: [("lab.img", first_image)], () => {
-    command = "--listen 127.0.0.1:8090 --image lab.img"
-    expect run_command("{command} --first teach").exit_code == 2
+  before_server(() => {
+    expect run_command(command_line("--first teach")).exit_code == 2
     for name in ["a/b", "''", "'a b'", "", "--window 2", "é", "a".repeat(65)] {
-      expect run_command("{command} --rate 6 --first {name}").exit_code == 2
+      expect run_command(command_line("--rate 6 --first {name}")).exit_code == 2
     }
   })
 }
@@ -1564,13 +1513,8 @@ fn Lab.hear_until(edit self, end: Duration) -> List<Text> {
   timed(@members.flat_map(member => member.heard).sorted_by(heard => heard.at), @began)
 }
 
-fn restart_with_limits(flags: Str) {
-  command = "--listen 127.0.0.1:8090 --image lab.img --block-size 3 --window 8 {flags}"
-  start(command.words().map(word => Text(word)))
-}
-
 test "the first machine's demands go before the others' demands" {
-  with_limits(first_teach, () => {
+  with_timed_server(first_teach, () => {
     var lab = open_lab("pc1", "{needs(4)}START\n", "0 demand")
     lab.admit("teach", "HAVE 0 5\nNEED 5\nNEED 6\nNEED 7\nSTART\n")
     expect lab.hear_until(3.25s) == [
@@ -1584,17 +1528,10 @@ test "the first machine's demands go before the others' demands" {
   })
 }
 
-// With no limit, pc9 reads blocks 5 to 7, so that they're predicted after the restart.
-fn with_predictions(flags: Str, scenario: fn()) {
-  with_limits("", () => {
-    _ = visit("pc9", "a", "NEED 5\nNEED 6\nNEED 7\nSTART\n")
-    restart_with_limits(flags)
-    scenario()
-  })
-}
-
 test "the first machine's predictions go before the others' predictions" {
-  with_predictions(first_teach, () => {
+  with_timed_server("--window 8", () => {
+    _ = visit("pc9", "a", "NEED 5\nNEED 6\nNEED 7\nSTART\n")
+    restart(first_teach)
     var lab = open_lab("pc1", "START\n", "5 prediction")
     lab.admit("teach", "HAVE 0 5\nSTART\n")
     expect lab.hear_until(2.25s) == [
@@ -1607,7 +1544,7 @@ test "the first machine's predictions go before the others' predictions" {
 }
 
 test "the others keep their places while the first machine's fill goes" {
-  with_limits(first_teach, () => {
+  with_timed_server(first_teach, () => {
     var lab = open_lab("pc1", "START\n", "0 fill")
     expect lab.hear_until(100ms) == []
     lab.admit("pc2", "START\n")
@@ -1625,7 +1562,7 @@ test "the others keep their places while the first machine's fill goes" {
 }
 
 test "the first machine holds nobody up while its window is full" {
-  with_limits("--window 2 {first_teach}", () => {
+  with_timed_server("--window 2 --rate 6 --first teach", () => {
     var lab = open_lab("teach", "START\n", "0 fill")
     lab.admit("pc1", "START\n")
     expect lab.hear_until(1.2s) == ["teach 1 fill at 0.5", "pc1 0 fill at 1"]
@@ -1636,7 +1573,9 @@ test "the first machine holds nobody up while its window is full" {
 }
 
 test "another machine's demands go before the first machine's predictions and fill" {
-  with_predictions(first_teach, () => {
+  with_timed_server("--window 8", () => {
+    _ = visit("pc9", "a", "NEED 5\nNEED 6\nNEED 7\nSTART\n")
+    restart(first_teach)
     var lab = open_lab("teach", "HAVE 0 4\nHAVE 7 1\nSTART\n", "5 prediction")
     lab.admit("pc1", "NEED 0\nSTART\n")
     expect lab.hear_until(1.25s) == ["pc1 0 demand at 0.5", "teach 6 prediction at 1"]
@@ -1647,7 +1586,9 @@ test "another machine's demands go before the first machine's predictions and fi
 }
 
 test "the first machine's fill goes before the others' predictions" {
-  with_predictions(first_teach, () => {
+  with_timed_server("--window 8", () => {
+    _ = visit("pc9", "a", "NEED 5\nNEED 6\nNEED 7\nSTART\n")
+    restart(first_teach)
     var lab = open_lab("pc1", "START\n", "5 prediction")
     lab.admit("teach", "HAVE 2 6\nSTART\n")
     expect lab.hear_until(1.75s)
@@ -1657,7 +1598,9 @@ test "the first machine's fill goes before the others' predictions" {
 
 test "the first machine's fill delays no prediction while --fill-rate holds it back" {
   (flag, first, second) = each(("--rate 12", "0.2", "0.5"), ("", "0", "0"))
-  with_predictions("{flag} --fill-rate 3 --first teach", () => {
+  with_timed_server("--window 8", () => {
+    _ = visit("pc9", "a", "NEED 5\nNEED 6\nNEED 7\nSTART\n")
+    restart("--window 8 {flag} --fill-rate 3 --first teach")
     var lab = open_lab("teach", "HAVE 3 5\nSTART\n", "0 fill")
     lab.admit("pc1", "HAVE 7 1\nSTART\n")
     expect lab.hear_until(3.25s) == [
@@ -1671,7 +1614,7 @@ test "the first machine's fill delays no prediction while --fill-rate holds it b
 }
 
 test "the first machine gets its whole copy before another gets more, and the report names it" {
-  with_limits(first_teach, () => {
+  with_timed_server(first_teach, () => {
     var lab = open_lab("pc1", "START\n", "0 fill")
     lab.admit("teach", "START\n")
     copy_of_teach = List.filled_by(8, block => "teach {block} fill at {F64(block + 1) / 2.0}")
@@ -1682,7 +1625,7 @@ test "the first machine gets its whole copy before another gets more, and the re
 
 test "the first machine stays first through a reconnection or a wipe, with just --fill-rate" {
   start_id = each("a", "b")
-  with_limits("--fill-rate 6 --first teach", () => {
+  with_timed_server("--window 8 --fill-rate 6 --first teach", () => {
     var lab = open_lab("pc1", "START\n", "0 fill")
     lab.admit("teach", "START\n")
     expect lab.hear_until(700ms) == ["teach 0 fill at 0.5"]
@@ -1697,7 +1640,7 @@ test "the first machine stays first through a reconnection or a wipe, with just 
 
 test "only the exact name is first, and it's neither saved nor listed as a machine" {
   name = each("teacher", "teac", "Teach")
-  with_limits(first_teach, () => {
+  with_timed_server(first_teach, () => {
     var lab = open_lab("pc1", "START\n", "0 fill")
     expect lab.hear_until(100ms) == []
     lab.admit(name, "START\n")
@@ -1708,16 +1651,16 @@ test "only the exact name is first, and it's neither saved nor listed as a machi
     machines = report.lines().filter_map(line => line.strip_prefix("MACHINE "))
     expect machines.map(line => Text(line.cut(' ').0)) == [Text("pc1"), Text(name)].sorted()
 
-    restart_with_limits("--rate 6")
+    restart("--window 8 --rate 6")
     expect link_line() == "LINK rate=6 fill-rate=none demand=0 prediction=0 fill=0"
   })
 }
 
 test "a restart may name another machine, by any name that HELLO would accept" {
   name = each("7", "-a_B.9:", "a".repeat(64))
-  with_limits(first_teach, () => {
+  with_timed_server(first_teach, () => {
     hello("teach", "a")
-    restart_with_limits("--rate 6 --first {name}")
+    restart("--window 8 --rate 6 --first {name}")
     var lab = open_lab("teach", "START\n", "0 fill")
     lab.admit(name, "START\n")
     expect lab.hear_until(1.25s) == ["{name} 0 fill at 0.5", "{name} 1 fill at 1"]
@@ -1728,7 +1671,9 @@ test "a restart may name another machine, by any name that HELLO would accept" {
 // Three machines have blocks of every kind. Returns when each of them came after the first.
 fn arrival_times(flags: Str) -> Map<Text, Duration> {
   var times = Map<Text, Duration>()
-  with_predictions(flags, () => {
+  with_timed_server("--window 8", () => {
+    _ = visit("pc9", "a", "NEED 5\nNEED 6\nNEED 7\nSTART\n")
+    restart("--window 8 {flags}")
     var lab = open_lab("pc1", "START\n", "5 prediction")
     lab.admit("pc2", "NEED 6\nNEED 1\nSTART\n")
     lab.admit("pc3", "NEED 3\nNEED 5\nSTART\n")
