@@ -9,15 +9,11 @@ import server/scenarios {
   start, write_bytes, write_file,
 }
 import ./scenes/helpers/server {
-  before_server, command_line, lettered, restart, usual_image, with_server, with_timed_server,
+  before_server, command_line, image_line, lettered, restart, short_image, usual_image, with_server,
+  with_timed_server,
 }
 
 with scenarios
-
-// Eight blocks of three bytes, of which the last is short.
-const disk = "aaabbbcccdddeeefffggghh"
-const disk_digest = "8291f04a0be189efe7b1586d1d73e315bfe6764f38f5fd7a5ffbc9ea38096e76"
-const image_line = "IMAGE {disk_digest} 23 3 8\n"
 
 // Sends text on the named connection, which stays open, and returns what arrives within a second.
 fn send(connection: Str, text: Str) -> Text {
@@ -29,20 +25,27 @@ fn hello(machine: Str, start_id: Str) {
   expect send(machine, "HELLO {machine} {start_id}\n").starts_with("IMAGE ")
 }
 
-// The frames for these blocks of `disk`.
-fn frames(reason: Str, numbers: [Int]) -> Text {
-  contents = ["aaa", "bbb", "ccc", "ddd", "eee", "fff", "ggg", "hh"]
-  numbers.map(n => "BLOCK {n} {reason} {contents[n].size}\n{contents[n]}\n").join("")
+// The frames for these blocks of an image whose blocks have three bytes.
+fn frames(reason: Str, numbers: [Int], image: Str = usual_image) -> Text {
+  numbers
+    .map(n => {
+      contents = image[3 * n..].first_bytes(3)
+      "BLOCK {n} {reason} {contents.size}\n{contents}\n"
+    })
+    .join("")
 }
 
 // ## Connecting
 
 test "a machine is told which image it will get" {
-  with_server("--window 2", disk, () => { expect send("a", "HELLO pc1 monday\n") == image_line })
+  digest = "8291f04a0be189efe7b1586d1d73e315bfe6764f38f5fd7a5ffbc9ea38096e76"
+  with_server(image: short_image, () => {
+    expect send("a", "HELLO pc1 monday\n") == "IMAGE {digest} 23 3 8\n"
+  })
 }
 
 test "a first line that isn't a command closes the connection" {
-  with_server("--window 2", disk, () => {
+  with_server("--window 2", () => {
     reply = write_bytes("a", each("NEED 0\nHELLO pc1 monday\n", "\n", "x".repeat(300)), 1s)
     expect reply.bytes() == "ERR bad_line\n"
     expect reply.is_closed()
@@ -50,9 +53,9 @@ test "a first line that isn't a command closes the connection" {
 }
 
 test "a start can't go on with another image, even one of the same size" {
-  with_server("--window 2", disk, () => {
+  with_server("--window 2", () => {
     expect send("a", "HELLO pc1 monday\n") == image_line
-    restart("--window 2", disk.upper_ascii())
+    restart("--window 2", usual_image.upper_ascii())
     expect send("b", "HELLO pc1 monday\n") == "ERR other_image\n"
     expect send("c", "HELLO pc1 tuesday\n").starts_with("IMAGE ")
   })
@@ -71,7 +74,7 @@ test "the server doesn't start with an image that it can't serve" {
 }
 
 test "a machine's new connection ends its old one" {
-  with_server("--window 2", disk, () => {
+  with_server("--window 2", () => {
     expect send("old", "HELLO pc1 monday\n") == image_line
     expect send("new", "HELLO pc1 monday\nSTART\n") == image_line + frames("fill", [0, 1])
 
@@ -90,7 +93,7 @@ test "an old connection that has stopped reading doesn't hold up the new one" {
 }
 
 test "when a machine connects three times at once, just one connection is left" {
-  with_server("--window 2", disk, () => {
+  with_server("--window 2", () => {
     _ = simulate(only: [], () => tasks.map_index(3, i => send("try-{i}", "HELLO pc1 monday\n")))
     served = List.filled_by(3, i => send("try-{i}", "START\n").contains(frames("fill", [0, 1])))
     expect served.count(is_served => is_served) == 1
@@ -98,7 +101,7 @@ test "when a machine connects three times at once, just one connection is left" 
 }
 
 test "a silent machine is disconnected, and a repeated GOT keeps it connected" {
-  with_server("--window 2", disk, () => {
+  with_server("--window 2", () => {
     hello("pc1", "monday")
     for _ in 0..3 {
       wait(50s)
@@ -111,7 +114,7 @@ test "a silent machine is disconnected, and a repeated GOT keeps it connected" {
 }
 
 test "while nothing can be saved, a new start is refused and an earlier one can be resumed" {
-  with_server("--window 2", disk, () => {
+  with_server("--window 2", () => {
     hello("pc1", "monday")
     set_disk_fault(:full)
     expect send("pc2", "HELLO pc2 monday\n") == "ERR down\n"
@@ -120,7 +123,7 @@ test "while nothing can be saved, a new start is refused and an earlier one can 
 }
 
 test "a server that restarts on a full disk still resumes a start" {
-  with_server("--window 2", disk, () => {
+  with_server("--window 2", () => {
     hello("pc1", "monday")
     expect send("pc1", "NEED 5\nSTART\n") == frames("demand", [5]) + frames("fill", [0])
     send_sigterm()
@@ -133,7 +136,7 @@ test "a server that restarts on a full disk still resumes a start" {
 // ## Sending blocks
 
 test "the whole image arrives in the background, a window at a time" {
-  with_server("--window 2", disk, () => {
+  with_server("--window 2", short_image, () => {
     hello("pc1", "monday")
     expect send("pc1", "START\n") == frames("fill", [0, 1])
     expect send("pc1", "GOT 1\n") == frames("fill", [2])
@@ -144,7 +147,7 @@ test "the whole image arrives in the background, a window at a time" {
 }
 
 test "a needed block goes before the background, and isn't sent again" {
-  with_server("--window 2", disk, () => {
+  with_server("--window 2", () => {
     hello("pc1", "monday")
     expect send("pc1", "START\nNEED 5\n") == frames("demand", [5]) + frames("fill", [0])
     expect send("pc1", "NEED 7\nNEED 1\nNEED 7\n") == frames("demand", [7, 1])
@@ -174,7 +177,7 @@ test "a need overtakes the background even when the window is wide and the link 
 }
 
 test "half a line doesn't hold up the blocks" {
-  with_server("--window 2", disk, () => {
+  with_server("--window 2", () => {
     hello("pc1", "monday")
     expect send("pc1", "START\nNEED 6\nNE") == frames("demand", [6]) + frames("fill", [0])
     expect send("pc1", "ED 3\n") == frames("demand", [3])
@@ -182,7 +185,7 @@ test "half a line doesn't hold up the blocks" {
 }
 
 test "blocks that the machine has, or has written, aren't sent" {
-  with_server("--window 2", disk, () => {
+  with_server("--window 2", () => {
     hello("pc1", "monday")
     expect send("pc1", "NEED 4\nHAVE 0 2\nWROTE 3 4\n") == "SAVED 1\n"
     expect send("pc1", "START\n") == frames("fill", [2, 7])
@@ -191,10 +194,10 @@ test "blocks that the machine has, or has written, aren't sent" {
 }
 
 test "an image that is changed in place isn't served" {
-  with_server("--window 2", disk, () => {
+  with_server("--window 2", () => {
     hello("pc1", "monday")
     expect send("pc1", "START\n") == frames("fill", [0, 1])
-    write_file("lab.img", each(disk.upper_ascii(), "aaabbb"))
+    write_file("lab.img", each(usual_image.upper_ascii(), "aaabbb"))
     expect send("pc1", "GOT 2\n") == "ERR down\n"
   })
 }
@@ -231,7 +234,7 @@ test "a machine that breaks the protocol is told why" {
     ("HELLO pc2 monday\n", "bad_line"),
     ("NEED {"0".repeat(300)}", "bad_line"),
   )
-  with_server("--window 2", disk, () => {
+  with_server("--window 2", () => {
     hello("pc1", "monday")
     reply = write_bytes("pc1", lines, 1s)
     expect reply.bytes() == "ERR {reason}\n"
@@ -242,7 +245,7 @@ test "a machine that breaks the protocol is told why" {
 // ## Remembering writes
 
 test "a written block isn't sent on a later connection, until the machine is wiped" {
-  with_server("--window 2", disk, () => {
+  with_server("--window 2", () => {
     hello("pc1", "monday")
     expect send("pc1", "START\n") == frames("fill", [0, 1])
     expect send("pc1", "WROTE 2 1\n") == "SAVED 1\n"
@@ -257,7 +260,7 @@ test "a written block isn't sent on a later connection, until the machine is wip
 }
 
 test "a HELLO that arrives after its machine was wiped doesn't cost the new start its writes" {
-  with_server("--window 2", disk, () => {
+  with_server("--window 2", () => {
     hello("pc1", "monday")
     expect send("wiped", "HELLO pc1 tuesday\nWROTE 0 1\n") == image_line + "SAVED 1\n"
     expect send("late", "HELLO pc1 monday\n") == "ERR old_start\n"
@@ -337,7 +340,7 @@ test "however HELLOs overlap, they end as if each had waited for the one before"
   disk_lag: Lag,
 ) {
   set_time_limit(120s)
-  with_timed_server("--window 2", disk, () => {
+  with_timed_server("--window 2", () => {
     set_disk_fault(:slow(min(disk_lag.time, 500ms)), optional: true)
     var connections = List<Pc>(), expected = List<List<Text>>()
     var ended = Set<(Seat, StartId)>(), served = Map<Seat, Int>()
@@ -370,7 +373,7 @@ test "however HELLOs overlap, they end as if each had waited for the one before"
 }
 
 test "a write that's reported just before a shutdown is remembered" {
-  with_server("--window 2", disk, () => {
+  with_server("--window 2", () => {
     hello("pc1", "monday")
     expect send("pc1", "WROTE 7 1\n") == "SAVED 1\n"
     _ = write_bytes("pc1", "WROTE 0 1\n", 0s)
@@ -381,7 +384,7 @@ test "a write that's reported just before a shutdown is remembered" {
 }
 
 test "whatever fails, a write that was confirmed is remembered" {
-  with_server("--window 2", disk, () => {
+  with_server("--window 2", () => {
     hello("pc1", "monday")
     reply = simulate(() => send("pc1", "WROTE 0 1\n"))
     close("pc1")
@@ -396,7 +399,7 @@ test "whatever fails, a write that was confirmed is remembered" {
 }
 
 test "blocks don't wait for a disk that is slow or full, and the write is saved later" {
-  with_server("--window 2", disk, () => {
+  with_server("--window 2", () => {
     hello("pc1", "monday")
     set_disk_fault(each(:slow(5s), :full))
     expect send("pc1", "WROTE 0 1\nSTART\n") == frames("fill", [1, 2])
@@ -409,7 +412,7 @@ test "blocks don't wait for a disk that is slow or full, and the write is saved 
 }
 
 test "a write that couldn't be saved isn't confirmed, and can be repeated on a new connection" {
-  with_server("--window 2", disk, () => {
+  with_server("--window 2", () => {
     hello("pc1", "monday")
     set_disk_fault(:full)
     expect send("pc1", "WROTE 0 1\n") == ""
@@ -425,7 +428,7 @@ test "a write that couldn't be saved isn't confirmed, and can be repeated on a n
 
 test "a write that's still being saved reaches the next connection, but doesn't outlast a wipe" {
   (start_id, first_blocks) = each(("monday", [2, 3]), ("tuesday", [0, 1]))
-  with_server("--window 2", disk, () => {
+  with_server("--window 2", () => {
     hello("pc1", "monday")
     expect send("pc1", "WROTE 0 1\n") == "SAVED 1\n"
 
@@ -456,7 +459,7 @@ fn reported(subject: Str, field: Str) -> Text {
 }
 
 test "a copy is complete once the machine has confirmed the last block, and not before" {
-  with_server("--window 2", disk, () => {
+  with_server("--window 2", () => {
     hello("pc1", "monday")
     hello("pc2", "monday")
     expect send("pc1", "WROTE 0 1\n") == "SAVED 1\n"
@@ -481,7 +484,7 @@ test "a copy is complete once the machine has confirmed the last block, and not 
 }
 
 test "whatever fails, a copy that was called complete is reported so" {
-  with_server("--window 2", disk, () => {
+  with_server("--window 2", () => {
     hello("pc1", "monday")
     expect send("pc1", "HAVE 0 7\nSTART\n") == frames("fill", [7])
     reply = simulate(() => send("pc1", "GOT 1\n"))
@@ -493,7 +496,7 @@ test "whatever fails, a copy that was called complete is reported so" {
 }
 
 test "blocks that were lost with a connection are sent on the next one" {
-  with_server("--window 2", disk, () => {
+  with_server("--window 2", () => {
     hello("pc1", "monday")
     expect send("pc1", "HAVE 0 6\nSTART\n") == frames("fill", [6, 7])
     close("pc1")
@@ -520,7 +523,7 @@ fn teach(reads: [Int]) {
 }
 
 test "what an earlier start read is sent ahead, even after a power failure" {
-  with_server("--window 2", disk, () => {
+  with_server("--window 2", () => {
     teach([6, 2, 7, 4])
     power_loss()
     start([])
@@ -533,7 +536,7 @@ test "what an earlier start read is sent ahead, even after a power failure" {
 }
 
 test "the predictions follow the machine, and skip what it has written" {
-  with_server("--window 2", disk, () => {
+  with_server("--window 2", () => {
     teach([0, 1, 2, 3, 4, 5, 6, 7])
     hello("pc1", "monday")
     expect send("pc1", "WROTE 5 1\n") == "SAVED 1\n"
@@ -546,7 +549,7 @@ test "the predictions follow the machine, and skip what it has written" {
 }
 
 test "a read that didn't have to wait teaches as much as one that did" {
-  with_server("--window 2", disk, () => {
+  with_server("--window 2", () => {
     hello("pc1", "monday")
     expect send("pc1", "START\n") == frames("fill", [0, 1])
     expect send("pc1", "USED 1\nUSED 0\nUSED 1\n") == ""
@@ -556,7 +559,7 @@ test "a read that didn't have to wait teaches as much as one that did" {
 }
 
 test "the habits of one image aren't used for another" {
-  with_server("--window 2", disk, () => {
+  with_server("--window 2", () => {
     teach([6, 7])
     restart("--window 2", "aaabbbccc")
     hello("pc1", "monday")
@@ -571,7 +574,7 @@ fn tally_of(subject: Str) -> List<Text> {
 }
 
 test "each prediction is reported once, as a wait avoided, as late or as wrong" {
-  with_server("--window 2", disk, () => {
+  with_server("--window 2", () => {
     teach([6, 2, 7, 4, 5])
     hello("pc1", "monday")
     expect send("pc1", "START\n") == frames("prediction", [6, 2])
@@ -588,7 +591,7 @@ test "each prediction is reported once, as a wait avoided, as late or as wrong" 
 }
 
 test "the counts go on across a broken connection, and a repeated need is one wait" {
-  with_server("--window 2", disk, () => {
+  with_server("--window 2", () => {
     hello("pc1", "monday")
     _ = send("pc1", "START\nNEED 5\n")
     close("pc1")
@@ -600,7 +603,7 @@ test "the counts go on across a broken connection, and a repeated need is one wa
 }
 
 test "machines that start together each get their own blocks and their own counts" {
-  with_server("--window 2", disk, () => {
+  with_server("--window 2", () => {
     simulate(only: [], () => {
       _ = tasks.map_index(3, i => {
         machine = "pc{i}"
@@ -695,7 +698,7 @@ test "a long start that reads every prediction has none wrong, with or without a
 
 test "a read that's repeated on new connections is only learned from once" {
   ending = each("START\n", "")
-  with_server("--window 2", disk, () => {
+  with_server("--window 2", () => {
     for _ in 0..3 { _ = visit("pc1", "a", "NEED 5\nNEED 3\n{ending}") }
     for machine in ["pc2", "pc3"] { _ = visit(machine, "a", "NEED 5\nNEED 6\nSTART\n") }
 
@@ -707,7 +710,7 @@ test "a read that's repeated on new connections is only learned from once" {
 // Whether or not the first attempt was saved, or was saved twice, the second makes up the rest.
 test "whatever fails, a machine that repeats itself is counted once" {
   lines = "HAVE 5 1\nUSED 5\nNEED 6\nSTART\n"
-  with_server("--window 2", disk, () => {
+  with_server("--window 2", () => {
     teach([5, 6, 7])
     expect visit("pc1", "a", "START\n") == frames("prediction", [5, 6])
     hello("pc1", "a")
@@ -723,7 +726,7 @@ test "whatever fails, a machine that repeats itself is counted once" {
 
 test "a save that's late or lost as its connection ends doesn't count anything twice" {
   lines = "HAVE 5 1\nUSED 5\nNEED 6\nSTART\n"
-  with_server("--window 2", disk, () => {
+  with_server("--window 2", () => {
     teach([5, 6, 7])
     expect visit("pc1", "a", "START\n") == frames("prediction", [5, 6])
     hello("pc1", "a")
@@ -742,7 +745,7 @@ test "a save that's late or lost as its connection ends doesn't count anything t
 }
 
 test "a connection that ends before START counts nothing, and its reads count on a later one" {
-  with_server("--window 2", disk, () => {
+  with_server("--window 2", () => {
     teach([5, 6])
     expect visit("pc1", "a", "START\n") == frames("prediction", [5, 6])
     expect visit("pc1", "a", "HAVE 5 1\nUSED 5\nNEED 6\nWROTE 0 1\n") == "SAVED 1\n"
@@ -826,9 +829,9 @@ test "a copy of an earlier image isn't complete, until that image is served agai
 }
 
 table Build | contents: Str {
-  first     | "aaabbbcccdddeeefffggghhh"
-  patched   | "aaabbbcccdddeeefffggghhX"
-  longer    | "aaabbbcccdddeeefffggghhhiii"
+  usual     | usual_image
+  patched   | "{short_image}X"
+  longer    | "{usual_image}iii"
 }
 
 type SmallBlockSize = Int where 3 <= it <= 4
@@ -844,7 +847,7 @@ test "whichever images are served, only a whole copy of the current one is compl
 ) {
   set_time_limit(120s)
   with_server("--window 2", () => {
-    var served = Build.first, block_count = 8, disks = Map<Text, MachineDisk>()
+    var served = Build.usual, block_count = 8, disks = Map<Text, MachineDisk>()
     for at, change in changes {
       match change {
         :serve(build, block_size) => {
@@ -985,7 +988,7 @@ fn Client.say(edit self, lines: Str) -> Text {
     ["BLOCK", number, reason, _] = line.words().list() else continue
     block = number.to_int() else panic("a block has a number")
     expect @lacks(block)
-    expect reply.contains(frames(reason, [block]))
+    expect reply.contains(frames(reason, [block], short_image))
     expect (reason == "demand") == (lines == "NEED {block}\n")
     @link.sent.push(block)
     if reason == "prediction" and not @first_reads.has(block) { @predicted.add(block) }
@@ -1019,7 +1022,7 @@ fn Client.need(edit self, block: Int) {
   is_sent = @link.sent.has(block)
   @note_read(block, is_wait: is_sent or @lacks(block))
   if @lacks(block) {
-    expect @say("NEED {block}\n") == frames("demand", [block])
+    expect @say("NEED {block}\n") == frames("demand", [block], short_image)
   } else {
     status = if @written.has(block) { "written" } else if is_sent { "sent" } else { "held" }
     expect @say("NEED {block}\n") == "SKIP {block} {status}\n"
@@ -1059,7 +1062,7 @@ fn Client.check_report(self) {
 }
 
 fn check_two_machines(flags: Str, actions: Actions) {
-  with_server("--window 2 {flags}", disk, () => {
+  with_server("--window 2 {flags}", short_image, () => {
     teach([6, 2, 7, 4])
     var clients = [Client { name: "pc0" }, Client { name: "pc1" }]
     for edit client in clients { client.connect() }

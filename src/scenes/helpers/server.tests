@@ -7,6 +7,14 @@ import /src/main
 // Eight blocks of three bytes.
 pub const usual_image = "aaabbbcccdddeeefffggghhh"
 
+// The usual image without its last byte, so that its last block is short.
+pub const short_image = usual_image[..23]
+
+const usual_digest = "86712cd3b5a14635b8b2e2deabe0d10236adfaf87431d82ab8b4048b929cf726"
+
+// The reply to HELLO, for the usual image.
+pub const image_line = "IMAGE {usual_digest} 24 3 8\n"
+
 // An image in which each block's bytes are all its own letter, as in the usual one.
 pub fn lettered(block_count: Size, block_size: Size) -> List<u8> {
   List.filled_by(block_count, block => List.filled(block_size, u8('a') + u8(block % 26))).join([])
