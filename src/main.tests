@@ -8,32 +8,15 @@ import server/scenarios {
   checkpoint, close, power_loss, remove_file, run_command, set_disk_fault, wait, send_sigterm,
   start, write_bytes, write_file,
 }
+import ./scenes/helpers/machine { frames, hello, needs, send, teach, uses, visit }
+import ./scenes/helpers/reporter { link_line, reported, tally_of, whole_report }
+import ./scenes/helpers/timing { Member, Pc, dial, join, open_lab, timed }
 import ./scenes/helpers/server {
   before_server, command_line, image_line, lettered, restart, short_image, usual_image, with_server,
   with_timed_server,
 }
 
 with scenarios
-
-// Sends text on the named connection, which stays open, and returns what arrives within a second.
-fn send(connection: Str, text: Str) -> Text {
-  write_bytes(connection, text, 1s).bytes().utf8_lossy()
-}
-
-// Connects as the named machine, on a connection of the same name.
-fn hello(machine: Str, start_id: Str) {
-  expect send(machine, "HELLO {machine} {start_id}\n").starts_with("IMAGE ")
-}
-
-// The frames for these blocks of an image whose blocks have three bytes.
-fn frames(reason: Str, numbers: [Int], image: Str = usual_image) -> Text {
-  numbers
-    .map(n => {
-      contents = image[3 * n..].first_bytes(3)
-      "BLOCK {n} {reason} {contents.size}\n{contents}\n"
-    })
-    .join("")
-}
 
 // ## Connecting
 
@@ -445,19 +428,6 @@ test "a write that's still being saved reaches the next connection, but doesn't 
 
 // ## Complete copies
 
-fn whole_report() -> Text {
-  report = send("reporter", "REPORT\n")
-  close("reporter")
-  report
-}
-
-// Returns the named field from the report's line that begins with `subject`.
-fn reported(subject: Str, field: Str) -> Text {
-  report = whole_report()
-  line = report.lines().first_where(line => line.starts_with("{subject} ")) else return "no line"
-  line.words().filter_map(word => word.strip_prefix("{field}=")).first() else "no field"
-}
-
 test "a copy is complete once the machine has confirmed the last block, and not before" {
   with_server("--window 2", () => {
     hello("pc1", "monday")
@@ -514,14 +484,6 @@ test "blocks that were lost with a connection are sent on the next one" {
 
 // ## Predictions
 
-// Has a machine read these blocks in order, and leave.
-fn teach(reads: [Int]) {
-  hello("teacher", "{Clock.now().ms()}")
-  _ = send("teacher", "START\n" + reads.map(block => "NEED {block}\n").join(""))
-  close("teacher")
-  wait(1s)
-}
-
 test "what an earlier start read is sent ahead, even after a power failure" {
   with_server("--window 2", () => {
     teach([6, 2, 7, 4])
@@ -568,10 +530,6 @@ test "the habits of one image aren't used for another" {
 }
 
 // ## Counting waits and predictions
-
-fn tally_of(subject: Str) -> List<Text> {
-  ["waits", "avoided", "late", "wrong"].map(field => reported(subject, field))
-}
 
 test "each prediction is reported once, as a wait avoided, as late or as wrong" {
   with_server("--window 2", () => {
@@ -624,16 +582,6 @@ test "machines that start together each get their own blocks and their own count
 
 // ## Counting through reconnections
 
-// One whole connection, which waits for its save. Returns what was sent after the IMAGE line.
-fn visit(machine: Str, start_id: Str, lines: Str) -> Text {
-  (opening, rest) = send(machine, "HELLO {machine} {start_id}\n{lines}").cut('\n')
-  expect opening.starts_with("IMAGE ")
-  wait(1s)
-  after_save = send(machine, "")
-  close(machine)
-  (rest else "") + after_save
-}
-
 // Three machines reconnect, and leave their starts unfinished.
 fn count_through_reconnections() {
   for _ in 0..3 {
@@ -666,10 +614,6 @@ fn count_through_reconnections() {
 
 test "a block counts once in a start, however often it's asked for or predicted" {
   with_server("--window 2", count_through_reconnections)
-}
-
-fn uses(first: Int, end: Int) -> Text {
-  List.filled_by(end - first, i => "USED {first + i}\n").join("")
 }
 
 test "a long start that reads every prediction has none wrong, with or without a reconnection" {
@@ -1127,67 +1071,6 @@ test "with one served first, each machine gets a whole copy and an honest report
 
 // ## Sharing the link
 
-// A line from the server, or a block as "5 demand", and when it arrived.
-data Heard { at: MonotonicTime, message: Text }
-
-// A machine on a socket of its own, so that it can tell when each block arrives.
-unique type Pc { socket: net.Conn, connection: listener.Connection }
-
-// Connects and says these lines, without waiting for a reply.
-fn dial(lines: Str) -> Pc {
-  socket = net.connect("127.0.0.1", scenarios.port)
-  connection = listener.wrap_outgoing(socket.id(), 30s)
-  var pc = Pc { socket, connection }
-  pc.say(lines)
-  pc
-}
-
-// Says HELLO and then these lines, and waits for the IMAGE line.
-fn join(machine: Str, start_id: Str, lines: Str) -> Pc {
-  var pc = dial("HELLO {machine} {start_id}\n{lines}")
-  expect pc.hear().message.starts_with("IMAGE ")
-  pc
-}
-
-fn Pc.say(edit self, lines: Str) {
-  @connection.send(lines)
-  @connection.flush()
-}
-
-// In these images, a block's bytes are all its own letter.
-fn Pc.hear(edit self) -> Heard {
-  line = @connection.read_line(300).utf8_lossy()
-  at = Clock.monotonic()
-  ["BLOCK", number, reason, size] = line.words().list() else return Heard { at, message: line }
-  letter = u8('a') + u8((number.to_int() else panic("a block has a number")) % 26)
-  expect @connection.read_line(1 << 20)
-    == List.filled(size.to_int() else panic("a block has a size"), letter)
-  Heard { at, message: "{number} {reason}" }
-}
-
-fn Pc.hear_many(edit self, count: Size) -> List<Heard> { List.filled_by(count, _ => @hear()) }
-
-// Returns when the case's first block arrived, which is at once.
-fn Pc.hear_first(edit self, message: Str) -> MonotonicTime {
-  asked = Clock.monotonic()
-  heard = @hear()
-  expect heard.message == message and heard.at - asked <= 100ms
-  heard.at
-}
-
-// Each message with its time, to the tenth of a second that it's at most a hundredth early for.
-fn timed(heard: [Heard], began: MonotonicTime) -> List<Text> {
-  heard.map(one => "{one.message} at {(one.at - began + 10ms).round_down(100ms).float_seconds()}")
-}
-
-// The report's line just before TOTAL.
-fn link_line() -> Text {
-  report = whole_report()
-  [.., line, total] = report.lines() else return "no line"
-  expect total.starts_with("TOTAL ")
-  line
-}
-
 test "a limit that isn't from 1 to 100,000,000,000 is a bad option" {
   option = each("--rate", "--fill-rate")
   before_server(() => {
@@ -1273,8 +1156,6 @@ test "a line that arrives while a block waits takes effect first, and its reply 
       == ["SKIP 0 sent at 0.2", "SAVED 1 at 0.2", "7 demand at 1", "3 fill at 2"]
   })
 }
-
-fn needs(count: Size) -> Text { List.filled_by(count, block => "NEED {block}\n").join("") }
 
 test "a machine that asks for everything doesn't shut out another's demand" {
   with_timed_server("--window 8 --rate 6", () => {
@@ -1479,41 +1360,6 @@ test "--first needs a limit, and a name that HELLO would accept" {
       expect run_command(command_line("--rate 6 --first {name}")).exit_code == 2
     }
   })
-}
-
-// Connections that are all listened to at once. Times are from the first block.
-unique type Lab { began: MonotonicTime, members: List<Member> }
-unique type Member { label: Text, pc: Pc, heard: List<Heard> = [] }
-
-// The machine says these lines, and gets `first_block` at once.
-fn open_lab(machine: Str, lines: Str, first_block: Str) -> Lab {
-  var pc = join(machine, "a", lines)
-  began = pc.hear_first(first_block)
-  Lab { began, members: [Member { label: machine, pc }] }
-}
-
-fn Lab.admit(edit self, machine: Str, lines: Str) {
-  @members.push(Member { label: machine, pc: join(machine, "a", lines) })
-}
-
-fn Pc.has_message_by(edit self, deadline: MonotonicTime) -> Bool {
-  left = max(deadline - Clock.monotonic(), 0s)
-  @connection.buffered_size() > 0
-    or @connection.wait_for_more_input_or(tasks.Notify.new(), left, () => false) is :input
-}
-
-// All that anyone gets from now until that time, in order, as "pc1 0 fill at 0.5".
-fn Lab.hear_until(edit self, end: Duration) -> List<Text> {
-  deadline = @began + end
-  tasks.each(edit @members, (_, member) => {
-    member.heard.clear()
-    while member.pc.has_message_by(deadline) {
-      heard = member.pc.hear()
-      member.heard.push(Heard { ..heard, message: "{member.label} {heard.message}" })
-    }
-  })
-
-  timed(@members.flat_map(member => member.heard).sorted_by(heard => heard.at), @began)
 }
 
 test "the first machine's demands go before the others' demands" {

@@ -1,0 +1,49 @@
+// Plays a machine on a named connection, for scenes that check what's sent and not when.
+import server/scenarios { close, wait, write_bytes }
+import ./server { usual_image }
+
+// Sends text on the named connection, which stays open, and returns what arrives within a second.
+pub fn send(connection: Str, text: Str) -> Text {
+  write_bytes(connection, text, 1s).bytes().utf8_lossy()
+}
+
+// Connects as the named machine, on a connection of the same name.
+pub fn hello(machine: Str, start_id: Str) {
+  expect send(machine, "HELLO {machine} {start_id}\n").starts_with("IMAGE ")
+}
+
+// One whole connection, which waits for its save. Returns what was sent after the IMAGE line.
+pub fn visit(machine: Str, start_id: Str, lines: Str) -> Text {
+  (opening, rest) = send(machine, "HELLO {machine} {start_id}\n{lines}").cut('\n')
+  expect opening.starts_with("IMAGE ")
+  wait(1s)
+  after_save = send(machine, "")
+  close(machine)
+  (rest else "") + after_save
+}
+
+// Has a machine read these blocks in order, and leave.
+pub fn teach(reads: [Int]) {
+  hello("teacher", "{Clock.now().ms()}")
+  _ = send("teacher", "START\n" + reads.map(block => "NEED {block}\n").join(""))
+  close("teacher")
+  wait(1s)
+}
+
+// ## Text that crosses a connection
+
+pub fn needs(count: Size) -> Text { List.filled_by(count, block => "NEED {block}\n").join("") }
+
+pub fn uses(first: Int, end: Int) -> Text {
+  List.filled_by(end - first, i => "USED {first + i}\n").join("")
+}
+
+// The frames for these blocks of an image whose blocks have three bytes.
+pub fn frames(reason: Str, numbers: [Int], image: Str = usual_image) -> Text {
+  numbers
+    .map(n => {
+      contents = image[3 * n..].first_bytes(3)
+      "BLOCK {n} {reason} {contents.size}\n{contents}\n"
+    })
+    .join("")
+}
