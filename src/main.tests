@@ -533,7 +533,8 @@ test "the habits of one image aren't used for another" {
 
 test "each prediction is reported once, as a wait avoided, as late or as wrong" {
   with_server("--window 2", () => {
-    teach([6, 2, 7, 4, 5])
+    // An earlier start waits for five blocks, which TOTAL counts too.
+    _ = visit("pc9", "a", "START\nNEED 6\nNEED 2\nNEED 7\nNEED 4\nNEED 5\n")
     hello("pc1", "monday")
     expect send("pc1", "START\n") == frames("prediction", [6, 2])
     expect send("pc1", "GOT 2\nUSED 6\nUSED 2\nUSED 6\n") == frames("prediction", [7, 4])
@@ -619,7 +620,7 @@ test "a block counts once in a start, however often it's asked for or predicted"
 test "a long start that reads every prediction has none wrong, with or without a reconnection" {
   reconnects = each(false, true)
   with_server("--window 100", "x".repeat(800), block_size: 1, () => {
-    _ = visit("teacher", "a", "HAVE 0 800\nSTART\n" + uses(0, 800))
+    teach(List.filled_by(800, block => block))
     hello("pc1", "a")
     _ = send("pc1", "START\n")
 
@@ -834,7 +835,7 @@ fn forgetting_at_start(block_size: Size = 3) -> Int {
 // Leaves the data of a server that has learned that blocks 4 to 7 are read first.
 fn teach_and_stop() {
   expect forgetting_at_start() == 0
-  expect visit("pc9", "a", "HAVE 0 8\n{uses(4, 8)}START\n") == "COMPLETE\n"
+  teach([4, 5, 6, 7])
   send_sigterm()
 }
 
@@ -1379,7 +1380,7 @@ test "the first machine's demands go before the others' demands" {
 
 test "the first machine's predictions go before the others' predictions" {
   with_timed_server("--window 8", () => {
-    _ = visit("pc9", "a", "NEED 5\nNEED 6\nNEED 7\nSTART\n")
+    teach([5, 6, 7])
     restart(first_teach)
     var lab = open_lab("pc1", "START\n", "5 prediction")
     lab.admit("teach", "HAVE 0 5\nSTART\n")
@@ -1423,7 +1424,7 @@ test "the first machine holds nobody up while its window is full" {
 
 test "another machine's demands go before the first machine's predictions and fill" {
   with_timed_server("--window 8", () => {
-    _ = visit("pc9", "a", "NEED 5\nNEED 6\nNEED 7\nSTART\n")
+    teach([5, 6, 7])
     restart(first_teach)
     var lab = open_lab("teach", "HAVE 0 4\nHAVE 7 1\nSTART\n", "5 prediction")
     lab.admit("pc1", "NEED 0\nSTART\n")
@@ -1436,7 +1437,7 @@ test "another machine's demands go before the first machine's predictions and fi
 
 test "the first machine's fill goes before the others' predictions" {
   with_timed_server("--window 8", () => {
-    _ = visit("pc9", "a", "NEED 5\nNEED 6\nNEED 7\nSTART\n")
+    teach([5, 6, 7])
     restart(first_teach)
     var lab = open_lab("pc1", "START\n", "5 prediction")
     lab.admit("teach", "HAVE 2 6\nSTART\n")
@@ -1448,7 +1449,7 @@ test "the first machine's fill goes before the others' predictions" {
 test "the first machine's fill delays no prediction while --fill-rate holds it back" {
   (flag, first, second) = each(("--rate 12", "0.2", "0.5"), ("", "0", "0"))
   with_timed_server("--window 8", () => {
-    _ = visit("pc9", "a", "NEED 5\nNEED 6\nNEED 7\nSTART\n")
+    teach([5, 6, 7])
     restart("--window 8 {flag} --fill-rate 3 --first teach")
     var lab = open_lab("teach", "HAVE 3 5\nSTART\n", "0 fill")
     lab.admit("pc1", "HAVE 7 1\nSTART\n")
@@ -1521,7 +1522,7 @@ test "a restart may name another machine, by any name that HELLO would accept" {
 fn arrival_times(flags: Str) -> Map<Text, Duration> {
   var times = Map<Text, Duration>()
   with_timed_server("--window 8", () => {
-    _ = visit("pc9", "a", "NEED 5\nNEED 6\nNEED 7\nSTART\n")
+    teach([5, 6, 7])
     restart("--window 8 {flags}")
     var lab = open_lab("pc1", "START\n", "5 prediction")
     lab.admit("pc2", "NEED 6\nNEED 1\nSTART\n")

@@ -22,12 +22,14 @@ pub fn visit(machine: Str, start_id: Str, lines: Str) -> Text {
   (rest else "") + after_save
 }
 
-// Has a machine read these blocks in order, and leave.
+// A new start of pc9 has the whole image, reads these blocks in order, and leaves once that's
+// saved.
 pub fn teach(reads: [Int]) {
-  hello("teacher", "{Clock.now().ms()}")
-  _ = send("teacher", "START\n" + reads.map(block => "NEED {block}\n").join(""))
-  close("teacher")
-  wait(1s)
+  ["IMAGE", _, _, _, block_count] =
+    send("pc9", "HELLO pc9 {Clock.now().ms()}\n").words().list() else panic("pc9 isn't welcomed")
+  lines = reads.map(block => "USED {block}\n").join("")
+  expect send("pc9", "HAVE 0 {block_count}\n{lines}START\n") == "COMPLETE\n"
+  close("pc9")
 }
 
 // ## Text that crosses a connection
