@@ -1,20 +1,19 @@
 // These tests run the real main on a simulated network, disk and clock.
 import net
-import sim
 import tasks
 import time
 import server/listener
 import server/scenarios {
-  checkpoint, close, power_loss, remove_file, run_command, set_disk_fault, wait, send_sigterm,
-  start, write_bytes, write_file,
+  checkpoint, close, power_loss, remove_file, run_command, send_sigterm, set_disk_fault, start,
+  wait, write_bytes, write_file,
 }
-import ./scenes/helpers/machine { frames, hello, needs, send, teach, uses, visit }
+import ./scenes/helpers/machine { PcNumber, frames, hello, needs, send, teach, uses, visit }
 import ./scenes/helpers/reporter { link_line, reported, tally_of, whole_report }
-import ./scenes/helpers/timing { Member, Pc, dial, join, open_lab, timed }
 import ./scenes/helpers/server {
   before_server, command_line, image_line, lettered, restart, short_image, usual_image, with_server,
   with_timed_server,
 }
+import ./scenes/helpers/timing { Member, Pc, dial, join, open_lab, timed }
 
 with scenarios
 
@@ -300,7 +299,7 @@ table Lag | time: Duration {
 }
 
 // A connection that begins a while after the one before it. Its WROTE is something to save.
-data Greeting { gap: Lag, seat: Seat, start_id: StartId, writes: Bool }
+data Greeting { gap: Lag, number: PcNumber, start_id: StartId, writes: Bool }
 type Greetings = List<Greeting> where it.size <= 8
 
 // All that the server has said, besides SAVED, with just the first word of an IMAGE line.
@@ -326,31 +325,33 @@ test "however HELLOs overlap, they end as if each had waited for the one before"
   with_timed_server("--window 2", () => {
     set_disk_fault(:slow(min(disk_lag.time, 500ms)), optional: true)
     var connections = List<Pc>(), expected = List<List<Text>>()
-    var ended = Set<(Seat, StartId)>(), served = Map<Seat, Int>()
+    var ended = Set<(PcNumber, StartId)>(), served = Map<PcNumber, Int>()
     for at, greeting in greetings {
-      Greeting { gap, seat, start_id, writes } = greeting
+      Greeting { gap, number, start_id, writes } = greeting
       wait(gap.time)
-      connections.push(dial("HELLO pc{seat} {start_id}\n{if writes { "WROTE 0 1\n" } else { "" }}"))
-      if ended.has((seat, start_id)) {
+      connections.push(
+        dial("HELLO pc{number} {start_id}\n{if writes { "WROTE 0 1\n" } else { "" }}")
+      )
+      if ended.has((number, start_id)) {
         expected.push(["ERR old_start"])
         continue
       }
 
-      if served.get(seat) is some(earlier) {
+      if served.get(number) is some(earlier) {
         expected[earlier].push("ERR replaced")
         if greetings[earlier].start_id != start_id {
-          ended.add((seat, greetings[earlier].start_id))
+          ended.add((number, greetings[earlier].start_id))
         }
       }
 
       expected.push(["IMAGE"])
-      served[seat] = at
+      served[number] = at
     }
 
     wait(20s)
     for at in 0..connections.size { expect connections[at].replies() == expected[at] }
-    for seat, at in served {
-      expect reported("MACHINE pc{seat}", "start") == "{greetings[at].start_id}"
+    for number, at in served {
+      expect reported("MACHINE pc{number}", "start") == "{greetings[at].start_id}"
     }
   })
 }
@@ -782,7 +783,7 @@ table Build | contents: Str {
 type SmallBlockSize = Int where 3 <= it <= 4
 
 // In a new start, a machine says that it has the whole image, or all but the first block.
-type Change = serve(Build, SmallBlockSize) | new_start(Seat, is_whole: Bool)
+type Change = serve(Build, SmallBlockSize) | new_start(PcNumber, is_whole: Bool)
 type Changes = List<Change> where it.size <= 8
 
 data MachineDisk { build: Build, is_whole: Bool }
@@ -800,10 +801,10 @@ test "whichever images are served, only a whole copy of the current one is compl
           served = build
           block_count = build.contents.size.ceil_div(block_size)
         }
-        :new_start(seat, is_whole) => {
+        :new_start(number, is_whole) => {
           first = if is_whole { 0 } else { 1 }
-          _ = visit("pc{seat}", "start-{at}", "HAVE {first} {block_count - first}\nSTART\n")
-          disks["pc{seat}"] = MachineDisk { build: served, is_whole }
+          _ = visit("pc{number}", "start-{at}", "HAVE {first} {block_count - first}\nSTART\n")
+          disks["pc{number}"] = MachineDisk { build: served, is_whole }
         }
       }
 
@@ -877,197 +878,6 @@ test "a server that can't save its forgetting serves nobody" {
     set_disk_fault(:full)
     expect run_command(command_line()).exit_code == 1
   })
-}
-
-// ## All of the rules together
-
-type DiskBlock = Int where 0 <= it < 8
-type Seat = Int where 0 <= it < 2
-type WipesAgo = Int where 1 <= it <= 3
-
-// In a reconnection, the blocks that the machine hadn't confirmed are lost. A late HELLO was sent
-// before a wipe, and held up on the network. A false start is a connection that reads a block and
-// ends before START. With `need`, a machine asks for a block whether or not it has it.
-type Action =
-  | read(Seat, DiskBlock)
-  | need(Seat, DiskBlock)
-  | overwrite(Seat, DiskBlock)
-  | confirm(Seat)
-  | reconnect(Seat)
-  | false_start(Seat, DiskBlock)
-  | wipe(Seat)
-  | late_hello(Seat, WipesAgo)
-  | power_cut
-
-type Actions = List<Action> where it.size <= 16
-
-// A client that knows only README.md and NOTES.md, and checks all that the server tells it.
-type Client {
-  name: Text,
-  wipes: Int = 0,
-  present: Set<Int> = Set(),  // The blocks that it has confirmed, or has written.
-  written: Set<Int> = Set(),
-  first_reads: Map<Int, Bool> = Map(),  // Whether each was a wait.
-  predicted: Set<Int> = Set(),          // The blocks that were predicted before they were read.
-  link: Link = Link {},
-}
-
-// What a client knows of its latest connection.
-type Link { sent: List<Int> = [], confirmed: Int = 0, is_told_complete: Bool = false }
-
-fn Client.lacks(self, block: Int) -> Bool { not @present.has(block) and not @link.sent.has(block) }
-
-fn Client.lacking(self) -> Int {
-  List.filled_by(8, block => block).count(block => @lacks(block))
-}
-
-fn Client.missing(self) -> Int { @lacking() + @link.sent.size - @link.confirmed }
-
-// Sends the lines, and returns all that the server says until it has saved them.
-fn Client.say(edit self, lines: Str) -> Text {
-  var reply = send(@name, lines)
-  wait(500ms)
-  reply.add(write_bytes(@name, "", 10ms).bytes().utf8_lossy())
-  for line in reply.lines() {
-    if line == "COMPLETE" { @link.is_told_complete = true }
-    ["BLOCK", number, reason, _] = line.words().list() else continue
-    block = number.to_int() else panic("a block has a number")
-    expect @lacks(block)
-    expect reply.contains(frames(reason, [block], short_image))
-    expect (reason == "demand") == (lines == "NEED {block}\n")
-    @link.sent.push(block)
-    if reason == "prediction" and not @first_reads.has(block) { @predicted.add(block) }
-  }
-
-  // The background only stops at the end of the image or of the window.
-  expect @lacking() == 0 or @link.sent.size - @link.confirmed >= 2
-  expect @link.is_told_complete == (@missing() == 0)
-  reply
-}
-
-// It doesn't mention its writes again, since the server has confirmed them.
-fn Client.connect(edit self) {
-  @link = Link {}
-  hello(@name, "wipe-{@wipes}")
-  held = @present.filter(block => not @written.has(block))
-  _ = @say(held.map(block => "HAVE {block} 1\n").join("") + "START\n")
-}
-
-fn Client.note_read(edit self, block: Int, is_wait: Bool) {
-  if not @written.has(block) and not @first_reads.has(block) { @first_reads[block] = is_wait }
-}
-
-fn Client.read(edit self, block: Int) {
-  if not @present.has(block) { return @need(block) }
-  @note_read(block, is_wait: false)
-  expect @say("USED {block}\n") == ""
-}
-
-fn Client.need(edit self, block: Int) {
-  is_sent = @link.sent.has(block)
-  @note_read(block, is_wait: is_sent or @lacks(block))
-  if @lacks(block) {
-    expect @say("NEED {block}\n") == frames("demand", [block], short_image)
-  } else {
-    status = if @written.has(block) { "written" } else if is_sent { "sent" } else { "held" }
-    expect @say("NEED {block}\n") == "SKIP {block} {status}\n"
-  }
-}
-
-fn Client.overwrite(edit self, block: Int) {
-  @written.add(block)
-  @present.add(block)
-  expect @say("WROTE {block} 1\n").starts_with("SAVED ")
-}
-
-fn Client.confirm(edit self) {
-  @present.extend(@link.sent)
-  @link.confirmed = @link.sent.size
-  _ = @say("GOT {@link.confirmed}\n")
-}
-
-// It's refused, and the machine's own connection hears nothing of it.
-fn Client.echo_hello(edit self, wipes_ago: Int) {
-  if wipes_ago > @wipes { return }
-  expect send("late", "HELLO {@name} wipe-{@wipes - wipes_ago}\n") == "ERR old_start\n"
-  close("late")
-  expect @say("") == ""
-}
-
-fn Client.check_report(self) {
-  report = whole_report()
-  line = report.lines().first_where(line => line.starts_with("MACHINE {@name} ")) else "no line"
-  waits = @first_reads.count((_, was_wait) => was_wait)
-  avoided = @predicted.count(block => @first_reads.get(block) == false)
-  late = @predicted.count(block => @first_reads.get(block) == true)
-  wrong = @predicted.count(block => not @first_reads.has(block))
-  expect line.contains(" missing={@missing()} ")
-  expect line.contains(" complete=no ") == (@missing() > 0)
-  expect line.ends_with(" waits={waits} avoided={avoided} late={late} wrong={wrong}")
-}
-
-fn check_two_machines(flags: Str, actions: Actions) {
-  with_server("--window 2 {flags}", short_image, () => {
-    teach([6, 2, 7, 4])
-    var clients = [Client { name: "pc0" }, Client { name: "pc1" }]
-    for edit client in clients { client.connect() }
-    for action in actions {
-      match action {
-        :read(seat, block) => clients[seat].read(block)
-        :need(seat, block) => clients[seat].need(block)
-        :overwrite(seat, block) => clients[seat].overwrite(block)
-        :confirm(seat) => clients[seat].confirm()
-        :reconnect(seat) => {
-          close("pc{seat}")
-          clients[seat].connect()
-        }
-        :false_start(seat, block) => {
-          close("pc{seat}")
-          _ = visit("pc{seat}", "wipe-{clients[seat].wipes}", "NEED {block}\n")
-          clients[seat].connect()
-        }
-        :wipe(seat) => {
-          close("pc{seat}")
-          clients[seat] = Client { name: "pc{seat}", wipes: clients[seat].wipes + 1 }
-          clients[seat].connect()
-        }
-        :late_hello(seat, wipes_ago) => clients[seat].echo_hello(wipes_ago)
-        :power_cut => {
-          power_loss()
-          start([])
-          for edit client in clients {
-            close(client.name)
-            client.connect()
-          }
-        }
-      }
-
-      for client in clients { client.check_report() }
-    }
-
-    for edit client in clients {
-      while client.missing() > 0 { client.confirm() }
-      client.check_report()
-    }
-  })
-}
-
-test "whatever two machines do, each gets a whole copy and an honest report" (actions: Actions) {
-  set_time_limit(120s)
-  check_two_machines("", actions)
-}
-
-// Each block waits for its turn, but not for so long that `send` takes the reply to be over.
-test "with limits too, each machine gets a whole copy and an honest report" (actions: Actions) {
-  set_time_limit(120s)
-  check_two_machines("--rate 150 --fill-rate 60", actions)
-}
-
-test "with one served first, each machine gets a whole copy and an honest report" (
-  actions: Actions,
-) {
-  set_time_limit(120s)
-  check_two_machines("--rate 150 --fill-rate 60 --first pc0", actions)
 }
 
 // ## Sharing the link

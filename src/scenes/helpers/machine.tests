@@ -2,6 +2,9 @@
 import server/scenarios { close, wait, write_bytes }
 import ./server { usual_image }
 
+// Generated scenes have two machines, pc0 and pc1.
+pub type PcNumber = Int where 0 <= it < 2
+
 // Sends text on the named connection, which stays open, and returns what arrives within a second.
 pub fn send(connection: Str, text: Str) -> Text {
   write_bytes(connection, text, 1s).bytes().utf8_lossy()
