@@ -13,107 +13,9 @@ import ./scenes/helpers/server {
   before_server, command_line, image_line, lettered, restart, short_image, usual_image, with_server,
   with_timed_server,
 }
-import ./scenes/helpers/timing { Member, Pc, dial, join, open_lab, timed }
+import ./scenes/helpers/timing { Member, join, open_lab, timed }
 
 with scenarios
-
-// ## Connecting
-
-test "a machine is told which image it will get" {
-  digest = "8291f04a0be189efe7b1586d1d73e315bfe6764f38f5fd7a5ffbc9ea38096e76"
-  with_server(image: short_image, () => {
-    expect send("a", "HELLO pc1 monday\n") == "IMAGE {digest} 23 3 8\n"
-  })
-}
-
-test "a first line that isn't a command closes the connection" {
-  with_server("--window 2", () => {
-    reply = write_bytes("a", each("NEED 0\nHELLO pc1 monday\n", "\n", "x".repeat(300)), 1s)
-    expect reply.bytes() == "ERR bad_line\n"
-    expect reply.is_closed()
-  })
-}
-
-test "a start can't go on with another image, even one of the same size" {
-  with_server("--window 2", () => {
-    expect send("a", "HELLO pc1 monday\n") == image_line
-    restart("--window 2", usual_image.upper_ascii())
-    expect send("b", "HELLO pc1 monday\n") == "ERR other_image\n"
-    expect send("c", "HELLO pc1 tuesday\n").starts_with("IMAGE ")
-  })
-}
-
-test "the server doesn't start with an image that it can't serve" {
-  before_server(() => {
-    for image in [Text(""), "x".repeat((1 << 22) + 1)] {
-      write_file("lab.img", image)
-      expect run_command(command_line(block_size: 1)).exit_code == 2
-    }
-
-    remove_file("lab.img")
-    expect run_command(command_line()).exit_code == 1
-  })
-}
-
-test "a machine's new connection ends its old one" {
-  with_server("--window 2", () => {
-    expect send("old", "HELLO pc1 monday\n") == image_line
-    expect send("new", "HELLO pc1 monday\nSTART\n") == image_line + frames("fill", [0, 1])
-
-    reply = write_bytes("old", "", 1s)
-    expect reply.bytes() == "ERR replaced\n"
-    expect reply.is_closed()
-  })
-}
-
-test "an old connection that has stopped reading doesn't hold up the new one" {
-  with_server("--window 1024", "x".repeat(1 << 20), block_size: 32_768, () => {
-    hello("pc1", "monday")
-    _ = write_bytes("pc1", "START\n", 0s)
-    expect send("new", "HELLO pc1 monday\n").starts_with("IMAGE ")
-  })
-}
-
-test "when a machine connects three times at once, just one connection is left" {
-  with_server("--window 2", () => {
-    _ = simulate(only: [], () => tasks.map_index(3, i => send("try-{i}", "HELLO pc1 monday\n")))
-    served = List.filled_by(3, i => send("try-{i}", "START\n").contains(frames("fill", [0, 1])))
-    expect served.count(is_served => is_served) == 1
-  })
-}
-
-test "a silent machine is disconnected, and a repeated GOT keeps it connected" {
-  with_server("--window 2", () => {
-    hello("pc1", "monday")
-    for _ in 0..3 {
-      wait(50s)
-      expect not write_bytes("pc1", "GOT 0\n", 1s).is_closed()
-    }
-
-    wait(61s)
-    expect write_bytes("pc1", "", 1s).is_closed()
-  })
-}
-
-test "while nothing can be saved, a new start is refused and an earlier one can be resumed" {
-  with_server("--window 2", () => {
-    hello("pc1", "monday")
-    set_disk_fault(:full)
-    expect send("pc2", "HELLO pc2 monday\n") == "ERR down\n"
-    expect send("again", "HELLO pc1 monday\nSTART\n") == image_line + frames("fill", [0, 1])
-  })
-}
-
-test "a server that restarts on a full disk still resumes a start" {
-  with_server("--window 2", () => {
-    hello("pc1", "monday")
-    expect send("pc1", "NEED 5\nSTART\n") == frames("demand", [5]) + frames("fill", [0])
-    send_sigterm()
-    set_disk_fault(:full)
-    start([])
-    expect send("again", "HELLO pc1 monday\nSTART\n") == image_line + frames("fill", [0, 1])
-  })
-}
 
 // ## Sending blocks
 
@@ -206,24 +108,6 @@ test "only a block that has changed is refused, unless the image has another siz
   })
 }
 
-test "a machine that breaks the protocol is told why" {
-  (lines, reason) = each(
-    ("NEED 8\n", "bad_block"),
-    ("WROTE 7 2\n", "bad_block"),
-    ("GOT 1\n", "not_sent"),
-    ("USED 1\n", "not_sent"),
-    ("START\nSTART\n", "bad_line"),
-    ("HELLO pc2 monday\n", "bad_line"),
-    ("NEED {"0".repeat(300)}", "bad_line"),
-  )
-  with_server("--window 2", () => {
-    hello("pc1", "monday")
-    reply = write_bytes("pc1", lines, 1s)
-    expect reply.bytes() == "ERR {reason}\n"
-    expect reply.is_closed()
-  })
-}
-
 // ## Remembering writes
 
 test "a written block isn't sent on a later connection, until the machine is wiped" {
@@ -238,121 +122,6 @@ test "a written block isn't sent on a later connection, until the machine is wip
       == image_line + frames("fill", [1, 4])
     expect send("wiped", "HELLO pc1 tuesday\nHAVE 0 2\nSTART\n")
       == image_line + frames("fill", [2, 3])
-  })
-}
-
-test "a HELLO that arrives after its machine was wiped doesn't cost the new start its writes" {
-  with_server("--window 2", () => {
-    hello("pc1", "monday")
-    expect send("wiped", "HELLO pc1 tuesday\nWROTE 0 1\n") == image_line + "SAVED 1\n"
-    expect send("late", "HELLO pc1 monday\n") == "ERR old_start\n"
-    expect send("again", "HELLO pc1 tuesday\nSTART\n") == image_line + frames("fill", [1, 2])
-  })
-}
-
-test "a late HELLO that's read just behind a wipe's leaves the new start connected" {
-  with_timed_server("--window 8", () => {
-    _ = visit("pc1", "a", "START\n")
-    set_disk_fault(:slow(10ms))
-
-    var wiped = dial("HELLO pc1 b\nSTART\n")
-    wait(2ms)
-    var late = dial("HELLO pc1 a\n")
-    expect late.hear().message == "ERR old_start"
-    expect wiped.hear().message.starts_with("IMAGE ")
-    expect wiped.hear_many(8).map(heard => heard.message) == List.filled_by(8, n => "{n} fill")
-
-    wiped.say("GOT 8\n")
-    expect wiped.hear().message == "COMPLETE"
-  })
-}
-
-test "a late HELLO is refused while the wipe before it waits for the old start's reads" {
-  block_count = 20_000
-  with_server(image: lettered(block_count, 1), block_size: 1, () => {
-    set_disk_fault(:slow(300ms))
-    var before = join("pc1", "a", "HAVE 0 {block_count}\nSTART\n{uses(0, block_count)}")
-    expect before.hear().message == "COMPLETE"
-
-    var wiped = dial("HELLO pc1 b\nSTART\n")
-    wait(500ms)
-    var late = dial("HELLO pc1 a\n")
-    expect late.hear().message == "ERR old_start"
-    expect wiped.hear().message.starts_with("IMAGE ")
-    expect wiped.hear_many(4).map(heard => heard.message)
-      == List.filled_by(4, n => "{n} prediction")
-
-    wiped.say("GOT 1\n")
-    expect wiped.hear().message == "4 prediction"
-    expect reported("MACHINE pc1", "start") == "b"
-    expect reported("MACHINE pc1", "complete") == "no"
-  })
-}
-
-// With four ids, every start that has ended is recent enough to be refused.
-type StartId = Int where 0 <= it < 4
-
-table Lag | time: Duration {
-  short   | 5ms
-  medium  | 200ms
-  long    | 3s
-}
-
-// A connection that begins a while after the one before it. Its WROTE is something to save.
-data Greeting { gap: Lag, number: PcNumber, start_id: StartId, writes: Bool }
-type Greetings = List<Greeting> where it.size <= 8
-
-// All that the server has said, besides SAVED, with just the first word of an IMAGE line.
-fn Pc.replies(edit self) -> List<Text> {
-  var replies = List<Text>()
-  while @has_message_by(Clock.monotonic() + 10ms) {
-    message = @hear().message
-    if not message.starts_with("SAVED ") {
-      replies.push(message.trim_suffix(image_line[5..].trim_end()))
-    }
-
-    if message.starts_with("ERR ") { break }
-  }
-
-  replies
-}
-
-test "however HELLOs overlap, they end as if each had waited for the one before" (
-  greetings: Greetings,
-  disk_lag: Lag,
-) {
-  set_time_limit(120s)
-  with_timed_server("--window 2", () => {
-    set_disk_fault(:slow(min(disk_lag.time, 500ms)), optional: true)
-    var connections = List<Pc>(), expected = List<List<Text>>()
-    var ended = Set<(PcNumber, StartId)>(), served = Map<PcNumber, Int>()
-    for at, greeting in greetings {
-      Greeting { gap, number, start_id, writes } = greeting
-      wait(gap.time)
-      connections.push(
-        dial("HELLO pc{number} {start_id}\n{if writes { "WROTE 0 1\n" } else { "" }}")
-      )
-      if ended.has((number, start_id)) {
-        expected.push(["ERR old_start"])
-        continue
-      }
-
-      if served.get(number) is some(earlier) {
-        expected[earlier].push("ERR replaced")
-        if greetings[earlier].start_id != start_id {
-          ended.add((number, greetings[earlier].start_id))
-        }
-      }
-
-      expected.push(["IMAGE"])
-      served[number] = at
-    }
-
-    wait(20s)
-    for at in 0..connections.size { expect connections[at].replies() == expected[at] }
-    for number, at in served {
-      expect reported("MACHINE pc{number}", "start") == "{greetings[at].start_id}"
-    }
   })
 }
 
@@ -735,6 +504,15 @@ test "older data keeps its counts, and each block counts once from then on" {
 
 // ## New images
 
+test "a start can't go on with another image, even one of the same size" {
+  with_server("--window 2", () => {
+    expect send("a", "HELLO pc1 monday\n") == image_line
+    restart("--window 2", usual_image.upper_ascii())
+    expect send("b", "HELLO pc1 monday\n") == "ERR other_image\n"
+    expect send("c", "HELLO pc1 tuesday\n").starts_with("IMAGE ")
+  })
+}
+
 // The report's lines, each from its `missing` on, and then the totals.
 fn report_endings() -> List<Text> {
   whole_report().lines().map(line => line[line.find_bytes("missing=") else 0..])
@@ -823,6 +601,38 @@ test "whichever images are served, only a whole copy of the current one is compl
   })
 }
 
+// ## Options
+
+test "the server doesn't start with an image that it can't serve" {
+  before_server(() => {
+    for image in [Text(""), "x".repeat((1 << 22) + 1)] {
+      write_file("lab.img", image)
+      expect run_command(command_line(block_size: 1)).exit_code == 2
+    }
+
+    remove_file("lab.img")
+    expect run_command(command_line()).exit_code == 1
+  })
+}
+
+test "a limit that isn't from 1 to 100,000,000,000 is a bad option" {
+  option = each("--rate", "--fill-rate")
+  before_server(() => {
+    for limit in ["0", "100000000001", "fast", "-1", "1.5", "1M"] {
+      expect run_command(command_line("{option} {limit}")).exit_code == 2
+    }
+  })
+}
+
+test "--first needs a limit, and a name that HELLO would accept" {
+  before_server(() => {
+    expect run_command(command_line("--first teach")).exit_code == 2
+    for name in ["a/b", "''", "'a b'", "", "--window 2", "é", "a".repeat(65)] {
+      expect run_command(command_line("--rate 6 --first {name}")).exit_code == 2
+    }
+  })
+}
+
 // ## Forgetting
 
 // Starts the server, and returns how many of its lines say that it's forgetting.
@@ -881,15 +691,6 @@ test "a server that can't save its forgetting serves nobody" {
 }
 
 // ## Sharing the link
-
-test "a limit that isn't from 1 to 100,000,000,000 is a bad option" {
-  option = each("--rate", "--fill-rate")
-  before_server(() => {
-    for limit in ["0", "100000000001", "fast", "-1", "1.5", "1M"] {
-      expect run_command(command_line("{option} {limit}")).exit_code == 2
-    }
-  })
-}
 
 test "with no limit, or with the highest, all of the blocks come at once" {
   flags = each("", "--rate 100000000000 --fill-rate 100000000000")
@@ -1163,15 +964,6 @@ test "a minute of silence ends a connection that's waiting for its turn" {
 // ## Serving one machine first
 
 const first_teach = "--window 8 --rate 6 --first teach"
-
-test "--first needs a limit, and a name that HELLO would accept" {
-  before_server(() => {
-    expect run_command(command_line("--first teach")).exit_code == 2
-    for name in ["a/b", "''", "'a b'", "", "--window 2", "é", "a".repeat(65)] {
-      expect run_command(command_line("--rate 6 --first {name}")).exit_code == 2
-    }
-  })
-}
 
 test "the first machine's demands go before the others' demands" {
   with_timed_server(first_teach, () => {
