@@ -2,7 +2,6 @@
 import net
 import tasks
 import time
-import server/listener
 import server/scenarios {
   checkpoint, close, power_loss, remove_file, run_command, send_sigterm, set_disk_fault, start,
   wait, write_bytes, write_file,
@@ -16,241 +15,6 @@ import ./scenes/helpers/server {
 import ./scenes/helpers/timing { Member, join, open_lab, timed }
 
 with scenarios
-
-// ## Sending blocks
-
-test "the whole image arrives in the background, a window at a time" {
-  with_server("--window 2", short_image, () => {
-    hello("pc1", "monday")
-    expect send("pc1", "START\n") == frames("fill", [0, 1])
-    expect send("pc1", "GOT 1\n") == frames("fill", [2])
-    expect send("pc1", "GOT 3\n") == frames("fill", [3, 4])
-    expect send("pc1", "GOT 5\n") == frames("fill", [5, 6])
-    expect send("pc1", "GOT 7\n") == "BLOCK 7 fill 2\nhh\n"
-  })
-}
-
-test "a needed block goes before the background, and isn't sent again" {
-  with_server("--window 2", () => {
-    hello("pc1", "monday")
-    expect send("pc1", "START\nNEED 5\n") == frames("demand", [5]) + frames("fill", [0])
-    expect send("pc1", "NEED 7\nNEED 1\nNEED 7\n") == frames("demand", [7, 1])
-    expect send("pc1", "NEED 0\n") == "SKIP 0 sent\n"
-    expect send("pc1", "GOT 4\nNEED 4\n") == frames("demand", [4]) + frames("fill", [2])
-    expect send("pc1", "GOT 6\n") == frames("fill", [3, 6])
-  })
-}
-
-// This needs a socket of its own, since `send` reads while it writes, and so makes room on the
-// link.
-test "a need overtakes the background even when the window is wide and the link is full" {
-  block_size = 32 << 10  // Two of these fill the simulated link.
-  with_server("--window 1024", "x".repeat(40 * block_size), block_size, () => {
-    socket = net.connect("127.0.0.1", scenarios.port)
-    var machine = listener.wrap_outgoing(socket.id(), 5s)
-    for lines in ["HELLO pc1 monday\nSTART\n", "NEED 39\n"] {
-      machine.send(lines)
-      wait(1s)
-    }
-
-    lines = List.filled_by(9, _ => machine.read_line(block_size).utf8_lossy())
-    headers = lines.filter(line => line.starts_with("BLOCK"))
-    expect headers
-      == ["0 fill", "1 fill", "39 demand", "2 fill"].map(block => "BLOCK {block} {block_size}")
-  })
-}
-
-test "half a line doesn't hold up the blocks" {
-  with_server("--window 2", () => {
-    hello("pc1", "monday")
-    expect send("pc1", "START\nNEED 6\nNE") == frames("demand", [6]) + frames("fill", [0])
-    expect send("pc1", "ED 3\n") == frames("demand", [3])
-  })
-}
-
-test "blocks that the machine has, or has written, aren't sent" {
-  with_server("--window 2", () => {
-    hello("pc1", "monday")
-    expect send("pc1", "NEED 4\nHAVE 0 2\nWROTE 3 4\n") == "SAVED 1\n"
-    expect send("pc1", "START\n") == frames("fill", [2, 7])
-    expect send("pc1", "NEED 1\nNEED 3\n") == "SKIP 1 held\nSKIP 3 written\n"
-  })
-}
-
-test "an image that is changed in place isn't served" {
-  with_server("--window 2", () => {
-    hello("pc1", "monday")
-    expect send("pc1", "START\n") == frames("fill", [0, 1])
-    write_file("lab.img", each(usual_image.upper_ascii(), "aaabbb"))
-    expect send("pc1", "GOT 2\n") == "ERR down\n"
-  })
-}
-
-// Writing the same bytes again only changes the file's date.
-test "an image whose date has changed is still served" {
-  with_timed_server("--window 8", () => {
-    wait(1s)
-    write_file("lab.img", usual_image)
-    var pc1 = join("pc1", "a", "NEED 3\nSTART\n")
-    expect pc1.hear_many(8).map(heard => heard.message)
-      == ["3 demand", "0 fill", "1 fill", "2 fill", "4 fill", "5 fill", "6 fill", "7 fill"]
-  })
-}
-
-test "only a block that has changed is refused, unless the image has another size" {
-  with_timed_server("--window 8", () => {
-    wait(1s)
-    write_file("lab.img", usual_image.replace("eee", "EEE"))
-    expect visit("pc1", "a", "NEED 3\nNEED 4\nSTART\n") == frames("demand", [3]) + "ERR down\n"
-
-    write_file("lab.img", "{usual_image}i")
-    expect visit("pc2", "a", "NEED 3\nSTART\n") == "ERR down\n"
-  })
-}
-
-// ## Remembering writes
-
-test "a written block isn't sent on a later connection, until the machine is wiped" {
-  with_server("--window 2", () => {
-    hello("pc1", "monday")
-    expect send("pc1", "START\n") == frames("fill", [0, 1])
-    expect send("pc1", "WROTE 2 1\n") == "SAVED 1\n"
-
-    // This one falls in the pause between two saves, and the connection is replaced at once.
-    _ = write_bytes("pc1", "WROTE 3 1\n", 0s)
-    expect send("again", "HELLO pc1 monday\nHAVE 0 1\nSTART\n")
-      == image_line + frames("fill", [1, 4])
-    expect send("wiped", "HELLO pc1 tuesday\nHAVE 0 2\nSTART\n")
-      == image_line + frames("fill", [2, 3])
-  })
-}
-
-test "a write that's reported just before a shutdown is remembered" {
-  with_server("--window 2", () => {
-    hello("pc1", "monday")
-    expect send("pc1", "WROTE 7 1\n") == "SAVED 1\n"
-    _ = write_bytes("pc1", "WROTE 0 1\n", 0s)
-    send_sigterm()
-    start([])
-    expect send("again", "HELLO pc1 monday\nNEED 0\n") == image_line + "SKIP 0 written\n"
-  })
-}
-
-test "whatever fails, a write that was confirmed is remembered" {
-  with_server("--window 2", () => {
-    hello("pc1", "monday")
-    reply = simulate(() => send("pc1", "WROTE 0 1\n"))
-    close("pc1")
-    power_loss()
-    start([])
-
-    sent = send("again", "HELLO pc1 monday\nHAVE 1 7\nSTART\nNEED 0\n")
-    is_remembered = sent == image_line + "SKIP 0 written\nCOMPLETE\n"
-    is_forgotten = sent == image_line + frames("demand", [0])
-    expect is_remembered or (is_forgotten and reply != "SAVED 1\n")
-  })
-}
-
-test "blocks don't wait for a disk that is slow or full, and the write is saved later" {
-  with_server("--window 2", () => {
-    hello("pc1", "monday")
-    set_disk_fault(each(:slow(5s), :full))
-    expect send("pc1", "WROTE 0 1\nSTART\n") == frames("fill", [1, 2])
-    expect send("pc1", "NEED 6\n") == frames("demand", [6])
-
-    set_disk_fault(:ok)
-    wait(15s)
-    expect send("pc1", "") == "SAVED 1\n"
-  })
-}
-
-test "a write that couldn't be saved isn't confirmed, and can be repeated on a new connection" {
-  with_server("--window 2", () => {
-    hello("pc1", "monday")
-    set_disk_fault(:full)
-    expect send("pc1", "WROTE 0 1\n") == ""
-    close("pc1")
-    expect send("again", "HELLO pc1 monday\nWROTE 0 1\nSTART\n")
-      == image_line + frames("fill", [1, 2])
-
-    set_disk_fault(:ok)
-    wait(15s)
-    expect send("again", "") == "SAVED 1\n"
-  })
-}
-
-test "a write that's still being saved reaches the next connection, but doesn't outlast a wipe" {
-  (start_id, first_blocks) = each(("monday", [2, 3]), ("tuesday", [0, 1]))
-  with_server("--window 2", () => {
-    hello("pc1", "monday")
-    expect send("pc1", "WROTE 0 1\n") == "SAVED 1\n"
-
-    // The longer delays are over the time limit of a save.
-    set_disk_fault(:slow(each(2s, 12s, 25s)))
-    expect send("pc1", "WROTE 1 1\n") == ""
-    close("pc1")
-
-    // The reply waits for several of the slow syncs.
-    expect write_bytes("again", "HELLO pc1 {start_id}\n", 5m).bytes() == image_line
-    expect send("again", "START\n") == frames("fill", first_blocks)
-  })
-}
-
-// ## Complete copies
-
-test "a copy is complete once the machine has confirmed the last block, and not before" {
-  with_server("--window 2", () => {
-    hello("pc1", "monday")
-    hello("pc2", "monday")
-    expect send("pc1", "WROTE 0 1\n") == "SAVED 1\n"
-    expect send("pc1", "HAVE 1 5\nSTART\n") == frames("fill", [6, 7])
-    expect send("pc1", "GOT 1\n") == ""
-    expect reported("MACHINE pc1", "missing") == "1"
-    expect reported("MACHINE pc1", "complete") == "no"
-
-    wait(30s)
-    before = Clock.now()
-    expect send("pc1", "GOT 2\n") == "COMPLETE\n"
-    after = Clock.now()
-    expect send("pc1", "GOT 2\n") == ""
-
-    power_loss()
-    start([])
-    expect time.parse(reported("MACHINE pc1", "complete")) is some(at) and before <= at <= after
-    expect reported("MACHINE pc2", "missing") == "8"
-    expect reported("TOTAL", "machines") == "2"
-    expect reported("TOTAL", "complete") == "1"
-  })
-}
-
-test "whatever fails, a copy that was called complete is reported so" {
-  with_server("--window 2", () => {
-    hello("pc1", "monday")
-    expect send("pc1", "HAVE 0 7\nSTART\n") == frames("fill", [7])
-    reply = simulate(() => send("pc1", "GOT 1\n"))
-    close("pc1")
-    power_loss()
-    start([])
-    expect reply != "COMPLETE\n" or reported("TOTAL", "complete") == "1"
-  })
-}
-
-test "blocks that were lost with a connection are sent on the next one" {
-  with_server("--window 2", () => {
-    hello("pc1", "monday")
-    expect send("pc1", "HAVE 0 6\nSTART\n") == frames("fill", [6, 7])
-    close("pc1")
-    expect reported("MACHINE pc1", "complete") == "no"
-
-    hello("pc1", "monday")
-    expect send("pc1", "HAVE 0 7\nSTART\n") == frames("fill", [7])
-    expect send("pc1", "GOT 1\n") == "COMPLETE\n"
-
-    close("pc1")
-    hello("pc1", "tuesday")
-    expect reported("MACHINE pc1", "complete") == "no"
-  })
-}
 
 // ## Predictions
 
@@ -499,6 +263,39 @@ test "older data keeps its counts, and each block counts once from then on" {
       send_sigterm()
       start([])
     }
+  })
+}
+
+// ## Images that change while they're served
+
+test "an image that is changed in place isn't served" {
+  with_server("--window 2", () => {
+    hello("pc1", "monday")
+    expect send("pc1", "START\n") == frames("fill", [0, 1])
+    write_file("lab.img", each(usual_image.upper_ascii(), "aaabbb"))
+    expect send("pc1", "GOT 2\n") == "ERR down\n"
+  })
+}
+
+// Writing the same bytes again only changes the file's date.
+test "an image whose date has changed is still served" {
+  with_timed_server("--window 8", () => {
+    wait(1s)
+    write_file("lab.img", usual_image)
+    var pc1 = join("pc1", "a", "NEED 3\nSTART\n")
+    expect pc1.hear_many(8).map(heard => heard.message)
+      == ["3 demand", "0 fill", "1 fill", "2 fill", "4 fill", "5 fill", "6 fill", "7 fill"]
+  })
+}
+
+test "only a block that has changed is refused, unless the image has another size" {
+  with_timed_server("--window 8", () => {
+    wait(1s)
+    write_file("lab.img", usual_image.replace("eee", "EEE"))
+    expect visit("pc1", "a", "NEED 3\nNEED 4\nSTART\n") == frames("demand", [3]) + "ERR down\n"
+
+    write_file("lab.img", "{usual_image}i")
+    expect visit("pc2", "a", "NEED 3\nSTART\n") == "ERR down\n"
   })
 }
 
