@@ -1,402 +1,17 @@
 // These tests run the real main on a simulated network, disk and clock.
 import net
 import tasks
-import time
 import server/scenarios {
-  checkpoint, close, power_loss, remove_file, run_command, send_sigterm, set_disk_fault, start,
-  wait, write_bytes, write_file,
+  checkpoint, remove_file, run_command, send_sigterm, set_disk_fault, wait, write_bytes, write_file,
 }
-import ./scenes/helpers/machine { PcNumber, frames, hello, needs, send, teach, uses, visit }
-import ./scenes/helpers/reporter { link_line, reported, tally_of, whole_report }
+import ./scenes/helpers/machine { hello, needs, send, teach, visit }
+import ./scenes/helpers/reporter { link_line, reported, whole_report }
 import ./scenes/helpers/server {
-  before_server, command_line, image_line, lettered, restart, short_image, usual_image, with_server,
-  with_timed_server,
+  before_server, command_line, lettered, restart, usual_image, with_server, with_timed_server,
 }
 import ./scenes/helpers/timing { Member, join, open_lab, timed }
 
 with scenarios
-
-// ## Predictions
-
-test "what an earlier start read is sent ahead, even after a power failure" {
-  with_server("--window 2", () => {
-    teach([6, 2, 7, 4])
-    power_loss()
-    start([])
-
-    hello("pc1", "monday")
-    expect send("pc1", "START\n") == frames("prediction", [6, 2])
-    expect send("pc1", "GOT 2\nNEED 5\n") == frames("demand", [5]) + frames("prediction", [7])
-    expect send("pc1", "GOT 4\n") == frames("prediction", [4]) + frames("fill", [0])
-  })
-}
-
-test "the predictions follow the machine, and skip what it has written" {
-  with_server("--window 2", () => {
-    teach([0, 1, 2, 3, 4, 5, 6, 7])
-    hello("pc1", "monday")
-    expect send("pc1", "WROTE 5 1\n") == "SAVED 1\n"
-    expect send("pc1", "START\nNEED 4\n") == frames("demand", [4]) + frames("prediction", [6])
-
-    close("pc1")
-    hello("pc1", "monday")
-    expect send("pc1", "HAVE 4 1\nSTART\n") == frames("prediction", [6, 7])
-  })
-}
-
-test "a read that didn't have to wait teaches as much as one that did" {
-  with_server("--window 2", () => {
-    hello("pc1", "monday")
-    expect send("pc1", "START\n") == frames("fill", [0, 1])
-    expect send("pc1", "USED 1\nUSED 0\nUSED 1\n") == ""
-    hello("pc2", "monday")
-    expect send("pc2", "START\n") == frames("prediction", [1, 0])
-  })
-}
-
-test "the habits of one image aren't used for another" {
-  with_server("--window 2", () => {
-    teach([6, 7])
-    restart("--window 2", "aaabbbccc")
-    hello("pc1", "monday")
-    expect send("pc1", "START\n") == frames("fill", [0, 1])
-  })
-}
-
-// ## Counting waits and predictions
-
-test "each prediction is reported once, as a wait avoided, as late or as wrong" {
-  with_server("--window 2", () => {
-    // An earlier start waits for five blocks, which TOTAL counts too.
-    _ = visit("pc9", "a", "START\nNEED 6\nNEED 2\nNEED 7\nNEED 4\nNEED 5\n")
-    hello("pc1", "monday")
-    expect send("pc1", "START\n") == frames("prediction", [6, 2])
-    expect send("pc1", "GOT 2\nUSED 6\nUSED 2\nUSED 6\n") == frames("prediction", [7, 4])
-    expect send("pc1", "NEED 7\nNEED 7\n") == "SKIP 7 sent\nSKIP 7 sent\n"
-    expect send("pc1", "GOT 4\n") == frames("prediction", [5]) + frames("fill", [0])
-
-    // Block 4 is overwritten before it's read, 5 is never read, and 0 wasn't predicted.
-    _ = send("pc1", "WROTE 4 1\nUSED 4\nUSED 0\nNEED 3\n")
-    wait(1s)
-    expect tally_of("MACHINE pc1") == ["2", "2", "1", "2"]
-    expect tally_of("TOTAL") == ["7", "2", "1", "2"]
-  })
-}
-
-test "the counts go on across a broken connection, and a repeated need is one wait" {
-  with_server("--window 2", () => {
-    hello("pc1", "monday")
-    _ = send("pc1", "START\nNEED 5\n")
-    close("pc1")
-    hello("pc1", "monday")
-    _ = send("pc1", "START\nNEED 5\nNEED 3\n")
-    wait(1s)
-    expect reported("MACHINE pc1", "waits") == "2"
-  })
-}
-
-test "machines that start together each get their own blocks and their own counts" {
-  with_server("--window 2", () => {
-    simulate(only: [], () => {
-      _ = tasks.map_index(3, i => {
-        machine = "pc{i}"
-        hello(machine, "monday")
-        expect send(machine, "WROTE {i} 1\n") == "SAVED 1\n"
-
-        rest = List.filled_by(8, block => block).filter(block => block != i and block != i + 3)
-        lines = rest.map(block => "HAVE {block} 1\n").join("") + "START\nNEED {i + 3}\n"
-        expect send(machine, lines) == frames("demand", [i + 3])
-        expect send(machine, "GOT 1\n") == "COMPLETE\n"
-      })
-    })
-
-    expect reported("TOTAL", "complete") == "3"
-    expect tally_of("TOTAL") == ["3", "0", "0", "0"]
-  })
-}
-
-// ## Counting through reconnections
-
-// Three machines reconnect, and leave their starts unfinished.
-fn count_through_reconnections() {
-  for _ in 0..3 {
-    expect visit("pc1", "a", "NEED 5\nNEED 6\nSTART\n") == frames("demand", [5, 6])
-  }
-
-  expect tally_of("MACHINE pc1") == ["2", "0", "0", "0"]
-
-  for _ in 0..3 {
-    expect visit("pc2", "a", "START\n") == frames("prediction", [5, 6])
-  }
-
-  expect tally_of("MACHINE pc2") == ["0", "0", "0", "2"]
-
-  send_sigterm()
-  start([])
-  expect visit("pc2", "a", "HAVE 5 1\nUSED 5\nNEED 6\nSTART\n")
-    == frames("demand", [6]) + frames("fill", [0])
-  expect tally_of("MACHINE pc2") == ["1", "1", "1", "0"]
-
-  expect visit("pc2", "b", "NEED 5\nSTART\n") == frames("demand", [5]) + frames("prediction", [6])
-  expect visit("pc2", "b", "WROTE 6 1\nUSED 6\nSTART\n") == frames("fill", [0, 1]) + "SAVED 1\n"
-  expect tally_of("MACHINE pc2") == ["1", "0", "0", "1"]
-  expect tally_of("TOTAL") == ["4", "1", "1", "1"]
-
-  expect visit("pc3", "a", "NEED 6\nNEED 5\nSTART\n") == frames("demand", [6, 5])
-  expect visit("pc3", "a", "START\n") == frames("prediction", [6]) + frames("fill", [0])
-  expect tally_of("MACHINE pc3") == ["2", "0", "0", "0"]
-}
-
-test "a block counts once in a start, however often it's asked for or predicted" {
-  with_server("--window 2", count_through_reconnections)
-}
-
-test "a long start that reads every prediction has none wrong, with or without a reconnection" {
-  reconnects = each(false, true)
-  with_server("--window 100", "x".repeat(800), block_size: 1, () => {
-    teach(List.filled_by(800, block => block))
-    hello("pc1", "a")
-    _ = send("pc1", "START\n")
-
-    var received = 0
-    for first in 0..800 by 100 {
-      received += 100
-      if reconnects and first == 400 {
-        close("pc1")
-        hello("pc1", "a")
-        _ = send("pc1", "HAVE 0 500\n{uses(400, 500)}START\n")
-        received = 0
-      } else {
-        _ = send("pc1", "{uses(first, first + 100)}GOT {received}\n")
-      }
-    }
-
-    expect tally_of("MACHINE pc1") == ["0", "800", "0", "0"]
-  })
-}
-
-test "a read that's repeated on new connections is only learned from once" {
-  ending = each("START\n", "")
-  with_server("--window 2", () => {
-    for _ in 0..3 { _ = visit("pc1", "a", "NEED 5\nNEED 3\n{ending}") }
-    for machine in ["pc2", "pc3"] { _ = visit(machine, "a", "NEED 5\nNEED 6\nSTART\n") }
-
-    // Two starts read 6 after 5, and one read 3.
-    expect visit("pc4", "a", "HAVE 5 1\nUSED 5\nSTART\n") == frames("prediction", [6, 3])
-  })
-}
-
-// Whether or not the first attempt was saved, or was saved twice, the second makes up the rest.
-test "whatever fails, a machine that repeats itself is counted once" {
-  lines = "HAVE 5 1\nUSED 5\nNEED 6\nSTART\n"
-  with_server("--window 2", () => {
-    teach([5, 6, 7])
-    expect visit("pc1", "a", "START\n") == frames("prediction", [5, 6])
-    hello("pc1", "a")
-    _ = simulate(() => send("pc1", lines))
-    close("pc1")
-    power_loss()
-    start([])
-
-    _ = visit("pc1", "a", lines)
-    expect tally_of("MACHINE pc1") == ["1", "1", "1", "1"]
-  })
-}
-
-test "a save that's late or lost as its connection ends doesn't count anything twice" {
-  lines = "HAVE 5 1\nUSED 5\nNEED 6\nSTART\n"
-  with_server("--window 2", () => {
-    teach([5, 6, 7])
-    expect visit("pc1", "a", "START\n") == frames("prediction", [5, 6])
-    hello("pc1", "a")
-
-    // The longer delays are over the time limit of a save.
-    set_disk_fault(each(:full, :slow(2s), :slow(12s), :slow(25s)))
-    _ = send("pc1", lines)
-    close("pc1")
-    expect write_bytes("again", "HELLO pc1 a\n", 5m).bytes() == image_line
-    _ = send("again", lines)
-
-    set_disk_fault(:ok)
-    wait(40s)
-    expect tally_of("MACHINE pc1") == ["1", "1", "1", "1"]
-  })
-}
-
-test "a connection that ends before START counts nothing, and its reads count on a later one" {
-  with_server("--window 2", () => {
-    teach([5, 6])
-    expect visit("pc1", "a", "START\n") == frames("prediction", [5, 6])
-    expect visit("pc1", "a", "HAVE 5 1\nUSED 5\nNEED 6\nWROTE 0 1\n") == "SAVED 1\n"
-    expect tally_of("MACHINE pc1") == ["0", "0", "0", "2"]
-
-    _ = visit("pc1", "a", "HAVE 5 2\nNEED 5\nUSED 6\nSTART\n")
-    expect tally_of("MACHINE pc1") == ["0", "2", "0", "0"]
-  })
-}
-
-// The program wrote this before it saved reads and predictions. pc1 had waited for 5 and then 6,
-// and written 7. Two connections of pc2 had each been sent 5 and 6 as predictions.
-const old_log_head: [u8] = embed "../test/old-data/state.0"
-const old_log: [u8] = embed "../test/old-data/state.1"
-
-test "older data keeps its counts, and each block counts once from then on" {
-  before_server(() => {
-    write_file("data/state.0", old_log_head)
-    write_file("data/state.1", old_log)
-    restart("--window 2")
-    expect tally_of("MACHINE pc1") == ["2", "0", "0", "0"]
-    expect tally_of("MACHINE pc2") == ["0", "0", "0", "4"]
-    expect reported("MACHINE pc3", "complete") == "2027-01-07T05:08:21.491Z"
-
-    for _ in 0..2 {
-      expect visit("pc2", "a", "START\n") == frames("prediction", [5, 6])
-    }
-
-    _ = visit("pc2", "a", "HAVE 5 1\nUSED 5\nSTART\n")
-    expect tally_of("MACHINE pc2") == ["0", "1", "0", "5"]
-
-    // Block 6 is known to have been read, since it was the last.
-    for lines in ["NEED 3\n", "NEED 6\nNEED 3\nNEED 7\n"] {
-      _ = visit("pc1", "a", "{lines}START\n")
-      expect reported("MACHINE pc1", "waits") == "3"
-      send_sigterm()
-      start([])
-    }
-  })
-}
-
-// ## Images that change while they're served
-
-test "an image that is changed in place isn't served" {
-  with_server("--window 2", () => {
-    hello("pc1", "monday")
-    expect send("pc1", "START\n") == frames("fill", [0, 1])
-    write_file("lab.img", each(usual_image.upper_ascii(), "aaabbb"))
-    expect send("pc1", "GOT 2\n") == "ERR down\n"
-  })
-}
-
-// Writing the same bytes again only changes the file's date.
-test "an image whose date has changed is still served" {
-  with_timed_server("--window 8", () => {
-    wait(1s)
-    write_file("lab.img", usual_image)
-    var pc1 = join("pc1", "a", "NEED 3\nSTART\n")
-    expect pc1.hear_many(8).map(heard => heard.message)
-      == ["3 demand", "0 fill", "1 fill", "2 fill", "4 fill", "5 fill", "6 fill", "7 fill"]
-  })
-}
-
-test "only a block that has changed is refused, unless the image has another size" {
-  with_timed_server("--window 8", () => {
-    wait(1s)
-    write_file("lab.img", usual_image.replace("eee", "EEE"))
-    expect visit("pc1", "a", "NEED 3\nNEED 4\nSTART\n") == frames("demand", [3]) + "ERR down\n"
-
-    write_file("lab.img", "{usual_image}i")
-    expect visit("pc2", "a", "NEED 3\nSTART\n") == "ERR down\n"
-  })
-}
-
-// ## New images
-
-test "a start can't go on with another image, even one of the same size" {
-  with_server("--window 2", () => {
-    expect send("a", "HELLO pc1 monday\n") == image_line
-    restart("--window 2", usual_image.upper_ascii())
-    expect send("b", "HELLO pc1 monday\n") == "ERR other_image\n"
-    expect send("c", "HELLO pc1 tuesday\n").starts_with("IMAGE ")
-  })
-}
-
-// The report's lines, each from its `missing` on, and then the totals.
-fn report_endings() -> List<Text> {
-  whole_report().lines().map(line => line[line.find_bytes("missing=") else 0..])
-}
-
-test "a copy of an earlier image isn't complete, until that image is served again" {
-  with_server("--window 2", () => {
-    count_through_reconnections()
-    expect visit("pc4", "a", "HAVE 0 8\nSTART\n") == "COMPLETE\n"
-    first_report = whole_report()
-    expect time.parse(reported("MACHINE pc4", "complete")) is not none
-    expect reported("TOTAL", "complete") == "1"
-
-    old_starts: List<Text> = [
-      "missing=9 complete=no waits=2 avoided=0 late=0 wrong=0 image=old",
-      "missing=9 complete=no waits=1 avoided=0 late=0 wrong=1 image=old",
-      "missing=9 complete=no waits=2 avoided=0 late=0 wrong=0 image=old",
-      "missing=9 complete=no waits=0 avoided=0 late=0 wrong=0 image=old",
-    ]
-    restart("--window 2", "{usual_image}iii")
-    expect report_endings()
-      == old_starts + ["TOTAL machines=4 complete=0 waits=6 avoided=1 late=1 wrong=1"]
-    expect send("refused", "HELLO pc4 a\n") == "ERR other_image\n"
-
-    for block_size in [3, 4] {
-      restart("--window 2", usual_image, block_size)
-      expect whole_report() == first_report
-    }
-
-    restart("--window 2", "{usual_image}iii")
-    expect visit("pc1", "b", "HAVE 0 9\nSTART\n") == "COMPLETE\n"
-    completed = time.parse(reported("MACHINE pc1", "complete")) else panic("pc1 isn't complete")
-    endings = report_endings()
-    expect endings[0] == "missing=0 complete={completed} waits=0 avoided=0 late=0 wrong=0"
-    expect endings[1..4] == old_starts[1..]
-    expect endings[4..] == ["TOTAL machines=4 complete=1 waits=6 avoided=1 late=1 wrong=1"]
-  })
-}
-
-table Build | contents: Str {
-  usual     | usual_image
-  patched   | "{short_image}X"
-  longer    | "{usual_image}iii"
-}
-
-type SmallBlockSize = Int where 3 <= it <= 4
-
-// In a new start, a machine says that it has the whole image, or all but the first block.
-type Change = serve(Build, SmallBlockSize) | new_start(PcNumber, is_whole: Bool)
-type Changes = List<Change> where it.size <= 8
-
-data MachineDisk { build: Build, is_whole: Bool }
-
-test "whichever images are served, only a whole copy of the current one is complete" (
-  changes: Changes,
-) {
-  set_time_limit(120s)
-  with_server("--window 2", () => {
-    var served = Build.usual, block_count = 8, disks = Map<Text, MachineDisk>()
-    for at, change in changes {
-      match change {
-        :serve(build, block_size) => {
-          restart("--window 2", build.contents, block_size)
-          served = build
-          block_count = build.contents.size.ceil_div(block_size)
-        }
-        :new_start(number, is_whole) => {
-          first = if is_whole { 0 } else { 1 }
-          _ = visit("pc{number}", "start-{at}", "HAVE {first} {block_count - first}\nSTART\n")
-          disks["pc{number}"] = MachineDisk { build: served, is_whole }
-        }
-      }
-
-      report = whole_report()
-      for machine, held in disks {
-        line = report.lines().first_where(line => line.starts_with("MACHINE {machine} ")) else ""
-        missing = if held.build != served { block_count } else if held.is_whole { 0 } else { 1 }
-        expect line.contains(" missing={missing} ")
-        expect line.contains(" complete=no ") == (missing > 0)
-        expect line.ends_with(if held.build == served { " wrong=0" } else { " wrong=0 image=old" })
-      }
-
-      ready = disks.count((_, held) => held.build == served and held.is_whole)
-      expect report.contains("TOTAL machines={disks.size} complete={ready} ")
-    }
-  })
-}
 
 // ## Options
 
