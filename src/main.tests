@@ -3,8 +3,9 @@ import net
 import server/scenarios {
   checkpoint, remove_file, run_command, send_sigterm, set_disk_fault, wait, write_file,
 }
-import ./scenes/helpers/machine { teach, visit }
-import ./scenes/helpers/server { before_server, command_line, restart, usual_image }
+import ./scenes/helpers/machine { frames, teach, visit }
+import ./scenes/helpers/reporter { whole_report }
+import ./scenes/helpers/server { before_server, command_line, restart, usual_image, with_server }
 
 with scenarios
 
@@ -37,6 +38,18 @@ test "--first needs a limit, and a name that HELLO would accept" {
     for name in ["a/b", "''", "'a b'", "", "--window 2", "é", "a".repeat(65)] {
       expect run_command(command_line("--rate 6 --first {name}")).exit_code == 2
     }
+  })
+}
+
+// ## The data folder
+
+test "a second server on the same data never listens, and the first carries on" {
+  with_server("--window 8", () => {
+    expect whole_report() == "TOTAL machines=0 complete=0 waits=0 avoided=0 late=0 wrong=0\n"
+
+    second = run_command(command_line("--window 8", port: 9100))
+    expect second.exit_code == 3 and not "{second.stdout}{second.stderr}".contains("listening")
+    expect visit("pc1", "a", "START\n") == frames("fill", [0, 1, 2, 3, 4, 5, 6, 7])
   })
 }
 

@@ -98,3 +98,11 @@ test "a machine that breaks the protocol is told why" {
     expect reply.is_closed()
   })
 }
+
+test "a line may have CR LF, extra spaces and leading zeros, but its command has to be in capitals" {
+  with_server("--window 8", () => {
+    expect send("pc1", "HELLO  pc1 a\r\n HAVE 0 7 \r\nNEED 007\r\nSTART\r\n")
+      == image_line + frames("demand", [7])
+    expect send("pc2", "HELLO pc2 a\nstart\n") == image_line + "ERR bad_line\n"
+  })
+}

@@ -2,7 +2,7 @@
 import time
 import server/scenarios { wait, write_file }
 import ./counting { count_through_reconnections }
-import ./helpers/machine { PcNumber, frames, hello, send, visit }
+import ./helpers/machine { PcNumber, frames, hello, send, teach, visit }
 import ./helpers/reporter { reported, whole_report }
 import ./helpers/server {
   image_line, restart, short_image, usual_image, with_server, with_timed_server,
@@ -41,6 +41,20 @@ test "only a block that has changed is refused, unless the image has another siz
 
     write_file("lab.img", "{usual_image}i")
     expect visit("pc2", "a", "NEED 3\nSTART\n") == "ERR down\n"
+  })
+}
+
+test "a prediction whose block has changed counts as wrong, and only once" {
+  with_server("--window 8", () => {
+    teach([4, 5, 6, 7])
+    write_file("lab.img", usual_image.replace("eee", "EEE"))
+    expect visit("pc1", "a", "START\n") == "ERR down\n"
+    expect reported("MACHINE pc1", "wrong") == "1"
+
+    write_file("lab.img", usual_image)
+    expect visit("pc1", "a", "START\n")
+      == frames("prediction", [4, 5, 6, 7]) + frames("fill", [0, 1, 2, 3])
+    expect reported("MACHINE pc1", "wrong") == "4"
   })
 }
 
@@ -91,6 +105,25 @@ test "a copy of an earlier image isn't complete, until that image is served agai
     expect endings[0] == "missing=0 complete={completed} waits=0 avoided=0 late=0 wrong=0"
     expect endings[1..4] == old_starts[1..]
     expect endings[4..] == ["TOTAL machines=4 complete=1 waits=6 avoided=1 late=1 wrong=1"]
+  })
+}
+
+test "another block size only suspends a start, which is incomplete again if it lacks a block" {
+  with_server("--window 8", () => {
+    expect visit("pc1", "a", "HAVE 0 8\nSTART\n") == "COMPLETE\n"
+    completed = reported("MACHINE pc1", "complete")
+    expect time.parse(completed) is not none
+
+    restart("--window 8", block_size: 4)
+    expect send("refused", "HELLO pc1 a\n") == "ERR other_image\n"
+    expect reported("MACHINE pc1", "missing") == "0"
+    expect reported("MACHINE pc1", "complete") == completed
+
+    restart("--window 8")
+    expect send("pc1", "HELLO pc1 a\nHAVE 0 7\nSTART\n") == image_line + frames("fill", [7])
+    expect whole_report().contains(" missing=1 complete=no ")
+    expect send("pc1", "GOT 1\n") == "COMPLETE\n"
+    expect reported("MACHINE pc1", "missing") == "0"
   })
 }
 

@@ -50,7 +50,7 @@ test "one machine's demands go before another's fill, and then they take turns" 
   with_timed_server("--window 8 --rate 6", () => demand_beside_fill())
 }
 
-test "a restart may change the limits, and a prediction that's never sent counts nothing" {
+test "a restart may change the limits, and a prediction that never has its turn counts nothing" {
   with_timed_server("--window 8 --rate 6", () => {
     demand_beside_fill()
     restart("--window 8 --rate 3")
@@ -201,5 +201,15 @@ test "a minute of silence ends a connection that's waiting for its turn" {
     expect not write_bytes("pc1", "", 1s).is_closed()
     wait(5s)
     expect write_bytes("pc1", "", 1s).is_closed()
+  })
+}
+
+test "a machine that closes its sending side gets no more blocks, and its waits still count" {
+  with_timed_server("--window 8 --rate 3", () => {
+    var pc1 = join("pc1", "a", "NEED 5\nNEED 6\nSTART\n")
+    _ = pc1.hear_first("5 demand")
+    Net.shutdown(pc1.socket)
+    expect pc1.hear() fails :closed
+    expect reported("MACHINE pc1", "waits") == "2"
   })
 }

@@ -1,7 +1,8 @@
 // What the server learns from earlier starts, and sends ahead.
 import server/scenarios { close, power_loss, start }
-import ./helpers/machine { frames, hello, send, teach }
-import ./helpers/server { restart, with_server }
+import ./helpers/machine { frames, hello, send, teach, visit }
+import ./helpers/server { lettered, restart, with_server }
+import ./helpers/timing { join }
 
 with scenarios
 
@@ -47,5 +48,23 @@ test "the habits of one image aren't used for another" {
     restart("--window 2", "aaabbbccc")
     hello("pc1", "monday")
     expect send("pc1", "START\n") == frames("fill", [0, 1])
+  })
+}
+
+test "predictions look 128 blocks ahead" {
+  with_server("--window 200", lettered(200, 1), block_size: 1, () => {
+    teach(List.filled_by(200, i => 199 - i))
+    var pc1 = join("pc1", "a", "START\n")
+    expect pc1.hear_many(200).map(heard => heard.message)
+      == List.filled_by(128, i => "{199 - i} prediction") + List.filled_by(72, i => "{i} fill")
+  })
+}
+
+// This is a known weakness of the learning, which NOTES.md describes.
+test "beside three old followers, two new ones that alternate keep pushing each other out" {
+  with_server("--window 8", () => {
+    for block in [1, 1, 2, 2, 3, 3, 4, 5, 4, 5, 4, 5, 4, 5, 4, 5] { teach([block]) }
+    expect visit("pc1", "a", "START\n")
+      == frames("prediction", [3, 2, 1, 5]) + frames("fill", [0, 4, 6, 7])
   })
 }
