@@ -5,11 +5,20 @@
 import exec
 import io
 import tasks
-import ../test/harness { start_server, verify, with_server }
-import ../test/scanning { Scan, block_count, class_size }
+import ../test/harness { class_size, most_blocks, set_up, start_server, verify, with_server }
+import ../test/scanning { Scan }
 
-fn try_class(data: Str, scan: Scan) {
-  flags = "--block-size 4096 --data {data}"
+const block_size = 4_096
+const flags = "--block-size {block_size}"
+
+// The image is sparse, so its 16 GiB take no room.
+fn set_up_largest_image() {
+  set_up("")
+  io.open_to_write("lab.img").resize(block_size * most_blocks)
+}
+
+fn try_class(label: Str, scan: Scan) {
+  set_up_largest_image()
   megabytes = scanning.for_learning + class_size * scanning.for_each_machine
   server = start_server(flags, megabytes)
   _ = tasks.map_index(class_size, number => scan.run(number))
@@ -18,13 +27,13 @@ fn try_class(data: Str, scan: Scan) {
   restarted = start_server(flags, megabytes)
   for number in 0..class_size { scanning.verify_learned(number) }
   verify(exec.stop(restarted, :term, 1m) is :exited(0), "the server stops cleanly")
-  Console.print("{data}: nobody was cut off, and no learning was lost")
+  Console.print("{label}: nobody was cut off, and no learning was lost")
 }
 
 // The server is paused, as by a slow disk, so that its time for shutting down is long over while
 // nearly all of the reads are still unsaved.
 fn try_slow_shutdown() {
-  flags = "--block-size 4096 --data paused"
+  set_up_largest_image()
   server = start_server(flags)
   Scan { style: :after_start }.run(0)
   _ = Exec.signal(server, :term, false)
@@ -40,8 +49,6 @@ fn try_slow_shutdown() {
 }
 
 fn main() {
-  io.save("lab.img", "", durable: false)
-  io.open_to_write("lab.img").resize(4_096 * block_count)
   try_slow_shutdown()
   try_class("in-order", Scan { style: :after_start, pause: 100ms })
   try_class("worst", Scan { style: :waiting, is_scattered: true })

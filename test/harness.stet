@@ -1,8 +1,16 @@
 // Starts the built server and talks to it, for the scripts here and in slow/.
 import exec
+import io
 import net
 import settings
 import server/listener { Connection }
+
+pub const class_size = 30
+
+// The blocks of the largest image that README.md allows.
+pub const most_blocks = 1 << 22
+
+const data_folder = "lab-data"
 
 pub fn verify(is_true: Bool, what: Str) {
   if not is_true { panic("expected that {what}") }
@@ -10,10 +18,16 @@ pub fn verify(is_true: Bool, what: Str) {
 
 fn server_port() -> net.Port { settings.port("PORT") else panic("PORT isn't set") }
 
+// Each check begins with this, so that none depends on what another has left.
+pub fn set_up(image: [u8]) {
+  io.remove_tree(data_folder, durable: false)
+  io.save("lab.img", image, durable: false)
+}
+
 // Returns once the server listens. `megabytes` is its limit on memory.
 pub fn start_server(flags: Str, megabytes: Int? = none) -> exec.Child {
   program = Env.get("PROGRAM") else panic("PROGRAM isn't set")
-  arguments = "--listen 127.0.0.1:{server_port()} --image lab.img {flags}"
+  arguments = "--listen 127.0.0.1:{server_port()} --image lab.img --data {data_folder} {flags}"
   command = exec.any_program(program, arguments.words().map(word => Text(word)))
   var env = List<exec.Variable>()
   if megabytes is some(limit) {

@@ -1,8 +1,7 @@
 // Holds the built server to README.md's memory for each machine, however that reports its reads.
 import exec
-import io
 import tasks
-import ./harness { start_server, verify }
+import ./harness { most_blocks, set_up, start_server, verify }
 import ./scanning { Scan, Style }
 
 const machines = 2
@@ -11,10 +10,10 @@ const machines = 2
 const megabytes_for_image = 64
 
 fn main() {
-  io.save("lab.img", "x".repeat(scanning.block_count), durable: false)
   for style in Style.all {
+    set_up("x".repeat(most_blocks))
     megabytes = megabytes_for_image + machines * scanning.for_each_machine
-    server = start_server("--block-size 1 --data {style.name}", megabytes)
+    server = start_server("--block-size 1", megabytes)
     _ = tasks.map_index(machines, number => Scan { style }.run(number))
     verify(exec.stop(server, :kill, 10s) is :killed(_), "the server is still running")
   }

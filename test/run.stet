@@ -1,27 +1,26 @@
 // Runs the built server on real sockets: a class of thirty machines, an image that is overwritten
-// while it is served, late HELLOs, a link with a limit and a machine that's first on it, and the
-// most blocks and machines that are allowed.
+// while it is served, late HELLOs, a link with a limit and a machine that's first on it, floods of
+// lines, and the most blocks and machines that are allowed. The checks can run in any order.
 import io
 import random
 import tasks
 import server/listener { Connection }
-import ./harness { hello, next_line, talk, verify, with_server }
+import ./harness { class_size, hello, most_blocks, next_line, set_up, talk, verify, with_server }
 
-const class_size = 30
 const block_size = 65_536
-const block_count = 1_024
-const reads_per_start = 150
-const most_blocks = 1 << 22
 const most_machines = 10_000
 
-fn save_random_image(size: Size) -> List<u8> {
+fn set_up_random_image(size: Size) -> List<u8> {
   var rng = random.new(1)
   image = List.filled_by(size, _ => u8(rng.below(256)))
-  io.save("lab.img", image, durable: false)
+  set_up(image)
   image
 }
 
 // ## A class of machines
+
+const blocks_for_class = 1_024
+const reads_per_start = 150
 
 type Machine { present: Set<Int> = Set(), received: Int = 0, is_complete: Bool = false }
 
@@ -52,7 +51,8 @@ fn start_machine(number: Int, start_id: Str, image: [u8], seed: u64) -> Int {
     link.send("WROTE {number} 1\nSTART\n")
     machine.present.add(number)
     for i in 0..reads_per_start {
-      block = if rng.below(20) == 0 { rng.below(block_count) } else { (i * 389 + 7) % block_count }
+      usual = (i * 389 + 7) % blocks_for_class
+      block = if rng.below(20) == 0 { rng.below(blocks_for_class) } else { usual }
 
       // Two messages arrive in the time between reads.
       for _ in 0..2 {
@@ -69,7 +69,7 @@ fn start_machine(number: Int, start_id: Str, image: [u8], seed: u64) -> Int {
     }
 
     while not machine.is_complete { machine.receive(edit link, image) }
-    verify(machine.present.size == block_count, "a complete copy has every block")
+    verify(machine.present.size == blocks_for_class, "a complete copy has every block")
     waits
   })
 }
@@ -90,7 +90,7 @@ fn report_line(subject: Str) -> Text {
 }
 
 fn try_classes() {
-  image = save_random_image(block_count * block_size - 100)
+  image = set_up_random_image(blocks_for_class * block_size - 100)
   with_server("", () => {
     first = start_class("first", 1, image)
     class = start_class("class", class_size, image)
@@ -145,8 +145,8 @@ fn wipe_then_echo(name: Str, gap: Duration, window: Int) -> Text {
 }
 
 fn try_late_hellos() {
-  io.save("lab.img", "aaabbbcccdddeeefffggghhh", durable: false)
-  with_server("--block-size 3 --window 8 --data late", () => {
+  set_up("aaabbbcccdddeeefffggghhh")
+  with_server("--block-size 3 --window 8", () => {
     for i in 0..20 {
       talk(link => {
         hello(edit link, "pc{i}", "a")
@@ -163,8 +163,8 @@ fn try_late_hellos() {
 
 fn try_late_hello_behind_reads() {
   count = 1 << 20
-  io.save("lab.img", "x".repeat(count), durable: false)
-  with_server("--block-size 1 --data behind", () => talk(link => {
+  set_up("x".repeat(count))
+  with_server("--block-size 1", () => talk(link => {
     hello(edit link, "pc1", "a")
     link.send("HAVE 0 {count}\nSTART\n" + List.filled_by(count, n => "USED {n}\n").join(""))
     verify(wipe_then_echo("pc1", 500ms, 4) == "ERR old_start", "the late HELLO is refused")
@@ -189,8 +189,8 @@ fn time_whole_copy(name: Str, image: [u8]) -> Duration {
 
 fn try_class_at_rate() {
   rate = 125_000_000
-  image = save_random_image(256 * block_size)
-  with_server("--rate {rate} --data class-at-rate", () => {
+  image = set_up_random_image(256 * block_size)
+  with_server("--rate {rate}", () => {
     began = Clock.monotonic()
     _ = tasks.map_index(class_size, i => time_whole_copy("pc{i}", image))
     taken = Clock.monotonic() - began
@@ -203,8 +203,8 @@ fn try_class_at_rate() {
 
 // Taking turns, the lecturer's copy would take as long as the class's.
 fn try_first_in_class() {
-  image = save_random_image(256 * block_size)
-  with_server("--rate 125000000 --window 64 --first pc29 --data first", () => {
+  image = set_up_random_image(256 * block_size)
+  with_server("--rate 125000000 --window 64 --first pc29", () => {
     times = tasks.map_index(class_size, i => time_whole_copy("pc{i}", image))
     others = times[..29].min() else panic("the class has other machines")
     Console.print("the first machine's copy took {times[29]}, and the next one {others}")
@@ -213,8 +213,8 @@ fn try_first_in_class() {
 }
 
 fn try_stalled_machine() {
-  image = save_random_image(2_048 * block_size)
-  with_server("--rate 50000000 --data stalled", () => talk(link => {
+  image = set_up_random_image(2_048 * block_size)
+  with_server("--rate 50000000", () => talk(link => {
     link.send("HELLO pc1 a\n{needs(2_048)}START\n")
     link.flush()
     taken = time_whole_copy("pc2", image)
@@ -225,8 +225,8 @@ fn try_stalled_machine() {
 
 // The flood only ends once the other machine has its copy, or after 20 s.
 fn try_flood_of_lines() {
-  image = save_random_image(128 * block_size)
-  with_server("--rate 10000000 --data flood", () => talk(link => {
+  image = set_up_random_image(128 * block_size)
+  with_server("--rate 10000000", () => talk(link => {
     hello(edit link, "flooder", "a")
     link.send("{needs(128)}START\n")
     verify(next_line(edit link).starts_with("BLOCK 0 demand "), "the flooder is served")
@@ -280,8 +280,8 @@ fn time_blocks_until_canceled(edit link: Connection) -> Duration {
 }
 
 fn try_wide_writes() {
-  io.save("lab.img", "x".repeat(most_blocks), durable: false)
-  with_server("--block-size 1 --rate 1000 --data wide", () => {
+  set_up("x".repeat(most_blocks))
+  with_server("--block-size 1 --rate 1000", () => {
     pause = longest_pause("pc1", () => talk(link => {
       hello(edit link, "pc2", "a")
       link.send("{needs(1_000)}START\n")
@@ -313,8 +313,9 @@ fn try_every_flood() {
     for width in [1, 1_000, 100_000, most_blocks - 1_000] { floods.push("{verb} 1000 {width}\n") }
   }
 
-  for run, limit in ["--rate 1000", ""] {
-    with_server("--block-size 1 {limit} --data floods{run}", () => {
+  for limit in ["--rate 1000", ""] {
+    set_up("x".repeat(most_blocks))
+    with_server("--block-size 1 {limit}", () => {
       for number, line in floods {
         pause = longest_pause("pc{number}", () => flood("flooder{number}", line))
         verify(pause <= 500ms, "a flood of {line.trim()} holds nobody up, but it did for {pause}")
@@ -343,7 +344,7 @@ fn flood(name: Str, line: Str) {
 // ## The most blocks
 
 fn try_most_blocks() {
-  io.save("lab.img", List.filled(most_blocks, u8('x')), durable: false)
+  set_up("x".repeat(most_blocks))
   last = most_blocks - 1
   with_server("--block-size 1", () => talk(link => {
     hello(edit link, "writer", "one")
@@ -364,9 +365,10 @@ fn try_most_blocks() {
 
 // One block in every 61 is read, over the whole image, and then again after a restart.
 fn try_most_reads() {
+  set_up("x".repeat(most_blocks))
   lines = List.filled_by(most_blocks / 61, i => "NEED {most_blocks - 1 - 61 * i}\n")
   for _ in 0..2 {
-    with_server("--block-size 1 --data reads", () => {
+    with_server("--block-size 1", () => {
       talk(link => {
         hello(edit link, "reader", "one")
         link.send(lines.join("") + "HAVE 0 {most_blocks}\nSTART\n")
@@ -375,7 +377,7 @@ fn try_most_reads() {
     })
   }
 
-  with_server("--block-size 1 --data reads", () => {
+  with_server("--block-size 1", () => {
     verify(report_line("TOTAL").contains(" waits={lines.size} "), "each wait counts once")
   })
 }
@@ -384,8 +386,8 @@ fn try_most_reads() {
 
 // With the longest names, this is the largest report.
 fn try_most_machines() {
-  io.save("lab.img", "x", durable: false)
-  with_server("--data full-lab", () => {
+  set_up("x")
+  with_server("", () => {
     _ = tasks.map_index(most_machines, max_tasks: 50, i => {
       talk(link => hello(edit link, i.zero_pad(64), "s".repeat(64)))
     })
@@ -409,7 +411,7 @@ fn try_most_machines() {
   })
 
   io.save("lab.img", "y", durable: false)
-  with_server("--data full-lab", () => talk(link => {
+  with_server("", () => talk(link => {
     link.send("REPORT\n")
     for i in 0..most_machines {
       verify(next_line(edit link).ends_with(" image=old"), "machine {i} has the old image")

@@ -1,17 +1,14 @@
 // Machines that report a read of every block of the largest image, far faster than it's saved.
 import tasks
-import ./harness { hello, next_line, talk, verify }
+import ./harness { class_size, hello, most_blocks, next_line, talk, verify }
 
 // What README.md asks for, in megabytes.
 pub const for_learning = 512
 pub const for_each_machine = 80
 
-pub const class_size = 30
-pub const block_count = 1 << 22
-
 // Each machine reads the shared blocks, and then two that are its own. Reads are learned in order,
 // so if the second of those is predicted from the first, none of that machine's was dropped.
-const shared_count = block_count - 2 * class_size
+const shared_count = most_blocks - 2 * class_size
 
 const lines_per_send = 5_000
 
@@ -34,7 +31,7 @@ fn wide_stride(number: Int) -> Int {
 
 // Returns once the server has applied all of the machine's lines.
 pub fn Scan.run(self, number: Int) {
-  have_all = "HAVE 0 {block_count}\n"
+  have_all = "HAVE 0 {most_blocks}\n"
   (opening, verb, closing) = match @style {
     :after_start => ("{have_all}START\n", "USED", "")
     :before_start => (have_all, "USED", "START\n")
