@@ -223,27 +223,39 @@ fn try_stalled_machine() {
   }))
 }
 
-// The flood only ends once the other machine has its copy, or after 20 s.
-fn try_flood_of_lines() {
-  image = set_up_random_image(128 * block_size)
-  with_server("--rate 10000000", () => talk(link => {
-    hello(edit link, "flooder", "a")
-    link.send("{needs(128)}START\n")
+// ## Floods of lines
+
+// Runs `work` beside a machine that has asked for `demands` blocks, and repeats the line as fast as
+// it can until `work` ends, or for 20 s.
+fn beside_flood<T: Owned, E>(name: Str, demands: Size, line: Str, work: fn() -> T fails E) -> T {
+  talk(link => {
+    hello(edit link, name, "a")
+    link.send("{needs(demands)}START\n")
     verify(next_line(edit link).starts_with("BLOCK 0 demand "), "the flooder is served")
 
-    flood = "GOT 0\n".repeat(100_000)
+    lines = line.repeat(100_000)
     socket = link.socket
-    taken = tasks.cancel_when(
-      () => time_whole_copy("pc1", image),
-      () => {
-        _ = tasks.within(20s, () => {
-          while Net.write(socket, flood) is :sent {}
-        })
-      },
-    )
+    outcome = tasks.cancel_when(work, () => {
+      _ = tasks.within(20s, () => {
+        while Net.write(socket, lines) is :sent {}
+      })
+    })
 
+    // This ends the connection, and so drops the lines that are still on their way.
+    talk(again => hello(edit again, name, "a"))
+    outcome
+  })
+}
+
+// `try_every_flood` times a machine that was already getting demands. This one connects during the
+// flood, and has only fill, which would wait out all 20 s if the flooder's demands kept their
+// place.
+fn try_fill_beside_flood() {
+  image = set_up_random_image(128 * block_size)
+  with_server("--rate 10000000", () => {
+    taken = beside_flood("flooder", 128, "GOT 0\n", () => time_whole_copy("pc1", image))
     verify(taken < 10s, "a machine that floods the server with lines holds nobody up")
-  }))
+  })
 }
 
 // Runs `work` beside a machine that always has demands waiting, and returns the longest that this
@@ -306,7 +318,7 @@ fn try_wide_writes() {
   })
 }
 
-// Each flood is of one kind of line, and comes from a machine that has demands waiting.
+// Each flood is of one kind of line, and lasts for longer than anyone may be held up.
 fn try_every_flood() {
   var floods: List<Text> = ["NEED 0\n", "USED 0\n", "GOT 0\n"]
   for verb in ["HAVE", "WROTE"] {
@@ -317,28 +329,14 @@ fn try_every_flood() {
     set_up("x".repeat(most_blocks))
     with_server("--block-size 1 {limit}", () => {
       for number, line in floods {
-        pause = longest_pause("pc{number}", () => flood("flooder{number}", line))
+        pause = longest_pause("pc{number}", () => {
+          _ = beside_flood("flooder{number}", 1_000, line, () => tasks.sleep(600ms))
+        })
+
         verify(pause <= 500ms, "a flood of {line.trim()} holds nobody up, but it did for {pause}")
       }
     })
   }
-}
-
-// Repeats the line for longer than anyone may be held up. Its next HELLO ends the connection, and
-// so drops the lines that are still on their way.
-fn flood(name: Str, line: Str) {
-  talk(link => {
-    hello(edit link, name, "a")
-    link.send("{needs(1_000)}START\n")
-    _ = next_block(edit link)
-
-    lines = line.repeat(1_000)
-    _ = tasks.within(600ms, () => {
-      while Net.write(link.socket, lines) is :sent {}
-    })
-
-    talk(again => hello(edit again, name, "a"))
-  })
 }
 
 // ## The most blocks
@@ -426,7 +424,7 @@ fn main() {
   try_class_at_rate()
   try_first_in_class()
   try_stalled_machine()
-  try_flood_of_lines()
+  try_fill_beside_flood()
   try_wide_writes()
   try_every_flood()
   try_most_blocks()
