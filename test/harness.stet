@@ -48,13 +48,13 @@ pub fn with_server<E>(flags: Str, work: fn() fails E) {
 
 pub fn talk<T: Owned, E>(work: fn(edit Connection) -> T fails E) -> T {
   socket = net.connect("127.0.0.1", server_port())
-  var link = listener.wrap_outgoing(socket.id(), 60s)
-  work(edit link)
+  var connection = listener.wrap_outgoing(socket.id(), 60s)
+  work(edit connection)
 }
 
-pub fn next_line(edit link: Connection) -> Text { link.read_line(1_000).utf8_lossy() }
+pub fn next_line(edit connection: Connection) -> Text { connection.read_line(1_000).utf8_lossy() }
 
-pub fn hello(edit link: Connection, name: Str, start_id: Str) {
-  link.send("HELLO {name} {start_id}\n")
-  verify(next_line(edit link).starts_with("IMAGE "), "HELLO is answered")
+pub fn hello(edit connection: Connection, name: Str, start_id: Str) {
+  connection.send("HELLO {name} {start_id}\n")
+  verify(next_line(edit connection).starts_with("IMAGE "), "HELLO is answered")
 }

@@ -25,17 +25,17 @@ const reads_per_start = 150
 type Machine { present: Set<Int> = Set(), received: Int = 0, is_complete: Bool = false }
 
 // Reads one message, and checks a block against the image.
-fn Machine.receive(edit self, edit link: Connection, image: [u8]) {
-  line = next_line(edit link)
+fn Machine.receive(edit self, edit connection: Connection, image: [u8]) {
+  line = next_line(edit connection)
   match line.words().list() {
     ["BLOCK", number, _, size] => {
       block = number.to_int() else panic("bad block number")
-      bytes = link.read_exact(size.to_int() else panic("bad size"))
-      verify(next_line(edit link) == "", "a block ends with a newline")
+      bytes = connection.read_exact(size.to_int() else panic("bad size"))
+      verify(next_line(edit connection) == "", "a block ends with a newline")
       verify(bytes == image[block * block_size..].first_items(block_size), "the bytes are right")
       verify(@present.add(block), "block {block} wasn't already sent or written")
       @received += 1
-      link.send("GOT {@received}\n")
+      connection.send("GOT {@received}\n")
     }
     ["COMPLETE"] => @is_complete = true
     ["SAVED", _] | ["SKIP", _, "sent"] => {}
@@ -45,10 +45,10 @@ fn Machine.receive(edit self, edit link: Connection, image: [u8]) {
 
 // Every machine reads the same scattered blocks, with a few strays of its own. Returns its waits.
 fn start_machine(number: Int, start_id: Str, image: [u8], seed: u64) -> Int {
-  talk(link => {
+  talk(connection => {
     var machine = Machine {}, rng = random.new(seed), waits = 0
-    hello(edit link, "pc{number}", start_id)
-    link.send("WROTE {number} 1\nSTART\n")
+    hello(edit connection, "pc{number}", start_id)
+    connection.send("WROTE {number} 1\nSTART\n")
     machine.present.add(number)
     for i in 0..reads_per_start {
       usual = (i * 389 + 7) % blocks_for_class
@@ -56,19 +56,19 @@ fn start_machine(number: Int, start_id: Str, image: [u8], seed: u64) -> Int {
 
       // Two messages arrive in the time between reads.
       for _ in 0..2 {
-        if not machine.is_complete { machine.receive(edit link, image) }
+        if not machine.is_complete { machine.receive(edit connection, image) }
       }
 
       if machine.present.has(block) {
-        link.send("USED {block}\n")
+        connection.send("USED {block}\n")
       } else {
         waits += 1
-        link.send("NEED {block}\n")
-        while not machine.present.has(block) { machine.receive(edit link, image) }
+        connection.send("NEED {block}\n")
+        while not machine.present.has(block) { machine.receive(edit connection, image) }
       }
     }
 
-    while not machine.is_complete { machine.receive(edit link, image) }
+    while not machine.is_complete { machine.receive(edit connection, image) }
     verify(machine.present.size == blocks_for_class, "a complete copy has every block")
     waits
   })
@@ -80,10 +80,10 @@ fn start_class(start_id: Str, size: Int, image: [u8]) -> Int {
 }
 
 fn report_line(subject: Str) -> Text {
-  talk(link => {
-    link.send("REPORT\n")
+  talk(connection => {
+    connection.send("REPORT\n")
     loop {
-      line = next_line(edit link)
+      line = next_line(edit connection)
       if line.starts_with("{subject} ") { return line }
     }
   })
@@ -101,14 +101,14 @@ fn try_classes() {
     verify(class < class_size * first / 5, "learning saves four waits in five")
     verify(totals.contains("complete={class_size} waits={first + class} "), "the report agrees")
 
-    talk(link => {
-      hello(edit link, "late", "late")
+    talk(connection => {
+      hello(edit connection, "late", "late")
       io.open_to_write("lab.img").write_at(0, "another image")
-      link.send("NEED 1\nNEED 0\nSTART\n")
+      connection.send("NEED 1\nNEED 0\nSTART\n")
       var machine = Machine {}
-      machine.receive(edit link, image)
+      machine.receive(edit connection, image)
       verify(machine.present.has(1), "a block that hasn't changed is still served")
-      verify(next_line(edit link) == "ERR down", "a changed block isn't served")
+      verify(next_line(edit connection) == "ERR down", "a changed block isn't served")
     })
   })
 }
@@ -116,10 +116,10 @@ fn try_classes() {
 // ## Late HELLOs
 
 // Reads the next block, of an image that has no newline, and returns its number and reason.
-fn next_block(edit link: Connection) -> Text {
-  line = next_line(edit link)
+fn next_block(edit connection: Connection) -> Text {
+  line = next_line(edit connection)
   ["BLOCK", number, reason, _] = line.words().list() else panic("unexpected line: {line}")
-  _ = next_line(edit link)
+  _ = next_line(edit connection)
   "{number} {reason}"
 }
 
@@ -148,10 +148,10 @@ fn try_late_hellos() {
   set_up("aaabbbcccdddeeefffggghhh")
   with_server("--block-size 3 --window 8", () => {
     for i in 0..20 {
-      talk(link => {
-        hello(edit link, "pc{i}", "a")
-        link.send("START\n")
-        _ = next_block(edit link)
+      talk(connection => {
+        hello(edit connection, "pc{i}", "a")
+        connection.send("START\n")
+        _ = next_block(edit connection)
       })
 
       // It's only welcomed if it was read first.
@@ -164,9 +164,9 @@ fn try_late_hellos() {
 fn try_late_hello_behind_reads() {
   count = 1 << 20
   set_up("x".repeat(count))
-  with_server("--block-size 1", () => talk(link => {
-    hello(edit link, "pc1", "a")
-    link.send("HAVE 0 {count}\nSTART\n" + List.filled_by(count, n => "USED {n}\n").join(""))
+  with_server("--block-size 1", () => talk(connection => {
+    hello(edit connection, "pc1", "a")
+    connection.send("HAVE 0 {count}\nSTART\n" + List.filled_by(count, n => "USED {n}\n").join(""))
     verify(wipe_then_echo("pc1", 500ms, 4) == "ERR old_start", "the late HELLO is refused")
   }))
 }
@@ -177,12 +177,12 @@ fn needs(count: Size) -> Text { List.filled_by(count, block => "NEED {block}\n")
 
 // Returns how long a machine that keeps up takes from its START to its last block.
 fn time_whole_copy(name: Str, image: [u8]) -> Duration {
-  talk(link => {
+  talk(connection => {
     var machine = Machine {}
-    hello(edit link, name, "a")
+    hello(edit connection, name, "a")
     began = Clock.monotonic()
-    link.send("START\n")
-    while machine.present.size < image.size / block_size { machine.receive(edit link, image) }
+    connection.send("START\n")
+    while machine.present.size < image.size / block_size { machine.receive(edit connection, image) }
     Clock.monotonic() - began
   })
 }
@@ -214,9 +214,9 @@ fn try_first_in_class() {
 
 fn try_stalled_machine() {
   image = set_up_random_image(2_048 * block_size)
-  with_server("--rate 50000000", () => talk(link => {
-    link.send("HELLO pc1 a\n{needs(2_048)}START\n")
-    link.flush()
+  with_server("--rate 50000000", () => talk(connection => {
+    connection.send("HELLO pc1 a\n{needs(2_048)}START\n")
+    connection.flush()
     taken = time_whole_copy("pc2", image)
     Console.print("beside a machine that never reads, a copy took {taken}")
     verify(2.6s <= taken <= 4s, "a machine that never reads holds nobody up")
@@ -228,13 +228,13 @@ fn try_stalled_machine() {
 // Runs `work` beside a machine that has asked for `demands` blocks, and repeats the line as fast as
 // it can until `work` ends, or for 20 s.
 fn beside_flood<T: Owned, E>(name: Str, demands: Size, line: Str, work: fn() -> T fails E) -> T {
-  talk(link => {
-    hello(edit link, name, "a")
-    link.send("{needs(demands)}START\n")
-    verify(next_line(edit link).starts_with("BLOCK 0 demand "), "the flooder is served")
+  talk(connection => {
+    hello(edit connection, name, "a")
+    connection.send("{needs(demands)}START\n")
+    verify(next_line(edit connection).starts_with("BLOCK 0 demand "), "the flooder is served")
 
     lines = line.repeat(100_000)
-    socket = link.socket
+    socket = connection.socket
     outcome = tasks.cancel_when(work, () => {
       _ = tasks.within(20s, () => {
         while Net.write(socket, lines) is :sent {}
@@ -261,26 +261,26 @@ fn try_fill_beside_flood() {
 // Runs `work` beside a machine that always has demands waiting, and returns the longest that this
 // machine went without a block.
 fn longest_pause<E>(name: Str, work: fn() fails E) -> Duration {
-  talk(link => {
-    hello(edit link, name, "a")
-    link.send("{needs(20_000)}START\n")
-    _ = next_block(edit link)
+  talk(connection => {
+    hello(edit connection, name, "a")
+    connection.send("{needs(20_000)}START\n")
+    _ = next_block(edit connection)
 
     tasks.cancel_when(
-      () => time_blocks_until_canceled(edit link),
+      () => time_blocks_until_canceled(edit connection),
       () => work() catch _ { panic("the other machine was cut off") },
     )
   })
 }
 
-fn time_blocks_until_canceled(edit link: Connection) -> Duration {
+fn time_blocks_until_canceled(edit connection: Connection) -> Duration {
   var longest = 0s, received = 0
   while not tasks.is_canceled() {
     began = Clock.monotonic()
     received += 1
     {
-      link.send("GOT {received}\n")
-      _ = next_block(edit link)
+      connection.send("GOT {received}\n")
+      _ = next_block(edit connection)
     } catch _ {
       verify(tasks.is_canceled(), "the waiting machine stays connected")
     }
@@ -294,20 +294,20 @@ fn time_blocks_until_canceled(edit link: Connection) -> Duration {
 fn try_wide_writes() {
   set_up("x".repeat(most_blocks))
   with_server("--block-size 1 --rate 1000", () => {
-    pause = longest_pause("pc1", () => talk(link => {
-      hello(edit link, "pc2", "a")
-      link.send("{needs(1_000)}START\n")
-      verify(next_block(edit link) == "0 demand", "the sender is served")
-      link.send("WROTE 1000 {most_blocks - 1_000}\n".repeat(1_000))
+    pause = longest_pause("pc1", () => talk(connection => {
+      hello(edit connection, "pc2", "a")
+      connection.send("{needs(1_000)}START\n")
+      verify(next_block(edit connection) == "0 demand", "the sender is served")
+      connection.send("WROTE 1000 {most_blocks - 1_000}\n".repeat(1_000))
 
       var next = 1, saved = ""
       while next < 1_000 or saved != "SAVED 1000" {
-        line = next_line(edit link)
+        line = next_line(edit connection)
         if line.starts_with("SAVED ") {
           saved = line
         } else {
           verify(line == "BLOCK {next} demand 1", "the sender gets its blocks in order")
-          _ = next_line(edit link)
+          _ = next_line(edit connection)
           next += 1
         }
       }
@@ -344,20 +344,20 @@ fn try_every_flood() {
 fn try_most_blocks() {
   set_up("x".repeat(most_blocks))
   last = most_blocks - 1
-  with_server("--block-size 1", () => talk(link => {
-    hello(edit link, "writer", "one")
-    link.send("WROTE 0 {last}\n")
-    verify(next_line(edit link) == "SAVED 1", "the writes are saved")
+  with_server("--block-size 1", () => talk(connection => {
+    hello(edit connection, "writer", "one")
+    connection.send("WROTE 0 {last}\n")
+    verify(next_line(edit connection) == "SAVED 1", "the writes are saved")
   }))
 
-  with_server("--block-size 1", () => talk(link => {
-    hello(edit link, "writer", "one")
-    link.send("START\n")
-    verify(next_line(edit link) == "BLOCK {last} fill 1", "only the last block is sent")
-    verify(next_line(edit link) == "x", "the byte is right")
+  with_server("--block-size 1", () => talk(connection => {
+    hello(edit connection, "writer", "one")
+    connection.send("START\n")
+    verify(next_line(edit connection) == "BLOCK {last} fill 1", "only the last block is sent")
+    verify(next_line(edit connection) == "x", "the byte is right")
 
-    link.send("GOT 1\n")
-    verify(next_line(edit link) == "COMPLETE", "the copy is complete")
+    connection.send("GOT 1\n")
+    verify(next_line(edit connection) == "COMPLETE", "the copy is complete")
   }))
 }
 
@@ -367,10 +367,10 @@ fn try_most_reads() {
   lines = List.filled_by(most_blocks / 61, i => "NEED {most_blocks - 1 - 61 * i}\n")
   for _ in 0..2 {
     with_server("--block-size 1", () => {
-      talk(link => {
-        hello(edit link, "reader", "one")
-        link.send(lines.join("") + "HAVE 0 {most_blocks}\nSTART\n")
-        verify(next_line(edit link) == "COMPLETE", "the copy is complete")
+      talk(connection => {
+        hello(edit connection, "reader", "one")
+        connection.send(lines.join("") + "HAVE 0 {most_blocks}\nSTART\n")
+        verify(next_line(edit connection) == "COMPLETE", "the copy is complete")
       })
     })
   }
@@ -387,32 +387,35 @@ fn try_most_machines() {
   set_up("x")
   with_server("", () => {
     _ = tasks.map_index(most_machines, max_tasks: 50, i => {
-      talk(link => hello(edit link, i.zero_pad(64), "s".repeat(64)))
+      talk(connection => hello(edit connection, i.zero_pad(64), "s".repeat(64)))
     })
 
-    talk(link => {
-      link.send("HELLO extra one\n")
-      verify(next_line(edit link) == "ERR full", "one more machine is refused")
+    talk(connection => {
+      connection.send("HELLO extra one\n")
+      verify(next_line(edit connection) == "ERR full", "one more machine is refused")
     })
 
-    talk(link => {
-      link.send("REPORT\n")
+    talk(connection => {
+      connection.send("REPORT\n")
       for i in 0..most_machines {
         verify(
-          next_line(edit link).starts_with("MACHINE {i.zero_pad(64)} "),
+          next_line(edit connection).starts_with("MACHINE {i.zero_pad(64)} "),
           "machine {i} is listed",
         )
       }
 
-      verify(next_line(edit link).starts_with("TOTAL machines={most_machines} "), "all are counted")
+      verify(
+        next_line(edit connection).starts_with("TOTAL machines={most_machines} "),
+        "all are counted",
+      )
     })
   })
 
   io.save("lab.img", "y", durable: false)
-  with_server("", () => talk(link => {
-    link.send("REPORT\n")
+  with_server("", () => talk(connection => {
+    connection.send("REPORT\n")
     for i in 0..most_machines {
-      verify(next_line(edit link).ends_with(" image=old"), "machine {i} has the old image")
+      verify(next_line(edit connection).ends_with(" image=old"), "machine {i} has the old image")
     }
   }))
 }

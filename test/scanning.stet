@@ -40,32 +40,32 @@ pub fn Scan.run(self, number: Int) {
 
   stride = if @is_scattered { wide_stride(number) } else { 1 }
   own = shared_count + 2 * number
-  talk(link => {
-    hello(edit link, "pc{number}", "a")
-    link.send(opening)
+  talk(connection => {
+    hello(edit connection, "pc{number}", "a")
+    connection.send(opening)
     for first in 0..shared_count by lines_per_send {
       var lines = ""
       for i in first..min(first + lines_per_send, shared_count) {
         lines.add("{verb} {i * stride % shared_count}\n")
       }
 
-      link.send(lines)
+      connection.send(lines)
       _ = tasks.sleep(@pause)
     }
 
-    link.send("{verb} {own}\n{verb} {own + 1}\n{closing}WROTE 0 1\n")
-    var reply = next_line(edit link)
-    if reply == "COMPLETE" { reply = next_line(edit link) }
+    connection.send("{verb} {own}\n{verb} {own + 1}\n{closing}WROTE 0 1\n")
+    var reply = next_line(edit connection)
+    if reply == "COMPLETE" { reply = next_line(edit connection) }
     verify(reply == "SAVED 1", "machine {number} stays connected")
   })
 }
 
 pub fn verify_learned(number: Int) {
   own = shared_count + 2 * number
-  talk(link => {
-    hello(edit link, "probe{number}", "a")
-    link.send("HAVE {own} 1\nUSED {own}\nSTART\n")
-    is_learned = next_line(edit link).starts_with("BLOCK {own + 1} prediction ")
+  talk(connection => {
+    hello(edit connection, "probe{number}", "a")
+    connection.send("HAVE {own} 1\nUSED {own}\nSTART\n")
+    is_learned = next_line(edit connection).starts_with("BLOCK {own + 1} prediction ")
     verify(is_learned, "machine {number}'s last read is learned from")
   })
 }
