@@ -1,14 +1,18 @@
 // Runs the built server on real sockets: a class of thirty machines, an image that is overwritten
-// while it is served, late HELLOs, a link with a limit and a machine that's first on it, floods of
-// lines, and the most blocks and machines that are allowed. The checks can run in any order.
+// or replaced while it is served, late HELLOs, a link with a limit and a machine that's first on
+// it, floods of lines, and the most blocks and machines that are allowed. The checks can run in any
+// order.
+import codec
 import io
 import random
+import sha256
 import tasks
 import server/listener { Connection }
 import ./harness { class_size, hello, most_blocks, next_line, set_up, talk, verify, with_server }
 
 const block_size = 65_536
 const most_machines = 10_000
+const small_image = "aaabbbcccdddeeefffggghhh"
 
 fn set_up_random_image(size: Size) -> List<u8> {
   var rng = random.new(1)
@@ -113,6 +117,39 @@ fn try_classes() {
   })
 }
 
+// ## A new image
+
+// Starts pc1, and checks that its IMAGE line and its block 3 are those of this image.
+fn verify_served(start_id: Str, image: Str) {
+  talk(connection => {
+    connection.send("HELLO pc1 {start_id}\nNEED 3\nSTART\n")
+    digest = codec.hex(sha256.sha256(image))
+    for line in ["IMAGE {digest} 24 3 8", "BLOCK 3 demand 3", image[9..12]] {
+      verify(next_line(edit connection) == line, "pc1 gets {line}")
+    }
+  })
+}
+
+fn try_renamed_image() {
+  flags = "--block-size 3 --window 8"
+  new_image = small_image.upper_ascii()
+  set_up(small_image)
+  with_server(flags, () => {
+    io.save("new.img", new_image, durable: false)
+    io.rename("new.img", "lab.img", durable: false)
+    verify_served("a", small_image)
+  })
+
+  with_server(flags, () => {
+    talk(connection => {
+      connection.send("HELLO pc1 a\n")
+      verify(next_line(edit connection) == "ERR other_image", "the earlier start can't go on")
+    })
+
+    verify_served("b", new_image)
+  })
+}
+
 // ## Late HELLOs
 
 // Reads the next block, of an image that has no newline, and returns its number and reason.
@@ -145,7 +182,7 @@ fn wipe_then_echo(name: Str, gap: Duration, window: Int) -> Text {
 }
 
 fn try_late_hellos() {
-  set_up("aaabbbcccdddeeefffggghhh")
+  set_up(small_image)
   with_server("--block-size 3 --window 8", () => {
     for i in 0..20 {
       talk(connection => {
@@ -422,6 +459,7 @@ fn try_most_machines() {
 
 fn main() {
   try_classes()
+  try_renamed_image()
   try_late_hellos()
   try_late_hello_behind_reads()
   try_class_at_rate()
