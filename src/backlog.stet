@@ -1,5 +1,10 @@
-// What one connection has been told and hasn't saved yet. A second task saves it, so that no block
-// ever waits for the disk.
+// What one connection has been told and hasn't saved yet. A second task saves it, a batch at a
+// time, so that no block ever waits for the disk. A batch takes:
+// - all of the writes, and the latest progress.
+// - the reads and predictions that this progress counts. There's no progress before START, so a
+//   connection that ends sooner leaves its reads to count on a later one.
+// - the oldest steps to learn from, even before START. Learning is slow, so the rest wait.
+import bitset { BitSet }
 import tasks
 import server/rules
 import server/saved_state
@@ -15,8 +20,7 @@ const save_timeout = 10s
 
 pub shared port Backlog = Unsaved {
   add_write,
-  add_step,
-  set_progress,
+  add_entry,
   saved,
   changed,
   is_empty,
@@ -27,29 +31,41 @@ pub shared port Backlog = Unsaved {
 // A point in what the connection has reported.
 pub data Mark { writes: Size = 0, is_complete: Bool = false }
 
+// The start's progress after one line or block, and the first read or the prediction that it has
+// just taken in. They come together, so that no batch can have a count without its cause.
+pub data Entry { progress: Progress?, first_read: Step? = none, prediction: Block? = none }
+
+pub spec fn Entry.has(self, event: Event) -> Bool {
+  match event {
+    :read(block) => @first_read?.to == block
+    :prediction(block) => @prediction == block
+  }
+}
+
 data Batch { update: Update, mark: Mark }
 
 pub type Unsaved {
-  update: Update = Update {},
-  steps: Trail = Trail(),        // A connection has at most one for each block.
-  events: Counted = Counted {},  // These wait for a progress that counts them, and so for START.
+  written: BitSet = BitSet(),
+  progress: Progress? = none,
+  events: Counted = Counted {},
+  steps: Trail = Trail(),  // A connection has at most one for each block.
   has_news: Bool = false,
   batch: Batch? = none,  // What is being saved. It stays here until a save succeeds.
   reported: Mark = Mark {},
   on_disk: Mark = Mark {},
   notify: tasks.Notify,
   spans: ProofOnly<List<Span>> = proof_only([]),    // Every WROTE of the connection, in order.
-  latest: ProofOnly<Progress?> = proof_only(none),  // The last progress that was set.
+  latest: ProofOnly<Progress?> = proof_only(none),  // The last progress in an entry.
   stored: ProofOnly<Progress?> = proof_only(none),  // The last that was in a saved batch.
 }
-  // Each WROTE is on disk, in the batch or in the update, and those two have no other blocks.
+  // Each WROTE is on disk, in the batch or in `written`, and those two have no other blocks.
   claim @on_disk.writes <= taken(@batch, @on_disk).writes <= @reported.writes
     and @reported.writes == @spans.size
-  claim if @batch is some(batch) { has_just(batch.update, @spans, @on_disk, batch.mark) }
-  claim has_just(@update, @spans, taken(@batch, @on_disk), @reported)
+  claim if @batch is some(batch) { has_just(batch.update.written, @spans, @on_disk, batch.mark) }
+  claim has_just(@written, @spans, taken(@batch, @on_disk), @reported)
 
   // The latest progress is on disk or on its way there, and each mark says what its progress does.
-  claim @latest == (@update.progress else progress_after(@batch, @stored))
+  claim @latest == (@progress else progress_after(@batch, @stored))
   claim @reported.is_complete == is_complete(@latest)
   claim taken(@batch, @on_disk).is_complete == is_complete(progress_after(@batch, @stored))
   claim @on_disk.is_complete == is_complete(@stored)
@@ -57,14 +73,14 @@ pub type Unsaved {
   // Only a save moves the mark that's announced, and only the connection adds to what's reported.
   claim every method except [mark_saved] { @on_disk == old @on_disk and @stored == old @stored }
   claim every method except [add_write] { @spans == old @spans }
-  claim every method except [set_progress] { @latest == old @latest }
+  claim every method except [add_entry] { @latest == old @latest }
 
   // No event is dropped on the way to a batch.
-  claim every method except [set_progress, next_batch] { identical(@events, old @events) }
+  claim every method except [add_entry, next_batch] { identical(@events, old @events) }
 
   // Nothing is left behind when the saving stops.
   claim @has_news
-    or (taken(@batch, @on_disk) == @reported and @update.progress is none and @steps.is_empty())
+    or (taken(@batch, @on_disk) == @reported and @progress is none and @steps.is_empty())
 
 // How far the batches reach, counting the one that's being saved.
 spec fn taken(batch: Batch?, on_disk: Mark) -> Mark { batch?.mark else on_disk }
@@ -75,10 +91,10 @@ spec fn progress_after(batch: Batch?, stored: Progress?) -> Progress? {
 
 spec fn is_complete(progress: Progress?) -> Bool { progress?.missing == 0 }
 
-// The update has the blocks of the WROTE lines between these two marks, and no others.
-spec fn has_just(update: Update, spans: [Span], from: Mark, to: Mark) -> Bool {
+// The set has the blocks of the WROTE lines between these two marks, and no others.
+spec fn has_just(written: BitSet, spans: [Span], from: Mark, to: Mark) -> Bool {
   every block: Block {
-    update.written.has(block)
+    written.has(block)
       == any at in from.writes..to.writes { spans.get(at) is some(span) and span.has(block) }
   }
 }
@@ -97,30 +113,29 @@ pub fn Unsaved.add_write(edit self, span: Span) {
 
   @note_news()
   @spans = proof_only(@spans + [span])
-  _ = @update.written.add_range(span.first, span.end)
+  _ = @written.add_range(span.first, span.end)
   @reported.writes += 1
 }
 
-pub fn Unsaved.add_step(edit self, step: Step) {
-  @note_news()
-  @steps.add(step)
-}
-
-// The event is the one that the progress has just taken in, if any. They come in one call, so that
-// no batch can have just one of them. Before START there's no progress yet.
-pub fn Unsaved.set_progress(edit self, progress: Progress?, event: Event?) {
-  claim @latest == (progress else old @latest)
-  claim @update.progress == (progress else old @update.progress)
-  claim every other: Event {
-    @events.has(other) == ((old @events).has(other) or other == event)
+pub fn Unsaved.add_entry(edit self, entry: Entry) {
+  claim @latest == (entry.progress else old @latest)
+  claim @progress == (entry.progress else old @progress)
+  claim every event: Event {
+    @events.has(event) == ((old @events).has(event) or entry.has(event))
   }
 
-  if event is some(counted) { @events.add(counted) }
-  if progress is some(latest) {
+  if entry.first_read is some(step) {
     @note_news()
-    @latest = proof_only(some(latest))
-    @update.progress = latest
-    @reported.is_complete = latest.missing == 0
+    @events.add(:read(step.to))
+    @steps.add(step)
+  }
+
+  if entry.prediction is some(block) { @events.add(:prediction(block)) }
+  if entry.progress is some(progress) {
+    @note_news()
+    @latest = proof_only(some(progress))
+    @progress = progress
+    @reported.is_complete = progress.missing == 0
   }
 }
 
@@ -163,7 +178,7 @@ fn Unsaved.next_batch(edit self) -> Batch {
   claim if old @batch is some(unsaved) {
     identical(result, unsaved)
   } else {
-    result.mark == @reported and result.update.progress == old @update.progress
+    result.mark == @reported and result.update.progress == old @progress
   }
 
   // The events all go with a new batch's progress, and otherwise they all stay.
@@ -178,14 +193,15 @@ fn Unsaved.next_batch(edit self) -> Batch {
   }
 
   if @batch is some(unsaved) { return unsaved }
-  @update.steps = @steps.take_oldest()
-  @update.events = if @update.progress is none {
-    Counted {}
-  } else {
-    replace(edit @events, Counted {})
+  progress = @progress.take()
+  update = Update {
+    written: replace(edit @written, BitSet()),
+    progress,
+    events: if progress is none { Counted {} } else { replace(edit @events, Counted {}) },
+    steps: @steps.take_oldest(),
   }
 
-  batch = Batch { update: replace(edit @update, Update {}), mark: @reported }
+  batch = Batch { update, mark: @reported }
   @has_news = not @steps.is_empty()
   @batch = batch
   batch

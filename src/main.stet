@@ -20,8 +20,7 @@ import ./transfer
 
 // The claims on these functions are only worth having while there's no way around them.
 claim never uses Backlog.add_write except [transfer.obey]
-claim never uses Backlog.set_progress except [transfer.note_progress]
-claim never uses transfer.note_progress except [transfer.obey, transfer.note_pick]
+claim never uses Backlog.add_entry except [transfer.obey, transfer.note_pick]
 claim never uses Backlog.next_batch except [backlog.save_batch]
 claim never uses Backlog.mark_saved except [backlog.save_batch]
 claim never uses State.record except [backlog.save_batch]

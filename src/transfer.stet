@@ -2,11 +2,12 @@
 import bitset { BitSet }
 import tasks
 import server/listener { Connection }
-import ./backlog { Backlog, Mark }
+import ./backlog { Backlog, Entry, Mark }
+import ./blocks { Block }
 import ./image { Image }
 import ./protocol { Name, Refusal, max_line_size }
 import ./schedule { Pick, Window }
-import ./score { Counted, Event }
+import ./score { Counted }
 import ./seat { Seat, sit_down }
 import ./session { Session, status_after }
 import ./state { Progress, database }
@@ -83,8 +84,8 @@ pub fn run(
 
   // A copy is only reported complete when the machine lacks no block, and has confirmed all that
   // were sent.
-  claim before Backlog.set_progress(progress, _) {
-    if progress?.missing == 0 {
+  claim before Backlog.add_entry(entry) {
+    if entry.progress?.missing == 0 {
       is_confirmed(send_block.calls.size)
         and every block in 0..image.edition.block_count { not is_lacking(written, block) }
     }
@@ -251,7 +252,7 @@ fn obey(
 
   // The backlog gets the session's progress as the line left it.
   claim if succeeds {
-    last note_progress(noted, _) returned _ and identical(noted, session)
+    last Backlog.add_entry(entry) returned _ and entry.progress == session.progress()
   }
 
   // The machine gets the session's reply, and nothing else.
@@ -269,41 +270,37 @@ fn obey(
   claim after protocol.parse_command returned :wrote(span) { Backlog.add_write(span) called }
 
   // So does each first read, with the progress that counts it.
-  claim before note_progress(_, event) {
-    last Session.apply returned outcome and match outcome.step {
-      some(step) => event == :read(step.to)
-      none => event is none
-    }
+  claim Backlog.add_entry.calls.size <= 1
+  claim before Backlog.add_entry(entry) {
+    last Session.apply returned outcome
+      and entry.first_read == outcome.step
+      and entry.prediction is none
   }
 
   command = protocol.parse_command(line, image.edition.block_count)
   seat.note_line(command)
   if command is :wrote(span) { Backlog.add_write(span) }
   outcome = session.apply(command)
-  if outcome.step is some(step) { Backlog.add_step(step) }
-  note_progress(session, outcome.step.map(step => Event.read(step.to)))
+  Backlog.add_entry(Entry { progress: session.progress(), first_read: outcome.step })
   if outcome.reply is some(reply) { seat.send(edit connection, "{reply}\n") }
 }
 
 fn note_pick(session: Session, pick: Pick) {
   // A prediction goes to the backlog with the progress that counts it, and no other pick does.
-  claim before note_progress(_, event) {
-    if pick.reason is :prediction { event == :prediction(pick.block) } else { event is none }
+  claim before Backlog.add_entry(entry) {
+    session.progress() == entry.progress
+      and entry.first_read is none
+      and if pick.reason is :prediction {
+        entry.prediction == pick.block
+      } else {
+        entry.prediction is none
+      }
   }
 
-  claim last note_progress(noted, _) returned _ and identical(noted, session)
+  claim Backlog.add_entry called
 
-  note_progress(session, if pick.reason is :prediction { :prediction(pick.block) } else { none })
-}
-
-fn note_progress(session: Session, event: Event?) {
-  claim before Backlog.set_progress(progress, noted) {
-    session.progress() == progress and noted == event
-  }
-
-  claim Backlog.set_progress called
-
-  Backlog.set_progress(session.progress(), event)
+  prediction: Block? = if pick.reason is :prediction { pick.block } else { none }
+  Backlog.add_entry(Entry { progress: session.progress(), prediction })
 }
 
 fn send_block(edit connection: Connection, seat: Seat, image: Image, pick: Pick) {
