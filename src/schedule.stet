@@ -20,6 +20,10 @@ pub data Pick { block: Block, reason: Reason }
 // to the network can't be overtaken, so this is what keeps an awaited block's wait short.
 pub type Window = Int where 1 <= it <= 1024
 
+// A HAVE or WROTE skips each group of blocks that an earlier one named whole, so a machine can't
+// keep the server busy by naming the whole image again and again. A repeat then costs a step for
+// each group, and one for each block at its two ends. This size keeps both to a few thousand on the
+// largest image. It only affects speed, and needn't match `blocks_per_extra_line` in seat.
 const blocks_per_group = 1_024
 
 pub type Schedule {
@@ -33,8 +37,8 @@ pub type Schedule {
   demands: Deque<u32> = Deque(),
   pub readonly forecast: List<Block> = [],  // The most pressing is last.
   fill_from: Size = 0,
-  settled_groups: BitSet = BitSet(),  // Groups of blocks that one HAVE or WROTE named whole.
-  written_groups: BitSet = BitSet(),  // Those that one WROTE did.
+  held_groups: BitSet = BitSet(),  // The groups that a HAVE has named whole.
+  written_groups: BitSet = BitSet(),  // The groups that a WROTE has named whole.
   pub readonly picked: ProofOnly<List<Block>> = proof_only([]),  // All that `next` has returned.
 }
   claim @statuses.size <= blocks.max_blocks and @fill_from <= @statuses.size
@@ -53,7 +57,7 @@ pub type Schedule {
     if status is :sent { @picked.has(block) }
   }
   claim every block, status in @statuses {
-    not (@settled_groups.has(block / blocks_per_group) and status.is_unsent())
+    not (@held_groups.has(block / blocks_per_group) and status.is_unsent())
       and not (@written_groups.has(block / blocks_per_group) and status is not :written)
   }
 
@@ -64,12 +68,20 @@ pub type Schedule {
     }
   }
 
-pub fn Schedule.new(block_count: BlockCount, window: Window) -> Schedule {
+// `written` has the blocks that the machine wrote on earlier connections.
+pub fn Schedule.new(block_count: BlockCount, window: Window, written: BitSet) -> Schedule {
   claim result.statuses.size == block_count
-  claim every status in result.statuses { status is :missing }
+  claim every block, status in result.statuses {
+    status == if written.has(block) { :written } else { :missing }
+  }
+
   claim result.window == window and result.picked.size == 0 and result.forecast.is_empty()
 
-  Schedule { statuses: List.filled(block_count, Status.missing), window, unsent_count: block_count }
+  statuses = List.filled_by(block_count, block => {
+    if written.has(block) { Status.written } else { :missing }
+  })
+
+  Schedule { unsent_count: statuses.count(status => status.is_unsent()), statuses, window }
 }
 
 // ## What the machine says
@@ -88,7 +100,67 @@ pub fn Schedule.demand(edit self, block: Block) {
   }
 }
 
-fn Schedule.mark_held(edit self, block: Block) {
+// The machine already has these blocks.
+pub fn Schedule.mark_held(edit self, span: Span) {
+  require span.end <= @statuses.size
+  claim every block, was in old @statuses {
+    @statuses[block] == if span.has(block) and was.is_unsent() { :held } else { was }
+  }
+
+  for group in span.first / blocks_per_group..span.end.ceil_div(blocks_per_group) {
+    invariant every block, was in old @statuses {
+      spec is_done = span.has(block) and block < group * blocks_per_group
+      @statuses[block] == if is_done and was.is_unsent() { :held } else { was }
+    }
+
+    if @held_groups.has(group) or @written_groups.has(group) { continue }
+    (first, end) = part_in_group(span, group)
+    for block in first..end {
+      invariant every other, was in old @statuses {
+        @statuses[other]
+          == if span.first <= other < block and was.is_unsent() { :held } else { was }
+      }
+
+      @mark_one_held(block)
+    }
+
+    if end - first == blocks_per_group { @held_groups.add(group) }
+  }
+}
+
+// The machine has written these blocks.
+pub fn Schedule.mark_written(edit self, span: Span) {
+  require span.end <= @statuses.size
+  claim every block, was in old @statuses {
+    @statuses[block] == if span.has(block) { :written } else { was }
+  }
+
+  for group in span.first / blocks_per_group..span.end.ceil_div(blocks_per_group) {
+    invariant every block, was in old @statuses {
+      spec is_done = span.has(block) and block < group * blocks_per_group
+      @statuses[block] == if is_done { :written } else { was }
+    }
+
+    if @written_groups.has(group) { continue }
+    (first, end) = part_in_group(span, group)
+    for block in first..end {
+      invariant every other, was in old @statuses {
+        @statuses[other] == if span.first <= other < block { :written } else { was }
+      }
+
+      @mark_one_written(block)
+    }
+
+    if end - first == blocks_per_group { @written_groups.add(group) }
+  }
+}
+
+// Where the span begins and ends within this group.
+fn part_in_group(span: Span, group: Size) -> (Int, Int) {
+  (max(span.first, group * blocks_per_group), min(span.end, (group + 1) * blocks_per_group))
+}
+
+fn Schedule.mark_one_held(edit self, block: Block) {
   require block < @statuses.size
   claim every other in 0..@statuses.size {
     spec was = (old @statuses)[other]
@@ -101,7 +173,7 @@ fn Schedule.mark_held(edit self, block: Block) {
   }
 }
 
-pub fn Schedule.mark_written(edit self, block: Block) {
+fn Schedule.mark_one_written(edit self, block: Block) {
   require block < @statuses.size
   claim every other in 0..@statuses.size {
     @statuses[other] == if other == block { :written } else { (old @statuses)[other] }
@@ -109,42 +181,6 @@ pub fn Schedule.mark_written(edit self, block: Block) {
 
   if @statuses[block].is_unsent() { @unsent_count -= 1 }
   @statuses[block] = :written
-}
-
-// Marks these blocks as written, or else as held. It skips each group that it has already marked,
-// so a machine can't keep the server busy by naming the whole image again and again.
-pub fn Schedule.mark_span(edit self, span: Span, is_write: Bool) {
-  require span.end <= @statuses.size
-  claim every block, was in old @statuses {
-    @statuses[block] == if span.has(block) { marked(was, is_write) } else { was }
-  }
-
-  var first: Int = span.first
-  while first < span.end {
-    invariant span.first <= first <= max(span.first, span.end)
-      and every block, was in old @statuses {
-        @statuses[block] == if span.first <= block < first { marked(was, is_write) } else { was }
-      }
-
-    group = first / blocks_per_group
-    end = min((group + 1) * blocks_per_group, span.end)
-    if is_write and not @written_groups.has(group) {
-      for block in first..end { @mark_written(block) }
-    } else if not is_write and not @settled_groups.has(group) {
-      for block in first..end { @mark_held(block) }
-    }
-
-    if end - first == blocks_per_group {
-      @settled_groups.add(group)
-      if is_write { @written_groups.add(group) }
-    }
-
-    first = end
-  }
-}
-
-spec fn marked(was: Status, is_write: Bool) -> Status {
-  if is_write { :written } else if was.is_unsent() { :held } else { was }
 }
 
 // The machine has received this many blocks in all. Returns false if that can't be so.

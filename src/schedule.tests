@@ -4,8 +4,10 @@ fn drain(edit schedule: Schedule) -> List<Int> {
   sent
 }
 
+fn just(block: Block) -> Span { Span { first: block, end: block + 1 } }
+
 test "awaited blocks go first, oldest first, and don't wait for the window" {
-  var schedule = Schedule(8, 2)
+  var schedule = Schedule(8, 2, BitSet())
   for block in [6, 3, 6, 7] { schedule.demand(block) }
   expect drain(edit schedule) == [6, 3, 7]
   expect schedule.confirm(3)
@@ -13,9 +15,9 @@ test "awaited blocks go first, oldest first, and don't wait for the window" {
 }
 
 test "a block that's written while it's awaited isn't sent" {
-  var schedule = Schedule(2, 4)
+  var schedule = Schedule(2, 4, BitSet())
   schedule.demand(1)
-  schedule.mark_written(1)
+  schedule.mark_written(just(1))
   schedule.demand(1)
   expect drain(edit schedule) == [0]
 }
@@ -52,7 +54,7 @@ fn Model.next(self, window: Int) -> (Int, Reason)? {
 }
 
 test "a schedule agrees with a plain model" (steps: List<Step>, window: SmallWindow) {
-  var schedule = Schedule(model_blocks, window), model = Model {}
+  var schedule = Schedule(model_blocks, window, BitSet()), model = Model {}
   for step in steps {
     match step {
       :need(block) => {
@@ -60,11 +62,11 @@ test "a schedule agrees with a plain model" (steps: List<Step>, window: SmallWin
         model.needed.push(block)
       }
       :have(block) => {
-        schedule.mark_held(block)
+        schedule.mark_held(just(block))
         model.owned.push(block)
       }
       :write(block) => {
-        schedule.mark_written(block)
+        schedule.mark_written(just(block))
         model.owned.push(block)
       }
       :predict(predicted) => {
@@ -101,10 +103,11 @@ fn Edge.block(self) -> Block { max(@group * blocks_per_group + @nudge, 0) }
 test "a span marks just its own blocks, whichever groups were named before" (
   lines: List<(Edge, Edge, Bool)>,
 ) {
-  var schedule = Schedule(span_blocks, 1), expected = List.filled(span_blocks, Status.missing)
+  var schedule = Schedule(span_blocks, 1, BitSet())
+  var expected = List.filled(span_blocks, Status.missing)
   for (a, b, is_write) in lines {
     span = Span { first: min(a.block(), b.block()), end: max(a.block(), b.block()) }
-    schedule.mark_span(span, is_write)
+    if is_write { schedule.mark_written(span) } else { schedule.mark_held(span) }
     for block in span.first..span.end {
       expected[block] = if is_write or expected[block] is :written { :written } else { :held }
     }

@@ -53,15 +53,7 @@ pub fn Session.new(
   claim result.score.tally == earlier.tally and identical(result.score.counted, counted)
   claim result.position == earlier.position
 
-  var schedule = Schedule(block_count, window)
-  for block in 0..schedule.statuses.size {
-    invariant every other, status in schedule.statuses {
-      status == if other < block and written.has(other) { :written } else { :missing }
-    }
-
-    if written.has(block) { schedule.mark_written(block) }
-  }
-
+  schedule = Schedule(block_count, window, written)
   Session { schedule, score: Score(earlier.tally, counted), position: earlier.position }
 }
 
@@ -163,8 +155,8 @@ pub fn Session.apply(edit self, command: Command) -> Outcome {
     :need(block) => return @need(block)
     :used(block) => return @use(block)
     :got(count) => if not @schedule.confirm(count) { fail Refusal.not_sent }
-    :have(span) => @schedule.mark_span(span, is_write: false)
-    :wrote(span) => @schedule.mark_span(span, is_write: true)
+    :have(span) => @schedule.mark_held(span)
+    :wrote(span) => @schedule.mark_written(span)
   }
 
   Outcome {}
