@@ -58,30 +58,30 @@ pub fn Counted.add(edit self, event: Event) -> ignorable Bool {
 pub type Score {
   pub readonly tally: Tally,
   pub readonly counted: Counted,
-  earlier: ProofOnly<Earlier>,
+  earlier_tally: ProofOnly<Tally>,  // These two are as this connection found them.
+  earlier_counted: ProofOnly<Counted>,
   waited: ProofOnly<List<Block>> = proof_only([]),     // This connection's waits.
   predicted: ProofOnly<List<Block>> = proof_only([]),  // The predictions that it has counted.
   settled: ProofOnly<List<Block>> = proof_only([]),    // Those of any connection that it has read.
 }
   // Each wait is for another block, which no earlier connection had read.
-  claim @tally.waits == @earlier.tally.waits + @waited.size
-  claim are_new(@waited, @earlier.counted.reads, @counted.reads)
+  claim @tally.waits == @earlier_tally.waits + @waited.size
+  claim are_new(@waited, @earlier_counted.reads, @counted.reads)
 
   // Each prediction is of another block, which no earlier connection had predicted.
-  claim @tally.predictions() == @earlier.tally.predictions() + @predicted.size
-  claim are_new(@predicted, @earlier.counted.predictions, @counted.predictions)
+  claim @tally.predictions() == @earlier_tally.predictions() + @predicted.size
+  claim are_new(@predicted, @earlier_counted.predictions, @counted.predictions)
 
   // A prediction is wrong until it's read, and is only taken out of that count once.
-  claim @tally.wrong == @earlier.tally.wrong + @predicted.size - @settled.size
-  claim are_new(@settled, @earlier.counted.reads, @counted.reads)
+  claim @tally.wrong == @earlier_tally.wrong + @predicted.size - @settled.size
+  claim are_new(@settled, @earlier_counted.reads, @counted.reads)
 
   // Each late prediction is a wait too.
-  claim @tally.late - @earlier.tally.late <= @tally.waits - @earlier.tally.waits
+  claim @tally.late - @earlier_tally.late <= @tally.waits - @earlier_tally.waits
 
-  claim every method { identical(@earlier, old @earlier) }
-
-// What the start's earlier connections came to.
-data Earlier { tally: Tally, counted: Counted }
+  claim every method {
+    @earlier_tally == old @earlier_tally and identical(@earlier_counted, old @earlier_counted)
+  }
 
 spec fn Tally.predictions(self) -> Int { @avoided + @late + @wrong }
 
@@ -97,9 +97,9 @@ spec fn are_new(added: [Block], was: BitSet, now: BitSet) -> Bool {
 
 pub fn Score.new(tally: Tally, counted: Counted) -> Score {
   claim result.tally == tally and identical(result.counted, counted)
-  claim result.earlier.tally == tally and identical(result.earlier.counted, counted)
+  claim result.earlier_tally == tally and identical(result.earlier_counted, counted)
 
-  Score { tally, counted, earlier: proof_only(Earlier { tally, counted }) }
+  Score { tally, counted, earlier_tally: proof_only(tally), earlier_counted: proof_only(counted) }
 }
 
 pub fn Score.note_prediction(edit self, block: Block) {

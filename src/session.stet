@@ -36,25 +36,25 @@ spec fn keeps_settled(was: [Status], now: [Status]) -> Bool {
   }
 }
 
-// `earlier`, `counted` and `written` are what the machine's earlier connections left.
-pub fn Session.new(
-  block_count: BlockCount,
-  earlier: Progress,
-  counted: Counted,
-  written: BitSet,
-  window: Window,
-) -> Session {
+// What the start's earlier connections left for this one to go on from.
+pub data Earlier { progress: Progress, counted: Counted, written: BitSet }
+
+pub fn Session.new(block_count: BlockCount, earlier: Earlier, window: Window) -> Session {
   claim every block, status in result.schedule.statuses {
-    status == if written.has(block) { :written } else { :missing }
+    status == if earlier.written.has(block) { :written } else { :missing }
   }
 
   claim result.schedule.statuses.size == block_count and not result.has_started
   claim result.schedule.window == window and result.schedule.picked.size == 0
-  claim result.score.tally == earlier.tally and identical(result.score.counted, counted)
-  claim result.position == earlier.position
+  claim result.score.tally == earlier.progress.tally
+    and identical(result.score.counted, earlier.counted)
+  claim result.position == earlier.progress.position
 
-  schedule = Schedule(block_count, window, written)
-  Session { schedule, score: Score(earlier.tally, counted), position: earlier.position }
+  Session {
+    schedule: Schedule(block_count, window, earlier.written),
+    score: Score(earlier.progress.tally, earlier.counted),
+    position: earlier.progress.position,
+  }
 }
 
 // A line to reply with, and a step to learn from.

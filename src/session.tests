@@ -1,7 +1,8 @@
 test "a prediction that's only looked at counts nothing, and can still be overtaken" {
   var known = Habits()
   known.learn(Step { from: habits.beginning, to: 5 })
-  var session = Session(8, Progress { missing: 8 }, Counted {}, BitSet(), 4)
+  earlier = Earlier { progress: Progress { missing: 8 }, counted: Counted {}, written: BitSet() }
+  var session = Session(8, earlier, 4)
   expect session.next_reason(known) is none
 
   _ = session.apply(:start)

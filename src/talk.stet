@@ -13,6 +13,7 @@ import ./report
 import ./roster
 import ./schedule { Window }
 import ./score { Event }
+import ./session { Earlier }
 import ./state { Start, State, database }
 import ./transfer
 
@@ -93,36 +94,34 @@ fn serve_machine(
   claim before saved_state.Database.state { welcome returned _ } except [transfer.run]
 
   // The transfer begins with just those writes and that start's counts, and saves under that name.
-  claim before transfer.run(_, _, earlier, counted, written, _, name) {
+  claim before transfer.run(_, _, earlier, _, name) {
     name == machine
-      and (any welcome returned start { earlier == start.progress })
+      and (any welcome returned start { earlier.progress == start.progress })
       and any saved_state.Database<State>.state returned saved {
-        (every block: Block { written.has(block) == saved.has_written(machine, block) })
-          and every event: Event { counted.has(event) == saved.has_counted(machine, event) }
+        (every block: Block {
+          earlier.written.has(block) == saved.has_written(machine, block)
+        })
+          and every event: Event {
+            earlier.counted.has(event) == saved.has_counted(machine, event)
+          }
       }
   }
 
   claim before backlog.save_during(name, _) { name == machine }
 
   start = welcome(edit connection, image, machine, start_id)
-  (counted, written) = {
+  earlier = {
     saved = database.state()
-    (saved.counted_for(machine), saved.written_by(machine))
+    Earlier {
+      progress: start.progress,
+      counted: saved.counted_for(machine),
+      written: saved.written_by(machine),
+    }
   }
 
   with Backlog = backlog.new() {
     backlog.save_during(machine, () => {
-      turn.run_until_replaced(
-        () => transfer.run(
-          edit connection,
-          image,
-          start.progress,
-          counted,
-          written,
-          window,
-          machine,
-        )
-      )
+      turn.run_until_replaced(() => transfer.run(edit connection, image, earlier, window, machine))
     })
   }
 }

@@ -7,20 +7,16 @@ import ./blocks { Block }
 import ./image { Image }
 import ./protocol { Name, Refusal, max_line_size }
 import ./schedule { Pick, Window }
-import ./score { Counted }
 import ./seat { Seat, sit_down }
-import ./session { Session, status_after }
-import ./state { Progress, database }
+import ./session { Earlier, Session, status_after }
+import ./state { database }
 
 // Runs until the connection ends. Every line that has arrived is applied before the next block is
-// chosen, since any of them may be a NEED or a WROTE. `earlier`, `counted` and `written` are
-// what the machine's earlier connections left.
+// chosen, since any of them may be a NEED or a WROTE.
 pub fn run(
   edit connection: Connection,
   image: Image,
-  earlier: Progress,
-  counted: Counted,
-  written: BitSet,
+  earlier: Earlier,
   window: Window,
   machine: Name,
 ) {
@@ -62,9 +58,7 @@ pub fn run(
   // The counts go on from the earlier ones, change only by lines and choices, and reach the
   // backlog.
   claim Session.new.calls.size <= 1
-  claim before Session.new(_, progress, events, _, size) {
-    progress == earlier and identical(events, counted) and size == window
-  }
+  claim before Session.new(_, given, size) { identical(given, earlier) and size == window }
 
   claim never uses Session.apply except [obey]
   claim before note_pick(_, noted) { last Session.next_block returned some(noted) }
@@ -73,12 +67,12 @@ pub fn run(
   }
 
   // No block is sent twice, or after a WROTE or a HAVE for it, or if it was written earlier.
-  claim before send_block(_, _, _, pick) { is_lacking(written, pick.block) }
+  claim before send_block(_, _, _, pick) { is_lacking(earlier.written, pick.block) }
 
   // While the machine lacks a block that it has asked for, only such a block is sent.
   claim before send_block(_, _, _, pick) {
     is_needed(pick.block) or every block in 0..image.edition.block_count {
-      not (is_needed(block) and is_lacking(written, block))
+      not (is_needed(block) and is_lacking(earlier.written, block))
     }
   }
 
@@ -87,16 +81,16 @@ pub fn run(
   claim before Backlog.add_entry(entry) {
     if entry.progress?.missing == 0 {
       is_confirmed(send_block.calls.size)
-        and every block in 0..image.edition.block_count { not is_lacking(written, block) }
+        and every block in 0..image.edition.block_count { not is_lacking(earlier.written, block) }
     }
   }
 
-  var session = Session(image.edition.block_count, earlier, counted, written, window)
+  var session = Session(image.edition.block_count, earlier, window)
   var announced = Mark {}
   var seat = sit_down(edit connection, machine, Backlog.changed())
   loop {
     invariant every block, status in session.schedule.statuses {
-      (status is :missing | :awaited) == is_lacking(written, block)
+      (status is :missing | :awaited) == is_lacking(earlier.written, block)
     }
 
     invariant every block, status in session.schedule.statuses {
