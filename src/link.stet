@@ -1,4 +1,4 @@
-// Shares the lab's link. The machines that are ready stand in one line, and the one with the most
+// Shares the lab's link. The machines that are ready wait in one queue, and the one with the most
 // urgent block goes as soon as the limits allow. One machine may be served first, and takes no
 // turns.
 import tasks
@@ -9,7 +9,7 @@ import ./schedule { Reason }
 
 const changed = tasks.Notify.new()
 
-pub shared port Link = Line { usage, new_seat, stand, leave, is_turn, begin, call_next }
+pub shared port Link = Queue { usage, new_seat, join, leave, is_turn, begin, call_next }
 
 // `rate` is for all blocks, and `fill_rate` for fill alone.
 pub data Limits { rate: Rate? = none, fill_rate: Rate? = none }
@@ -29,11 +29,11 @@ pub data Usage {
 // A ready connection, the kind of its next block, and how to wake it for its turn.
 pub data Waiter { seat: Int, reason: Reason, notify: tasks.Notify, is_first: Bool = false }
 
-pub type Line {
+pub type Queue {
   used: Usage,
   all: Meter?,
   fill: Meter?,
-  waiting: List<Waiter> = [],  // Whoever has stood longest for its next block is first.
+  waiting: List<Waiter> = [],  // Whoever has waited longest for its next block is first.
   next: Waiter? = none,  // Whose block goes next. It's asked for far more often than it changes.
   is_fill_held: Bool = false,  // The last block left `fill_rate` holding for longer than `rate`.
   last_seat: Int = 0,
@@ -52,21 +52,21 @@ pub type Line {
       and @is_fill_held == old @is_fill_held
   }
 
-pub fn new(limits: Limits, first: Name? = none) -> Line {
+pub fn new(limits: Limits, first: Name? = none) -> Queue {
   claim result.used == Usage { limits, first } and result.waiting.is_empty()
 
-  Line {
+  Queue {
     used: Usage { limits, first },
     all: limits.rate.map(rate => Meter(rate)),
     fill: limits.fill_rate.map(rate => Meter(rate)),
   }
 }
 
-pub fn Line.usage(self) -> Usage { @used }
+pub fn Queue.usage(self) -> Usage { @used }
 
-// ## Standing in line
+// ## Joining and leaving
 
-pub fn Line.new_seat(edit self) -> Int {
+pub fn Queue.new_seat(edit self) -> Int {
   claim @waiting == old @waiting
 
   @last_seat += 1
@@ -74,7 +74,7 @@ pub fn Line.new_seat(edit self) -> Int {
 }
 
 // A connection keeps its place for as long as its next block is of the same kind.
-pub fn Line.stand(edit self, waiter: Waiter) {
+pub fn Queue.join(edit self, waiter: Waiter) {
   claim @waiting
     == if (old @waiting).any(other => other.seat == waiter.seat and other.reason == waiter.reason) {
       old @waiting
@@ -88,7 +88,7 @@ pub fn Line.stand(edit self, waiter: Waiter) {
   changed.wake_all()
 }
 
-pub fn Line.leave(edit self, seat: Int) {
+pub fn Queue.leave(edit self, seat: Int) {
   claim @waiting == without(old @waiting, seat)
 
   @waiting.retain(other => other.seat != seat)
@@ -119,10 +119,10 @@ table rank(reason: Reason, is_first: Bool, is_fill_held: Bool) -> Int {
   :fill       | false | _     => 6
 }
 
-// Of several with the same rank, it's the one that has stood longest. The clock has no say, so a
+// Of several with the same rank, it's the one that has waited longest. The clock has no say, so a
 // turn can't pass to another machine while its block is being read.
 fn most_urgent(waiting: [Waiter], is_fill_held: Bool) -> Waiter? {
-  // While the machine that's served first isn't in line, only the kinds of block matter.
+  // While the machine that's served first isn't in the queue, only the kinds of block matter.
   claim if waiting.all(waiter => not waiter.is_first) {
     result == waiting.min_by(waiter => match waiter.reason {
       :demand => 0
@@ -135,18 +135,18 @@ fn most_urgent(waiting: [Waiter], is_fill_held: Bool) -> Waiter? {
 }
 
 // How long the limits hold back a block of this kind.
-fn Line.delay(self, reason: Reason, now: MonotonicTime) -> Duration {
+fn Queue.delay(self, reason: Reason, now: MonotonicTime) -> Duration {
   for_all = @all?.delay(now) else 0s
   if reason is :fill { max(for_all, @fill?.delay(now) else 0s) } else { for_all }
 }
 
-pub fn Line.is_turn(self, seat: Int, now: MonotonicTime) -> Bool {
+pub fn Queue.is_turn(self, seat: Int, now: MonotonicTime) -> Bool {
   @next is some(next) and next.seat == seat and @delay(next.reason, now) == 0s
 }
 
-// Counts a block that begins now, and sends its connection to the back of the line. Returns false
+// Counts a block that begins now, and sends its connection to the back of the queue. Returns false
 // if it's not that connection's turn for a block of that kind.
-pub fn Line.begin(
+pub fn Queue.begin(
   edit self,
   seat: Int,
   reason: Reason,
@@ -164,7 +164,7 @@ pub fn Line.begin(
     any place, own in was {
       own.seat == seat and own.reason == reason and every at, other in was {
         if own.is_first == other.is_first {
-          // Nobody else has a more urgent block, or has stood longer for one of the same kind.
+          // Nobody else has a more urgent block, or has waited longer for one of the same kind.
           (other.reason is not :prediction or reason is not :fill)
             and (other.reason != reason or at >= place)
         } else if other.is_first {
@@ -225,15 +225,15 @@ pub fn Line.begin(
   true
 }
 
-// Whether another machine's block may go while the one that's served first stands for `passed`.
+// Whether another machine's block may go while the one that's served first waits for `passed`.
 spec fn may_pass_first(reason: Reason, passed: Reason, is_fill_held: Bool) -> Bool {
   (reason is :demand and passed is not :demand)
     or (reason is :prediction and passed is :fill and is_fill_held)
 }
 
 // Wakes the connection whose turn has come. Returns how long it is until there's one to wake, if
-// the line doesn't change.
-pub fn Line.call_next(self, now: MonotonicTime) -> Duration {
+// the queue doesn't change.
+pub fn Queue.call_next(self, now: MonotonicTime) -> Duration {
   next = @next else return forever
   delay = @delay(next.reason, now)
   if delay > 0s { return delay }

@@ -3,88 +3,89 @@ fn waiter(seat: Int, reason: Reason, is_first: Bool = false) -> Waiter {
 }
 
 // Lets the next block of three bytes begin, as soon as it may. Returns whose it was.
-fn Line.serve(edit self, edit now: MonotonicTime) -> Int {
-  next = @next else panic("nobody is in line")
+fn Queue.serve(edit self, edit now: MonotonicTime) -> Int {
+  next = @next else panic("nobody is in the queue")
   now += @delay(next.reason, now)
   expect @begin(next.seat, next.reason, 3, now)
   next.seat
 }
 
 test "demands take turns, and go before predictions, which go before fill" {
-  var line = new(Limits { rate: 6 }), now = Clock.monotonic()
+  var queue = new(Limits { rate: 6 }), now = Clock.monotonic()
   for seat, reason in [Reason.fill, :prediction, :demand, :demand] {
-    line.stand(waiter(seat, reason))
+    queue.join(waiter(seat, reason))
   }
 
-  for seat in [2, 3, 2] { expect line.serve(edit now) == seat }
+  for seat in [2, 3, 2] { expect queue.serve(edit now) == seat }
   for seat in [3, 2, 1, 0] {
-    expect line.serve(edit now) == seat
-    line.leave(seat)
+    expect queue.serve(edit now) == seat
+    queue.leave(seat)
   }
 }
 
 test "fill that's held back doesn't delay a demand" {
-  var line = new(Limits { rate: 30, fill_rate: 3 }), now = Clock.monotonic()
+  var queue = new(Limits { rate: 30, fill_rate: 3 }), now = Clock.monotonic()
   began = now
-  line.stand(waiter(0, :fill))
-  expect line.serve(edit now) == 0
+  queue.join(waiter(0, :fill))
+  expect queue.serve(edit now) == 0
 
-  line.stand(waiter(1, :demand))
-  expect line.serve(edit now) == 1 and now - began == 95ms
-  line.leave(1)
-  expect line.serve(edit now) == 0 and now - began == 995ms
+  queue.join(waiter(1, :demand))
+  expect queue.serve(edit now) == 1 and now - began == 95ms
+  queue.leave(1)
+  expect queue.serve(edit now) == 0 and now - began == 995ms
 }
 
 test "the first machine passes every block but a demand, and the others keep their places" {
-  var line = new(Limits { rate: 6 }), now = Clock.monotonic()
+  var queue = new(Limits { rate: 6 }), now = Clock.monotonic()
   for seat, reason in [Reason.fill, :prediction, :demand, :demand] {
-    line.stand(waiter(seat, reason))
+    queue.join(waiter(seat, reason))
   }
 
-  line.stand(waiter(9, :demand, is_first: true))
-  for seat in [9, 9] { expect line.serve(edit now) == seat }
+  queue.join(waiter(9, :demand, is_first: true))
+  for seat in [9, 9] { expect queue.serve(edit now) == seat }
 
-  line.stand(waiter(9, each(Reason.prediction, :fill), is_first: true))
+  queue.join(waiter(9, each(Reason.prediction, :fill), is_first: true))
   for seat in [2, 3] {
-    expect line.serve(edit now) == seat
-    line.leave(seat)
+    expect queue.serve(edit now) == seat
+    queue.leave(seat)
   }
 
-  expect line.serve(edit now) == 9
+  expect queue.serve(edit now) == 9
   for seat in [9, 1, 0] {
-    expect line.serve(edit now) == seat
-    line.leave(seat)
+    expect queue.serve(edit now) == seat
+    queue.leave(seat)
   }
 }
 
 test "the first machine gets all of the fill's limit, and predictions get the rest of the link" {
-  var line = new(Limits { rate: 9, fill_rate: 3 }), now = Clock.monotonic()
+  var queue = new(Limits { rate: 9, fill_rate: 3 }), now = Clock.monotonic()
   began = now
-  line.stand(waiter(0, :fill))
-  line.stand(waiter(1, :prediction))
-  line.stand(waiter(9, :fill, is_first: true))
-  for seat in [9, 1, 1, 9, 1, 1, 9] { expect line.serve(edit now) == seat }
+  queue.join(waiter(0, :fill))
+  queue.join(waiter(1, :prediction))
+  queue.join(waiter(9, :fill, is_first: true))
+  for seat in [9, 1, 1, 9, 1, 1, 9] { expect queue.serve(edit now) == seat }
   expect now - began == 1_995ms
 }
 
 test "a prediction keeps its turn if the first machine's fill comes due while its block is read" {
-  var line = new(Limits { fill_rate: 3 }), now = Clock.monotonic()
-  line.stand(waiter(9, :fill, is_first: true))
-  expect line.serve(edit now) == 9
+  var queue = new(Limits { fill_rate: 3 }), now = Clock.monotonic()
+  queue.join(waiter(9, :fill, is_first: true))
+  expect queue.serve(edit now) == 9
 
-  line.stand(waiter(1, :prediction))
-  expect line.is_turn(1, now + 994ms)
-  expect line.begin(1, :prediction, 3, now + 996ms)
-  expect line.is_turn(9, now + 996ms)
+  queue.join(waiter(1, :prediction))
+  expect queue.is_turn(1, now + 994ms)
+  expect queue.begin(1, :prediction, 3, now + 996ms)
+  expect queue.is_turn(9, now + 996ms)
 }
 
 type SmallSeat = Int where 0 <= it < 3
 type SmallRate = Int where 1 <= it <= 3
 type Tenths = Int where 0 <= it <= 10
 
-type Step = stand(SmallSeat, Reason) | leave(SmallSeat) | pass(Tenths) | try_all
+type Action = join(SmallSeat, Reason) | leave(SmallSeat) | pass(Tenths) | try_all
 
-// The ticket's rules, over plain lists of what has happened. Each block is one byte.
+// The rules for the limits and the order of blocks, over plain lists of what has happened. Each
+// block is one byte.
 type Model {
   first: Int?,
   ready: Map<Int, Reason> = Map(),
@@ -128,29 +129,29 @@ fn Model.is_due(self, limits: Limits, now: MonotonicTime) -> Bool {
   @ready.values().any(reason => @allows(reason, limits, now))
 }
 
-fn check_steps(rate: SmallRate?, fill_rate: SmallRate?, first: Int?, steps: [Step]) {
+fn check_actions(rate: SmallRate?, fill_rate: SmallRate?, first: Int?, actions: [Action]) {
   limits = Limits { rate: rate.map(n => Rate(n)), fill_rate: fill_rate.map(n => Rate(n)) }
-  var line = new(limits), model = Model { first }, now = Clock.monotonic()
-  for step in steps {
-    match step {
-      :stand(seat, reason) => {
-        line.stand(waiter(seat, reason, is_first: seat == first))
+  var queue = new(limits), model = Model { first }, now = Clock.monotonic()
+  for action in actions {
+    match action {
+      :join(seat, reason) => {
+        queue.join(waiter(seat, reason, is_first: seat == first))
         if model.ready.get(seat) != reason { model.served[seat] = Set() }
         model.ready[seat] = reason
       }
       :leave(seat) => {
-        line.leave(seat)
+        queue.leave(seat)
         model.ready.swap_remove(seat)
       }
       :pass(tenths) => now += tenths * 100ms
       :try_all => {
-        due = [0, 1, 2].filter(seat => line.is_turn(seat, now))
+        due = [0, 1, 2].filter(seat => queue.is_turn(seat, now))
         expect due.size == if model.is_due(limits, now) { 1 } else { 0 }
         next = model.most_urgent(limits)
         for seat in 0..3 {
           for reason in Reason.all {
             if not due.has(seat) or reason != next?.0 {
-              expect not line.begin(seat, reason, 1, now)
+              expect not queue.begin(seat, reason, 1, now)
             }
           }
         }
@@ -158,7 +159,7 @@ fn check_steps(rate: SmallRate?, fill_rate: SmallRate?, first: Int?, steps: [Ste
         seat = due.first() else continue
         (reason, is_first) = next else panic("someone is ready")
         expect (seat == first) == is_first
-        expect line.begin(seat, reason, 1, now)
+        expect queue.begin(seat, reason, 1, now)
         model.sent.push((now, reason))
         for other, kind in model.ready {
           if kind == reason and not is_first {
@@ -175,15 +176,15 @@ fn check_steps(rate: SmallRate?, fill_rate: SmallRate?, first: Int?, steps: [Ste
 test "one block is due exactly when the limits allow, and it's the most urgent and nobody's second" (
   rate: SmallRate?,
   fill_rate: SmallRate?,
-  steps: List<Step>,
+  actions: List<Action>,
 ) {
-  check_steps(rate, fill_rate, none, steps)
+  check_actions(rate, fill_rate, none, actions)
 }
 
 test "with a machine that's served first, nothing is wasted and the others still take turns" (
   rate: SmallRate?,
   fill_rate: SmallRate?,
-  steps: List<Step>,
+  actions: List<Action>,
 ) {
-  check_steps(rate, fill_rate, 0, steps)
+  check_actions(rate, fill_rate, 0, actions)
 }

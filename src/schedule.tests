@@ -26,7 +26,7 @@ const model_blocks = 6
 type SmallBlock = Int where 0 <= it < model_blocks
 type SmallWindow = Int where 1 <= it <= 3
 
-type Step =
+type Action =
   | need(SmallBlock)
   | have(SmallBlock)
   | write(SmallBlock)
@@ -53,10 +53,10 @@ fn Model.next(self, window: Int) -> (Int, Reason)? {
   (try List.filled_by(model_blocks, i => i).first_where(block => @lacks(block)), :fill)
 }
 
-test "a schedule agrees with a plain model" (steps: List<Step>, window: SmallWindow) {
+test "a schedule agrees with a plain model" (actions: List<Action>, window: SmallWindow) {
   var schedule = Schedule(model_blocks, window, BitSet()), model = Model {}
-  for step in steps {
-    match step {
+  for action in actions {
+    match action {
       :need(block) => {
         schedule.demand(block)
         model.needed.push(block)

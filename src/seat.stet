@@ -1,5 +1,5 @@
-// One connection's use of the link. Everyone behind it in line waits for it, so it leaves the line
-// before it waits for its machine to read.
+// One connection's use of the link. Everyone behind it in the queue waits for it, so it leaves the
+// queue before it waits for its machine to read.
 import tasks
 import server/listener { Connection, EndReason }
 import ./blocks { BlockSize }
@@ -13,8 +13,9 @@ const blocks_per_extra_line = 1_024
 
 pub unique type Seat {
   id: Int,
-  pub readonly is_limited: Bool,  // With no limit, no block is held back, so nobody stands in line.
-  is_first: Bool,                 // Its machine is the one that's served first.
+  // With no limit, no block is held back, so nobody joins the queue.
+  pub readonly is_limited: Bool,
+  is_first: Bool,  // Its machine is the one that's served first.
   notify: tasks.Notify,
   lines_since_asking: Size = 0,
 } cleanup Link.leave(id)
@@ -35,19 +36,19 @@ pub fn sit_down(edit connection: Connection, machine: Name, notify: tasks.Notify
   Seat { id: Link.new_seat(), is_limited, is_first: usage.first == machine, notify }
 }
 
-// Stands in line for a block of this kind, or leaves the line if there's none. Returns true if the
+// Joins the queue for a block of this kind, or leaves it if there's none. Returns true if the
 // block may begin, which holds until this task next waits.
 pub fn Seat.ask(edit self, next: Reason?) -> Bool {
-  claim before Link.stand(waiter) {
+  claim before Link.join(waiter) {
     waiter.seat == old @id and waiter.reason == next and waiter.is_first == old @is_first
   }
 
-  claim if next is none { Link.leave(@id) called } else { Link.stand called }
+  claim if next is none { Link.leave(@id) called } else { Link.join called }
   claim if @is_limited { last Link.is_turn(@id) returned result }
 
   @lines_since_asking = 0
   if next is some(reason) {
-    Link.stand(Waiter { seat: @id, reason, notify: @notify, is_first: @is_first })
+    Link.join(Waiter { seat: @id, reason, notify: @notify, is_first: @is_first })
   } else {
     Link.leave(@id)
   }
@@ -57,7 +58,7 @@ pub fn Seat.ask(edit self, next: Reason?) -> Bool {
 
 // A connection keeps its place while it applies its machine's lines, or each GOT would let fill
 // pass a demand. But it sends no block until they end, so a flood of them costs it that place.
-pub fn Seat.note_line(edit self, command: Command) {
+pub fn Seat.note_command(edit self, command: Command) {
   if @lines_since_asking >= max_lines_in_place { return }
   @lines_since_asking += 1
   if command is :have(span) | :wrote(span) {
@@ -82,7 +83,7 @@ pub fn Seat.begin(self, reason: Reason, size: BlockSize) {
 }
 
 // The connection keeps its place if it can take all of the bytes at once. `Connection.send` doesn't
-// say whether it will wait, and leaving the line for every send would let fill pass a demand.
+// say whether it will wait, and leaving the queue for every send would let fill pass a demand.
 pub fn Seat.send(self, edit connection: Connection, bytes: [u8]) {
   claim never uses network except [Net.write_some, Connection.send, Connection.flush]
 
@@ -104,7 +105,7 @@ pub fn Seat.send(self, edit connection: Connection, bytes: [u8]) {
     Connection.send returned _ or Net.write_some returned :sent(bytes.size)
   }
 
-  // It never waits for its machine while it stands in line.
+  // It never waits for its machine while it's in the queue.
   claim before Connection.send { not @is_limited or Link.leave(@id) called }
 
   if not @is_limited { return connection.send(bytes) }

@@ -147,7 +147,7 @@ spec fn is_confirmed(count: Int) -> Bool {
 fn has_turn(edit session: Session, edit seat: Seat) -> Bool {
   spec was = (old session).schedule
 
-  // The connection stands in line for the kind of its next block. With no limit, it never waits.
+  // The connection joins the queue for the kind of its next block. With no limit, it never waits.
   claim before Seat.ask(_, next) { last Session.next_reason returned next }
   claim result == (not old seat.is_limited or last Seat.ask returned true)
   claim seat.is_limited == old seat.is_limited
@@ -272,7 +272,7 @@ fn obey(
   }
 
   command = protocol.parse_command(line, image.edition.block_count)
-  seat.note_line(command)
+  seat.note_command(command)
   if command is :wrote(span) { Backlog.add_write(span) }
   outcome = session.apply(command)
   Backlog.add_entry(Entry { progress: session.progress(), first_read: outcome.step })
