@@ -6,76 +6,76 @@ import ./protocol { Name, Refusal }
 
 const changed = tasks.Notify.new()
 
-pub shared port Roster = Lines { join, advance, leave, ahead_of, is_replaced }
+pub shared port Roster = Hellos { join, advance, leave, ahead_of, is_replaced }
 
-// Each machine's connections, oldest first.
-pub type Lines { places: Map<Text, List<Place>> = Map(), last_ticket: Int = 0 }
+// The HELLOs of each machine's connections, oldest first.
+pub type Hellos { by_machine: Map<Text, List<Hello>> = Map(), last_number: Int = 0 }
 
-data Place { ticket: Int, stage: Stage }
+data Hello { number: Int, stage: Stage }
 
 pub type Stage =
   | waiting      // Its HELLO may yet be refused as an old start, so it affects nobody ahead of it.
   | taking_over  // The connection ahead of it has to end.
   | welcomed     // Its start is saved, so the next HELLO can be judged.
 
-pub fn new() -> Lines { Lines {} }
+pub fn new() -> Hellos { Hellos {} }
 
-fn Lines.join(edit self, machine: Str) -> Int {
-  @last_ticket += 1
-  @places.get_or_insert(machine, []).push(Place { ticket: @last_ticket, stage: :waiting })
-  @last_ticket
+fn Hellos.join(edit self, machine: Str) -> Int {
+  @last_number += 1
+  @by_machine.get_or_insert(machine, []).push(Hello { number: @last_number, stage: :waiting })
+  @last_number
 }
 
-fn Lines.advance(edit self, machine: Str, ticket: Int, stage: Stage) {
-  edit line = @places.get(machine) else panic("a turn keeps its place")
-  for edit place in line {
-    if place.ticket == ticket { place.stage = stage }
+fn Hellos.advance(edit self, machine: Str, number: Int, stage: Stage) {
+  edit hellos = @by_machine.get(machine) else panic("a ticket's HELLO stays listed")
+  for edit hello in hellos {
+    if hello.number == number { hello.stage = stage }
   }
 
   changed.derive_from_text(machine).wake_all()
 }
 
-fn Lines.leave(edit self, machine: Str, ticket: Int) {
-  edit line = @places.get(machine) else return
-  line.retain(place => place.ticket != ticket)
-  if line.is_empty() { @places.swap_remove(machine) }
+fn Hellos.leave(edit self, machine: Str, number: Int) {
+  edit hellos = @by_machine.get(machine) else return
+  hellos.retain(hello => hello.number != number)
+  if hellos.is_empty() { @by_machine.swap_remove(machine) }
   changed.derive_from_text(machine).wake_all()
 }
 
 // The stage of the connection that's just ahead, if there is one.
-fn Lines.ahead_of(self, machine: Str, ticket: Int) -> Stage? {
-  @places.get(machine)?.last_where(place => place.ticket < ticket)?.stage
+fn Hellos.ahead_of(self, machine: Str, number: Int) -> Stage? {
+  @by_machine.get(machine)?.last_where(hello => hello.number < number)?.stage
 }
 
-fn Lines.is_replaced(self, machine: Str, ticket: Int) -> Bool {
-  @places.get(machine)?.first_where(place => place.ticket > ticket)?.stage == :taking_over
+fn Hellos.is_replaced(self, machine: Str, number: Int) -> Bool {
+  @by_machine.get(machine)?.first_where(hello => hello.number > number)?.stage == :taking_over
 }
 
-// A connection's place in its machine's line, which it leaves however it ends.
-pub unique type Turn { machine: Text, ticket: Int } cleanup Roster.leave(machine, ticket)
+// Keeps a connection's HELLO on the roster, until that connection ends in any way.
+pub unique type Ticket { machine: Text, number: Int } cleanup Roster.leave(machine, number)
 
 // Returns once each of the machine's earlier HELLOs has been welcomed or refused.
-pub fn wait_for_turn(machine: Name) -> Turn {
-  turn = Turn { machine, ticket: Roster.join(machine) }
-  turn.wait_until(() => Roster.ahead_of(machine, turn.ticket) is none | some(:welcomed))
-  turn
+pub fn wait_for_earlier(machine: Name) -> Ticket {
+  ticket = Ticket { machine, number: Roster.join(machine) }
+  ticket.wait_until(() => Roster.ahead_of(machine, ticket.number) is none | some(:welcomed))
+  ticket
 }
 
 // Tells the machine's earlier connection to end, and returns once it has.
-pub fn Turn.take_over(self) {
-  Roster.advance(@machine, @ticket, :taking_over)
-  @wait_until(() => Roster.ahead_of(@machine, @ticket) is none)
+pub fn Ticket.take_over(self) {
+  Roster.advance(@machine, @number, :taking_over)
+  @wait_until(() => Roster.ahead_of(@machine, @number) is none)
 }
 
-fn Turn.wait_until(self, test: nonblocking fn() -> Bool) {
+fn Ticket.wait_until(self, test: nonblocking fn() -> Bool) {
   if not changed.derive_from_text(@machine).wait_until(forever, test) { fail Refusal.down }
 }
 
-fn Turn.is_replaced(self) -> Bool { Roster.is_replaced(@machine, @ticket) }
+fn Ticket.is_replaced(self) -> Bool { Roster.is_replaced(@machine, @number) }
 
 // Runs `work` for a HELLO that has been welcomed, and cancels it as soon as a later one takes over.
-pub fn Turn.run_until_replaced<E>(self, work: fn() fails E | Refusal) fails E | Refusal {
-  Roster.advance(@machine, @ticket, :welcomed)
+pub fn Ticket.run_until_replaced<E>(self, work: fn() fails E | Refusal) fails E | Refusal {
+  Roster.advance(@machine, @number, :welcomed)
   tasks.cancel_when(work, () => {
     _ = changed.derive_from_text(@machine).wait_until(forever, () => @is_replaced())
   }) catch failure {

@@ -18,7 +18,7 @@ pub type Session {
   forecast_from: Position? = none,
 }
   // Nothing that a machine says can put a block back among those to be sent.
-  claim every method { keeps_settled(old @schedule.statuses, @schedule.statuses) }
+  claim every method { puts_none_back(old @schedule.statuses, @schedule.statuses) }
 
   // Nor is its START or a wait forgotten.
   claim every method {
@@ -30,7 +30,7 @@ pub type Session {
     }
   }
 
-spec fn keeps_settled(was: [Status], now: [Status]) -> Bool {
+spec fn puts_none_back(was: [Status], now: [Status]) -> Bool {
   now.size == was.size and every block in 0..was.size {
     if was[block] is :sent | :held | :written { now[block] is :sent | :held | :written }
   }

@@ -38,7 +38,7 @@ fn serve(edit connection: listener.Connection, image: Image, window: Window) {
   // A machine is only served once its earlier connections have ended.
   claim before serve_machine(_, _, _, machine, start_id, _) {
     protocol.parse_opening returned :hello(machine, start_id)
-      and take_turn(machine, start_id) returned _
+      and admit(machine, start_id) returned _
   }
 
   claim before report.text(shown, served, usage) {
@@ -51,27 +51,27 @@ fn serve(edit connection: listener.Connection, image: Image, window: Window) {
   match protocol.parse_opening(connection.read_line(protocol.max_line_size)) {
     :report => connection.send(report.text(database.state(), image.edition, Link.usage()))
     :hello(machine, start_id) => {
-      turn = take_turn(machine, start_id)
-      serve_machine(edit connection, image, window, machine, start_id, turn)
+      ticket = admit(machine, start_id)
+      serve_machine(edit connection, image, window, machine, start_id, ticket)
     }
   }
 }
 
 // Ends the machine's earlier connection, unless this HELLO is a late one.
-fn take_turn(machine: Name, start_id: Name) -> roster.Turn {
-  claim before roster.Turn.take_over {
-    roster.wait_for_turn(machine) returned _
-      and after roster.wait_for_turn returned _ { refuse_if_ended(machine, start_id) returned _ }
+fn admit(machine: Name, start_id: Name) -> roster.Ticket {
+  claim before roster.Ticket.take_over {
+    roster.wait_for_earlier(machine) returned _
+      and after roster.wait_for_earlier returned _ { refuse_if_ended(machine, start_id) returned _ }
   }
 
-  claim if succeeds { roster.Turn.take_over returned _ }
+  claim if succeeds { roster.Ticket.take_over returned _ }
 
   // A start that's known to have ended needn't wait, but a HELLO that's ahead may end this one.
   refuse_if_ended(machine, start_id)
-  turn = roster.wait_for_turn(machine)
+  ticket = roster.wait_for_earlier(machine)
   refuse_if_ended(machine, start_id)
-  turn.take_over()
-  turn
+  ticket.take_over()
+  ticket
 }
 
 fn refuse_if_ended(machine: Name, start_id: Name) {
@@ -84,7 +84,7 @@ fn serve_machine(
   window: Window,
   machine: Name,
   start_id: Name,
-  turn: roster.Turn,
+  ticket: roster.Ticket,
 ) {
   // The machine's writes are read after any wipe.
   claim before State.connect(_, name, id, edition, _) {
@@ -121,7 +121,9 @@ fn serve_machine(
 
   with Backlog = backlog.new() {
     backlog.save_during(machine, () => {
-      turn.run_until_replaced(() => transfer.run(edit connection, image, earlier, window, machine))
+      ticket.run_until_replaced(
+        () => transfer.run(edit connection, image, earlier, window, machine)
+      )
     })
   }
 }

@@ -12,7 +12,7 @@ const first_teach = "--window 8 --rate 6 --first teach"
 test "the first machine's demands go before the others' demands" {
   with_timed_server(first_teach, () => {
     var lab = open_lab("pc1", "{needs(4)}START\n", "0 demand")
-    lab.admit("teach", "HAVE 0 5\nNEED 5\nNEED 6\nNEED 7\nSTART\n")
+    lab.add("teach", "HAVE 0 5\nNEED 5\nNEED 6\nNEED 7\nSTART\n")
     expect lab.hear_until(3.25s) == [
       "teach 5 demand at 0.5",
       "teach 6 demand at 1",
@@ -29,7 +29,7 @@ test "the first machine's predictions go before the others' predictions" {
     teach([5, 6, 7])
     restart(first_teach)
     var lab = open_lab("pc1", "START\n", "5 prediction")
-    lab.admit("teach", "HAVE 0 5\nSTART\n")
+    lab.add("teach", "HAVE 0 5\nSTART\n")
     expect lab.hear_until(2.25s) == [
       "teach 5 prediction at 0.5",
       "teach 6 prediction at 1",
@@ -43,9 +43,9 @@ test "the others keep their places while the first machine's fill goes" {
   with_timed_server(first_teach, () => {
     var lab = open_lab("pc1", "START\n", "0 fill")
     expect lab.hear_until(100ms) == []
-    lab.admit("pc2", "START\n")
+    lab.add("pc2", "START\n")
     expect lab.hear_until(200ms) == []
-    lab.admit("teach", "HAVE 0 5\nSTART\n")
+    lab.add("teach", "HAVE 0 5\nSTART\n")
     expect lab.hear_until(3.25s) == [
       "teach 5 fill at 0.5",
       "teach 6 fill at 1",
@@ -60,7 +60,7 @@ test "the others keep their places while the first machine's fill goes" {
 test "the first machine holds nobody up while its window is full" {
   with_timed_server("--window 2 --rate 6 --first teach", () => {
     var lab = open_lab("teach", "START\n", "0 fill")
-    lab.admit("pc1", "START\n")
+    lab.add("pc1", "START\n")
     expect lab.hear_until(1.2s) == ["teach 1 fill at 0.5", "pc1 0 fill at 1"]
     lab.members[0].pc.say("GOT 2\n")
     expect lab.hear_until(2.75s)
@@ -73,7 +73,7 @@ test "another machine's demands go before the first machine's predictions and fi
     teach([5, 6, 7])
     restart(first_teach)
     var lab = open_lab("teach", "HAVE 0 4\nHAVE 7 1\nSTART\n", "5 prediction")
-    lab.admit("pc1", "NEED 0\nSTART\n")
+    lab.add("pc1", "NEED 0\nSTART\n")
     expect lab.hear_until(1.25s) == ["pc1 0 demand at 0.5", "teach 6 prediction at 1"]
     lab.members[1].pc.say("NEED 1\nNEED 2\n")
     expect lab.hear_until(2.75s)
@@ -86,7 +86,7 @@ test "the first machine's fill goes before the others' predictions" {
     teach([5, 6, 7])
     restart(first_teach)
     var lab = open_lab("pc1", "START\n", "5 prediction")
-    lab.admit("teach", "HAVE 2 6\nSTART\n")
+    lab.add("teach", "HAVE 2 6\nSTART\n")
     expect lab.hear_until(1.75s)
       == ["teach 0 fill at 0.5", "teach 1 fill at 1", "pc1 6 prediction at 1.5"]
   })
@@ -98,7 +98,7 @@ test "the first machine's fill delays no prediction while --fill-rate holds it b
     teach([5, 6, 7])
     restart("--window 8 {flag} --fill-rate 3 --first teach")
     var lab = open_lab("teach", "HAVE 3 5\nSTART\n", "0 fill")
-    lab.admit("pc1", "HAVE 7 1\nSTART\n")
+    lab.add("pc1", "HAVE 7 1\nSTART\n")
     expect lab.hear_until(3.25s) == [
       "pc1 5 prediction at {first}",
       "pc1 6 prediction at {second}",
@@ -112,7 +112,7 @@ test "the first machine's fill delays no prediction while --fill-rate holds it b
 test "the first machine gets its whole copy before another gets more, and the report names it" {
   with_timed_server(first_teach, () => {
     var lab = open_lab("pc1", "START\n", "0 fill")
-    lab.admit("teach", "START\n")
+    lab.add("teach", "START\n")
     copy_of_teach = List.filled_by(8, block => "teach {block} fill at {F64(block + 1) / 2.0}")
     expect lab.hear_until(4.75s) == copy_of_teach + ["pc1 1 fill at 4.5"]
     expect link_line() == "LINK rate=6 fill-rate=none demand=0 prediction=0 fill=30 first=teach"
@@ -123,7 +123,7 @@ test "the first machine stays first through a reconnection or a wipe, with just 
   start_id = each("a", "b")
   with_timed_server("--window 8 --fill-rate 6 --first teach", () => {
     var lab = open_lab("pc1", "START\n", "0 fill")
-    lab.admit("teach", "START\n")
+    lab.add("teach", "START\n")
     expect lab.hear_until(700ms) == ["teach 0 fill at 0.5"]
 
     var old_one = lab.members.remove(1)
@@ -139,7 +139,7 @@ test "only the exact name is first, and it's neither saved nor listed as a machi
   with_timed_server(first_teach, () => {
     var lab = open_lab("pc1", "START\n", "0 fill")
     expect lab.hear_until(100ms) == []
-    lab.admit(name, "START\n")
+    lab.add(name, "START\n")
     expect lab.hear_until(2.25s)
       == ["pc1 1 fill at 0.5", "{name} 0 fill at 1", "pc1 2 fill at 1.5", "{name} 1 fill at 2"]
 
@@ -158,7 +158,7 @@ test "a restart may name another machine, by any name that HELLO would accept" {
     hello("teach", "a")
     restart("--window 8 --rate 6 --first {name}")
     var lab = open_lab("teach", "START\n", "0 fill")
-    lab.admit(name, "START\n")
+    lab.add(name, "START\n")
     expect lab.hear_until(1.25s) == ["{name} 0 fill at 0.5", "{name} 1 fill at 1"]
     expect link_line().ends_with(" fill=9 first={name}")
   })
@@ -171,8 +171,8 @@ fn arrival_times(flags: Str) -> Map<Text, Duration> {
     teach([5, 6, 7])
     restart("--window 8 {flags}")
     var lab = open_lab("pc1", "START\n", "5 prediction")
-    lab.admit("pc2", "NEED 6\nNEED 1\nSTART\n")
-    lab.admit("pc3", "NEED 3\nNEED 5\nSTART\n")
+    lab.add("pc2", "NEED 6\nNEED 1\nSTART\n")
+    lab.add("pc3", "NEED 3\nNEED 5\nSTART\n")
     expect lab.hear_until(20s).size == 23
     for member in lab.members {
       for heard in member.heard { times[heard.message] = heard.at - lab.began }

@@ -69,7 +69,7 @@ test "a machine keeps its place for an ordinary line, and loses it for a very wi
   (width, order) = each((1_000, ["pc1", "pc2"]), (wide, ["pc2", "pc1"]))
   with_timed_server("--rate 1", lettered(26, 1) + List.filled(wide, u8(0)), block_size: 1, () => {
     var lab = open_lab("pc1", "NEED 0\nNEED 1\nSTART\n", "0 demand")
-    lab.admit("pc2", "NEED 1\nSTART\n")
+    lab.add("pc2", "NEED 1\nSTART\n")
     wait(100ms)
     lab.members[0].pc.say("{verb} 26 {width}\n")
     expect lab.hear_until(2.5s).filter(heard => not heard.contains("SAVED"))

@@ -78,7 +78,7 @@ pub fn open_lab(machine: Str, lines: Str, first_block: Str) -> Lab {
   Lab { began, members: [Member { label: machine, pc }] }
 }
 
-pub fn Lab.admit(edit self, machine: Str, lines: Str) {
+pub fn Lab.add(edit self, machine: Str, lines: Str) {
   @members.push(Member { label: machine, pc: join(machine, "a", lines) })
 }
 
