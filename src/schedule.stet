@@ -77,11 +77,17 @@ pub fn Schedule.new(block_count: BlockCount, window: Window, written: BitSet) ->
 
   claim result.window == window and result.picked.size == 0 and result.forecast.is_empty()
 
-  statuses = List.filled_by(block_count, block => {
-    if written.has(block) { Status.written } else { :missing }
-  })
+  statuses = List.filled(block_count, Status.missing)
+  var schedule = Schedule { statuses, window, unsent_count: block_count }
+  for block in 0..schedule.statuses.size {
+    invariant every other, status in schedule.statuses {
+      status == if other < block and written.has(other) { :written } else { :missing }
+    }
 
-  Schedule { unsent_count: statuses.count(status => status.is_unsent()), statuses, window }
+    if written.has(block) { schedule.mark_one_written(block) }
+  }
+
+  schedule
 }
 
 // ## What the machine says
