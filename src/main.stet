@@ -84,8 +84,7 @@ fn run_listener(address: net.Address, served: Image, window: Window) {
   if not has_listened { tasks.quit(1) }
 }
 
-// The exit code is 2 for a bad option, 3 if the data is in use, 4 if it's damaged, and 1 for any
-// other failure.
+// README.md lists the exit codes.
 fn main() {
   system.private_file_modes()
   options = cli.read<Options>("lab-image")
