@@ -20,10 +20,11 @@ pub data Pick { block: Block, reason: Reason }
 // to the network can't be overtaken, so this is what keeps an awaited block's wait short.
 pub type Window = Int where 1 <= it <= 1024
 
-// A HAVE or WROTE skips each group of blocks that an earlier one named whole, so a machine can't
-// keep the server busy by naming the whole image again and again. A repeat then costs a step for
-// each group, and one for each block at its two ends. This size keeps both to a few thousand on the
-// largest image. It only affects speed, and needn't match `blocks_per_extra_line` in seat.
+// A WROTE skips each group of blocks that an earlier WROTE named whole, and a HAVE skips each that
+// either kind did. So a machine can't keep the server busy by naming the whole image again and
+// again. A repeat costs a step for each group, and one for each block at its two ends, and this
+// size keeps both to a few thousand on the largest image. It only affects speed, and needn't match
+// `blocks_per_extra_line` in seat.
 const blocks_per_group = 1_024
 
 pub type Schedule {

@@ -99,7 +99,7 @@ test "a machine that breaks the protocol is told why" {
   })
 }
 
-test "a line may have CR LF, extra spaces and leading zeros, but its command has to be in capitals" {
+test "a line may have CR LF, extra spaces and leading zeros, but no command in lower case" {
   with_server("--window 8", () => {
     expect send("pc1", "HELLO  pc1 a\r\n HAVE 0 7 \r\nNEED 007\r\nSTART\r\n")
       == image_line + frames("demand", [7])
